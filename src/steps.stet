@@ -1,0 +1,17 @@
+// A step is a piece of code for the helper, and what its author declares about it. The daemon never
+// looks at the code, so it works from the declarations alone.
+import json { Json }
+
+pub type Folder = Text where it.starts_with("/"), "must be an absolute path"
+
+pub data Step {
+  code: Text,
+  folder: Folder,  // Relative paths start here, both in `code` and in `sources`.
+  reads: List<Text> = [],
+  // These tables are replaced whole. A step that changes part of one has to read it too.
+  writes: List<Text> = [],
+  sources: List<Text> = [],  // the files that it loads
+  is_export: Bool = false,
+} where not is_export or writes.is_empty(), "an export can't write a table, as it's never replayed"
+
+pub Step is Json { is_export as "export" }
