@@ -14,6 +14,170 @@ spec fn maker(steps: [Step], before: Int, table: Text) -> Int {
   maker(steps, before - 1, table)
 }
 
+// `replay` has the steps to run, in order. `lost` has the tables that can't be rebuilt, each with a
+// blocked step that it depends on.
+pub data Plan { replay: List<Int>, lost: Map<Text, Int> }
+
+// Whether the step at `at` is blocked, or depends on one that is.
+spec fn is_spoiled(steps: [Step], blocked: Set<Int>, at: Int) -> Bool {
+  decreases max(at + 1, 0)
+
+  if not (0 <= at < steps.size) { return false }
+  blocked.has(at)
+    or any table in steps[at].reads { is_spoiled(steps, blocked, maker(steps, at, table)) }
+}
+
+// Plans to rebuild every table that doesn't depend on a step in `blocked`.
+pub fn plan(steps: [Step], blocked: Set<Int>) -> Plan {
+  // The order is the original one, and no step runs twice.
+  claim every i in 1..result.replay.size { result.replay[i - 1] < result.replay[i] }
+
+  // No export is repeated, and nothing runs that is blocked or depends on a step that is.
+  claim every at in result.replay { 0 <= at < steps.size and not steps[at].is_export }
+  claim every at in result.replay { not blocked.has(at) and not is_spoiled(steps, blocked, at) }
+
+  // A table is reported just when it depends on a blocked step. Any other gets its last version.
+  claim every table: Text {
+    result.lost.has(table) == is_spoiled(steps, blocked, maker(steps, steps.size, table))
+  }
+
+  claim every table: Text {
+    if maker(steps, steps.size, table) >= 0 and not result.lost.has(table) {
+      result.replay.has(maker(steps, steps.size, table))
+    }
+  }
+
+  claim every _, cause in result.lost { 0 <= cause < steps.size and blocked.has(cause) }
+
+  // Each step finds the versions of its inputs that it found the first time.
+  claim every at in result.replay {
+    every table in steps[at].reads {
+      if maker(steps, at, table) >= 0 { result.replay.has(maker(steps, at, table)) }
+    }
+  }
+
+  // No step runs in vain.
+  claim every at in result.replay {
+    (any table in steps[at].writes {
+      maker(steps, steps.size, table) == at and not result.lost.has(table)
+    })
+      or any later in result.replay {
+        any table in steps[later].reads { maker(steps, later, table) == at }
+      }
+  }
+
+  lost = lost_tables(steps, blocked)
+  goals = surviving_tables(steps, lost)
+  is_needed = needed_steps(steps, goals)
+  proof needed_steps_are_sound(steps, blocked, goals, is_needed, 0)
+  prove every table in goals {
+    is_used(steps, goals, is_needed, maker(steps, steps.size, table))
+  }
+
+  prove every at in 0..steps.size {
+    every table in steps[at].reads {
+      if is_needed[at] { is_used(steps, goals, is_needed, maker(steps, at, table)) }
+    }
+  }
+
+  Plan { replay: positions(is_needed), lost }
+}
+
+// Works forward from the blocked steps to the tables whose last versions depend on them.
+fn lost_tables(steps: [Step], blocked: Set<Int>) -> Map<Text, Int> {
+  claim every table: Text {
+    result.has(table) == is_spoiled(steps, blocked, maker(steps, steps.size, table))
+  }
+
+  claim every _, cause in result { 0 <= cause < steps.size and blocked.has(cause) }
+
+  var lost = Map<Text, Int>()
+  for at, step in steps {
+    invariant every table: Text {
+      lost.has(table) == is_spoiled(steps, blocked, maker(steps, at, table))
+    }
+
+    invariant every _, cause in lost { 0 <= cause < steps.size and blocked.has(cause) }
+
+    cause: Int? = if blocked.has(at) { at } else { first_cause(lost, step.reads) }
+    set_causes(edit lost, step.writes, cause)
+  }
+
+  lost
+}
+
+fn first_cause(lost: Map<Text, Int>, tables: [Text]) -> Int? {
+  table = try tables.first_where(each => lost.has(each))
+  lost.get(table)
+}
+
+fn set_causes(edit lost: Map<Text, Int>, tables: [Text], cause: Int?) {
+  claim every table: Text {
+    lost.get(table) == if tables.has(table) { cause } else { (old lost).get(table) }
+  }
+
+  for table in tables {
+    if cause is some(at) { lost[table] = at } else { lost.swap_remove(table) }
+  }
+}
+
+fn surviving_tables(steps: [Step], lost: Map<Text, Int>) -> Set<Text> {
+  claim every table: Text {
+    result.has(table) == (maker(steps, steps.size, table) >= 0 and not lost.has(table))
+  }
+
+  var tables = Set<Text>()
+  for at, step in steps {
+    invariant every table: Text {
+      tables.has(table) == (maker(steps, at, table) >= 0 and not lost.has(table))
+    }
+
+    tables.extend(step.writes.filter(table => not lost.has(table)))
+  }
+
+  tables
+}
+
+fn positions(flags: [Bool]) -> List<Int> {
+  claim every i in 1..result.size { result[i - 1] < result[i] }
+  claim every at in result { 0 <= at < flags.size and flags[at] }
+  claim every at in 0..flags.size {
+    if flags[at] { result.has(at) }
+  }
+
+  var found = List<Int>()
+  for at, flag in flags {
+    if flag { found.push(at) }
+  }
+
+  found
+}
+
+// A goal that isn't spoiled can't need a step that is.
+proof fn needed_steps_are_sound(
+  steps: [Step],
+  blocked: Set<Int>,
+  goals: Set<Text>,
+  chosen: [Bool],
+  from: Int,
+) {
+  require 0 <= from <= steps.size and chosen.size == steps.size
+  require every table in goals {
+    not is_spoiled(steps, blocked, maker(steps, steps.size, table))
+  }
+
+  require every at in 0..steps.size { chosen[at] == is_used(steps, goals, chosen, at) }
+  claim every at in from..steps.size {
+    if chosen[at] { not is_spoiled(steps, blocked, at) }
+  }
+
+  decreases steps.size - from
+
+  if from < steps.size {
+    needed_steps_are_sound(steps, blocked, goals, chosen, from + 1)
+  }
+}
+
 // Whether the step at `at` made the final version of a goal, or a version that a chosen step reads.
 spec fn is_used(steps: [Step], goals: Set<Text>, chosen: [Bool], at: Int) -> Bool {
   (any table in goals { maker(steps, steps.size, table) == at })
@@ -23,7 +187,7 @@ spec fn is_used(steps: [Step], goals: Set<Text>, chosen: [Bool], at: Int) -> Boo
 }
 
 // Works backward from the tables in `goals`, and says of each step whether they depend on it.
-pub fn needed_steps(steps: [Step], goals: Set<Text>) -> List<Bool> {
+fn needed_steps(steps: [Step], goals: Set<Text>) -> List<Bool> {
   claim result.size == steps.size
   claim every at in 0..steps.size { result[at] == is_used(steps, goals, result, at) }
 

@@ -32,3 +32,55 @@ test "a step is needed if any one of its results is" {
 }
 
 expect needed([], "").is_empty()
+
+test "a blocked step loses the tables that depend on it, and no others" {
+  result = plan(parse(["> a", "a > b", "> c", "b c > d"]), Set.of([0]))
+  expect result.replay == [2]
+  expect result.lost == Map.of_pairs([("a", 0), ("b", 0), ("d", 0)])
+}
+
+test "a blocked step that isn't needed loses nothing" {
+  expect plan(parse(["> a", "> a"]), Set.of([0])) == Plan { replay: [1], lost: Map() }
+}
+
+test "a step that only feeds a lost table is skipped" {
+  result = plan(parse(["> a", "> b", "a b > a b"]), Set.of([0]))
+  expect result.replay.is_empty() and result.lost.size == 2
+}
+
+type Name = a | b | c  // With only three, steps often share a table.
+data Drawn { reads: List<Name>, writes: List<Name>, is_blocked: Bool }
+
+// Runs steps on tables whose contents say which step made them, and from which contents.
+fn contents_after(steps: [Step], order: [Int], edit numbers: Map<Text, Int>) -> Map<Text, Int> {
+  var tables = Map<Text, Int>()
+  for at in order {
+    inputs = steps[at].reads.map(table => tables.get(table) else -1)
+    for table in steps[at].writes {
+      count = numbers.size
+      tables[table] = numbers.get_or_insert("{at} {table} {inputs}", count)
+    }
+  }
+
+  tables
+}
+
+test "a replay gives each table that isn't lost the contents that it had" (drawn: List<Drawn>) {
+  var steps = List<Step>(), everything = List<Int>(), blocked = Set<Int>()
+  for at, each in drawn {
+    (reads, writes) = (each.reads.map(n => "{n.name}"), each.writes.map(n => "{n.name}"))
+    steps.push(Step { code: "", folder: "/", reads, writes })
+    everything.push(at)
+    if each.is_blocked { blocked.add(at) }
+  }
+
+  result = plan(steps, blocked)
+  var numbers = Map<Text, Int>()
+  original = contents_after(steps, everything, edit numbers)
+  rebuilt = contents_after(steps, result.replay, edit numbers)
+  for table, contents in original {
+    expect result.lost.has(table) or rebuilt.get(table) == contents
+  }
+
+  if blocked.is_empty() { expect result.lost.is_empty() }
+}
