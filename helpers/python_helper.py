@@ -1,0 +1,56 @@
+#!/usr/bin/env python3
+"""A helper whose steps are Python, and whose tables are any Python values.
+
+A step sees the tables that it reads as variables, and assigns to those that it writes. It works on
+copies, so it can't change a table that it didn't declare, and a failure changes nothing.
+"""
+import contextlib
+import copy
+import io
+import json
+import os
+import traceback
+
+
+def run(step, tables):
+    os.chdir(step["folder"])
+    variables = {name: copy.deepcopy(tables[name]) for name in step["reads"]}
+    exec(compile(step["code"], "<step>", "exec"), variables)
+    for name in step["writes"]:
+        if name not in variables:
+            raise NameError(f"the step didn't assign to {name}")
+    tables.update({name: variables[name] for name in step["writes"]})
+
+
+def as_unicode(text):
+    """Escapes lone surrogates, as in the name of a file that isn't UTF-8."""
+    return text.encode(errors="backslashreplace").decode()
+
+
+def answer(question, tables):
+    output = io.StringIO()
+    result = {"id": question["id"], "ok": True}
+    try:
+        with contextlib.redirect_stdout(output):
+            run(question["step"], tables)
+    except BaseException as error:  # This includes a call of exit().
+        message = "".join(traceback.format_exception_only(type(error), error)).rstrip()
+        result.update(ok=False, error=as_unicode(message), unchanged=True)
+    result["output"] = as_unicode(output.getvalue())
+    return result
+
+
+def main():
+    # Move the protocol off descriptors 0 and 1, which a step's libraries and children may use.
+    questions = os.fdopen(os.dup(0), "rb")
+    answers = os.fdopen(os.dup(1), "w")
+    os.dup2(os.open(os.devnull, os.O_RDONLY), 0)
+    os.dup2(2, 1)
+
+    tables = {}
+    print(json.dumps({"ready": True}), file=answers, flush=True)
+    for line in questions:
+        print(json.dumps(answer(json.loads(line), tables)), file=answers, flush=True)
+
+
+main()
