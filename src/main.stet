@@ -1,1 +1,71 @@
-fn main() {}
+// The command line. `serve` is the daemon, and every other command is a client of it.
+import cli
+import exec
+import io
+import sockets
+import system
+import ./client
+import ./daemon
+import ./helper
+import ./steps { Step }
+
+// Keeps a data-cleaning helper loaded between commands, and rebuilds its tables after a crash.
+data Options {
+  folder: cli.File,  // where the session's socket and history are kept
+  action: Action,
+}
+
+type Action =
+  | serve(arguments: List<Text>, Serve)  // be the daemon. Any arguments are for the helper
+  | run(code: Text, Declarations)        // run a step
+
+data Serve {
+  helper: cli.Setting,  // the program that holds the tables
+}
+
+data Declarations {
+  reads: List<Text>,   // a table that it uses
+  writes: List<Text>,  // a table that it replaces. To change part of one, read it too
+  export: Bool,        // it has effects outside the helper
+} where not export or writes.is_empty(), "an export can't write a table, as it's never replayed"
+
+Options is cli.Cli { folder as "FOLDER", action as "COMMAND" }
+
+Serve is cli.Cli { helper as "--helper PROGRAM" }
+
+Declarations is cli.Cli {
+  reads as "-r --read TABLE"
+  writes as "-w --write TABLE"
+}
+
+fn main() -> u8 {
+  options = cli.read<Options>("session") catch e { return cli.report(e) }
+  folder = options.folder.path()
+  match options.action {
+    :serve(arguments, given) => serve(folder, exec.any_program(given.helper.setting(), arguments))
+    :run(code, declared) => run(folder, code, declared)
+  }
+}
+
+fn serve(folder: Path, helper_command: Command) -> u8 {
+  (exit_code, received) = sockets.until_signal([:int, :term, :hup], 10s, () => {
+    daemon.serve(folder, helper_command) catch e {
+      return match e {
+        helper.CannotStart(failure) =>
+          io.report(1, "session: can't start the helper: {system.unquoted_line(failure.reason)}")
+        else => io.report(1, "session: {e}")
+      }
+    }
+
+    0
+  })
+
+  if received is some(signal) { Signals.exit_with_signal(signal) }
+  exit_code
+}
+
+fn run(folder: Path, code: Str, declared: Declarations) -> u8 {
+  here = io.real_path(".") catch e { return io.report(2, "session: {e}") }
+  Declarations { reads, writes, export } = declared
+  client.send(folder, :run(Step { code, folder: here, reads, writes, is_export: export }))
+}

@@ -1,0 +1,51 @@
+// The socket. Each client has a task of its own, which passes its requests to the one task that
+// owns the session.
+import io
+import json
+import net
+import sockets
+import streams
+import system
+import tasks
+import unix
+import server/mailbox
+import ./protocol { Reply, Request }
+import ./session { Session }
+
+shared port Inbox = mailbox.Mailbox<Request, Reply>
+
+// Serves the session that's kept in `folder`, until the task is canceled.
+pub fn serve(folder: Path, helper_command: Command) {
+  io.make_private_folders(folder)
+  listener = net.listen_at(protocol.socket_in(folder))
+  var session = Session.start(helper_command)
+  with Inbox = mailbox.new() {
+    tasks.cancel_when(
+      () => mailbox.serve(Inbox, request => session.handle(request)),
+      () => tasks.workers(() => listener.next_client(), client => serve_client(client)),
+    )
+  }
+}
+
+fn serve_client(client: net.Conn) {
+  // A step is code that runs as this user, and someone may have opened up the folder.
+  if not is_own_user(client) { return }
+
+  // A client that hangs up gives up its place in line. A request that has begun runs to its end.
+  Net.cancel_on_close(client, true)
+
+  var lines = streams.LineReader.new(system.no_limit)
+  {
+    while client.next_line(edit lines) { client.add("{json.encode(answer(lines.line()))}\n") }
+  } catch _ {}  // The client has gone or the daemon is stopping, so there's nobody to tell.
+}
+
+fn is_own_user(client: net.Conn) -> Bool {
+  Sockets.peer_credentials(client) is :known(peer) and peer.user == Process.user()
+}
+
+fn answer(line: [u8]) -> Reply {
+  // It's strict because a misspelled "reads" would otherwise make a wrong replay.
+  request = json.decode_strict<Request>(line) catch e { return protocol.refusal("{e}") }
+  mailbox.call(Inbox, request)
+}
