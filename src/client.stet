@@ -4,7 +4,7 @@ import json
 import net
 import streams
 import system
-import ./protocol { Reply, Request }
+import ./protocol { Reply, Report, Request }
 
 // Returns the exit code.
 pub fn send(folder: Path, request: Request) -> u8 {
@@ -19,7 +19,21 @@ pub fn send(folder: Path, request: Request) -> u8 {
 
   io.write_stdout(reply.output) catch e { return io.report(2, "session: output was lost: {e}") }
   if not reply.message.is_empty() { io.print_error(reply.message) }
-  if reply.outcome is :done { 0 } else { 1 }
+  if reply.rebuilt is some(report) { io.print_error(describe(report)) }
+  exit_code(reply)
+}
+
+fn exit_code(reply: Reply) -> u8 {
+  if reply.outcome is not :done { return 1 }
+  if reply.rebuilt is some(report) and not report.lost.is_empty() { 3 } else { 0 }
+}
+
+fn describe(report: Report) -> Text {
+  numbers = report.replayed.map(number => "{number}").join(" ")
+  var text =
+    "steps replayed into a fresh helper: {if numbers.is_empty() { "none" } else { numbers }}"
+  for loss in report.lost { text.add("\n{loss.table} is lost, because {loss.reason}") }
+  text
 }
 
 fn exchange(daemon: net.Conn, request: Request) -> Reply? {

@@ -9,6 +9,7 @@ import system
 import tasks
 import unix
 import server/mailbox
+import ./history { History }
 import ./protocol { Reply, Request }
 import ./session { Session }
 
@@ -17,13 +18,22 @@ shared port Inbox = mailbox.Mailbox<Request, Reply>
 // Serves the session that's kept in `folder`, until the task is canceled.
 pub fn serve(folder: Path, helper_command: Command) {
   io.make_private_folders(folder)
+
+  // This takes the lock, so it has to come before the socket is replaced.
+  var session = Session.new(helper_command, History.open(folder))
   listener = net.listen_at(protocol.socket_in(folder))
-  var session = Session.start(helper_command)
   with Inbox = mailbox.new() {
     tasks.cancel_when(
-      () => mailbox.serve(Inbox, request => session.handle(request)),
+      () => answer_requests(edit session),
       () => tasks.workers(() => listener.next_client(), client => serve_client(client)),
     )
+  }
+}
+
+fn answer_requests(edit session: Session) {
+  _ = session.rebuild()
+  while mailbox.receive(Inbox) is some((ticket, request)) {
+    Inbox.reply(ticket, session.handle(request))
   }
 }
 

@@ -9,6 +9,12 @@ import ./steps { Step }
 
 pub data CannotStart { reason: Text }
 
+pub CannotStart is Shown {
+  fn text(self) -> LogLine {
+    "the helper can't be started: {system.unquoted_line(@reason)}"
+  }
+}
+
 pub type Outcome =
   | done(output: Text)
   // `is_unchanged` is the helper's word that the failure left every table as it was.
@@ -83,6 +89,8 @@ pub fn Helper.run(edit self, step: Step) -> Outcome {
     :failed(answer.output, answer.error, answer.unchanged)
   }
 }
+
+pub fn Helper.is_alive(self) -> Bool { not Exec.has_ended(@child) }
 
 // Waits until its processes are gone, so that a fresh helper has their memory to load into.
 pub fn Helper.kill(self) { _ = exec.stop(@child, :kill, 0s) }

@@ -3,10 +3,9 @@ import cli
 import exec
 import io
 import sockets
-import system
+import tasks
 import ./client
 import ./daemon
-import ./helper
 import ./steps { Step }
 
 // Keeps a data-cleaning helper loaded between commands, and rebuilds its tables after a crash.
@@ -50,11 +49,7 @@ fn main() -> u8 {
 fn serve(folder: Path, helper_command: Command) -> u8 {
   (exit_code, received) = sockets.until_signal([:int, :term, :hup], 10s, () => {
     daemon.serve(folder, helper_command) catch e {
-      return match e {
-        helper.CannotStart(failure) =>
-          io.report(1, "session: can't start the helper: {system.unquoted_line(failure.reason)}")
-        else => io.report(1, "session: {e}")
-      }
+      if not tasks.is_canceled() { return io.report(1, "session: {e}") }
     }
 
     0

@@ -1,6 +1,6 @@
 // These run the real daemon and clients on a simulated machine. The scripts in test/ use real ones.
 import tasks
-import server/scenarios { CommandResult, run_command, start_command, wait }
+import server/scenarios { CommandResult, run_command, power_loss, start_command, wait }
 import ./toy { Bench, Toy, contents, run_all, session, start_daemon }
 
 with Toy = Bench {}
@@ -28,7 +28,8 @@ test "tables stay loaded between commands" with scenarios {
 test "a step's failure is passed on" with scenarios {
   with_daemon(() => {
     Toy.set("typo", :clean_failure)
-    expect session("run typo -w a") == CommandResult { exit_code: 1, stderr: "oops\n" }
+    expect session("run typo -w a")
+      == CommandResult { exit_code: 1, stderr: "the step failed: oops\n" }
   })
 }
 
@@ -70,5 +71,109 @@ test "the daemon stops if its helper can't start" with scenarios {
     Toy.set("|", :crash)
     result = run_command("s serve --helper toy")
     expect result.exit_code == 1 and result.stderr.contains("exited with code 9")
+  })
+}
+
+fn crash_helper() -> CommandResult {
+  Toy.set("boom", :crash)
+  session("run boom")
+}
+
+test "a crash replays just the steps that are needed, in order" with scenarios {
+  with_daemon(() => {
+    run_all(["old -w a", "load -w a", "clean -r a -w b", "save -r b --export", "again -w a"])
+    _ = Toy.take_runs()
+    Toy.set("boom", :crash)
+    expect session("run boom -r b -w b") == CommandResult {
+      exit_code: 1,
+      stderr: "the helper exited with code 9, and the step won't be replayed\n"
+        + "steps replayed into a fresh helper: 2 3 5\n",
+    }
+
+    expect Toy.take_runs() == "boom | load clean again"
+    expect contents("a") == "again()" and contents("b") == "clean(load())"
+  })
+}
+
+test "the tables come back after the daemon stops, however it stops" with scenarios {
+  in_scene(() => {
+    daemon = start_daemon()
+    run_all(["load -w a", "clean -r a -w a", "save -r a --export"])
+    match each(0..3) {
+      0 => daemon.signal(:term)
+      1 => daemon.signal(:kill)
+      else => power_loss()
+    }
+
+    wait(1s)
+    _ = Toy.take_runs()
+    _ = start_daemon()
+    expect Toy.take_runs() == "| load clean"
+    expect contents("a") == "clean(load())"
+  })
+}
+
+test "a failure forces a rebuild only if it may have spoiled a table" with scenarios {
+  with_daemon(() => {
+    run_all(["load -w a"])
+    Toy.set("typo", :clean_failure)
+    Toy.set("mess", :messy_failure)
+    for step in ["typo -r a -w a", "mess -r a -w b", "mess -r a -w a"] {
+      expect session("run {step}").exit_code == 1
+    }
+
+    expect Toy.take_runs() == "load typo mess mess | load"
+    expect contents("a") == "load()"
+    expect session("run show -r b").stderr == "there's no table named b\n"
+  })
+}
+
+test "a step that crashes in a replay isn't run again, even after a restart" with scenarios {
+  with_daemon(() => {
+    run_all(["one -w a", "two -w b", "three -r b -w c", "four -w d"])
+    Toy.set("two", :crash)
+    _ = Toy.take_runs()
+    expect crash_helper().stderr.contains("c is lost, because step 2 crashed the helper")
+    expect Toy.take_runs() == "boom | one two | one four"
+
+    power_loss()
+    _ = start_daemon()
+    expect Toy.take_runs() == "| one four"
+    expect session("run show -r c").stderr.starts_with("c is lost")
+  })
+}
+
+test "a step that fails in a replay loses only what depends on it" with scenarios {
+  with_daemon(() => {
+    run_all(["one -w a", "two -r a -w b", "three -r a -w a", "four -r a -w c", "five -r b -w d"])
+    Toy.set("three", :messy_failure)
+    _ = Toy.take_runs()
+    expect crash_helper().stderr.contains("a is lost, because step 3 failed when it was replayed")
+    expect Toy.take_runs() == "boom | one two three five"
+    expect contents("d") == "five(two(one()))" and session("run show -r a").exit_code == 1
+
+    run_all(["fresh -w a"])
+    expect contents("a") == "fresh()"
+  })
+}
+
+test "a shutdown during a replay isn't blamed on the step" with scenarios {
+  with_daemon(() => {
+    run_all(["load -w a"])
+    power_loss()
+    Toy.set("load", :takes(1m))
+    daemon = start_daemon()
+    daemon.signal(:term)
+    expect daemon.wait_for_exit(5s) == 143
+    _ = start_daemon()
+    expect contents("a") == "load()"
+  })
+}
+
+test "a second daemon leaves the first alone" with scenarios {
+  with_daemon(() => {
+    expect run_command("s serve --helper toy").exit_code == 1
+    run_all(["load -w a"])
+    expect Toy.take_runs() == "load"
   })
 }

@@ -11,11 +11,24 @@ pub type Outcome =
   | refused  // Nothing was run or changed.
   | failed
   | crashed
+  | unrecorded  // The step ran, but the history couldn't be written.
 
 pub data Reply {
   outcome: Outcome,
   message: Text = "",  // what happened, for a person
   output: Text = "",   // what the step printed
+  step: Int? = none,   // the number that the step was recorded under
+  rebuilt: Report? = none,
+}
+
+// How a rebuild went.
+pub data Report { replayed: List<Int>, lost: List<Loss> }
+pub data Loss { table: Text, reason: Text }
+
+pub data Table {
+  name: Text,
+  step: Int,  // the last one that wrote it
+  lost_because: Text? = none,
 }
 
 pub Reply is Json

@@ -1,5 +1,6 @@
 // A step is a piece of code for the helper, and what its author declares about it. The daemon never
 // looks at the code, so it works from the declarations alone.
+import bytes { Bytes }
 import json { Json }
 
 pub type Folder = Text where it.starts_with("/"), "must be an absolute path"
@@ -15,3 +16,4 @@ pub data Step {
 } where not is_export or writes.is_empty(), "an export can't write a table, as it's never replayed"
 
 pub Step is Json { is_export as "export" }
+pub Step is Bytes

@@ -1,0 +1,63 @@
+// The steps that have succeeded. They're kept on disk as a log of changes.
+import bytes { Bytes }
+import server/wal
+import ./steps { Step }
+
+pub data Entry {
+  number: Int,  // Users name a step by this. It counts from 1, and is never reused.
+  step: Step,
+  has_crashed: Bool = false,  // It crashed the helper when it was replayed.
+}
+
+type Change = added(Step) | crashed(at: Size)
+
+Change is Bytes { is_saved = true }
+
+type Ledger { entries: List<Entry> = [], last_number: Int = 0 }
+
+// Returns false if the change makes no sense here, as only one from a damaged log could.
+fn Ledger.apply(edit self, change: Change) -> Bool {
+  match change {
+    :added(step) => {
+      @last_number += 1
+      @entries.push(Entry { number: @last_number, step })
+    }
+    :crashed(at) => {
+      edit entry = @entries.get(at) else return false
+      entry.has_crashed = true
+    }
+  }
+
+  true
+}
+
+pub type History { log: wal.BlockingLog, ledger: Ledger }
+
+// The log stays locked until the program ends, so a second daemon fails here.
+pub fn History.open(folder: Path) -> History {
+  var ledger = Ledger {}
+  log = wal.open_blocking(folder, "history", record => {
+    bytes.try_decode<Change>(record) is some(change) and ledger.apply(change)
+  })
+
+  History { log, ledger }
+}
+
+pub fn History.entries(self) -> [Entry] { @ledger.entries }
+
+// Returns the step's number, once it's on the disk.
+pub fn History.add(edit self, step: Step) -> Int {
+  @commit(:added(step))
+  @ledger.last_number
+}
+
+// The mark holds for the rest of this run even if it can't be saved, and then this fails.
+pub fn History.mark_crashed(edit self, at: Size) {
+  @ledger.entries[at].has_crashed = true
+  @commit(:crashed(at))
+}
+
+fn History.commit(edit self, change: Change) {
+  @log.append(bytes.encode(change))
+  if not @ledger.apply(change) { panic("a change was made for another history") }
+}
