@@ -5,6 +5,7 @@ limits src/main.stet
   may run $--helper *
   may connect to $1
   may listen on $1
-  may read .
+  may read anything
   may edit $1
   only src/main may use exec.any_program
+  only src/sources may use system.any_path

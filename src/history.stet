@@ -1,15 +1,17 @@
 // The steps that have succeeded. They're kept on disk as a log of changes.
 import bytes { Bytes }
 import server/wal
+import ./sources { Fingerprint }
 import ./steps { Step }
 
 pub data Entry {
   number: Int,  // Users name a step by this. It counts from 1, and is never reused.
   step: Step,
+  sources: List<Fingerprint>,
   has_crashed: Bool = false,  // It crashed the helper when it was replayed.
 }
 
-type Change = added(Step) | crashed(at: Size)
+type Change = added(step: Step, sources: List<Fingerprint>) | crashed(at: Size)
 
 Change is Bytes { is_saved = true }
 
@@ -18,9 +20,9 @@ type Ledger { entries: List<Entry> = [], last_number: Int = 0 }
 // Returns false if the change makes no sense here, as only one from a damaged log could.
 fn Ledger.apply(edit self, change: Change) -> Bool {
   match change {
-    :added(step) => {
+    :added(step, sources) => {
       @last_number += 1
-      @entries.push(Entry { number: @last_number, step })
+      @entries.push(Entry { number: @last_number, step, sources })
     }
     :crashed(at) => {
       edit entry = @entries.get(at) else return false
@@ -46,8 +48,8 @@ pub fn History.open(folder: Path) -> History {
 pub fn History.entries(self) -> [Entry] { @ledger.entries }
 
 // Returns the step's number, once it's on the disk.
-pub fn History.add(edit self, step: Step) -> Int {
-  @commit(:added(step))
+pub fn History.add(edit self, step: Step, sources: [Fingerprint]) -> Int {
+  @commit(:added(step, copy sources))
   @ledger.last_number
 }
 

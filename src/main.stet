@@ -23,9 +23,10 @@ data Serve {
 }
 
 data Declarations {
-  reads: List<Text>,   // a table that it uses
-  writes: List<Text>,  // a table that it replaces. To change part of one, read it too
-  export: Bool,        // it has effects outside the helper
+  reads: List<Text>,    // a table that it uses
+  writes: List<Text>,   // a table that it replaces. To change part of one, read it too
+  sources: List<Text>,  // a file that it loads
+  export: Bool,         // it has effects outside the helper
 } where not export or writes.is_empty(), "an export can't write a table, as it's never replayed"
 
 Options is cli.Cli { folder as "FOLDER", action as "COMMAND" }
@@ -35,6 +36,7 @@ Serve is cli.Cli { helper as "--helper PROGRAM" }
 Declarations is cli.Cli {
   reads as "-r --read TABLE"
   writes as "-w --write TABLE"
+  sources as "-s --source FILE"
 }
 
 fn main() -> u8 {
@@ -61,6 +63,6 @@ fn serve(folder: Path, helper_command: Command) -> u8 {
 
 fn run(folder: Path, code: Str, declared: Declarations) -> u8 {
   here = io.real_path(".") catch e { return io.report(2, "session: {e}") }
-  Declarations { reads, writes, export } = declared
-  client.send(folder, :run(Step { code, folder: here, reads, writes, is_export: export }))
+  Declarations { reads, writes, sources, export } = declared
+  client.send(folder, :run(Step { code, folder: here, reads, writes, sources, is_export: export }))
 }

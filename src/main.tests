@@ -1,6 +1,8 @@
 // These run the real daemon and clients on a simulated machine. The scripts in test/ use real ones.
 import tasks
-import server/scenarios { CommandResult, run_command, power_loss, start_command, wait }
+import server/scenarios {
+  CommandResult, run_command, power_loss, remove_file, start_command, wait, write_file,
+}
 import ./toy { Bench, Toy, contents, run_all, session, start_daemon }
 
 with Toy = Bench {}
@@ -175,5 +177,67 @@ test "a second daemon leaves the first alone" with scenarios {
     expect run_command("s serve --helper toy").exit_code == 1
     run_all(["load -w a"])
     expect Toy.take_runs() == "load"
+  })
+}
+
+test "a changed source is reported with all that depends on it, and the rest is rebuilt"
+    with scenarios {
+  with_daemon(() => {
+    write_file("x.csv", "1")
+    write_file("y.csv", "2")
+    run_all(["x -s x.csv -w a", "y -s y.csv -w b", "join -r a -r b -w c"])
+    write_file("x.csv", "9")
+    write_file("y.csv", "2")  // Only the contents count.
+    _ = Toy.take_runs()
+
+    report = crash_helper().stderr.lines()
+    expect report.size == 4 and report[1] == "steps replayed into a fresh helper: 2"
+    expect report[2].starts_with("a is lost, because step 1 loaded /")
+    expect report[3].starts_with("c is lost") and report[3].ends_with("x.csv, which has changed")
+    expect session("run more -r c -w d").exit_code == 1
+    expect Toy.take_runs() == "boom | y"
+    expect contents("b") == "y(2)"
+
+    run_all(["x -s x.csv -w a", "join -r a -r b -w c"])
+    expect not crash_helper().stderr.contains("lost")
+    expect contents("c") == "join(x(9),y(2))"
+  })
+}
+
+test "a missing source is reported, unless its step isn't needed" with scenarios {
+  with_daemon(() => {
+    write_file("x.csv", "1")
+    run_all(["x -s x.csv -w a"])
+    remove_file("x.csv")
+    expect crash_helper().stderr.contains("x.csv, which can't be read")
+    expect session("run x -s x.csv -w a").stderr.starts_with("a source can't be read")
+    run_all(["other -w a"])
+    expect not crash_helper().stderr.contains("lost")
+  })
+}
+
+test "a step isn't recorded if its source changes while it runs" with scenarios {
+  with_daemon(() => {
+    write_file("x.csv", "1")
+    run_all(["first -w a"])
+    Toy.set("x", :takes(1m))
+    client = start_command("s run x -s x.csv -w a")
+    wait(1s)
+    write_file("x.csv", "2")
+    expect client.wait_for_exit(2m) == 1 and client.stderr().contains("changed while it ran")
+    expect contents("a") == "first()"
+  })
+}
+
+test "a source that changes during a replay is reported" with scenarios {
+  with_daemon(() => {
+    write_file("x.csv", "1")
+    run_all(["slow -w z", "x -s x.csv -w a", "clean -r a -w b"])
+    Toy.set(each("slow", "x"), :takes(1m))
+    power_loss()
+    _ = start_daemon()
+    write_file("x.csv", "2")
+    expect session("run show -r b").stderr.contains("x.csv, which changed during the replay")
+    expect contents("z") == "slow()"
   })
 }

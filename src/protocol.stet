@@ -11,7 +11,7 @@ pub type Outcome =
   | refused  // Nothing was run or changed.
   | failed
   | crashed
-  | unrecorded  // The step ran, but the history couldn't be written.
+  | unrecorded  // The step ran, but isn't in the history, so its tables are as they were before it.
 
 pub data Reply {
   outcome: Outcome,

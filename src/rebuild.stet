@@ -2,74 +2,98 @@
 import tasks
 import ./helper { Helper }
 import ./history { Entry, History }
-import ./plan { plan }
+import ./plan { Plan, plan }
 import ./protocol { Loss, Report }
+import ./sources { Survey }
 import ./steps { Step }
 
 // The daemon is shutting down.
 pub data Stopped {}
 
-// Why each blocked step can't be replayed, by its position in the history.
-type Obstacles = Map<Int, Text>
+data Crash { at: Size }
 
 const crash_reason = "crashed the helper when it was replayed"
 
-// Returns a helper that holds every table but those that the report calls lost.
-pub fn rebuild(command: Command, edit history: History) -> (Helper, Report) {
-  var obstacles = Obstacles()
-  for at, entry in history.entries() {
-    if entry.has_crashed { obstacles[at] = crash_reason }
+// A rebuild that's ready to run. Making one only reads the sources.
+pub type Rebuild {
+  steps: List<Step>,
+  numbers: List<Int>,
+  // Why each blocked step can't be replayed, by its position in the history.
+  obstacles: Map<Int, Text> = Map(),
+  survey: Survey,
+}
+
+pub fn Rebuild.prepare(entries: [Entry]) -> Rebuild {
+  var rebuild = Rebuild {
+    steps: entries.map(entry => entry.step),
+    numbers: entries.map(entry => entry.number),
+    survey: Survey.new(),
   }
 
+  for at, entry in entries {
+    if entry.has_crashed { rebuild.obstacles[at] = crash_reason }
+  }
+
+  // A source matters only if its step would be replayed.
+  for at in rebuild.plan().replay {
+    if rebuild.survey.objection(entries[at].sources) is some(why) { rebuild.obstacles[at] = why }
+  }
+
+  check_not_stopped()
+  rebuild
+}
+
+// The tables that are known so far to be beyond rebuilding.
+pub fn Rebuild.losses(self) -> List<Loss> {
+  @plan().lost
+    .map((table, at) => Loss { table, reason: "step {@numbers[at]} {@obstacles[at]}" })
+    .sorted_by(loss => loss.table[..])
+}
+
+// Returns a helper that holds every table but those that the report calls lost. `history` has to
+// have the entries that this was prepared from.
+pub fn Rebuild.run(take self, command: Command, edit history: History) -> (Helper, Report) {
   // Each crash blocks one more step, so this ends.
   loop {
     var helper = Helper.start(command)
-    replayed = replay(edit helper, history.entries(), edit obstacles) catch Crash(crash) {
-      obstacles[crash.at] = crash_reason
+    replayed = @replay(edit helper, history.entries()) catch Crash(crash) {
+      @obstacles[crash.at] = crash_reason
       history.mark_crashed(crash.at) catch e { Log.line("a crash couldn't be recorded: {e}") }
       continue
     }
 
-    return (helper, Report { replayed, lost: losses(history.entries(), obstacles) })
+    return (helper, Report { replayed, lost: @losses() })
   }
 }
 
-data Crash { at: Size }
-
 // Returns the numbers of the steps that it replayed.
-fn replay(edit helper: Helper, entries: [Entry], edit obstacles: Obstacles) -> List<Int> {
-  steps = steps_of(entries)
-  var replayed = List<Int>(), left = steps_after(-1, steps, obstacles)
+fn Rebuild.replay(edit self, edit helper: Helper, entries: [Entry]) -> List<Int> {
+  var replayed = List<Int>(), left = @plan().replay.reversed()
   while left.pop() is some(at) {
-    outcome = helper.run(steps[at])
-
-    // A shutdown kills the helper too, and that's no fault of the step's.
-    if tasks.is_canceled() { fail Stopped {} }
-
-    match outcome {
-      :done(_) => replayed.push(entries[at].number)
+    outcome = helper.run(@steps[at])
+    check_not_stopped()
+    obstacle: Text? = match outcome {
+      :done(_) => @survey.late_objection(entries[at].sources)
+      :failed(_, error, _) => "failed when it was replayed: {error}"
       :crashed(_) => fail Crash { at }
-      :failed(_, error, _) => {
-        // This helper can go on, since the new plan reads nothing that the step may have spoiled.
-        obstacles[at] = "failed when it was replayed: {error}"
-        left = steps_after(at, steps, obstacles)
-      }
+    }
+
+    check_not_stopped()
+    if obstacle is some(why) {
+      // This helper can go on, since the new plan reads nothing that the step may have spoiled.
+      @obstacles[at] = why
+      left = @plan().replay.filter(later => later > at).reversed()
+    } else {
+      replayed.push(@numbers[at])
     }
   }
 
   replayed
 }
 
-// Returns the planned steps that come after position `done`, with the next one last.
-fn steps_after(done: Int, steps: [Step], obstacles: Obstacles) -> List<Int> {
-  plan(steps, Set.of(obstacles.keys())).replay.filter(at => at > done).reversed()
-}
+fn Rebuild.plan(self) -> Plan { plan(@steps, Set.of(@obstacles.keys())) }
 
-fn losses(entries: [Entry], obstacles: Obstacles) -> List<Loss> {
-  lost = plan(steps_of(entries), Set.of(obstacles.keys())).lost
-  lost
-    .map((table, at) => Loss { table, reason: "step {entries[at].number} {obstacles[at]}" })
-    .sorted_by(loss => loss.table[..])
+// A shutdown kills the helper and cuts reads short, and that's no fault of any step's.
+fn check_not_stopped() {
+  if tasks.is_canceled() { fail Stopped {} }
 }
-
-fn steps_of(entries: [Entry]) -> List<Step> { entries.map(entry => entry.step) }

@@ -1,9 +1,9 @@
 // The session owns the helper and the history, and carries out one request at a time.
-import tasks
 import ./helper { CannotStart, Helper }
 import ./history { History }
 import ./protocol { Reply, Report, Request, Table, refusal }
-import ./rebuild { Stopped, rebuild }
+import ./rebuild { Rebuild }
+import ./sources { Snapshot }
 import ./steps { Step }
 
 pub type Session {
@@ -46,9 +46,13 @@ fn Session.why_unreadable(self, names: [Text]) -> Text? {
 
 // Runs a step and records it. If the helper no longer matches the history, this discards it.
 fn Session.forward(edit self, step: Step) -> Reply {
+  snapshots = sources.paths_of(step).map(path => sources.snapshot(path)) catch e {
+    return refusal("a source can't be read: {e}")
+  }
+
   edit helper = @helper else panic("the caller has started a helper")
   match helper.run(step) {
-    :done(output) => Reply { ..@record(step), output }
+    :done(output) => Reply { ..@record(step, snapshots), output }
     :failed(output, error, is_unchanged) => {
       if not is_unchanged { @disown_writes(step) }
       Reply { outcome: :failed, message: "the step failed: {error}", output }
@@ -60,8 +64,15 @@ fn Session.forward(edit self, step: Step) -> Reply {
   }
 }
 
-fn Session.record(edit self, step: Step) -> Reply {
-  number = @history.add(step) catch e {
+fn Session.record(edit self, step: Step, snapshots: [Snapshot]) -> Reply {
+  // There would be no knowing which contents a replay has to find.
+  if sources.first_disturbed(snapshots) is some(path) {
+    @disown_writes(step)
+    message = "the step wasn't recorded, because {path} changed while it ran"
+    return Reply { outcome: :unrecorded, message }
+  }
+
+  number = @history.add(step, snapshots.map(each => each.fingerprint)) catch e {
     @disown_writes(step)
     doubt = if e.had_no_effect() { "" } else { ". It may be in the history after a restart" }
     return Reply { outcome: :unrecorded, message: "the step ran, but wasn't recorded: {e}{doubt}" }
@@ -97,8 +108,7 @@ fn Session.then_rebuild(edit self, take reply: Reply) -> Reply {
 // Replaces the helper with a fresh one, and replays the history into it.
 pub fn Session.rebuild(edit self) -> Report {
   @discard_helper()
-  if tasks.is_canceled() { fail Stopped {} }
-  (helper, report) = rebuild(@command, edit @history)
+  (helper, report) = Rebuild.prepare(@history.entries()).run(@command, edit @history)
 
   @tables.clear()
   for entry in @history.entries() {

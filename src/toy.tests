@@ -62,7 +62,8 @@ fn answer(step: Step, edit tables: Map<Text, Text>) -> Text? {
     none => {}
   }
 
-  inputs = step.reads.map(table => copy tables.get(table) else "missing").join(",")
+  files = step.sources.map(name => io.read_text("./{name}") catch _ { "unreadable" })
+  inputs = (step.reads.map(table => copy tables.get(table) else "missing") + files).join(",")
   for table in step.writes { tables[table] = "{step.code}({inputs})" }
   `"ok":true,"output":` + json.quote(if step.writes.is_empty() { inputs } else { "" })
 }

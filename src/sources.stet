@@ -1,0 +1,85 @@
+// Tells whether the files that a step loads are still what they were.
+import bytes { Bytes }
+import file_details
+import sha256 { Sha256 }
+import system { FileTime }
+import tasks
+import ./steps { Step }
+
+// What a source held when a step loaded it. Only the contents count, since a tool may put a file's
+// time back, or replace the file with an equal one.
+pub data Fingerprint { path: Text, sha256: [u8; 32] }
+
+pub Fingerprint is Bytes
+
+// One look at a source. If the inode or its change time differs in a later one, the file may have
+// held something else in between, even if the contents are the same again.
+pub data Snapshot { fingerprint: Fingerprint, inode: Int, changed: FileTime }
+
+// The absolute paths of the sources that a replay of `step` would read. Links are left as they are,
+// so that one which is pointed elsewhere counts as a change.
+pub fn paths_of(step: Step) -> List<Text> {
+  if step.writes.is_empty() { return [] }  // Such a step is never replayed.
+  step.sources.map(name => if name.starts_with("/") {
+    name
+  } else {
+    "{step.folder.trim_suffix("/")}/{name}"
+  })
+}
+
+// Reads the whole file, and lets other tasks run meanwhile.
+pub fn snapshot(path: Str) -> Snapshot {
+  file = file_details.open_regular_file(system.any_path(path))
+  details = file_details.metadata_of(file)
+  var hash = Sha256.new()
+  file.read_with(chunk => {
+    hash.add(chunk)
+    if not tasks.yield_now() { fail file.error(:canceled) }
+  })
+
+  fingerprint = Fingerprint { path, sha256: hash.digest() }
+  Snapshot { fingerprint, inode: details.inode, changed: details.changed }
+}
+
+// Returns the path of a file that has been disturbed since its snapshot, or can't be read any more.
+pub fn first_disturbed(snapshots: [Snapshot]) -> Text? {
+  for before in snapshots {
+    path = before.fingerprint.path
+    after = snapshot(path) catch _ { return path }
+    if after != before { return path }
+  }
+
+  none
+}
+
+// The snapshots for one rebuild, so that a file which many steps load is read once to plan it.
+pub type Survey { snapshots: Map<Text, Snapshot> = Map() }
+
+pub fn Survey.new() -> Survey { Survey {} }
+
+// Says why a step that loaded `fingerprints` can't be replayed, or returns none if it can.
+pub fn Survey.objection(edit self, fingerprints: [Fingerprint]) -> Text? {
+  claim if result is none {
+    every wanted in fingerprints { @snapshots.get(wanted.path)?.fingerprint == wanted }
+  }
+
+  for wanted in fingerprints {
+    if not @snapshots.has(wanted.path) {
+      @snapshots[wanted.path] = snapshot(wanted.path) catch e {
+        return "loaded {wanted.path}, which can't be read: {e.reason}"
+      }
+    }
+
+    if @snapshots[wanted.path].fingerprint != wanted {
+      return "loaded {wanted.path}, which has changed"
+    }
+  }
+
+  none
+}
+
+// Call this after replaying a step that had no objection, since a load can take minutes.
+pub fn Survey.late_objection(self, fingerprints: [Fingerprint]) -> Text? {
+  path = try first_disturbed(fingerprints.map(each => @snapshots[each.path]))
+  "loaded {path}, which changed during the replay"
+}
