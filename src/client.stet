@@ -32,7 +32,7 @@ fn describe(report: Report) -> Text {
   numbers = report.replayed.map(number => "{number}").join(" ")
   var text =
     "steps replayed into a fresh helper: {if numbers.is_empty() { "none" } else { numbers }}"
-  for loss in report.lost { text.add("\n{loss.table} is lost, because {loss.reason}") }
+  for loss in report.lost { text.add("\n{loss.describe()}") }
   text
 }
 

@@ -11,7 +11,7 @@ pub data Entry {
   has_crashed: Bool = false,  // It crashed the helper when it was replayed.
 }
 
-type Change = added(step: Step, sources: List<Fingerprint>) | crashed(at: Size)
+type Change = added(step: Step, sources: List<Fingerprint>) | crashed(at: Size) | undid(at: Size)
 
 Change is Bytes { is_saved = true }
 
@@ -27,6 +27,10 @@ fn Ledger.apply(edit self, change: Change) -> Bool {
     :crashed(at) => {
       edit entry = @entries.get(at) else return false
       entry.has_crashed = true
+    }
+    :undid(at) => {
+      if at >= @entries.size { return false }
+      _ = @entries.remove(at)
     }
   }
 
@@ -51,6 +55,18 @@ pub fn History.entries(self) -> [Entry] { @ledger.entries }
 pub fn History.add(edit self, step: Step, sources: [Fingerprint]) -> Int {
   @commit(:added(step, copy sources))
   @ledger.last_number
+}
+
+// The position of the step that an undo takes back. No later step writes a table, so none of them
+// is ever replayed, and it doesn't matter what they read.
+pub fn History.undoable(self) -> Size? {
+  @ledger.entries.find_last_where(entry => not entry.step.writes.is_empty())
+}
+
+pub fn History.undo(edit self, at: Size) {
+  require @undoable() == at
+
+  @commit(:undid(at))
 }
 
 // The mark holds for the rest of this run even if it can't be saved, and then this fails.

@@ -6,6 +6,7 @@ import sockets
 import tasks
 import ./client
 import ./daemon
+import ./protocol
 import ./steps { Step }
 
 // Keeps a data-cleaning helper loaded between commands, and rebuilds its tables after a crash.
@@ -17,6 +18,7 @@ data Options {
 type Action =
   | serve(arguments: List<Text>, Serve)  // be the daemon. Any arguments are for the helper
   | run(code: Text, Declarations)        // run a step
+  | undo(UndoOptions)                    // take back the latest step that wrote a table
 
 data Serve {
   helper: cli.Setting,  // the program that holds the tables
@@ -28,6 +30,10 @@ data Declarations {
   sources: List<Text>,  // a file that it loads
   export: Bool,         // it has effects outside the helper
 } where not export or writes.is_empty(), "an export can't write a table, as it's never replayed"
+
+data UndoOptions {
+  force: Bool,  // even if that loses tables which can't be rebuilt
+}
 
 Options is cli.Cli { folder as "FOLDER", action as "COMMAND" }
 
@@ -45,6 +51,7 @@ fn main() -> u8 {
   match options.action {
     :serve(arguments, given) => serve(folder, exec.any_program(given.helper.setting(), arguments))
     :run(code, declared) => run(folder, code, declared)
+    :undo(given) => client.send(folder, :undo(protocol.Undo { force: given.force }))
   }
 }
 

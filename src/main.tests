@@ -241,3 +241,39 @@ test "a source that changes during a replay is reported" with scenarios {
     expect contents("z") == "slow()"
   })
 }
+
+test "an undo brings back what the step overwrote, and passes over exports" with scenarios {
+  with_daemon(() => {
+    run_all(["old -w a", "new -w a -w b", "save -r a --export"])
+    _ = Toy.take_runs()
+    expect session("undo")
+      == CommandResult { stderr: "step 2 is undone\nsteps replayed into a fresh helper: 1\n" }
+    expect Toy.take_runs() == "| old"
+    expect contents("a") == "old()"
+    expect session("run show -r b").stderr == "there's no table named b\n"
+
+    power_loss()
+    _ = start_daemon()
+    expect contents("a") == "old()"
+    expect session("undo").exit_code == 0
+    expect session("undo") == CommandResult { exit_code: 1, stderr: "there's no step to undo\n" }
+  })
+}
+
+test "an undo that would lose a table has to be forced" with scenarios {
+  with_daemon(() => {
+    write_file("x.csv", "1")
+    run_all(["x -s x.csv -w a", "one -w b", "two -w b", "three -w b"])
+    write_file("x.csv", "2")
+    refused = session("undo")
+    expect refused.exit_code == 1 and refused.stderr.contains("a can't be rebuilt, because step 1")
+    expect contents("a") == "x(1)" and contents("b") == "three()"
+
+    forced = session("undo --force")
+    expect forced.exit_code == 3 and forced.stderr.contains("a is lost")
+    expect contents("b") == "two()"
+
+    // There's nothing more to lose.
+    expect session("undo").exit_code == 3 and contents("b") == "one()"
+  })
+}

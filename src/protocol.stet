@@ -2,7 +2,9 @@
 import json { Json }
 import ./steps { Step }
 
-pub type Request = run(Step)
+pub type Request = run(Step) | undo(Undo)
+
+pub data Undo { force: Bool = false }
 
 pub Request is Json { tag = :member("command") }
 
@@ -11,19 +13,21 @@ pub type Outcome =
   | refused  // Nothing was run or changed.
   | failed
   | crashed
-  | unrecorded  // The step ran, but isn't in the history, so its tables are as they were before it.
+  | unrecorded  // It didn't get into the history, so the tables are as they were before it.
 
 pub data Reply {
   outcome: Outcome,
   message: Text = "",  // what happened, for a person
   output: Text = "",   // what the step printed
-  step: Int? = none,   // the number that the step was recorded under
+  step: Int? = none,   // the number that the step was recorded under, or that was undone
   rebuilt: Report? = none,
 }
 
 // How a rebuild went.
 pub data Report { replayed: List<Int>, lost: List<Loss> }
 pub data Loss { table: Text, reason: Text }
+
+pub fn Loss.describe(self) -> Text { "{@table} is lost, because {@reason}" }
 
 pub data Table {
   name: Text,

@@ -51,7 +51,7 @@ pub fn Rebuild.losses(self) -> List<Loss> {
 }
 
 // Returns a helper that holds every table but those that the report calls lost. `history` has to
-// have the entries that this was prepared from.
+// begin with the entries that this was prepared from.
 pub fn Rebuild.run(take self, command: Command, edit history: History) -> (Helper, Report) {
   // Each crash blocks one more step, so this ends.
   loop {

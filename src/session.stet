@@ -1,4 +1,6 @@
 // The session owns the helper and the history, and carries out one request at a time.
+import error
+import system
 import ./helper { CannotStart, Helper }
 import ./history { History }
 import ./protocol { Reply, Report, Request, Table, refusal }
@@ -21,6 +23,7 @@ pub fn Session.new(take command: Command, take history: History) -> Session {
 pub fn Session.handle(edit self, request: Request) -> Reply {
   match request {
     :run(step) => @run(step)
+    :undo(undo) => @undo(undo.force)
   }
 }
 
@@ -32,7 +35,7 @@ fn Session.run(edit self, step: Step) -> Reply {
 
   var reply = if @why_unreadable(step.reads) is some(why) { refusal(why) } else { @forward(step) }
   reply.rebuilt = earlier_rebuild
-  if @helper is none { @then_rebuild(reply) } else { reply }
+  if @helper is none { @then_rebuild(reply, @prepare()) } else { reply }
 }
 
 fn Session.why_unreadable(self, names: [Text]) -> Text? {
@@ -74,12 +77,36 @@ fn Session.record(edit self, step: Step, snapshots: [Snapshot]) -> Reply {
 
   number = @history.add(step, snapshots.map(each => each.fingerprint)) catch e {
     @disown_writes(step)
-    doubt = if e.had_no_effect() { "" } else { ". It may be in the history after a restart" }
-    return Reply { outcome: :unrecorded, message: "the step ran, but wasn't recorded: {e}{doubt}" }
+    return unrecorded("the step ran, but wasn't recorded", e)
   }
 
   for name in step.writes { @tables[name] = Table { name, step: number } }
   Reply { outcome: :done, step: number }
+}
+
+fn unrecorded(what: Str, e: error.Error) -> Reply {
+  doubt = if e.had_no_effect() { "" } else { ". It may be recorded after a restart" }
+  Reply { outcome: :unrecorded, message: "{what}: {e}{doubt}" }
+}
+
+fn Session.undo(edit self, is_forced: Bool) -> Reply {
+  at = @history.undoable() else return refusal("there's no step to undo")
+  number = @history.entries()[at].number
+
+  // The helper may hold the only copy of a table, so look before it's killed.
+  rebuild = Rebuild.prepare(@history.entries()[..at])
+  doomed = rebuild.losses().filter(loss => @is_ready(loss.table))
+  if not doomed.is_empty() and not is_forced {
+    var message = "undoing step {number} would lose tables. To do it anyway, force it"
+    for loss in doomed {
+      message.add("\n{loss.table} can't be rebuilt, because {loss.reason}")
+    }
+
+    return refusal(message)
+  }
+
+  @history.undo(at) catch e { return unrecorded("the undo wasn't recorded", e) }
+  @then_rebuild(Reply { outcome: :done, message: "step {number} is undone", step: number }, rebuild)
 }
 
 // A step that isn't recorded may have written its tables all the same. That's harmless if they're
@@ -97,8 +124,8 @@ fn Session.discard_helper(edit self) {
 }
 
 // Rebuilds, and adds how that went to `reply`.
-fn Session.then_rebuild(edit self, take reply: Reply) -> Reply {
-  report = @rebuild() catch CannotStart(e) {
+fn Session.then_rebuild(edit self, take reply: Reply, take rebuild: Rebuild) -> Reply {
+  report = @replace_helper(rebuild) catch CannotStart(e) {
     return Reply { ..reply, message: "{reply.message}\n{e}" }
   }
 
@@ -106,9 +133,13 @@ fn Session.then_rebuild(edit self, take reply: Reply) -> Reply {
 }
 
 // Replaces the helper with a fresh one, and replays the history into it.
-pub fn Session.rebuild(edit self) -> Report {
+pub fn Session.rebuild(edit self) -> Report { @replace_helper(@prepare()) }
+
+fn Session.prepare(self) -> Rebuild { Rebuild.prepare(@history.entries()) }
+
+fn Session.replace_helper(edit self, take rebuild: Rebuild) -> Report {
   @discard_helper()
-  (helper, report) = Rebuild.prepare(@history.entries()).run(@command, edit @history)
+  (helper, report) = rebuild.run(@command, edit @history)
 
   @tables.clear()
   for entry in @history.entries() {
@@ -117,7 +148,7 @@ pub fn Session.rebuild(edit self) -> Report {
 
   for loss in report.lost {
     @tables[loss.table].lost_because = loss.reason
-    Log.line("{loss.table} is lost: {loss.reason}")
+    Log.line(system.unquoted_line(loss.describe()))
   }
 
   Log.line(
