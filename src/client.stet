@@ -30,8 +30,7 @@ fn exit_code(reply: Reply) -> u8 {
 
 fn describe(report: Report) -> Text {
   numbers = report.replayed.map(number => "{number}").join(" ")
-  var text =
-    "steps replayed into a fresh helper: {if numbers.is_empty() { "none" } else { numbers }}"
+  var text = "steps replayed: {if numbers.is_empty() { "none" } else { numbers }}"
   for loss in report.lost { text.add("\n{loss.describe()}") }
   text
 }

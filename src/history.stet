@@ -11,7 +11,11 @@ pub data Entry {
   has_crashed: Bool = false,  // It crashed the helper when it was replayed.
 }
 
-type Change = added(step: Step, sources: List<Fingerprint>) | crashed(at: Size) | undid(at: Size)
+type Change =
+  | added(step: Step, sources: List<Fingerprint>)
+  | crashed(at: Size)
+  | undid(at: Size)
+  | crashes_cleared
 
 Change is Bytes { is_saved = true }
 
@@ -32,6 +36,7 @@ fn Ledger.apply(edit self, change: Change) -> Bool {
       if at >= @entries.size { return false }
       _ = @entries.remove(at)
     }
+    :crashes_cleared => for edit entry in @entries { entry.has_crashed = false }
   }
 
   true
@@ -74,6 +79,8 @@ pub fn History.mark_crashed(edit self, at: Size) {
   @ledger.entries[at].has_crashed = true
   @commit(:crashed(at))
 }
+
+pub fn History.clear_crashes(edit self) { @commit(:crashes_cleared) }
 
 fn History.commit(edit self, change: Change) {
   @log.append(bytes.encode(change))

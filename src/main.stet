@@ -17,8 +17,9 @@ data Options {
 
 type Action =
   | serve(arguments: List<Text>, Serve)  // be the daemon. Any arguments are for the helper
-  | run(code: Text, Declarations)        // run a step
-  | undo(UndoOptions)                    // take back the latest step that wrote a table
+  | run(code: Text, Declarations)  // run a step
+  | undo(UndoOptions)  // take back the latest step that wrote a table
+  | rebuild(RebuildOptions)  // replay into a fresh helper, as after putting a source back
 
 data Serve {
   helper: cli.Setting,  // the program that holds the tables
@@ -33,6 +34,11 @@ data Declarations {
 
 data UndoOptions {
   force: Bool,  // even if that loses tables which can't be rebuilt
+}
+
+data RebuildOptions {
+  force: Bool,  // even if that loses tables which can't be rebuilt
+  retry: Bool,  // give recorded steps that crashed in a replay another try
 }
 
 Options is cli.Cli { folder as "FOLDER", action as "COMMAND" }
@@ -52,6 +58,8 @@ fn main() -> u8 {
     :serve(arguments, given) => serve(folder, exec.any_program(given.helper.setting(), arguments))
     :run(code, declared) => run(folder, code, declared)
     :undo(given) => client.send(folder, :undo(protocol.Undo { force: given.force }))
+    :rebuild(RebuildOptions { force, retry }) =>
+      client.send(folder, :rebuild(protocol.Restore { force, retry }))
   }
 }
 

@@ -89,7 +89,7 @@ test "a crash replays just the steps that are needed, in order" with scenarios {
     expect session("run boom -r b -w b") == CommandResult {
       exit_code: 1,
       stderr: "the helper exited with code 9, and the step won't be replayed\n"
-        + "steps replayed into a fresh helper: 2 3 5\n",
+        + "steps replayed: 2 3 5\n",
     }
 
     expect Toy.take_runs() == "boom | load clean again"
@@ -191,7 +191,7 @@ test "a changed source is reported with all that depends on it, and the rest is 
     _ = Toy.take_runs()
 
     report = crash_helper().stderr.lines()
-    expect report.size == 4 and report[1] == "steps replayed into a fresh helper: 2"
+    expect report.size == 4 and report[1] == "steps replayed: 2"
     expect report[2].starts_with("a is lost, because step 1 loaded /")
     expect report[3].starts_with("c is lost") and report[3].ends_with("x.csv, which has changed")
     expect session("run more -r c -w d").exit_code == 1
@@ -246,8 +246,7 @@ test "an undo brings back what the step overwrote, and passes over exports" with
   with_daemon(() => {
     run_all(["old -w a", "new -w a -w b", "save -r a --export"])
     _ = Toy.take_runs()
-    expect session("undo")
-      == CommandResult { stderr: "step 2 is undone\nsteps replayed into a fresh helper: 1\n" }
+    expect session("undo") == CommandResult { stderr: "step 2 is undone\nsteps replayed: 1\n" }
     expect Toy.take_runs() == "| old"
     expect contents("a") == "old()"
     expect session("run show -r b").stderr == "there's no table named b\n"
@@ -275,5 +274,47 @@ test "an undo that would lose a table has to be forced" with scenarios {
 
     // There's nothing more to lose.
     expect session("undo").exit_code == 3 and contents("b") == "one()"
+  })
+}
+
+test "a rebuild brings tables back once their source is put back" with scenarios {
+  with_daemon(() => {
+    write_file("x.csv", "1")
+    run_all(["x -s x.csv -w a"])
+    write_file("x.csv", "2")
+    expect session("rebuild").exit_code == 1 and contents("a") == "x(1)"
+    expect session("rebuild --force").exit_code == 3
+
+    write_file("x.csv", "1")
+    expect session("rebuild") == CommandResult { stderr: "steps replayed: 1\n" }
+    expect contents("a") == "x(1)"
+  })
+}
+
+test "a step that crashed in a replay is tried again only on request" with scenarios {
+  with_daemon(() => {
+    run_all(["load -w a"])
+    Toy.set("load", :crash)
+    _ = crash_helper()
+    Toy.set("load", :takes(1s))
+    expect session("rebuild").exit_code == 3
+    expect session("rebuild --retry").exit_code == 0
+
+    power_loss()
+    _ = start_daemon()
+    expect contents("a") == "load()"
+  })
+}
+
+test "if a fresh helper can't start, the next step tries again" with scenarios {
+  with_daemon(() => {
+    run_all(["load -w a", "clean -r a -w a"])
+    Toy.set("|", :crash)
+    undone = session("undo")
+    expect undone.exit_code == 3 and undone.stderr.contains("the helper can't be started")
+    expect session("run show -r a").exit_code == 1
+
+    Toy.set("|", :takes(0s))
+    expect contents("a") == "load()"
   })
 }

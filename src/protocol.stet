@@ -2,9 +2,11 @@
 import json { Json }
 import ./steps { Step }
 
-pub type Request = run(Step) | undo(Undo)
+pub type Request = run(Step) | undo(Undo) | rebuild(Restore)
 
+// Without `force`, these are refused if they would lose a table that the helper holds.
 pub data Undo { force: Bool = false }
+pub data Restore { force: Bool = false, retry: Bool = false }
 
 pub Request is Json { tag = :member("command") }
 

@@ -23,7 +23,7 @@ pub type Rebuild {
   survey: Survey,
 }
 
-pub fn Rebuild.prepare(entries: [Entry]) -> Rebuild {
+pub fn Rebuild.prepare(entries: [Entry], retries_crashes: Bool = false) -> Rebuild {
   var rebuild = Rebuild {
     steps: entries.map(entry => entry.step),
     numbers: entries.map(entry => entry.number),
@@ -31,7 +31,7 @@ pub fn Rebuild.prepare(entries: [Entry]) -> Rebuild {
   }
 
   for at, entry in entries {
-    if entry.has_crashed { rebuild.obstacles[at] = crash_reason }
+    if entry.has_crashed and not retries_crashes { rebuild.obstacles[at] = crash_reason }
   }
 
   // A source matters only if its step would be replayed.

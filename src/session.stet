@@ -3,10 +3,12 @@ import error
 import system
 import ./helper { CannotStart, Helper }
 import ./history { History }
-import ./protocol { Reply, Report, Request, Table, refusal }
+import ./protocol { Loss, Reply, Report, Request, Table, refusal }
 import ./rebuild { Rebuild }
 import ./sources { Snapshot }
 import ./steps { Step }
+
+const no_helper = "there's no helper"
 
 pub type Session {
   command: Command,
@@ -24,6 +26,7 @@ pub fn Session.handle(edit self, request: Request) -> Reply {
   match request {
     :run(step) => @run(step)
     :undo(undo) => @undo(undo.force)
+    :rebuild(restore) => @restore(restore)
   }
 }
 
@@ -92,21 +95,35 @@ fn unrecorded(what: Str, e: error.Error) -> Reply {
 fn Session.undo(edit self, is_forced: Bool) -> Reply {
   at = @history.undoable() else return refusal("there's no step to undo")
   number = @history.entries()[at].number
-
-  // The helper may hold the only copy of a table, so look before it's killed.
   rebuild = Rebuild.prepare(@history.entries()[..at])
-  doomed = rebuild.losses().filter(loss => @is_ready(loss.table))
-  if not doomed.is_empty() and not is_forced {
-    var message = "undoing step {number} would lose tables. To do it anyway, force it"
-    for loss in doomed {
-      message.add("\n{loss.table} can't be rebuilt, because {loss.reason}")
-    }
-
-    return refusal(message)
-  }
+  if not is_forced and @warning_against(rebuild) is some(warning) { return refusal(warning) }
 
   @history.undo(at) catch e { return unrecorded("the undo wasn't recorded", e) }
   @then_rebuild(Reply { outcome: :done, message: "step {number} is undone", step: number }, rebuild)
+}
+
+fn Session.restore(edit self, asked: protocol.Restore) -> Reply {
+  rebuild = Rebuild.prepare(@history.entries(), retries_crashes: asked.retry)
+  if not asked.force and @warning_against(rebuild) is some(warning) { return refusal(warning) }
+
+  if asked.retry {
+    @history.clear_crashes() catch e { return unrecorded("the retry wasn't recorded", e) }
+  }
+
+  @then_rebuild(Reply { outcome: :done }, rebuild)
+}
+
+// The helper may hold the only copy of a table, so look before killing one that's alive.
+fn Session.warning_against(self, rebuild: Rebuild) -> Text? {
+  doomed = rebuild.losses().filter(loss => @is_ready(loss.table))
+  if doomed.is_empty() { return none }
+
+  var warning = "that would lose tables, so it has to be forced"
+  for loss in doomed {
+    warning.add("\n{loss.table} can't be rebuilt, because {loss.reason}")
+  }
+
+  warning
 }
 
 // A step that isn't recorded may have written its tables all the same. That's harmless if they're
@@ -126,7 +143,12 @@ fn Session.discard_helper(edit self) {
 // Rebuilds, and adds how that went to `reply`.
 fn Session.then_rebuild(edit self, take reply: Reply, take rebuild: Rebuild) -> Reply {
   report = @replace_helper(rebuild) catch CannotStart(e) {
-    return Reply { ..reply, message: "{reply.message}\n{e}" }
+    lost = @tables.map((table, _) => Loss { table, reason: no_helper })
+    return Reply {
+      ..reply,
+      message: "{reply.message}\n{e}".trim(),
+      rebuilt: Report { replayed: [], lost },
+    }
   }
 
   Reply { ..reply, rebuilt: report }
@@ -139,21 +161,21 @@ fn Session.prepare(self) -> Rebuild { Rebuild.prepare(@history.entries()) }
 
 fn Session.replace_helper(edit self, take rebuild: Rebuild) -> Report {
   @discard_helper()
-  (helper, report) = rebuild.run(@command, edit @history)
-
   @tables.clear()
   for entry in @history.entries() {
-    for name in entry.step.writes { @tables[name] = Table { name, step: entry.number } }
+    for name in entry.step.writes {
+      @tables[name] = Table { name, step: entry.number, lost_because: no_helper }
+    }
   }
 
+  (helper, report) = rebuild.run(@command, edit @history)
+  @helper = helper
+  for _, edit table in @tables { table.lost_because = none }
   for loss in report.lost {
     @tables[loss.table].lost_because = loss.reason
     Log.line(system.unquoted_line(loss.describe()))
   }
 
-  Log.line(
-    "a fresh helper is ready, after replaying {report.replayed.size.with_noun("step", "steps")}"
-  )
-  @helper = helper
+  Log.line("a fresh helper is ready. Steps replayed: {report.replayed.size}")
   report
 }
