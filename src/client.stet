@@ -4,7 +4,8 @@ import json
 import net
 import streams
 import system
-import ./protocol { Reply, Report, Request }
+import unicode
+import ./protocol { Record, Reply, Report, Request, Status }
 
 // Returns the exit code.
 pub fn send(folder: Path, request: Request) -> u8 {
@@ -17,7 +18,7 @@ pub fn send(folder: Path, request: Request) -> u8 {
     "session: the daemon didn't answer, so this may or may not have been done",
   )
 
-  io.write_stdout(reply.output) catch e { return io.report(2, "session: output was lost: {e}") }
+  io.write_stdout(output_of(reply)) catch e { return io.report(2, "session: output was lost: {e}") }
   if not reply.message.is_empty() { io.print_error(reply.message) }
   if reply.rebuilt is some(report) { io.print_error(describe(report)) }
   exit_code(reply)
@@ -26,6 +27,44 @@ pub fn send(folder: Path, request: Request) -> u8 {
 fn exit_code(reply: Reply) -> u8 {
   if reply.outcome is not :done { return 1 }
   if reply.rebuilt is some(report) and not report.lost.is_empty() { 3 } else { 0 }
+}
+
+fn output_of(reply: Reply) -> Text {
+  if reply.status is some(status) { return show_status(status) }
+  if reply.history is some(records) {
+    return unicode.format_table(records.map(history_row), [:right])
+  }
+
+  reply.output
+}
+
+fn show_status(status: Status) -> Text {
+  activity: Text = match status.activity {
+    :idle => "idle"
+    :busy => "checking sources or recording"
+    :starting_helper => "starting the helper"
+    :running => "running a step"
+    :replaying(number) => "replaying step {number}"
+  }
+
+  rows: List<List<Text>> = status.tables.sorted_by(table => table.name[..]).map(table => {
+    state: Text = if table.lost_because is some(reason) {
+      "lost, because {reason}"
+    } else {
+      "ready"
+    }
+
+    [table.name, "step {table.step}", state]
+  })
+
+  "{activity}\n{unicode.format_table(rows, [])}"
+}
+
+fn history_row(record: Record) -> List<Text> {
+  step = record.step
+  results: List<Text> = if step.is_export { ["(export)"] } else { step.writes }
+  flow = (step.sources + step.reads + ["->"] + results).join(" ")
+  ["{record.number}", flow, step.code.lines().join("\\n")]
 }
 
 fn describe(report: Report) -> Text {

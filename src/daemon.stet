@@ -10,6 +10,7 @@ import tasks
 import unix
 import server/mailbox
 import ./history { History }
+import ./progress { Board, Progress }
 import ./protocol { Reply, Request }
 import ./session { Session }
 
@@ -22,7 +23,7 @@ pub fn serve(folder: Path, helper_command: Command) {
   // This takes the lock, so it has to come before the socket is replaced.
   var session = Session.new(helper_command, History.open(folder))
   listener = net.listen_at(protocol.socket_in(folder))
-  with Inbox = mailbox.new() {
+  with Inbox = mailbox.new(), Progress = Board.new() {
     tasks.cancel_when(
       () => answer_requests(edit session),
       () => tasks.workers(() => listener.next_client(), client => serve_client(client)),
@@ -32,8 +33,21 @@ pub fn serve(folder: Path, helper_command: Command) {
 
 fn answer_requests(edit session: Session) {
   _ = session.rebuild()
-  while mailbox.receive(Inbox) is some((ticket, request)) {
-    Inbox.reply(ticket, session.handle(request))
+  loop {
+    Progress.set_idle(session.table_list())
+    (ticket, request) = mailbox.receive(Inbox) else return
+    Progress.set_activity(:busy)
+    Inbox.reply(ticket, carry_out(edit session, request))
+  }
+}
+
+fn carry_out(edit session: Session, request: Request) -> Reply {
+  match request {
+    :run(step) => session.run(step)
+    :undo(undo) => session.undo(undo.force)
+    :rebuild(restore) => session.restore(restore)
+    :history => Reply { outcome: :done, history: session.records() }
+    :status | :interrupt => panic("`answer` doesn't queue these")
   }
 }
 
@@ -57,5 +71,13 @@ fn is_own_user(client: net.Conn) -> Bool {
 fn answer(line: [u8]) -> Reply {
   // It's strict because a misspelled "reads" would otherwise make a wrong replay.
   request = json.decode_strict<Request>(line) catch e { return protocol.refusal("{e}") }
-  mailbox.call(Inbox, request)
+  match request {
+    :status => Reply { outcome: :done, status: Progress.status() }
+    :interrupt => if progress.interrupt() {
+      Reply { outcome: :done }
+    } else {
+      protocol.refusal("no step is running")
+    }
+    :run(_) | :undo(_) | :rebuild(_) | :history => mailbox.call(Inbox, request)
+  }
 }

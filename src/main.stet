@@ -20,6 +20,9 @@ type Action =
   | run(code: Text, Declarations)  // run a step
   | undo(UndoOptions)  // take back the latest step that wrote a table
   | rebuild(RebuildOptions)  // replay into a fresh helper, as after putting a source back
+  | status  // list the tables, and say what the daemon is doing
+  | history  // list the recorded steps
+  | interrupt  // kill the helper to stop a step, which then counts as having crashed
 
 data Serve {
   helper: cli.Setting,  // the program that holds the tables
@@ -60,6 +63,9 @@ fn main() -> u8 {
     :undo(given) => client.send(folder, :undo(protocol.Undo { force: given.force }))
     :rebuild(RebuildOptions { force, retry }) =>
       client.send(folder, :rebuild(protocol.Restore { force, retry }))
+    :status => client.send(folder, :status)
+    :history => client.send(folder, :history)
+    :interrupt => client.send(folder, :interrupt)
   }
 }
 

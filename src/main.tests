@@ -318,3 +318,45 @@ test "if a fresh helper can't start, the next step tries again" with scenarios {
     expect contents("a") == "load()"
   })
 }
+
+test "the status and the history show what's there" with scenarios {
+  with_daemon(() => {
+    write_file("x.csv", "1")
+    run_all(["x -s x.csv -w b", "wrong -w a"])
+    expect session("undo").exit_code == 0
+    run_all(["clean -r b -w a", "save -r a --export"])
+    expect session("status").stdout == "idle\na  step 3  ready\nb  step 1  ready\n"
+    expect session("history").stdout
+      == "1  x.csv -> b     x\n3  b -> a         clean\n4  a -> (export)  save\n"
+
+    remove_file("x.csv")
+    _ = crash_helper()
+    expect session("status").stdout.contains("a  step 3  lost, because step 1 loaded")
+  })
+}
+
+test "a step that never ends can be seen and interrupted" with scenarios {
+  with_daemon(() => {
+    run_all(["load -w a"])
+    expect session("interrupt").exit_code == 1
+    Toy.set("spin", :takes(24h))
+    client = start_command("s run spin -r a -w a")
+    wait(1s)
+    expect session("status").stdout == "running a step\na  step 1  ready\n"
+    expect session("interrupt").exit_code == 0
+    expect client.wait_for_exit(1s) == 1 and client.stderr().contains("was interrupted")
+    expect Toy.take_runs() == "load spin | load"
+  })
+}
+
+test "an interrupted replay goes on without that step" with scenarios {
+  with_daemon(() => {
+    run_all(["one -w a", "two -w b"])
+    Toy.set("one", :takes(24h))
+    power_loss()
+    _ = start_daemon()
+    expect session("status").stdout == "replaying step 1\n"
+    expect session("interrupt").exit_code == 0
+    expect contents("b") == "two()" and session("run show -r a").exit_code == 1
+  })
+}

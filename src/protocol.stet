@@ -2,7 +2,7 @@
 import json { Json }
 import ./steps { Step }
 
-pub type Request = run(Step) | undo(Undo) | rebuild(Restore)
+pub type Request = run(Step) | undo(Undo) | rebuild(Restore) | status | history | interrupt
 
 // Without `force`, these are refused if they would lose a table that the helper holds.
 pub data Undo { force: Bool = false }
@@ -23,6 +23,8 @@ pub data Reply {
   output: Text = "",   // what the step printed
   step: Int? = none,   // the number that the step was recorded under, or that was undone
   rebuilt: Report? = none,
+  status: Status? = none,
+  history: List<Record>? = none,
 }
 
 // How a rebuild went.
@@ -30,6 +32,18 @@ pub data Report { replayed: List<Int>, lost: List<Loss> }
 pub data Loss { table: Text, reason: Text }
 
 pub fn Loss.describe(self) -> Text { "{@table} is lost, because {@reason}" }
+
+pub data Record { number: Int, step: Step }
+
+// While a request is under way, `tables` are as they were before it.
+pub data Status { activity: Activity, tables: List<Table> }
+
+pub type Activity =
+  | idle
+  | busy  // with the daemon's own work, such as reading the sources
+  | starting_helper
+  | running
+  | replaying(step: Int)
 
 pub data Table {
   name: Text,

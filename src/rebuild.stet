@@ -3,6 +3,7 @@ import tasks
 import ./helper { Helper }
 import ./history { Entry, History }
 import ./plan { Plan, plan }
+import ./progress { await_helper }
 import ./protocol { Loss, Report }
 import ./sources { Survey }
 import ./steps { Step }
@@ -55,7 +56,7 @@ pub fn Rebuild.losses(self) -> List<Loss> {
 pub fn Rebuild.run(take self, command: Command, edit history: History) -> (Helper, Report) {
   // Each crash blocks one more step, so this ends.
   loop {
-    var helper = Helper.start(command)
+    var helper = await_helper(:starting_helper, () => Helper.start(command))
     replayed = @replay(edit helper, history.entries()) catch Crash(crash) {
       @obstacles[crash.at] = crash_reason
       history.mark_crashed(crash.at) catch e { Log.line("a crash couldn't be recorded: {e}") }
@@ -70,7 +71,7 @@ pub fn Rebuild.run(take self, command: Command, edit history: History) -> (Helpe
 fn Rebuild.replay(edit self, edit helper: Helper, entries: [Entry]) -> List<Int> {
   var replayed = List<Int>(), left = @plan().replay.reversed()
   while left.pop() is some(at) {
-    outcome = helper.run(@steps[at])
+    outcome = await_helper(:replaying(@numbers[at]), () => helper.run(@steps[at]))
     check_not_stopped()
     obstacle: Text? = match outcome {
       :done(_) => @survey.late_objection(entries[at].sources)

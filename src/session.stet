@@ -3,7 +3,8 @@ import error
 import system
 import ./helper { CannotStart, Helper }
 import ./history { History }
-import ./protocol { Loss, Reply, Report, Request, Table, refusal }
+import ./progress { await_helper }
+import ./protocol { Loss, Record, Reply, Report, Table, refusal }
 import ./rebuild { Rebuild }
 import ./sources { Snapshot }
 import ./steps { Step }
@@ -22,15 +23,13 @@ pub fn Session.new(take command: Command, take history: History) -> Session {
   Session { command, history }
 }
 
-pub fn Session.handle(edit self, request: Request) -> Reply {
-  match request {
-    :run(step) => @run(step)
-    :undo(undo) => @undo(undo.force)
-    :rebuild(restore) => @restore(restore)
-  }
+pub fn Session.table_list(self) -> List<Table> { @tables.values() }
+
+pub fn Session.records(self) -> List<Record> {
+  @history.entries().map(entry => Record { number: entry.number, step: entry.step })
 }
 
-fn Session.run(edit self, step: Step) -> Reply {
+pub fn Session.run(edit self, step: Step) -> Reply {
   var earlier_rebuild: Report? = none
   if not (@helper is some(helper) and helper.is_alive()) {
     earlier_rebuild = @rebuild() catch CannotStart(e) { return refusal("{e}") }
@@ -57,7 +56,7 @@ fn Session.forward(edit self, step: Step) -> Reply {
   }
 
   edit helper = @helper else panic("the caller has started a helper")
-  match helper.run(step) {
+  match await_helper(:running, () => helper.run(step)) {
     :done(output) => Reply { ..@record(step, snapshots), output }
     :failed(output, error, is_unchanged) => {
       if not is_unchanged { @disown_writes(step) }
@@ -92,7 +91,7 @@ fn unrecorded(what: Str, e: error.Error) -> Reply {
   Reply { outcome: :unrecorded, message: "{what}: {e}{doubt}" }
 }
 
-fn Session.undo(edit self, is_forced: Bool) -> Reply {
+pub fn Session.undo(edit self, is_forced: Bool) -> Reply {
   at = @history.undoable() else return refusal("there's no step to undo")
   number = @history.entries()[at].number
   rebuild = Rebuild.prepare(@history.entries()[..at])
@@ -102,7 +101,7 @@ fn Session.undo(edit self, is_forced: Bool) -> Reply {
   @then_rebuild(Reply { outcome: :done, message: "step {number} is undone", step: number }, rebuild)
 }
 
-fn Session.restore(edit self, asked: protocol.Restore) -> Reply {
+pub fn Session.restore(edit self, asked: protocol.Restore) -> Reply {
   rebuild = Rebuild.prepare(@history.entries(), retries_crashes: asked.retry)
   if not asked.force and @warning_against(rebuild) is some(warning) { return refusal(warning) }
 
