@@ -9,6 +9,7 @@ import system
 import tasks
 import unix
 import server/mailbox
+import ./helper { CannotStart }
 import ./history { History }
 import ./progress { Board, Progress }
 import ./protocol { Reply, Request }
@@ -33,11 +34,25 @@ pub fn serve(folder: Path, helper_command: Command) {
 
 fn answer_requests(edit session: Session) {
   _ = session.rebuild()
-  loop {
+
+  // A helper that keeps dying by itself is replaced only once between requests.
+  var may_recover = true
+  while not tasks.is_canceled() {
     Progress.set_idle(session.table_list())
-    (ticket, request) = mailbox.receive(Inbox) else return
+    (crash, received) = tasks.race(() => session.wait_for_crash(), () => mailbox.receive(Inbox))
     Progress.set_activity(:busy)
-    Inbox.reply(ticket, carry_out(edit session, request))
+    if crash is some(how) {
+      Log.line("the idle helper {system.unquoted_line(how)}")
+      session.discard_helper()
+    }
+
+    if received is some((ticket, request)) {
+      Inbox.reply(ticket, carry_out(edit session, request))
+      may_recover = true
+    } else if crash is not none and may_recover {
+      may_recover = false
+      _ = session.rebuild() catch CannotStart(e) { Log.line("{e}") }
+    }
   }
 }
 

@@ -92,6 +92,16 @@ pub fn Helper.run(edit self, step: Step) -> Outcome {
 
 pub fn Helper.is_alive(self) -> Bool { not Exec.has_ended(@child) }
 
+// Says how the helper ended, or returns none if the task is canceled first.
+pub fn Helper.wait_for_end(self) -> Text? {
+  match exec.wait_for_end(@child) {
+    :exited(code) => "exited with code {code}"
+    :killed(signal) => "was killed by signal {signal}"
+    :gone => "is gone"
+    :timed_out => none
+  }
+}
+
 // Waits until its processes are gone, so that a fresh helper has their memory to load into.
 pub fn Helper.kill(self) { _ = exec.stop(@child, :kill, 0s) }
 
@@ -105,12 +115,7 @@ fn Helper.reject_answer(self) -> Outcome {
 }
 
 fn Helper.describe_end(self) -> Text {
-  match tasks.limit_waits(exit_grace, () => exec.wait_for_end(@child)) {
-    :exited(code) => "exited with code {code}"
-    :killed(signal) => "was killed by signal {signal}"
-    :gone | :timed_out => {
-      @kill()
-      if tasks.is_canceled() { "was interrupted" } else { "closed its pipes" }
-    }
-  }
+  if tasks.limit_waits(exit_grace, () => @wait_for_end()) is some(how) { return how }
+  @kill()
+  if tasks.is_canceled() { "was interrupted" } else { "closed its pipes" }
 }

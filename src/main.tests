@@ -360,3 +360,26 @@ test "an interrupted replay goes on without that step" with scenarios {
     expect contents("b") == "two()" and session("run show -r a").exit_code == 1
   })
 }
+
+test "a helper that dies while it's idle is rebuilt without waiting for a command" with scenarios {
+  with_daemon(() => {
+    Toy.set("leak", :late_crash)
+    run_all(["load -w a", "leak"])
+    wait(5m)
+    expect Toy.take_runs() == "load leak | load"
+    expect session("run show -r a") == CommandResult { stdout: "load()" }
+  })
+}
+
+test "a helper that keeps dying isn't restarted forever" with scenarios {
+  with_daemon(() => {
+    Toy.set("leak", :late_crash)
+    run_all(["leak -w a"])
+    wait(10m)
+    expect Toy.take_runs() == "leak | leak"
+    expect session("status").stdout == "idle\na  step 1  lost, because there's no helper\n"
+
+    Toy.set("leak", :takes(0s))
+    expect contents("a") == "leak()"
+  })
+}

@@ -1,6 +1,7 @@
 // The session owns the helper and the history, and carries out one request at a time.
 import error
 import system
+import tasks
 import ./helper { CannotStart, Helper }
 import ./history { History }
 import ./progress { await_helper }
@@ -27,6 +28,13 @@ pub fn Session.table_list(self) -> List<Table> { @tables.values() }
 
 pub fn Session.records(self) -> List<Record> {
   @history.entries().map(entry => Record { number: entry.number, step: entry.step })
+}
+
+// Says how the helper ended, or returns none if the task is canceled first.
+pub fn Session.wait_for_crash(self) -> Text? {
+  if @helper is some(helper) { return helper.wait_for_end() }
+  _ = tasks.sleep(forever)
+  none
 }
 
 pub fn Session.run(edit self, step: Step) -> Reply {
@@ -135,8 +143,9 @@ fn Session.is_ready(self, name: Str) -> Bool {
   @tables.get(name) is some(table) and table.lost_because is none
 }
 
-fn Session.discard_helper(edit self) {
+pub fn Session.discard_helper(edit self) {
   if @helper.take() is some(helper) { helper.kill() }
+  for _, edit table in @tables { table.lost_because = no_helper }
 }
 
 // Rebuilds, and adds how that went to `reply`.

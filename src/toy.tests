@@ -14,6 +14,7 @@ pub type Trouble =
   | messy_failure  // It spoils the tables that it writes.
   | clean_failure
   | takes(Duration)
+  | late_crash  // It succeeds, and the helper dies a minute later.
 
 pub data Bench { troubles: Map<Text, Trouble> = Map(), runs: List<Text> = [] }
 
@@ -39,8 +40,13 @@ pub fn helper_main() -> u8 {
     var input = io.stdin()
     while input.read_line() is some(line) {
       Question { id, step } = json.decode<Question>(line)
-      members = answer(step, edit tables) else return 9
+      trouble = Toy.note(step.code)
+      members = answer(step, trouble, edit tables) else return 9
       io.write_stdout("\{\"id\":{id},{members}}\n")
+      if trouble is some(:late_crash) {
+        _ = tasks.sleep(1m)
+        return 9
+      }
     }
   } catch _ {
     return 1
@@ -50,8 +56,8 @@ pub fn helper_main() -> u8 {
 }
 
 // Returns none to crash.
-fn answer(step: Step, edit tables: Map<Text, Text>) -> Text? {
-  match Toy.note(step.code) {
+fn answer(step: Step, trouble: Trouble?, edit tables: Map<Text, Text>) -> Text? {
+  match trouble {
     some(:crash) => return none
     some(:messy_failure) => {
       for table in step.writes { tables[table] = "spoiled" }
@@ -59,7 +65,7 @@ fn answer(step: Step, edit tables: Map<Text, Text>) -> Text? {
     }
     some(:clean_failure) => return `"ok":false,"error":"oops","unchanged":true`
     some(:takes(time)) => { _ = tasks.sleep(time) }
-    none => {}
+    some(:late_crash) | none => {}
   }
 
   files = step.sources.map(name => io.read_text("./{name}") catch _ { "unreadable" })
