@@ -1,7 +1,8 @@
 // These run the real daemon and clients on a simulated machine. The scripts in test/ use real ones.
 import tasks
 import server/scenarios {
-  CommandResult, run_command, power_loss, remove_file, start_command, wait, write_file,
+  CommandResult, run_command, power_loss, remove_file, set_disk_fault, start_command, wait,
+  write_file,
 }
 import ./toy { Bench, Toy, contents, run_all, session, start_daemon }
 
@@ -381,5 +382,160 @@ test "a helper that keeps dying isn't restarted forever" with scenarios {
 
     Toy.set("leak", :takes(0s))
     expect contents("a") == "leak()"
+  })
+}
+
+fn restart_after_power_loss() {
+  power_loss()
+  _ = start_daemon()
+}
+
+// A fault may kill a helper in the middle of a replay. The daemon can't tell that from a crash that
+// the step caused, so it holds the step back until the user asks for a retry.
+fn contents_after_faults(table: Str) -> Text {
+  restart_after_power_loss()
+  if session("status").stdout.contains("crashed the helper when it was replayed") {
+    expect session("rebuild --retry").exit_code == 0
+  }
+
+  contents(table)
+}
+
+test "whatever fails, a step that was done is kept, and no export is repeated" with scenarios {
+  with_daemon(() => {
+    run_all(["load -w a"])
+    (cleaned, _) =
+      simulate(() => (session("run clean -r a -w a"), session("run save -r a --export")))
+    table = contents_after_faults("a")
+    expect table == "clean(load())" or (table == "load()" and cleaned.exit_code != 0)
+    expect Toy.take_runs().count("save") <= 1
+  })
+}
+
+test "whatever fails, an undo that was done stays done, and takes back one step" with scenarios {
+  with_daemon(() => {
+    run_all(["load -w a", "clean -r a -w a"])
+    undone = simulate(() => session("undo"))
+    table = contents_after_faults("a")
+    was_told_done = undone.exit_code is 0 | 3  // A fault may kill the client too.
+    expect table == "load()" or (table == "clean(load())" and not was_told_done)
+  })
+}
+
+test "a step that can't be recorded leaves no trace in the tables" with scenarios {
+  with_daemon(() => {
+    run_all(["load -w a"])
+    set_disk_fault(:error)
+    result = session("run clean -r a -w a")
+    set_disk_fault(:ok)
+    expect result.exit_code == 1 and result.stderr.contains("the step ran, but wasn't recorded")
+    expect contents("a") == "load()"
+  })
+}
+
+type Name = a | b | c
+type Names = List<Name> where it.size <= 3
+
+type Deed =
+  | transform(reads: Names, writes: Names)
+  | load(Name)
+  | export(Name)
+  | fail_midway(Name)
+  | edit_source
+  | crash
+  | undo
+  | restart
+
+type Deeds = List<Deed> where it.size <= 14
+
+// The model keeps a copy of every table after every step, so it needs no replay. `versions` are
+// those of the source that a table came from.
+data ModelTable { text: Text, versions: List<Int> }
+data Model { states: List<Map<Text, ModelTable>>, source: Int = 0, lost: Set<Text> = Set() }
+
+fn Model.tables(self) -> Map<Text, ModelTable> { copy @states.last() else Map() }
+
+fn Model.can_read(self, name: Name) -> Bool {
+  @tables().has(name.name) and not @lost.has(name.name)
+}
+
+fn Model.write(edit self, names: [Name], table: ModelTable) {
+  if names.is_empty() { return }
+  var tables = @tables()
+  for name in names {
+    tables[name.name] = table
+    @lost.swap_remove(name.name)
+  }
+
+  @states.push(tables)
+}
+
+fn Model.restart_helper(edit self) {
+  source = @source
+  @lost = Set.of(@tables()
+    .filter_map((name, table) => if table.versions.any(v => v != source) { name } else { none }))
+}
+
+fn flags(flag: Str, names: [Name]) -> Text { names.map(name => " {flag} {name.name}").join("") }
+
+fn act(deed: Deed, code: Str, edit model: Model) {
+  match deed {
+    :transform(reads, writes) => {
+      is_allowed = reads.all(name => model.can_read(name))
+      expect (session("run {code}{flags("-r", reads)}{flags("-w", writes)}").exit_code == 0)
+        == is_allowed
+      if not is_allowed { return }
+      inputs = reads.map(name => model.tables()[name.name])
+      text = "{code}({inputs.map(input => input.text).join(",")})"
+      model.write(writes, ModelTable { text, versions: inputs.flat_map(input => input.versions) })
+    }
+    :load(name) => {
+      run_all(["{code} -s x.csv -w {name.name}"])
+      model.write([name], ModelTable { text: "{code}({model.source})", versions: [model.source] })
+    }
+    :export(name) => {
+      expect (session("run save --export -r {name.name}").exit_code == 0) == model.can_read(name)
+      _ = Toy.take_runs()
+    }
+    :fail_midway(name) => {
+      expect session("run mess -w {name.name}").exit_code == 1
+      if model.can_read(name) { model.restart_helper() }
+    }
+    :edit_source => {
+      model.source = 1 - model.source
+      write_file("x.csv", "{model.source}")
+    }
+    :crash => {
+      expect crash_helper().exit_code == 1
+      runs = Toy.take_runs()
+      expect runs.count("boom") == 1 and not runs.contains("save")
+      model.restart_helper()
+    }
+    :undo => {
+      _ = session("undo --force")
+      if model.states.pop() is not none { model.restart_helper() }
+    }
+    :restart => {
+      restart_after_power_loss()
+      model.restart_helper()
+    }
+  }
+}
+
+test "the tables agree with a model that keeps every version" (deeds: Deeds) with scenarios {
+  set_time_limit(120s)
+  with_daemon(() => {
+    var model = Model { states: [] }
+    write_file("x.csv", "0")
+    Toy.set("mess", :messy_failure)
+    for at, deed in deeds {
+      act(deed, "step{at}", edit model)
+      runs = Toy.take_runs()
+      expect not runs.contains("save") and not runs.contains("boom")
+      for name in Name.all {
+        expect contents(name.name)
+          == if model.can_read(name) { model.tables()[name.name].text } else { "" }
+      }
+    }
   })
 }
