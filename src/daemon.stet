@@ -1,5 +1,6 @@
 // The socket. Each client has a task of its own, which passes its requests to the one task that
 // owns the session.
+import error
 import io
 import json
 import net
@@ -22,7 +23,11 @@ pub fn serve(folder: Path, helper_command: Command) {
   io.make_private_folders(folder)
 
   // This takes the lock, so it has to come before the socket is replaced.
-  var session = Session.new(helper_command, History.open(folder))
+  history = History.open(folder) catch error.Error { cause: :busy, .. } {
+    fail error.other("another daemon is serving {folder.display()}")
+  }
+
+  var session = Session.new(helper_command, history)
   listener = net.listen_at(protocol.socket_in(folder))
   with Inbox = mailbox.new(), Progress = Board.new() {
     tasks.cancel_when(

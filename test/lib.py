@@ -1,0 +1,45 @@
+"""What the scripts share. They run the built program, with the Python helper, in an empty folder."""
+import atexit
+import json
+import os
+import socket
+import subprocess
+import time
+
+PROGRAM = os.environ["PROGRAM"]
+HELPER = os.path.join(os.path.dirname(os.path.abspath(__file__)), "../helpers/python_helper.py")
+
+
+def wait_until(is_true):
+    deadline = time.monotonic() + 30
+    while not is_true():
+        assert time.monotonic() < deadline, "gave up waiting"
+        time.sleep(0.02)
+
+
+def start_daemon():
+    daemon = subprocess.Popen([PROGRAM, "s", "serve", "--helper", "python3", HELPER])
+    atexit.register(daemon.kill)
+    wait_until(lambda: subprocess.run([PROGRAM, "s", "status"], capture_output=True).returncode == 0)
+    return daemon
+
+
+def session(*arguments, code=0, cwd="."):
+    command = [PROGRAM, os.path.relpath("s", cwd), *arguments]
+    result = subprocess.run(command, capture_output=True, text=True, cwd=cwd, timeout=120)
+    assert result.returncode == code, result
+    return result
+
+
+def connect():
+    """Returns a function that sends a request, or any bytes, and returns the reply."""
+    connection = socket.socket(socket.AF_UNIX)
+    connection.connect("s/socket")
+    replies = connection.makefile("rb")
+
+    def ask(request):
+        line = request if isinstance(request, bytes) else json.dumps(request).encode()
+        connection.sendall(line + b"\n")
+        return json.loads(replies.readline())
+
+    return ask
