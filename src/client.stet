@@ -13,6 +13,10 @@ pub fn send(folder: Path, request: Request) -> u8 {
     return io.report(2, "session: can't reach a daemon in {folder.display()}: {e}")
   }
 
+  if not protocol.is_own_user(daemon) {
+    return io.report(2, "session: that daemon is another user's")
+  }
+
   reply = exchange(daemon, request) else return io.report(
     2,
     "session: the daemon didn't answer, so this may or may not have been done",

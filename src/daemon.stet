@@ -4,11 +4,9 @@ import error
 import io
 import json
 import net
-import sockets
 import streams
 import system
 import tasks
-import unix
 import server/mailbox
 import ./helper { CannotStart }
 import ./history { History }
@@ -73,7 +71,7 @@ fn carry_out(edit session: Session, request: Request) -> Reply {
 
 fn serve_client(client: net.Conn) {
   // A step is code that runs as this user, and someone may have opened up the folder.
-  if not is_own_user(client) { return }
+  if not protocol.is_own_user(client) { return }
 
   // A client that hangs up gives up its place in line. A request that has begun runs to its end.
   Net.cancel_on_close(client, true)
@@ -82,10 +80,6 @@ fn serve_client(client: net.Conn) {
   {
     while client.next_line(edit lines) { client.add("{json.encode(answer(lines.line()))}\n") }
   } catch _ {}  // The client has gone or the daemon is stopping, so there's nobody to tell.
-}
-
-fn is_own_user(client: net.Conn) -> Bool {
-  Sockets.peer_credentials(client) is :known(peer) and peer.user == Process.user()
 }
 
 fn answer(line: [u8]) -> Reply {

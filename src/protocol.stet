@@ -1,5 +1,8 @@
 // What a client and the daemon say to each other. Each request and each reply is one line of JSON.
 import json { Json }
+import net
+import sockets
+import unix
 import ./steps { Step }
 
 pub type Request = run(Step) | undo(Undo) | rebuild(Restore) | status | history | interrupt
@@ -56,3 +59,8 @@ pub Reply is Json
 pub fn refusal(message: Str) -> Reply { Reply { outcome: :refused, message } }
 
 pub fn socket_in(folder: Path) -> Path { "{folder}/socket" }
+
+// Whether the process at the other end runs as this one's user.
+pub fn is_own_user(connection: net.Conn) -> Bool {
+  Sockets.peer_credentials(connection) is :known(peer) and peer.user == Process.user()
+}
