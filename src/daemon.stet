@@ -70,6 +70,8 @@ fn carry_out(edit session: Session, request: Request) -> Reply {
 }
 
 fn serve_client(client: net.Conn) {
+  claim before answer(_) { protocol.is_own_user(client) returned true }
+
   // A step is code that runs as this user, and someone may have opened up the folder.
   if not protocol.is_own_user(client) { return }
 

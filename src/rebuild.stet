@@ -69,8 +69,12 @@ pub fn Rebuild.run(take self, command: Command, edit history: History) -> (Helpe
 
 // Returns the numbers of the steps that it replayed.
 fn Rebuild.replay(edit self, edit helper: Helper, entries: [Entry]) -> List<Int> {
+  claim before Helper.run(_, step) { not step.is_export }
+
   var replayed = List<Int>(), left = @plan().replay.reversed()
   while left.pop() is some(at) {
+    invariant every later in left { 0 <= later < @steps.size and not @steps[later].is_export }
+
     outcome = await_helper(:replaying(@numbers[at]), () => helper.run(@steps[at]))
     check_not_stopped()
     obstacle: Text? = match outcome {

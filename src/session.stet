@@ -2,6 +2,7 @@
 import error
 import system
 import tasks
+import server/wal
 import ./helper { CannotStart, Helper }
 import ./history { History }
 import ./progress { await_helper }
@@ -78,6 +79,8 @@ fn Session.forward(edit self, step: Step) -> Reply {
 }
 
 fn Session.record(edit self, step: Step, snapshots: [Snapshot]) -> Reply {
+  claim if result.outcome is :done { wal.BlockingLog.append returned _ }
+
   // There would be no knowing which contents a replay has to find.
   if sources.first_disturbed(snapshots) is some(path) {
     @disown_writes(step)
@@ -100,6 +103,8 @@ fn unrecorded(what: Str, e: error.Error) -> Reply {
 }
 
 pub fn Session.undo(edit self, is_forced: Bool) -> Reply {
+  claim if succeeds and result.outcome is :done { wal.BlockingLog.append returned _ }
+
   at = @history.undoable() else return refusal("there's no step to undo")
   number = @history.entries()[at].number
   rebuild = Rebuild.prepare(@history.entries()[..at])
