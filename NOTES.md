@@ -14,3 +14,19 @@
 4. Replay keeps my steps in their order, and skips those whose results were overwritten without being used.
 5. If a source file has changed, I'm told which tables that affects. They aren't rebuilt from it, and the rest still are.
 6. Only my own user can send steps, and they run one at a time.
+
+## Other rules
+- A step that writes no table is recorded but never replayed, whether or not it's marked as an export. Its sources aren't checked.
+- A step is refused if it reads a table that's lost or doesn't exist, or if it writes a table and one of its sources isn't a readable regular file.
+- A source has changed if its contents have, by SHA-256. Its time doesn't count, and a missing source counts as changed.
+- A source that's touched in any way while its step runs keeps the step from being recorded. During a replay, that loses the step's tables until the next rebuild.
+- A changed source doesn't disturb the tables in a living helper. It's reported at the next rebuild or undo.
+- A step that fails in a replay loses the tables that depend on it, and is tried again at the next rebuild. That includes a step whose folder has been removed.
+- Whatever kills the helper during a replay, even `interrupt`, counts against the step that was running. A shutdown of the daemon doesn't.
+- Steps have no time limit. One that's running when the daemon stops isn't recorded.
+- A client that hangs up withdraws a request that's still waiting. One that has begun runs to its end.
+- The reply to a step that crashed comes after the rebuild, and reports on it.
+- A helper that dies while idle is replaced at once, but only once between requests. After that, or if a fresh one can't start, the next step tries again. If the first helper can't start, the daemon exits with 1.
+- Step numbers aren't reused, and an undone step leaves the history. There's no redo.
+- While a request is under way, `status` lists the tables as they were before it, and none during the daemon's first replay.
+- A folder has one daemon at a time, and a second exits with 1.
