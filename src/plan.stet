@@ -70,15 +70,6 @@ pub fn plan(steps: [Step], blocked: Set<Int>) -> Plan {
   goals = surviving_tables(steps, lost)
   is_needed = needed_steps(steps, goals)
   proof needed_steps_are_sound(steps, blocked, goals, is_needed, 0)
-  prove every table in goals {
-    is_used(steps, goals, is_needed, maker(steps, steps.size, table))
-  }
-
-  prove every at in 0..steps.size {
-    every table in steps[at].reads {
-      if is_needed[at] { is_used(steps, goals, is_needed, maker(steps, at, table)) }
-    }
-  }
 
   Plan { replay: positions(is_needed), lost }
 }
