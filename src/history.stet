@@ -58,6 +58,8 @@ pub fn History.entries(self) -> [Entry] { @ledger.entries }
 
 // Returns the step's number, once it's on the disk.
 pub fn History.add(edit self, step: Step, sources: [Fingerprint]) -> Int {
+  claim if succeeds { wal.BlockingLog.append returned _ }
+
   @commit(:added(step, copy sources))
   @ledger.last_number
 }
@@ -70,6 +72,7 @@ pub fn History.undoable(self) -> Size? {
 
 pub fn History.undo(edit self, at: Size) {
   require @undoable() == at
+  claim if succeeds { wal.BlockingLog.append returned _ }
 
   @commit(:undid(at))
 }

@@ -2,7 +2,6 @@
 import error
 import system
 import tasks
-import server/wal
 import ./helper { CannotStart, Helper }
 import ./history { History }
 import ./progress { await_helper }
@@ -39,6 +38,8 @@ pub fn Session.wait_for_crash(self) -> Text? {
 }
 
 pub fn Session.run(edit self, step: Step) -> Reply {
+  claim if succeeds and result.outcome is :done { History.add returned _ }
+
   var earlier_rebuild: Report? = none
   if not (@helper is some(helper) and helper.is_alive()) {
     earlier_rebuild = @rebuild() catch CannotStart(e) { return refusal("{e}") }
@@ -79,8 +80,6 @@ fn Session.forward(edit self, step: Step) -> Reply {
 }
 
 fn Session.record(edit self, step: Step, snapshots: [Snapshot]) -> Reply {
-  claim if result.outcome is :done { wal.BlockingLog.append returned _ }
-
   // There would be no knowing which contents a replay has to find.
   if sources.first_disturbed(snapshots) is some(path) {
     @disown_writes(step)
@@ -103,7 +102,7 @@ fn unrecorded(what: Str, e: error.Error) -> Reply {
 }
 
 pub fn Session.undo(edit self, is_forced: Bool) -> Reply {
-  claim if succeeds and result.outcome is :done { wal.BlockingLog.append returned _ }
+  claim if succeeds and result.outcome is :done { History.undo returned _ }
 
   at = @history.undoable() else return refusal("there's no step to undo")
   number = @history.entries()[at].number
