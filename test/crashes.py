@@ -44,9 +44,8 @@ assert "killed by signal 11" in report and "steps replayed: 1 2 4\n" in report, 
 assert show("tidy") == "[1, 2, 3]"
 
 # The kernel kills an idle helper, as it does when memory runs out.
-pid = helper_pid()
-os.kill(pid, signal.SIGKILL)
-wait_until(lambda: is_gone(pid))
+os.kill(helper_pid(), signal.SIGKILL)
+wait_until(lambda: "the idle helper was killed by signal 9" in Path("daemon.log").read_text())
 assert show("tidy") == "[1, 2, 3]"
 
 # A step that's stuck.

@@ -18,7 +18,8 @@ def wait_until(is_true):
 
 
 def start_daemon():
-    daemon = subprocess.Popen([PROGRAM, "s", "serve", "--helper", "python3", HELPER])
+    with open("daemon.log", "a") as log:
+        daemon = subprocess.Popen([PROGRAM, "s", "serve", "--helper", "python3", HELPER], stderr=log)
     atexit.register(daemon.kill)
     wait_until(lambda: subprocess.run([PROGRAM, "s", "status"], capture_output=True).returncode == 0)
     return daemon
