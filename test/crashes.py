@@ -5,11 +5,7 @@ import signal
 import subprocess
 from pathlib import Path
 
-from lib import PROGRAM, connect, session, start_daemon, wait_until
-
-
-def show(table):
-    return session("run", "-r", table, f"print({table})").stdout.strip()
+from lib import PROGRAM, connect, session, show, start_daemon, wait_until
 
 
 def helper_pid():

@@ -17,9 +17,12 @@ def wait_until(is_true):
         time.sleep(0.02)
 
 
-def start_daemon():
+def start_daemon(helper=("python3", HELPER), **variables):
+    """Its environment is this script's, without any hash seed, and with these variables."""
+    command = [PROGRAM, "s", "serve", "--helper", helper[0], "--", *helper[1:]]
+    inherited = {name: value for name, value in os.environ.items() if name != "PYTHONHASHSEED"}
     with open("daemon.log", "a") as log:
-        daemon = subprocess.Popen([PROGRAM, "s", "serve", "--helper", "python3", HELPER], stderr=log)
+        daemon = subprocess.Popen(command, stderr=log, env={**inherited, **variables})
     atexit.register(daemon.kill)
     wait_until(lambda: subprocess.run([PROGRAM, "s", "status"], capture_output=True).returncode == 0)
     return daemon
@@ -30,6 +33,10 @@ def session(*arguments, code=0, cwd="."):
     result = subprocess.run(command, capture_output=True, text=True, cwd=cwd, timeout=120)
     assert result.returncode == code, result
     return result
+
+
+def show(table):
+    return session("run", "-r", table, f"print({table})").stdout.strip()
 
 
 def connect():

@@ -1,0 +1,90 @@
+#!/usr/bin/env python3
+"""Examples of tables that have to come back from a replay just as they were."""
+import contextlib
+import os
+import sys
+import traceback
+from pathlib import Path
+
+from lib import HELPER, session, show, start_daemon
+
+PEOPLE = "name,city\nann,Oslo\nbob,Rome\ncy,Lima\ndi,Oslo\ned,Bern\nfay,Kyiv\n"
+LOAD = 'import csv; people = list(csv.DictReader(open("people.csv")))'
+CODES = 'codes = {city: i for i, city in enumerate({p["city"] for p in people})}'
+
+failures = []
+
+
+@contextlib.contextmanager
+def case(name):
+    """Gives a new session, whose step 1 has loaded people. A failure doesn't stop later cases."""
+    os.mkdir(name)
+    os.chdir(name)
+    daemon = start_daemon([HELPER])
+    try:
+        Path("people.csv").write_text(PEOPLE)
+        session("run", "-s", "people.csv", "-w", "people", LOAD)
+        yield daemon
+    except AssertionError:
+        traceback.print_exc()
+        failures.append(name)
+    daemon.kill()
+    os.chdir("..")
+
+
+def write(table, code, reads="people"):
+    """Runs a step, and shows the table that it wrote."""
+    session("run", "-r", reads, "-w", table, code)
+    return show(table)
+
+
+def crash():
+    return session("run", "import os; os.abort()", code=1).stderr
+
+
+def expect_shown(table, expected):
+    shown = show(table)
+    assert shown == expected, f"{table} was {expected}, and is now {shown}"
+
+
+with case("crashes"):
+    codes = write("codes", CODES)
+    for _ in range(5):
+        assert "steps replayed: 1 2\n" in crash()
+        expect_shown("codes", codes)
+
+with case("an undo"):
+    first = write("first", 'first = list({p["name"] for p in people})[:3]')
+    session("run", "-w", "k", "k = 1")
+    session("undo")
+    expect_shown("first", first)
+
+with case("a set as a table"):
+    cities = write("cities", 'cities = {p["city"] for p in people}')
+    order = write("order", "order = list(cities)", reads="cities")
+    session("rebuild")
+    expect_shown("cities", cities)
+    expect_shown("order", order)
+
+with case("a killed daemon") as daemon:
+    masked = write("masked", 'masked = [hash(p["name"]) % 1000 for p in people]')
+    daemon.kill()
+    daemon.wait()
+    start_daemon([HELPER])
+    expect_shown("masked", masked)
+
+with case("a hash seed in the environment") as daemon:
+    codes = write("codes", CODES)
+    daemon.terminate()
+    daemon.wait()
+    start_daemon([HELPER], PYTHONHASHSEED="7")
+    expect_shown("codes", codes)
+
+with case("a seeded sample"):
+    code = 'import random; random.seed(1); sample = random.sample([p["name"] for p in people], 3)'
+    assert write("sample", code) == "['bob', 'ed', 'ann']"
+    session("rebuild")
+    expect_shown("sample", "['bob', 'ed', 'ann']")
+
+if failures:
+    sys.exit(f"failed: {', '.join(failures)}")
