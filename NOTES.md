@@ -1,11 +1,7 @@
 # Notes
 
 ## Open questions about the spec
-- **What is the helper?** The spec names none. Here it's any program that answers lines of JSON, and helpers/ has one that runs Python.
-- **May an export write a table?** That table could only be rebuilt by repeating the export, so such a step is refused.
-- **What does an undo take back?** Here it's the latest step that wrote a table. An export can't be taken back, and is passed over.
-- **Should an undo go ahead if a source has changed?** It would destroy tables that exist only in the helper's memory. So it names them and does nothing, unless it's forced.
-- **Is a recorded step that crashes during a replay "the step that crashed"?** Here it is, so no later replay runs it, unless the user asks for that.
+None.
 
 ## Rules that must always hold
 1. After a crash or an undo, every table that I can read holds what my recorded steps put in it.
@@ -14,8 +10,14 @@
 4. Replay keeps my steps in their order, and skips those whose results were overwritten without being used.
 5. If a source file has changed, I'm told which tables that affects. They aren't rebuilt from it, and the rest still are.
 6. Only my own user can send steps, and they run one at a time.
+7. With the supplied helper, a step that uses only its declared tables and sources comes back from a replay with the same values in the same order, apart from the limits that README.md names. That holds even if the daemon is restarted with another environment.
 
 ## Other rules
+- A helper is any program that answers lines of JSON, and helpers/ has one that runs Python.
+- An export that writes a table is refused, since the table could only be rebuilt by repeating the export.
+- An undo takes back the latest step that wrote a table. An export can't be taken back, and is passed over.
+- An undo that would lose tables, as when a source has changed, names them and does nothing, unless it's forced.
+- A recorded step that crashes during a replay counts as a step that crashed, so no later replay runs it, unless the user asks for that.
 - A step that writes no table is recorded but never replayed, whether or not it's marked as an export. Its sources aren't checked.
 - A step is refused if it reads a table that's lost or doesn't exist, or if it writes a table and one of its sources isn't a readable regular file.
 - A source has changed if its contents have, by SHA-256. Its time doesn't count, and a missing source counts as changed.

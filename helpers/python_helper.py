@@ -9,7 +9,31 @@ import copy
 import io
 import json
 import os
+import subprocess
+import sys
 import traceback
+
+# A replay has to find Python set up as it was the first time, whichever terminal the daemon was
+# started from. Changing these would change the tables of existing histories.
+SETTINGS = {
+    "PYTHONHASHSEED": "0",  # The order of a set follows the hashes of its items.
+}
+
+
+def apply_settings():
+    """Python reads them only as it starts, so this starts it over in the same process, once."""
+    if os.environ.pop("PYTHON_HELPER_RESTARTED", None):
+        return
+
+    variables = dict(os.environ)
+    flags = subprocess._args_from_interpreter_flags()  # as multiprocessing does for its workers
+    if sys.flags.ignore_environment:
+        # -E or -I would hide the settings too, so hide only the user's.
+        variables = {name: variables[name] for name in variables if not name.startswith("PYTHON")}
+        flags = ["-s" if flag == "-I" else flag for flag in flags if flag != "-E"]
+
+    variables.update(SETTINGS, PYTHON_HELPER_RESTARTED="1")
+    os.execve(sys.executable, [sys.executable, *flags, *sys.argv], variables)
 
 
 def run(step, tables):
@@ -41,6 +65,8 @@ def answer(question, tables):
 
 
 def main():
+    apply_settings()
+
     # Move the protocol off descriptors 0 and 1, which a step's libraries and children may use.
     questions = os.fdopen(os.dup(0), "rb")
     answers = os.fdopen(os.dup(1), "w")

@@ -42,6 +42,12 @@ def crash():
     return session("run", "import os; os.abort()", code=1).stderr
 
 
+def restart(daemon, helper=(HELPER,), **variables):
+    daemon.terminate()
+    daemon.wait()
+    return start_daemon(helper, **variables)
+
+
 def expect_shown(table, expected):
     shown = show(table)
     assert shown == expected, f"{table} was {expected}, and is now {shown}"
@@ -75,9 +81,7 @@ with case("a killed daemon") as daemon:
 
 with case("a hash seed in the environment") as daemon:
     codes = write("codes", CODES)
-    daemon.terminate()
-    daemon.wait()
-    start_daemon([HELPER], PYTHONHASHSEED="7")
+    restart(daemon, PYTHONHASHSEED="7")
     expect_shown("codes", codes)
 
 with case("a seeded sample"):
@@ -85,6 +89,14 @@ with case("a seeded sample"):
     assert write("sample", code) == "['bob', 'ed', 'ann']"
     session("rebuild")
     expect_shown("sample", "['bob', 'ed', 'ann']")
+
+with case("flags for Python") as daemon:
+    codes = write("codes", CODES)
+    probe = "import os, sys; print(os.environ['MINE'], '/mine' in sys.path, sys.flags.no_user_site)"
+    for flag, seen in [("-R", "True 0"), ("-s", "True 1"), ("-E", "False 0"), ("-I", "False 1")]:
+        daemon = restart(daemon, ["python3", flag, HELPER], MINE="kept", PYTHONPATH="/mine")
+        expect_shown("codes", codes)
+        assert session("run", probe).stdout == f"kept {seen}\n", flag
 
 if failures:
     sys.exit(f"failed: {', '.join(failures)}")
