@@ -98,5 +98,11 @@ with case("flags for Python") as daemon:
         expect_shown("codes", codes)
         assert session("run", probe).stdout == f"kept {seen}\n", flag
 
+with case("rows with missing values"):
+    rows = write("rows", 'rows = list({(p["name"], p["city"], p.get("age")) for p in people})')
+    for _ in range(3):
+        crash()
+        expect_shown("rows", rows)
+
 if failures:
     sys.exit(f"failed: {', '.join(failures)}")
