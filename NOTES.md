@@ -32,3 +32,4 @@ None.
 - Step numbers aren't reused, and an undone step leaves the history. There's no redo.
 - While a request is under way, `status` lists the tables as they were before it, and none during the daemon's first replay.
 - A folder has one daemon at a time, and a second exits with 1.
+- Before Python 3.12, the supplied helper runs without address randomization, though the programs that its steps start have it. If the system refuses that, the helper warns in the daemon's log and goes on.

@@ -19,10 +19,36 @@ SETTINGS = {
     "PYTHONHASHSEED": "0",  # The order of a set follows the hashes of its items.
 }
 
+ADDR_NO_RANDOMIZE = 0x0040000  # These are from personality(2).
+QUERY_PERSONALITY = 0xFFFFFFFF
+
+
+def set_fixed_addresses(is_fixed):
+    """Sets whether the programs that this process starts are loaded at the same address each time.
+
+    Before Python 3.12, the hash of None is its address. Later versions are left alone.
+    """
+    if sys.version_info >= (3, 12):
+        return
+
+    try:
+        import ctypes  # Not every Python is built with it.
+
+        personality = ctypes.CDLL(None).personality
+        personality.argtypes = [ctypes.c_ulong]
+        others = personality(QUERY_PERSONALITY) & ~ADDR_NO_RANDOMIZE
+        is_set = personality(others | ADDR_NO_RANDOMIZE if is_fixed else others) != -1
+    except ImportError:
+        is_set = False
+
+    if is_fixed and not is_set:
+        print("a replay may reorder sets that hold None: use Python 3.12 or later", file=sys.stderr)
+
 
 def apply_settings():
     """Python reads them only as it starts, so this starts it over in the same process, once."""
     if os.environ.pop("PYTHON_HELPER_RESTARTED", None):
+        set_fixed_addresses(False)  # The programs that steps run keep their random addresses.
         return
 
     variables = dict(os.environ)
@@ -33,6 +59,7 @@ def apply_settings():
         flags = ["-s" if flag == "-I" else flag for flag in flags if flag != "-E"]
 
     variables.update(SETTINGS, PYTHON_HELPER_RESTARTED="1")
+    set_fixed_addresses(True)
     os.execve(sys.executable, [sys.executable, *flags, *sys.argv], variables)
 
 

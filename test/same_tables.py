@@ -104,5 +104,20 @@ with case("rows with missing values"):
         crash()
         expect_shown("rows", rows)
 
+with case("addresses of other programs"):
+    probe = "import subprocess; print(subprocess.getoutput('cat /proc/self/personality'))"
+    assert session("run", probe).stdout == Path("/proc/self/personality").read_text()
+
+with case("addresses that can't be fixed") as daemon:
+    codes = write("codes", CODES)
+    is_affected = session("run", "import sys; print(sys.version_info < (3, 12))").stdout == "True\n"
+    refusing = "c_ulong = None\ndef CDLL(_): return CDLL\nCDLL.personality = lambda _: -1"
+    for fake_ctypes in ["raise ImportError", refusing]:
+        Path("ctypes.py").write_text(fake_ctypes)
+        Path("daemon.log").write_text("")
+        daemon = restart(daemon, PYTHONPATH=os.getcwd())
+        expect_shown("codes", codes)
+        assert ("may reorder sets that hold None" in Path("daemon.log").read_text()) == is_affected
+
 if failures:
     sys.exit(f"failed: {', '.join(failures)}")
