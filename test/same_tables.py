@@ -119,5 +119,12 @@ with case("addresses that can't be fixed") as daemon:
         expect_shown("codes", codes)
         assert ("may reorder sets that hold None" in Path("daemon.log").read_text()) == is_affected
 
+with case("another locale") as daemon:
+    Path("city").write_bytes("Zürich".encode())
+    session("run", "-s", "city", "-w", "size", 'size = len(open("city", errors="replace").read())')
+    expect_shown("size", "6")
+    restart(daemon, LC_ALL="C", PYTHONUTF8="0")
+    expect_shown("size", "6")
+
 if failures:
     sys.exit(f"failed: {', '.join(failures)}")
