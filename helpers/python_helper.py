@@ -17,6 +17,7 @@ import traceback
 # started from. Changing these would change the tables of existing histories.
 SETTINGS = {
     "PYTHONHASHSEED": "0",  # The order of a set follows the hashes of its items.
+    "PYTHONUTF8": "1",  # Otherwise open() decodes a source by the locale.
 }
 
 ADDR_NO_RANDOMIZE = 0x0040000  # These are from personality(2).
