@@ -71,7 +71,7 @@ class Session:
     def serve(self):
         terminal = self.draw.choice(TERMINALS)
         self.story.append(f"serve with {terminal}"[:100])
-        self.daemon = start_daemon([HELPER], **terminal)
+        self.daemon = start_daemon([sys.executable, HELPER], **terminal)
         self.ask = connect()
 
     def check(self, is_true, complaint):
@@ -154,7 +154,7 @@ class Session:
         self.daemon.kill()
 
 
-for seed in range(int(sys.argv[1]) if len(sys.argv) > 1 else 12):
+for seed in range(int(sys.argv[1]) if len(sys.argv) > 1 else 30):
     os.mkdir(str(seed))
     os.chdir(str(seed))
     Session(seed).play()

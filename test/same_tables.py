@@ -126,5 +126,12 @@ with case("another locale") as daemon:
     restart(daemon, LC_ALL="C", PYTHONUTF8="0")
     expect_shown("size", "6")
 
+with case("a set that's written out in the step"):
+    write("order", 'order = ["Baku"]')  # A replay skips this, as it's overwritten.
+    code = 'order = list({"Suva", "Łódź", "Baku", "Zürich", "Oslo", "Doha", "Bern"})'
+    order = write("order", code)
+    assert "steps replayed: 1 4\n" in crash()
+    expect_shown("order", order)
+
 if failures:
     sys.exit(f"failed: {', '.join(failures)}")
