@@ -64,10 +64,20 @@ def apply_settings():
     os.execve(sys.executable, [sys.executable, *flags, *sys.argv], variables)
 
 
+def compile_repeatably(code):
+    """Compiles code the same way, whichever steps came before it.
+
+    Python rebuilds a literal such as {"a", "b", "c"}, which can reorder it, if one of its strings
+    is interned already. While the first compilation is alive, they always are.
+    """
+    _first = compile(code, "<step>", "exec")
+    return compile(code, "<step>", "exec")
+
+
 def run(step, tables):
     os.chdir(step["folder"])
     variables = {name: copy.deepcopy(tables[name]) for name in step["reads"]}
-    exec(compile(step["code"], "<step>", "exec"), variables)
+    exec(compile_repeatably(step["code"]), variables)
     for name in step["writes"]:
         if name not in variables:
             raise NameError(f"the step didn't assign to {name}")

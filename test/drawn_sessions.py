@@ -22,7 +22,7 @@ CELLS = [
     "line",
     "line.encode()",
     "pathlib.PurePath(line)",
-    "enum.Enum('Place', [line])[line]",
+    "enum.Enum('Place', [line], module='places')[line]",
     "frozenset(line)",
     "datetime.date(2027, 1, 1 + ord(line[0]) % 28)",
     "decimal.Decimal(ord(line[0])) / 8",
