@@ -90,6 +90,14 @@ with case("a seeded sample"):
     session("rebuild")
     expect_shown("sample", "['bob', 'ed', 'ann']")
 
+with case("a generator that's kept in a table"):
+    session("run", "-w", "rng", "import random; rng = random.Random(1)")
+    for _ in range(2):
+        session("run", "-r", "rng", "-w", "rng", "-w", "sample", "sample = rng.sample(range(9), 3)")
+    sample = show("sample")
+    session("rebuild")
+    expect_shown("sample", sample)
+
 with case("flags for Python") as daemon:
     codes = write("codes", CODES)
     probe = "import os, sys; print(os.environ['MINE'], '/mine' in sys.path, sys.flags.no_user_site)"
