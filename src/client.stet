@@ -9,6 +9,9 @@ import ./protocol { Record, Reply, Report, Request, Status }
 
 // Returns the exit code.
 pub fn send(folder: Path, request: Request) -> u8 {
+  // A step's code may hold a password, so it mustn't go to a socket that someone else put there.
+  claim before exchange(peer, _) { protocol.is_own_user(peer) returned true }
+
   daemon = net.connect_at(protocol.socket_in(folder)) catch e {
     return io.report(2, "session: can't reach a daemon in {folder.display()}: {e}")
   }

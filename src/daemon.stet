@@ -18,6 +18,10 @@ shared port Inbox = mailbox.Mailbox<Request, Reply>
 
 // Serves the session that's kept in `folder`, until the task is canceled.
 pub fn serve(folder: Path, helper_command: Command) {
+  // Requests have no way in but the one that checks their user.
+  claim never uses answer except [serve_client]
+  claim never uses mailbox.call except [answer]
+
   io.make_private_folders(folder)
 
   // This takes the lock, so it has to come before the socket is replaced.

@@ -1,5 +1,6 @@
 // These run the real daemon and clients on a simulated machine. The scripts in test/ use real ones.
 import tasks
+import unix { FakeProcess }
 import server/scenarios {
   CommandResult, run_command, power_loss, remove_file, set_disk_fault, start_command, wait,
   write_file,
@@ -178,6 +179,44 @@ test "a second daemon leaves the first alone" with scenarios {
     expect run_command("s serve --helper toy").exit_code == 1
     run_all(["load -w a"])
     expect Toy.take_runs() == "load"
+  })
+}
+
+// The scene's own user is root. The program "guest" is main as another user.
+fn in_scene_with_guest(story: fn()) {
+  scenarios.run(
+    main,
+    autostart: false,
+    other_programs: name => {
+      if name != "guest" { return toy.helper_main() }
+      var process = FakeProcess.new()
+      process.own_user = 1000
+      with Process = take process { main() }
+    },
+    story,
+  )
+}
+
+test "a daemon answers nothing from another user, even root" with scenarios {
+  in_scene_with_guest(() => {
+    daemon = start_command("s serve --helper toy", program: "guest")
+    wait(1s)
+    expect session(each("run load -w a", "undo", "rebuild", "status", "history", "interrupt"))
+      == CommandResult {
+        exit_code: 2,
+        stderr: "session: the daemon didn't answer, so this may or may not have been done\n",
+      }
+
+    expect Toy.take_runs() == "|" and daemon.exit_code() is none
+  })
+}
+
+test "a client sends nothing to another user's daemon" with scenarios {
+  in_scene_with_guest(() => {
+    _ = start_daemon()
+    expect run_command("s run load -w a", program: "guest")
+      == CommandResult { exit_code: 2, stderr: "session: that daemon is another user's\n" }
+    expect Toy.take_runs() == "|"
   })
 }
 

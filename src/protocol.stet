@@ -62,5 +62,10 @@ pub fn socket_in(folder: Path) -> Path { "{folder}/socket" }
 
 // Whether the process at the other end runs as this one's user.
 pub fn is_own_user(connection: net.Conn) -> Bool {
+  claim result
+    == any Sockets.peer_credentials(asked) returned :known(peer) {
+      asked == connection and Process.user returned peer.user
+    }
+
   Sockets.peer_credentials(connection) is :known(peer) and peer.user == Process.user()
 }
