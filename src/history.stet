@@ -19,10 +19,55 @@ type Change =
 
 Change is Bytes { is_saved = true }
 
-type Ledger { entries: List<Entry> = [], last_number: Int = 0 }
+// An Entry, as a log of changes describes it.
+spec data Saved { number: Int, step: Step, sources: List<Fingerprint>, has_crashed: Bool }
+
+// The steps that a log of `changes` holds, or none if it has a change that makes no sense.
+spec fn read_back(changes: [Change]) -> List<Saved>? {
+  change = changes.last() else return []
+  saved = try read_back(changes[..changes.size - 1])
+  match change {
+    :added(step, sources) =>
+      saved + [Saved { number: steps_added(changes), step, sources, has_crashed: false }]
+    :crashed(at) => if at < saved.size {
+      saved.with_item_at(at, Saved { ..saved[at], has_crashed: true })
+    } else {
+      none
+    }
+    :undid(at) => if at < saved.size { saved.without(at) } else { none }
+    :crashes_cleared => saved.map(each => Saved { ..each, has_crashed: false })
+  }
+}
+
+spec fn steps_added(changes: [Change]) -> Int { changes.count(change => change is :added(_, _)) }
+
+// Whether `entries` are the steps in a log of `changes`. They may have more marks than it does,
+// since a crash is remembered even if the disk refuses it.
+spec fn agrees_with(entries: [Entry], changes: [Change]) -> Bool {
+  read_back(changes) is some(saved) and saved.size == entries.size and every at in 0..entries.size {
+    entries[at].number == saved[at].number
+      and entries[at].step == saved[at].step
+      and entries[at].sources == saved[at].sources
+      and (entries[at].has_crashed or not saved[at].has_crashed)
+  }
+}
+
+type Ledger {
+  entries: List<Entry> = [],
+  last_number: Int = 0,
+  changes: ProofOnly<List<Change>> = proof_only([]),  // those that made it, in order
+}
+  claim agrees_with(@entries, @changes) and @last_number == steps_added(@changes)
+
+  // No number is used twice.
+  claim every i in 1..@entries.size { @entries[i - 1].number < @entries[i].number }
+  claim every entry in @entries { entry.number <= @last_number }
 
 // Returns false if the change makes no sense here, as only one from a damaged log could.
 fn Ledger.apply(edit self, change: Change) -> Bool {
+  claim result == (read_back(old @changes + [change]) is not none)
+  claim @changes == if result { old @changes + [change] } else { old @changes }
+
   match change {
     :added(step, sources) => {
       @last_number += 1
@@ -39,16 +84,45 @@ fn Ledger.apply(edit self, change: Change) -> Bool {
     :crashes_cleared => for edit entry in @entries { entry.has_crashed = false }
   }
 
+  @changes = proof_only(@changes + [change])
   true
 }
 
+// Applies a record that was read from the log.
+fn Ledger.load(edit self, record: [u8]) -> Bool {
+  claim if bytes.try_decode<Change>(record) is some(change) {
+    result == (read_back(old @changes + [change]) is not none)
+      and (not result or @changes == old @changes + [change])
+  } else {
+    not result
+  }
+
+  bytes.try_decode<Change>(record) is some(change) and @apply(change)
+}
+
 pub type History { log: wal.BlockingLog, ledger: Ledger }
+  // The ledger gets each change that's saved, and no other, so reopening the log rebuilds it.
+  claim every method {
+    wal.BlockingLog.append.calls.size <= 1
+      and if wal.BlockingLog.append returned _ {
+        @ledger.changes.last() is some(change)
+          and was_saved(change)
+          and @ledger.changes == old @ledger.changes + [change]
+      } else {
+        @ledger.changes == old @ledger.changes
+      }
+  }
 
 // The log stays locked until the program ends, so a second daemon fails here.
 pub fn History.open(folder: Path) -> History {
+  // It starts from nothing, and passes over no record.
+  claim if succeeds { result.ledger.changes.size == Ledger.load.calls.size }
+
   var ledger = Ledger {}
   log = wal.open_blocking(folder, "history", record => {
-    bytes.try_decode<Change>(record) is some(change) and ledger.apply(change)
+    claim Ledger.load(_, record) returned result
+
+    ledger.load(record)
   })
 
   History { log, ledger }
@@ -58,7 +132,12 @@ pub fn History.entries(self) -> [Entry] { @ledger.entries }
 
 // Returns the step's number, once it's on the disk.
 pub fn History.add(edit self, step: Step, sources: [Fingerprint]) -> Int {
-  claim if succeeds { wal.BlockingLog.append returned _ }
+  claim if succeeds { was_saved(:added(step, sources)) }
+  claim if succeeds {
+    @entries() == old @entries() + [Entry { number: result, step, sources }]
+  }
+
+  claim if fails { @entries() == old @entries() }
 
   @commit(:added(step, copy sources))
   @ledger.last_number
@@ -67,25 +146,60 @@ pub fn History.add(edit self, step: Step, sources: [Fingerprint]) -> Int {
 // The position of the step that an undo takes back. No later step writes a table, so none of them
 // is ever replayed, and it doesn't matter what they read.
 pub fn History.undoable(self) -> Size? {
+  claim if result is some(at) {
+    at < @entries().size and not @entries()[at].step.writes.is_empty()
+  }
+
+  claim every later in (result else -1) + 1..@entries().size {
+    @entries()[later].step.writes.is_empty()
+  }
+
   @ledger.entries.find_last_where(entry => not entry.step.writes.is_empty())
 }
 
 pub fn History.undo(edit self, at: Size) {
   require @undoable() == at
-  claim if succeeds { wal.BlockingLog.append returned _ }
+  claim if succeeds {
+    was_saved(:undid(at)) and @entries() == (old @entries()).without(at)
+  }
+
+  claim if fails { @entries() == old @entries() }
 
   @commit(:undid(at))
 }
 
 // The mark holds for the rest of this run even if it can't be saved, and then this fails.
 pub fn History.mark_crashed(edit self, at: Size) {
+  claim if succeeds { was_saved(:crashed(at)) }
+  claim @entries()
+    == (old @entries()).with_item_at(at, Entry { ..(old @entries())[at], has_crashed: true })
+
   @ledger.entries[at].has_crashed = true
   @commit(:crashed(at))
 }
 
-pub fn History.clear_crashes(edit self) { @commit(:crashes_cleared) }
+pub fn History.clear_crashes(edit self) {
+  claim if succeeds { was_saved(:crashes_cleared) }
+  claim if succeeds {
+    @entries() == (old @entries()).map(entry => Entry { ..entry, has_crashed: false })
+  }
+
+  claim if fails { @entries() == old @entries() }
+
+  @commit(:crashes_cleared)
+}
+
+// Whether a record that reads back as `change` has reached the disk.
+spec fn was_saved(change: Change) -> Bool {
+  any wal.BlockingLog.append(_, record) returned _ { bytes.try_decode<Change>(record) == change }
+}
 
 fn History.commit(edit self, change: Change) {
+  // A record that made no sense would keep the history from ever opening again.
+  proved require read_back(@ledger.changes + [change]) is not none
+  claim succeeds == was_saved(change)
+  claim if succeeds { @ledger.changes == old @ledger.changes + [change] }
+
   @log.append(bytes.encode(change))
   if not @ledger.apply(change) { panic("a change was made for another history") }
 }

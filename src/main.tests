@@ -472,6 +472,34 @@ test "a step that can't be recorded leaves no trace in the tables" with scenario
   })
 }
 
+test "an undo or a retry that can't be recorded does nothing" with scenarios {
+  with_daemon(() => {
+    run_all(["load -w a", "clean -r a -w a"])
+    _ = Toy.take_runs()
+    set_disk_fault(:error)
+    result = session(each("undo", "rebuild --retry"))
+    set_disk_fault(:ok)
+    expect result.exit_code == 1 and result.stderr.contains("wasn't recorded")
+    expect Toy.take_runs() == "" and contents("a") == "clean(load())"
+
+    restart_after_power_loss()
+    expect contents("a") == "clean(load())"
+  })
+}
+
+test "a crash in a replay is remembered even if the disk refuses it" with scenarios {
+  with_daemon(() => {
+    run_all(["one -w a", "two -w b"])
+    Toy.set("one", :crash)
+    _ = Toy.take_runs()
+    set_disk_fault(:error)
+    _ = crash_helper()
+    set_disk_fault(:ok)
+    expect session("rebuild").exit_code == 3
+    expect Toy.take_runs() == "boom | one | two | two"
+  })
+}
+
 type Name = a | b | c
 type Names = List<Name> where it.size <= 3
 
