@@ -161,6 +161,20 @@ test "a step that fails in a replay loses only what depends on it" with scenario
   })
 }
 
+test "a replay that meets a failure and then crashes goes on without any of those steps"
+    with scenarios {
+  with_daemon(() => {
+    run_all(["one -w a", "two -w b", "three -w c", "four -r b -r c -w c", "five -w d", "six -w e"])
+    run_all(["save -r a --export", "seven -r a -w f"])
+    Toy.set("two", :messy_failure)
+    for code in ["five", "six"] { Toy.set(code, :crash) }
+    _ = Toy.take_runs()
+    expect crash_helper().stderr.contains("steps replayed: 1 8\n")
+    expect Toy.take_runs() == "boom | one two five | one six | one seven"
+    expect contents("f") == "seven(one())"
+  })
+}
+
 test "a shutdown during a replay isn't blamed on the step" with scenarios {
   with_daemon(() => {
     run_all(["load -w a"])

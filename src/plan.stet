@@ -2,7 +2,7 @@
 import ./steps { Step }
 
 // The step whose version of `table` is there just before position `before`, or -1 if there's none.
-spec fn maker(steps: [Step], before: Int, table: Text) -> Int {
+pub spec fn maker(steps: [Step], before: Int, table: Text) -> Int {
   claim -1 <= result < steps.size
   claim result == -1 or (result < before and steps[result].writes.has(table))
   claim every at in 0..steps.size {
@@ -19,7 +19,7 @@ spec fn maker(steps: [Step], before: Int, table: Text) -> Int {
 pub data Plan { replay: List<Int>, lost: Map<Text, Int> }
 
 // Whether the step at `at` is blocked, or depends on one that is.
-spec fn is_spoiled(steps: [Step], blocked: Set<Int>, at: Int) -> Bool {
+pub spec fn is_spoiled(steps: [Step], blocked: Set<Int>, at: Int) -> Bool {
   decreases max(at + 1, 0)
 
   if not (0 <= at < steps.size) { return false }
@@ -27,10 +27,61 @@ spec fn is_spoiled(steps: [Step], blocked: Set<Int>, at: Int) -> Bool {
     or any table in steps[at].reads { is_spoiled(steps, blocked, maker(steps, at, table)) }
 }
 
+// Whether the last version of `table` depends on a blocked step.
+pub spec fn is_lost(steps: [Step], blocked: Set<Int>, table: Text) -> Bool {
+  is_spoiled(steps, blocked, maker(steps, steps.size, table))
+}
+
+// Whether the step at `at` made the last version of a table that isn't lost, or an input of a step
+// that's needed.
+pub spec fn is_needed(steps: [Step], blocked: Set<Int>, at: Int) -> Bool {
+  decreases max(steps.size - at, 0)
+
+  if not (0 <= at < steps.size) { return false }
+  (any table in steps[at].writes {
+    maker(steps, steps.size, table) == at and not is_spoiled(steps, blocked, at)
+  })
+    or any later in at + 1..steps.size {
+      is_needed(steps, blocked, later)
+        and any table in steps[later].reads { maker(steps, later, table) == at }
+    }
+}
+
+// Blocking more steps never calls for one that was skipped before. So a replay that has to plan
+// again partway through can go on from where it is.
+pub proof fn blocking_needs_no_more(steps: [Step], few: Set<Int>, more: Set<Int>, from: Int) {
+  require 0 <= from <= steps.size
+  require every at in few { more.has(at) }
+  claim every at in from..steps.size {
+    if is_needed(steps, more, at) {
+      is_needed(steps, few, at) and not is_spoiled(steps, more, at)
+    }
+  }
+
+  decreases steps.size - from
+
+  if from < steps.size {
+    blocking_needs_no_more(steps, few, more, from + 1)
+    blocking_spoils_no_less(steps, few, more, steps.size)
+  }
+}
+
+pub proof fn blocking_spoils_no_less(steps: [Step], few: Set<Int>, more: Set<Int>, end: Int) {
+  require 0 <= end <= steps.size
+  require every at in few { more.has(at) }
+  claim every at in 0..end {
+    if is_spoiled(steps, few, at) { is_spoiled(steps, more, at) }
+  }
+
+  decreases end
+
+  if end > 0 { blocking_spoils_no_less(steps, few, more, end - 1) }
+}
+
 // Plans to rebuild every table that doesn't depend on a step in `blocked`.
 pub fn plan(steps: [Step], blocked: Set<Int>) -> Plan {
   // The order is the original one, and no step runs twice.
-  claim every i in 1..result.replay.size { result.replay[i - 1] < result.replay[i] }
+  claim every i in 0..result.replay.size, j in 0..i { result.replay[j] < result.replay[i] }
 
   // No export is repeated, and nothing runs that is blocked or depends on a step that is.
   claim every at in result.replay { 0 <= at < steps.size and not steps[at].is_export }
@@ -66,12 +117,15 @@ pub fn plan(steps: [Step], blocked: Set<Int>) -> Plan {
       }
   }
 
+  claim every at: Int { result.replay.has(at) == is_needed(steps, blocked, at) }
+
   lost = lost_tables(steps, blocked)
   goals = surviving_tables(steps, lost)
-  is_needed = needed_steps(steps, goals)
-  proof needed_steps_are_sound(steps, blocked, goals, is_needed, 0)
+  chosen = needed_steps(steps, goals)
+  proof needed_steps_are_sound(steps, blocked, goals, chosen, 0)
+  proof needed_steps_are_exact(steps, blocked, goals, chosen, 0)
 
-  Plan { replay: positions(is_needed), lost }
+  Plan { replay: positions(chosen), lost }
 }
 
 // Works forward from the blocked steps to the tables whose last versions depend on them.
@@ -130,7 +184,7 @@ fn surviving_tables(steps: [Step], lost: Map<Text, Int>) -> Set<Text> {
 }
 
 fn positions(flags: [Bool]) -> List<Int> {
-  claim every i in 1..result.size { result[i - 1] < result[i] }
+  claim every i in 0..result.size, j in 0..i { result[j] < result[i] }
   claim every at in result { 0 <= at < flags.size and flags[at] }
   claim every at in 0..flags.size {
     if flags[at] { result.has(at) }
@@ -169,6 +223,28 @@ proof fn needed_steps_are_sound(
   }
 }
 
+proof fn needed_steps_are_exact(
+  steps: [Step],
+  blocked: Set<Int>,
+  goals: Set<Text>,
+  chosen: [Bool],
+  from: Int,
+) {
+  require 0 <= from <= steps.size and chosen.size == steps.size
+  require every table: Text {
+    goals.has(table)
+      == (maker(steps, steps.size, table) >= 0 and not is_lost(steps, blocked, table))
+  }
+
+  require every at in 0..steps.size { chosen[at] == is_used(steps, goals, chosen, at) }
+  claim every at in from..steps.size { chosen[at] == is_needed(steps, blocked, at) }
+  decreases steps.size - from
+
+  if from < steps.size {
+    needed_steps_are_exact(steps, blocked, goals, chosen, from + 1)
+  }
+}
+
 // Whether the step at `at` made the final version of a goal, or a version that a chosen step reads.
 spec fn is_used(steps: [Step], goals: Set<Text>, chosen: [Bool], at: Int) -> Bool {
   (any table in goals { maker(steps, steps.size, table) == at })
@@ -182,25 +258,23 @@ fn needed_steps(steps: [Step], goals: Set<Text>) -> List<Bool> {
   claim result.size == steps.size
   claim every at in 0..steps.size { result[at] == is_used(steps, goals, result, at) }
 
-  var is_needed = List.filled(steps.size, false), wanted = goals
+  var chosen = List.filled(steps.size, false), wanted = goals
   for at, step in reverse steps {
-    invariant is_needed.size == steps.size
-    invariant every earlier in 0..at { not is_needed[earlier] }
-    invariant every done in at..steps.size {
-      is_needed[done] == is_used(steps, goals, is_needed, done)
-    }
+    invariant chosen.size == steps.size
+    invariant every earlier in 0..at { not chosen[earlier] }
+    invariant every done in at..steps.size { chosen[done] == is_used(steps, goals, chosen, done) }
 
     invariant every table: Text {
-      wanted.has(table) == is_wanted(steps, goals, is_needed, at, table)
+      wanted.has(table) == is_wanted(steps, goals, chosen, at, table)
     }
 
     if step.writes.any(table => wanted.has(table)) {
-      is_needed[at] = true
+      chosen[at] = true
       want_inputs(edit wanted, step)
     }
   }
 
-  is_needed
+  chosen
 }
 
 // Whether the version of `table` from just before `at` is a goal, or is read by a chosen step.

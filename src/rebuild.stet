@@ -2,10 +2,10 @@
 import tasks
 import ./helper { Helper }
 import ./history { Entry, History }
-import ./plan { Plan, plan }
+import ./plan { Plan, blocking_needs_no_more, is_needed, is_spoiled, maker, plan }
 import ./progress { await_helper }
 import ./protocol { Loss, Report }
-import ./sources { Survey }
+import ./sources { Fingerprint, Survey }
 import ./steps { Step }
 
 // The daemon is shutting down.
@@ -19,25 +19,51 @@ const crash_reason = "crashed the helper when it was replayed"
 pub type Rebuild {
   steps: List<Step>,
   numbers: List<Int>,
-  // Why each blocked step can't be replayed, by its position in the history.
-  obstacles: Map<Int, Text> = Map(),
+  sources: List<List<Fingerprint>>,
+  blocked: Set<Int> = Set(),  // the steps that can't be replayed, by their positions in the history
+  reasons: Map<Int, Text> = Map(),
   survey: Survey,
+}
+  claim @numbers.size == @steps.size and @sources.size == @steps.size
+  claim every at in @blocked { @reasons.has(at) }
+
+spec fn Rebuild.needs(self, at: Int) -> Bool { is_needed(@steps, @blocked, at) }
+
+// Whether it's the same rebuild as `earlier`, apart from obstacles that have turned up since.
+spec fn Rebuild.continues(self, earlier: Rebuild) -> Bool {
+  identical(self, Rebuild { ..earlier, blocked: @blocked, reasons: @reasons })
+    and every at in earlier.blocked { @blocked.has(at) }
+}
+
+// Whether the helper has run the step at `at`, and there was no objection to what it made.
+spec fn was_replayed(at: Int) -> Bool {
+  any Rebuild.replay_step(_, _, sent) returned none { sent == at }
+}
+
+// Whether the step at `at` was given to a helper, and failed, crashed or had a source disturbed.
+spec fn went_wrong(at: Int) -> Bool {
+  (any Rebuild.replay_step(_, _, sent) returned some(_) { sent == at }) or has_crashed(at)
+}
+
+spec fn has_crashed(at: Int) -> Bool {
+  any Rebuild.replay_step(_, _, sent) failed _ { sent == at }
 }
 
 pub fn Rebuild.prepare(entries: [Entry], retries_crashes: Bool = false) -> Rebuild {
   var rebuild = Rebuild {
     steps: entries.map(entry => entry.step),
     numbers: entries.map(entry => entry.number),
+    sources: entries.map(entry => entry.sources),
     survey: Survey.new(),
   }
 
   for at, entry in entries {
-    if entry.has_crashed and not retries_crashes { rebuild.obstacles[at] = crash_reason }
+    if entry.has_crashed and not retries_crashes { rebuild.hold_back(at, crash_reason) }
   }
 
   // A source matters only if its step would be replayed.
   for at in rebuild.plan().replay {
-    if rebuild.survey.objection(entries[at].sources) is some(why) { rebuild.obstacles[at] = why }
+    if rebuild.survey.objection(entries[at].sources) is some(why) { rebuild.hold_back(at, why) }
   }
 
   check_not_stopped()
@@ -47,18 +73,52 @@ pub fn Rebuild.prepare(entries: [Entry], retries_crashes: Bool = false) -> Rebui
 // The tables that are known so far to be beyond rebuilding.
 pub fn Rebuild.losses(self) -> List<Loss> {
   @plan().lost
-    .map((table, at) => Loss { table, reason: "step {@numbers[at]} {@obstacles[at]}" })
+    .map((table, at) => Loss { table, reason: "step {@numbers[at]} {@reasons[at]}" })
     .sorted_by(loss => loss.table[..])
 }
 
 // Returns a helper that holds every table but those that the report calls lost. `history` has to
 // begin with the entries that this was prepared from.
-pub fn Rebuild.run(take self, command: Command, edit history: History) -> (Helper, Report) {
+pub fn Rebuild.run(edit self, command: Command, edit history: History) -> (Helper, Report) {
+  claim never uses Helper.run except [Rebuild.replay_step]
+
+  // However many helpers it takes, none gets an export, a step that was held back, or one that has
+  // gone wrong in this rebuild.
+  claim before Rebuild.replay_step(rebuild, _, at) {
+    rebuild.steps == old @steps
+      and 0 <= at < rebuild.steps.size
+      and not rebuild.steps[at].is_export
+      and not (old @blocked).has(at)
+      and not went_wrong(at)
+  }
+
+  // Each attempt starts in a fresh helper, and it's the last one that's returned.
+  claim before Rebuild.replay(_, _) { Rebuild.replay.calls.size < Helper.start.calls.size }
+  claim if succeeds {
+    any Rebuild.replay(rebuild, helper) returned replayed {
+      identical(rebuild, self) and identical(helper, result.0) and replayed == result.1.replayed
+    }
+  }
+
+  // A step is only given up on if it went wrong.
+  claim @continues(old self)
+  claim if succeeds {
+    every at: Int {
+      @blocked.has(at) == ((old @blocked).has(at) or went_wrong(at))
+    }
+  }
+
   // Each crash blocks one more step, so this ends.
   loop {
+    invariant @continues(old self)
+    invariant every at: Int {
+      @blocked.has(at) == ((old @blocked).has(at) or went_wrong(at))
+    }
+
+    invariant Rebuild.replay.calls.size == Helper.start.calls.size
+
     var helper = await_helper(:starting_helper, () => Helper.start(command))
-    replayed = @replay(edit helper, history.entries()) catch Crash(crash) {
-      @obstacles[crash.at] = crash_reason
+    replayed = @replay(edit helper) catch Crash(crash) {
       history.mark_crashed(crash.at) catch e { Log.line("a crash couldn't be recorded: {e}") }
       continue
     }
@@ -67,27 +127,78 @@ pub fn Rebuild.run(take self, command: Command, edit history: History) -> (Helpe
   }
 }
 
-// Returns the numbers of the steps that it replayed.
-fn Rebuild.replay(edit self, edit helper: Helper, entries: [Entry]) -> List<Int> {
-  claim before Helper.run(_, step) { not step.is_export }
+// Gives one helper the steps that are needed. Returns the numbers of those that it replayed.
+fn Rebuild.replay(edit self, edit helper: Helper) -> List<Int> {
+  // The order is the original one, even if it has to plan again, and no step runs twice.
+  claim before Rebuild.replay_step(_, _, at) {
+    every Rebuild.replay_step(_, _, earlier) returned _ { earlier < at }
+  }
 
-  var replayed = List<Int>(), left = @plan().replay.reversed()
+  // Nothing follows a crash.
+  claim before Rebuild.replay_step(_, _, _) { Rebuild.replay_step never failed }
+
+  // A step is only sent if it's still needed, and its inputs have been made again.
+  claim before Rebuild.replay_step(rebuild, _, at) {
+    rebuild.continues(old self)
+      and rebuild.needs(at)
+      and not rebuild.steps[at].is_export
+      and not rebuild.blocked.has(at)
+      and every table in rebuild.steps[at].reads {
+        maker(rebuild.steps, at, table) < 0 or was_replayed(maker(rebuild.steps, at, table))
+      }
+  }
+
+  // None is left out.
+  claim if succeeds {
+    every at: Int { not @needs(at) or was_replayed(at) }
+  }
+
+  claim @continues(old self)
+  claim if not fails Stopped(_) {
+    every at: Int {
+      @blocked.has(at) == ((old @blocked).has(at) or went_wrong(at))
+    }
+  }
+
+  var replayed = List<Int>(), left = @steps_after(-1)
   while left.pop() is some(at) {
-    invariant every later in left { 0 <= later < @steps.size and not @steps[later].is_export }
-
-    outcome = await_helper(:replaying(@numbers[at]), () => helper.run(@steps[at]))
-    check_not_stopped()
-    obstacle: Text? = match outcome {
-      :done(_) => @survey.late_objection(entries[at].sources)
-      :failed(_, error, _) => "failed when it was replayed: {error}"
-      :crashed(_) => fail Crash { at }
+    invariant @continues(old self)
+    invariant every step: Int {
+      @blocked.has(step) == ((old @blocked).has(step) or went_wrong(step))
     }
 
-    check_not_stopped()
+    invariant Rebuild.replay_step never failed
+    invariant every i in 0..left.size, j in 0..i { left[i] < left[j] }
+
+    invariant every later in left {
+      @needs(later)
+        and 0 <= later < @steps.size
+        and not @steps[later].is_export
+        and not @blocked.has(later)
+    }
+
+    invariant every later in left {
+      every Rebuild.replay_step(_, _, sent) returned _ { sent < later }
+    }
+
+    invariant every step: Int { not @needs(step) or was_replayed(step) or left.has(step) }
+
+    prove every step: Int { not @needs(step) or was_replayed(step) or step >= at }
+    prove every table in @steps[at].reads {
+      maker(@steps, at, table) < 0 or @needs(maker(@steps, at, table))
+    }
+
+    obstacle = @replay_step(edit helper, at) catch Crash(crash) {
+      @hold_back(at, crash_reason)
+      fail crash
+    }
+
     if obstacle is some(why) {
       // This helper can go on, since the new plan reads nothing that the step may have spoiled.
-      @obstacles[at] = why
-      left = @plan().replay.filter(later => later > at).reversed()
+      @hold_back(at, why)
+      prove every later in left { later > at }
+      prove every step: Int { not @needs(step) or was_replayed(step) or step >= at }
+      left = @steps_after(at)
     } else {
       replayed.push(@numbers[at])
     }
@@ -96,7 +207,57 @@ fn Rebuild.replay(edit self, edit helper: Helper, entries: [Entry]) -> List<Int>
   replayed
 }
 
-fn Rebuild.plan(self) -> Plan { plan(@steps, Set.of(@obstacles.keys())) }
+// Runs the step at `at`, and says why its tables can't be trusted, or returns none if they can.
+fn Rebuild.replay_step(self, edit helper: Helper, at: Int) -> Text? {
+  claim before Helper.run(_, step) { step == @steps[at] }
+  claim Helper.run.calls.size <= 1
+  claim if succeeds {
+    not Helper.run returned :crashed(_)
+      and (result is none)
+        == (Helper.run returned :done(_) and Survey.late_objection(_, @sources[at]) returned none)
+  }
+
+  claim if fails Crash(crash) { crash.at == at and Helper.run returned :crashed(_) }
+
+  outcome = await_helper(:replaying(@numbers[at]), () => helper.run(@steps[at]))
+  check_not_stopped()
+  obstacle: Text? = match outcome {
+    :done(_) => @survey.late_objection(@sources[at])
+    :failed(_, error, _) => "failed when it was replayed: {error}"
+    :crashed(_) => fail Crash { at }
+  }
+
+  check_not_stopped()
+  obstacle
+}
+
+// The steps after position `done` that are needed, with the last one first.
+fn Rebuild.steps_after(self, done: Int) -> List<Int> {
+  claim every at: Int { result.has(at) == (at > done and @needs(at)) }
+  claim every at in result {
+    0 <= at < @steps.size and not @steps[at].is_export and not @blocked.has(at)
+  }
+
+  claim every i in 0..result.size, j in 0..i { result[i] < result[j] }
+
+  @plan().replay.filter(at => at > done).reversed()
+}
+
+fn Rebuild.plan(self) -> Plan { plan(@steps, @blocked) }
+
+fn Rebuild.hold_back(edit self, at: Int, take why: Text) {
+  claim @continues(old self)
+  claim every step: Int {
+    @blocked.has(step) == (step == at or (old @blocked).has(step))
+  }
+
+  claim every step: Int { not @needs(step) or (step != at and (old self).needs(step)) }
+
+  spec before = @blocked
+  @blocked.add(at)
+  @reasons[at] = why
+  proof blocking_needs_no_more(@steps, before, @blocked, 0)
+}
 
 // A shutdown kills the helper and cuts reads short, and that's no fault of any step's.
 fn check_not_stopped() {
