@@ -296,6 +296,31 @@ test "a source that changes during a replay is reported" with scenarios {
   })
 }
 
+test "a source that's removed during a replay is reported" with scenarios {
+  with_daemon(() => {
+    write_file("x.csv", "1")
+    run_all(["x -s x.csv -w a"])
+    Toy.set("x", :takes(1m))
+    restart_after_power_loss()
+    remove_file("x.csv")
+    expect session("run show -r a").stderr.contains("x.csv, which changed during the replay")
+  })
+}
+
+test "each source is checked against what its own step loaded" with scenarios {
+  with_daemon(() => {
+    write_file("x.csv", "1")
+    write_file("y.csv", "1")
+    run_all(["early -s y.csv -s x.csv -w a"])
+    write_file("x.csv", "2")
+    run_all(["late -s y.csv -s x.csv -w b"])
+    expect crash_helper().stderr.contains("steps replayed: 2\na is lost")
+
+    write_file("x.csv", "1")
+    expect crash_helper().stderr.contains("steps replayed: 1\nb is lost")
+  })
+}
+
 test "an undo brings back what the step overwrote, and passes over exports" with scenarios {
   with_daemon(() => {
     run_all(["old -w a", "new -w a -w b", "save -r a --export"])

@@ -2,10 +2,10 @@
 import tasks
 import ./helper { Helper }
 import ./history { Entry, History }
-import ./plan { Plan, blocking_needs_no_more, is_needed, is_spoiled, maker, plan }
+import ./plan { Plan, blocking_needs_no_more, is_needed, is_lost, maker, plan }
 import ./progress { await_helper }
 import ./protocol { Loss, Report }
-import ./sources { Fingerprint, Survey }
+import ./sources { Fingerprint, Survey, was_found, was_missed }
 import ./steps { Step }
 
 // The daemon is shutting down.
@@ -26,6 +26,24 @@ pub type Rebuild {
 }
   claim @numbers.size == @steps.size and @sources.size == @steps.size
   claim every at in @blocked { @reasons.has(at) }
+
+  // A step whose source has changed is never needed: it's blocked, or else of no use.
+  claim every at in 0..@steps.size {
+    not is_needed(@steps, @blocked, at) or @survey.confirms(@sources[at])
+  }
+
+// Whether it was prepared from the first few of `entries`, and the rest write no table.
+pub spec fn Rebuild.is_for(self, entries: [Entry]) -> Bool {
+  @steps.size <= entries.size and every at, entry in entries {
+    if at < @steps.size {
+      entry.step == @steps[at] and entry.number == @numbers[at] and entry.sources == @sources[at]
+    } else {
+      entry.step.writes.is_empty()
+    }
+  }
+}
+
+pub spec fn Rebuild.loses(self, table: Text) -> Bool { is_lost(@steps, @blocked, table) }
 
 spec fn Rebuild.needs(self, at: Int) -> Bool { is_needed(@steps, @blocked, at) }
 
@@ -50,28 +68,80 @@ spec fn has_crashed(at: Int) -> Bool {
 }
 
 pub fn Rebuild.prepare(entries: [Entry], retries_crashes: Bool = false) -> Rebuild {
-  var rebuild = Rebuild {
-    steps: entries.map(entry => entry.step),
-    numbers: entries.map(entry => entry.number),
-    sources: entries.map(entry => entry.sources),
-    survey: Survey.new(),
+  claim if succeeds { result.steps.size == entries.size and result.is_for(entries) }
+
+  // A step that has crashed is held back, unless the user asks for a retry.
+  claim if succeeds and not retries_crashes {
+    every at, entry in entries { not entry.has_crashed or result.blocked.has(at) }
   }
 
+  // Each source of each step that will be replayed has just been read, and was as it's recorded.
+  claim if succeeds {
+    every at, entry in entries {
+      if result.needs(at) {
+        every wanted in entry.sources { was_found(wanted) }
+      }
+    }
+  }
+
+  // No step is held back for any other reason.
+  claim if succeeds {
+    every at in result.blocked {
+      entries.get(at) is some(entry)
+        and ((entry.has_crashed and not retries_crashes)
+          or any wanted in entry.sources { was_missed(wanted) })
+    }
+  }
+
+  steps = entries.map(entry => entry.step)
+  var blocked = Set<Int>(), reasons = Map<Int, Text>(), survey = Survey.new()
   for at, entry in entries {
-    if entry.has_crashed and not retries_crashes { rebuild.hold_back(at, crash_reason) }
+    invariant every step: Int {
+      blocked.has(step) == (0 <= step < at and entries[step].has_crashed and not retries_crashes)
+    }
+
+    invariant every step in blocked { reasons.has(step) }
+
+    if entry.has_crashed and not retries_crashes {
+      blocked.add(at)
+      reasons[at] = crash_reason
+    }
   }
 
   // A source matters only if its step would be replayed.
-  for at in rebuild.plan().replay {
-    if rebuild.survey.objection(entries[at].sources) is some(why) { rebuild.hold_back(at, why) }
+  spec crashed = blocked
+  candidates = plan(steps, blocked).replay
+  for index, at in candidates {
+    invariant survey.is_fresh()
+    invariant every step in crashed { blocked.has(step) }
+    invariant every step in blocked { reasons.has(step) }
+    invariant every step in blocked {
+      crashed.has(step)
+        or (0 <= step < entries.size and any wanted in entries[step].sources { was_missed(wanted) })
+    }
+
+    invariant every step in candidates[..index] {
+      blocked.has(step) or survey.confirms(entries[step].sources)
+    }
+
+    if survey.objection(entries[at].sources) is some(why) {
+      blocked.add(at)
+      reasons[at] = why
+    }
   }
 
   check_not_stopped()
-  rebuild
+  proof blocking_needs_no_more(steps, crashed, blocked, 0)
+  numbers = entries.map(entry => entry.number)
+  Rebuild { steps, numbers, sources: entries.map(entry => entry.sources), blocked, reasons, survey }
 }
 
 // The tables that are known so far to be beyond rebuilding.
 pub fn Rebuild.losses(self) -> List<Loss> {
+  claim every table: Text {
+    @loses(table) == any loss in result { loss.table == table }
+  }
+
   @plan().lost
     .map((table, at) => Loss { table, reason: "step {@numbers[at]} {@reasons[at]}" })
     .sorted_by(loss => loss.table[..])
@@ -97,6 +167,12 @@ pub fn Rebuild.run(edit self, command: Command, edit history: History) -> (Helpe
   claim if succeeds {
     any Rebuild.replay(rebuild, helper) returned replayed {
       identical(rebuild, self) and identical(helper, result.0) and replayed == result.1.replayed
+    }
+  }
+
+  claim if succeeds {
+    every table: Text {
+      @loses(table) == any loss in result.1.lost { loss.table == table }
     }
   }
 
@@ -209,6 +285,7 @@ fn Rebuild.replay(edit self, edit helper: Helper) -> List<Int> {
 
 // Runs the step at `at`, and says why its tables can't be trusted, or returns none if they can.
 fn Rebuild.replay_step(self, edit helper: Helper, at: Int) -> Text? {
+  proved require @needs(at)
   claim before Helper.run(_, step) { step == @steps[at] }
   claim Helper.run.calls.size <= 1
   claim if succeeds {

@@ -19,6 +19,9 @@ pub data Snapshot { fingerprint: Fingerprint, inode: Int, changed: FileTime }
 // The absolute paths of the sources that a replay of `step` would read. Links are left as they are,
 // so that one which is pointed elsewhere counts as a change.
 pub fn paths_of(step: Step) -> List<Text> {
+  claim result.size == if step.writes.is_empty() { 0 } else { step.sources.size }
+  claim every at, path in result { path.ends_with(step.sources[at]) }
+
   if step.writes.is_empty() { return [] }  // Such a step is never replayed.
   step.sources.map(name => if name.starts_with("/") {
     name
@@ -29,6 +32,8 @@ pub fn paths_of(step: Step) -> List<Text> {
 
 // Reads the whole file, and lets other tasks run meanwhile.
 pub fn snapshot(path: Str) -> Snapshot {
+  claim if succeeds { result.fingerprint.path == path }
+
   file = file_details.open_regular_file(system.any_path(path))
   details = file_details.metadata_of(file)
   var hash = Sha256.new()
@@ -41,9 +46,32 @@ pub fn snapshot(path: Str) -> Snapshot {
   Snapshot { fingerprint, inode: details.inode, changed: details.changed }
 }
 
+// Whether the file has been read, and had these contents.
+pub spec fn was_found(wanted: Fingerprint) -> Bool {
+  any snapshot(_) returned seen { seen.fingerprint == wanted }
+}
+
+// Whether the file has been read and had other contents, or couldn't be read.
+pub spec fn was_missed(wanted: Fingerprint) -> Bool {
+  snapshot(wanted.path) failed _
+    or any snapshot(path) returned seen { path == wanted.path and seen.fingerprint != wanted }
+}
+
 // Returns the path of a file that has been disturbed since its snapshot, or can't be read any more.
 pub fn first_disturbed(snapshots: [Snapshot]) -> Text? {
-  for before in snapshots {
+  claim if result is some(path) {
+    snapshot(path) failed _ or any before in snapshots {
+      any snapshot(looked_at) returned after {
+        looked_at == before.fingerprint.path and after != before
+      }
+    }
+  } else {
+    every before in snapshots { snapshot(_) returned before }
+  }
+
+  for at, before in snapshots {
+    invariant every done in snapshots[..at] { snapshot(_) returned done }
+
     path = before.fingerprint.path
     after = snapshot(path) catch _ { return path }
     if after != before { return path }
@@ -53,14 +81,32 @@ pub fn first_disturbed(snapshots: [Snapshot]) -> Text? {
 }
 
 // The snapshots for one rebuild, so that a file which many steps load is read once to plan it.
-pub type Survey { snapshots: Map<Text, Snapshot> = Map() }
+pub type Survey { pub readonly snapshots: Map<Text, Snapshot> = Map() }
+
+pub spec fn Survey.confirms(self, fingerprints: [Fingerprint]) -> Bool {
+  every wanted in fingerprints { @snapshots.get(wanted.path)?.fingerprint == wanted }
+}
+
+// Whether each of its snapshots was taken by the call that a claim is about.
+pub spec fn Survey.is_fresh(self) -> Bool {
+  every path, seen in @snapshots { snapshot(path) returned seen }
+}
 
 pub fn Survey.new() -> Survey { Survey {} }
 
 // Says why a step that loaded `fingerprints` can't be replayed, or returns none if it can.
 pub fn Survey.objection(edit self, fingerprints: [Fingerprint]) -> Text? {
-  claim if result is none {
-    every wanted in fingerprints { @snapshots.get(wanted.path)?.fingerprint == wanted }
+  claim (result is none) == @confirms(fingerprints)
+  claim if result is not none {
+    any wanted in fingerprints {
+      snapshot(wanted.path) failed _
+        or (@snapshots.get(wanted.path) is some(seen) and seen.fingerprint != wanted)
+    }
+  }
+
+  claim every path, seen in old @snapshots { @snapshots.get(path) == seen }
+  claim every path, seen in @snapshots {
+    (old @snapshots).has(path) or snapshot(path) returned seen
   }
 
   for wanted in fingerprints {
@@ -80,6 +126,11 @@ pub fn Survey.objection(edit self, fingerprints: [Fingerprint]) -> Text? {
 
 // Call this after replaying a step that had no objection, since a load can take minutes.
 pub fn Survey.late_objection(self, fingerprints: [Fingerprint]) -> Text? {
+  proved require @confirms(fingerprints)
+  claim if result is none {
+    every wanted in fingerprints { was_found(wanted) }
+  }
+
   path = try first_disturbed(fingerprints.map(each => @snapshots[each.path]))
   "loaded {path}, which changed during the replay"
 }
