@@ -11,6 +11,13 @@ pub data Entry {
   has_crashed: Bool = false,  // It crashed the helper when it was replayed.
 }
 
+// Whether `later` has the same steps as `earlier`, and still marks each one that had crashed.
+pub spec fn keeps_steps(earlier: [Entry], later: [Entry]) -> Bool {
+  later.size == earlier.size and every at, entry in earlier {
+    later[at] == Entry { ..entry, has_crashed: entry.has_crashed or later[at].has_crashed }
+  }
+}
+
 type Change =
   | added(step: Step, sources: List<Fingerprint>)
   | crashed(at: Size)

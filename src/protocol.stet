@@ -34,6 +34,10 @@ pub data Reply {
 pub data Report { replayed: List<Int>, lost: List<Loss> }
 pub data Loss { table: Text, reason: Text }
 
+pub spec fn Report.calls_lost(self, table: Text) -> Bool {
+  any loss in @lost { loss.table == table }
+}
+
 pub fn Loss.describe(self) -> Text { "{@table} is lost, because {@reason}" }
 
 pub data Record { number: Int, step: Step }

@@ -1,7 +1,7 @@
 // Replays the history into a fresh helper.
 import tasks
 import ./helper { Helper }
-import ./history { Entry, History }
+import ./history { Entry, History, keeps_steps }
 import ./plan { Plan, blocking_needs_no_more, is_needed, is_lost, maker, plan }
 import ./progress { await_helper }
 import ./protocol { Loss, Report }
@@ -147,9 +147,9 @@ pub fn Rebuild.losses(self) -> List<Loss> {
     .sorted_by(loss => loss.table[..])
 }
 
-// Returns a helper that holds every table but those that the report calls lost. `history` has to
-// begin with the entries that this was prepared from.
+// Returns a helper that holds every table but those that the report calls lost.
 pub fn Rebuild.run(edit self, command: Command, edit history: History) -> (Helper, Report) {
+  proved require @is_for(history.entries())
   claim never uses Helper.run except [Rebuild.replay_step]
 
   // However many helpers it takes, none gets an export, a step that was held back, or one that has
@@ -171,9 +171,7 @@ pub fn Rebuild.run(edit self, command: Command, edit history: History) -> (Helpe
   }
 
   claim if succeeds {
-    every table: Text {
-      @loses(table) == any loss in result.1.lost { loss.table == table }
-    }
+    every table: Text { @loses(table) == result.1.calls_lost(table) }
   }
 
   // A step is only given up on if it went wrong.
@@ -184,11 +182,24 @@ pub fn Rebuild.run(edit self, command: Command, edit history: History) -> (Helpe
     }
   }
 
+  // The history marks the steps that crashed, for later rebuilds, and is otherwise left alone.
+  claim keeps_steps(old history.entries(), history.entries())
+  claim if not fails Stopped(_) {
+    every at, entry in history.entries() {
+      entry.has_crashed == ((old history.entries())[at].has_crashed or has_crashed(at))
+    }
+  }
+
   // Each crash blocks one more step, so this ends.
   loop {
     invariant @continues(old self)
     invariant every at: Int {
       @blocked.has(at) == ((old @blocked).has(at) or went_wrong(at))
+    }
+
+    invariant keeps_steps(old history.entries(), history.entries())
+    invariant every at, entry in history.entries() {
+      entry.has_crashed == ((old history.entries())[at].has_crashed or has_crashed(at))
     }
 
     invariant Rebuild.replay.calls.size == Helper.start.calls.size
@@ -212,6 +223,12 @@ fn Rebuild.replay(edit self, edit helper: Helper) -> List<Int> {
 
   // Nothing follows a crash.
   claim before Rebuild.replay_step(_, _, _) { Rebuild.replay_step never failed }
+
+  claim if fails Crash(crash) {
+    every at: Int { has_crashed(at) == (at == crash.at) }
+  }
+
+  claim if succeeds { Rebuild.replay_step never failed }
 
   // A step is only sent if it's still needed, and its inputs have been made again.
   claim before Rebuild.replay_step(rebuild, _, at) {

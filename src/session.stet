@@ -3,7 +3,7 @@ import error
 import system
 import tasks
 import ./helper { CannotStart, Helper }
-import ./history { History }
+import ./history { Entry, History, keeps_steps }
 import ./progress { await_helper }
 import ./protocol { Loss, Record, Reply, Report, Table, refusal }
 import ./rebuild { Rebuild }
@@ -18,6 +18,21 @@ pub type Session {
   // If there's a helper, it holds each of `tables` that isn't lost, as the history made it.
   helper: Helper? = none,
   tables: Map<Text, Table> = Map(),
+}
+  claim if @helper is none {
+    every _, table in @tables { table.lost_because is not none }
+  }
+
+// Whether some recorded step writes the table.
+spec fn Session.has_table(self, name: Text) -> Bool {
+  any entry in @history.entries() { entry.step.writes.has(name) }
+}
+
+// Whether the reply tells of a rebuild, and names each table that can't be read.
+spec fn Session.is_reported(self, reply: Reply) -> Bool {
+  reply.rebuilt is some(report) and every name: Text {
+    not @has_table(name) or @is_ready(name) or report.calls_lost(name)
+  }
 }
 
 pub fn Session.new(take command: Command, take history: History) -> Session {
@@ -80,6 +95,8 @@ fn Session.forward(edit self, step: Step) -> Reply {
 }
 
 fn Session.record(edit self, step: Step, snapshots: [Snapshot]) -> Reply {
+  proved require @helper is not none
+
   // There would be no knowing which contents a replay has to find.
   if sources.first_disturbed(snapshots) is some(path) {
     @disown_writes(step)
@@ -102,7 +119,7 @@ fn unrecorded(what: Str, e: error.Error) -> Reply {
 }
 
 pub fn Session.undo(edit self, is_forced: Bool) -> Reply {
-  claim if succeeds and result.outcome is :done { History.undo returned _ }
+  claim if succeeds and result.outcome is :done { History.undo returned _ and @is_reported(result) }
 
   at = @history.undoable() else return refusal("there's no step to undo")
   number = @history.entries()[at].number
@@ -114,6 +131,8 @@ pub fn Session.undo(edit self, is_forced: Bool) -> Reply {
 }
 
 pub fn Session.restore(edit self, asked: protocol.Restore) -> Reply {
+  claim if succeeds and result.outcome is :done { @is_reported(result) }
+
   rebuild = Rebuild.prepare(@history.entries(), retries_crashes: asked.retry)
   if not asked.force and @warning_against(rebuild) is some(warning) { return refusal(warning) }
 
@@ -154,6 +173,12 @@ pub fn Session.discard_helper(edit self) {
 
 // Rebuilds, and adds how that went to `reply`.
 fn Session.then_rebuild(edit self, take reply: Reply, take rebuild: Rebuild) -> Reply {
+  proved require rebuild.is_for(@history.entries())
+  claim keeps_steps(old @history.entries(), @history.entries())
+  claim if succeeds {
+    result.outcome == reply.outcome and result.step == reply.step and @is_reported(result)
+  }
+
   report = @replace_helper(rebuild) catch CannotStart(e) {
     lost = @tables.map((table, _) => Loss { table, reason: no_helper })
     return Reply {
@@ -167,27 +192,63 @@ fn Session.then_rebuild(edit self, take reply: Reply, take rebuild: Rebuild) -> 
 }
 
 // Replaces the helper with a fresh one, and replays the history into it.
-pub fn Session.rebuild(edit self) -> Report { @replace_helper(@prepare()) }
+pub fn Session.rebuild(edit self) -> Report {
+  claim before Rebuild.prepare(_, retries_crashes) { not retries_crashes }
+
+  @replace_helper(@prepare())
+}
 
 fn Session.prepare(self) -> Rebuild { Rebuild.prepare(@history.entries()) }
 
 fn Session.replace_helper(edit self, take rebuild: Rebuild) -> Report {
-  @discard_helper()
-  @tables.clear()
-  for entry in @history.entries() {
-    for name in entry.step.writes {
-      @tables[name] = Table { name, step: entry.number, lost_because: no_helper }
-    }
+  proved require rebuild.is_for(@history.entries())
+  claim keeps_steps(old @history.entries(), @history.entries())
+  claim every name: Text { @tables.has(name) == @has_table(name) }
+
+  // The tables that can be read are just those that were rebuilt.
+  claim if succeeds {
+    @helper is not none
+      and (any Rebuild.run returned rebuilt { rebuilt.1 == result })
+      and every name: Text {
+        @is_ready(name) == (@has_table(name) and not result.calls_lost(name))
+      }
+  } else {
+    @helper is none
   }
+
+  @discard_helper()
+  @tables = tables_without_helper(@history.entries())
 
   (helper, report) = rebuild.run(@command, edit @history)
   @helper = helper
   for _, edit table in @tables { table.lost_because = none }
-  for loss in report.lost {
+  for at, loss in report.lost {
+    invariant every name: Text { @tables.has(name) == @has_table(name) }
+    invariant every name, table in @tables {
+      (table.lost_because is not none) == any done in report.lost[..at] { done.table == name }
+    }
+
     @tables[loss.table].lost_because = loss.reason
     Log.line(system.unquoted_line(loss.describe()))
   }
 
   Log.line("a fresh helper is ready. Steps replayed: {report.replayed.size}")
   report
+}
+
+fn tables_without_helper(entries: [Entry]) -> Map<Text, Table> {
+  claim every name: Text {
+    result.has(name) == any entry in entries { entry.step.writes.has(name) }
+  }
+
+  claim every _, table in result { table.lost_because is not none }
+
+  var tables = Map<Text, Table>()
+  for entry in entries {
+    for name in entry.step.writes {
+      tables[name] = Table { name, step: entry.number, lost_because: no_helper }
+    }
+  }
+
+  tables
 }
