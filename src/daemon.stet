@@ -8,10 +8,11 @@ import streams
 import system
 import tasks
 import server/mailbox
-import ./helper { CannotStart }
+import ./helper { CannotStart, Helper }
 import ./history { History }
 import ./progress { Board, Progress }
 import ./protocol { Reply, Request }
+import ./rebuild { Rebuild }
 import ./session { Session }
 
 shared port Inbox = mailbox.Mailbox<Request, Reply>
@@ -21,6 +22,9 @@ pub fn serve(folder: Path, helper_command: Command) {
   // Requests have no way in but the one that checks their user.
   claim never uses answer except [serve_client]
   claim never uses mailbox.call except [answer]
+
+  // A step has no way to the helper but these two, which check what it reads.
+  claim never uses Helper.run except [Session.forward, Rebuild.run]
 
   io.make_private_folders(folder)
 

@@ -53,19 +53,52 @@ pub fn Session.wait_for_crash(self) -> Text? {
 }
 
 pub fn Session.run(edit self, step: Step) -> Reply {
-  claim if succeeds and result.outcome is :done { History.add returned _ }
+  // The step goes to the helper at most once, and always does if its inputs are there.
+  claim before Session.forward(_, sent) { sent == step and Session.forward never called }
+  claim if succeeds and Session.forward never called {
+    result.outcome is :refused
+      and (Session.rebuild failed _
+        or any Session.why_unreadable(_, names) returned some(_) { names == step.reads })
+  }
+
+  // It's in the history just when it's said to be done, and under the number that's given.
+  claim if succeeds and result.outcome is :done {
+    @history.entries().last() is some(entry)
+      and entry.step == step
+      and result.step == entry.number
+      and History.add(_, step) returned entry.number
+      and keeps_steps(old @history.entries(), @history.entries()[..@history.entries().size - 1])
+  }
+
+  claim if succeeds and result.outcome is not :done {
+    keeps_steps(old @history.entries(), @history.entries())
+  }
+
+  // If it took a rebuild, before or after the step, the reply names each table that's lost.
+  claim if succeeds and (Session.rebuild returned _ or Session.then_rebuild called) {
+    @is_reported(result)
+  }
 
   var earlier_rebuild: Report? = none
   if not (@helper is some(helper) and helper.is_alive()) {
     earlier_rebuild = @rebuild() catch CannotStart(e) { return refusal("{e}") }
   }
 
+  spec rebuilt = @history.entries()
+  prove keeps_steps(old @history.entries(), rebuilt)
   var reply = if @why_unreadable(step.reads) is some(why) { refusal(why) } else { @forward(step) }
   reply.rebuilt = earlier_rebuild
+  prove if reply.outcome is not :done {
+    @history.entries() == rebuilt and keeps_steps(old @history.entries(), @history.entries())
+  }
+
+  prove if @helper is not none and reply.rebuilt is not none { @is_reported(reply) }
   if @helper is none { @then_rebuild(reply, @prepare()) } else { reply }
 }
 
 fn Session.why_unreadable(self, names: [Text]) -> Text? {
+  claim (result is none) == every name in names { @is_ready(name) }
+
   for name in names {
     table = @tables.get(name) else return "there's no table named {name}"
     if table.lost_because is some(reason) { return "{name} is lost, because {reason}" }
@@ -76,10 +109,55 @@ fn Session.why_unreadable(self, names: [Text]) -> Text? {
 
 // Runs a step and records it. If the helper no longer matches the history, this discards it.
 fn Session.forward(edit self, step: Step) -> Reply {
+  // No step is given a table that's lost, or that doesn't exist.
+  proved require @helper is not none and every name in step.reads { @is_ready(name) }
+  claim before Helper.run(_, sent) { sent == step and Helper.run never called }
+
+  // Only a step that succeeded is recorded, so one that crashed is never replayed.
+  claim before History.add(_, added, _) { added == step and Helper.run returned :done(_) }
+
+  // It's recorded with what each of its sources held, both before it ran and afterward.
+  claim before Helper.run(_, _) {
+    every path in sources.paths_of(step) { sources.snapshot(path) returned _ }
+  }
+
+  claim before History.add(_, _, fingerprints) {
+    any sources.first_disturbed(snapshots) returned none {
+      fingerprints == snapshots.map(each => each.fingerprint)
+        and snapshots.map(each => each.fingerprint.path) == sources.paths_of(step)
+    }
+  }
+
+  claim if result.outcome is :done {
+    @history.entries().last() is some(entry)
+      and entry.step == step
+      and result.step == entry.number
+      and History.add(_, step) returned entry.number
+      and @history.entries() == old @history.entries() + [entry]
+      and @helper is not none
+  } else {
+    @history.entries() == old @history.entries()
+  }
+
+  // A lost table stays lost until a recorded step writes it.
+  claim every name: Text {
+    @is_ready(name)
+      == (@helper is not none
+        and ((old self).is_ready(name) or (result.outcome is :done and step.writes.has(name))))
+  }
+
+  // No table can be read that an unrecorded step may have written.
+  claim if result.outcome is not :done and Helper.run called {
+    Helper.run returned :failed(_, _, true) or every name in step.writes { not @is_ready(name) }
+  }
+
+  claim if Helper.run returned :crashed(_) { @helper is none }
+
   snapshots = sources.paths_of(step).map(path => sources.snapshot(path)) catch e {
     return refusal("a source can't be read: {e}")
   }
 
+  prove snapshots.map(each => each.fingerprint.path) == sources.paths_of(step)
   edit helper = @helper else panic("the caller has started a helper")
   match await_helper(:running, () => helper.run(step)) {
     :done(output) => Reply { ..@record(step, snapshots), output }
@@ -96,6 +174,11 @@ fn Session.forward(edit self, step: Step) -> Reply {
 
 fn Session.record(edit self, step: Step, snapshots: [Snapshot]) -> Reply {
   proved require @helper is not none
+  claim every name: Text {
+    @is_ready(name)
+      == (@helper is not none
+        and ((old self).is_ready(name) or (result.outcome is :done and step.writes.has(name))))
+  }
 
   // There would be no knowing which contents a replay has to find.
   if sources.first_disturbed(snapshots) is some(path) {
@@ -109,7 +192,14 @@ fn Session.record(edit self, step: Step, snapshots: [Snapshot]) -> Reply {
     return unrecorded("the step ran, but wasn't recorded", e)
   }
 
-  for name in step.writes { @tables[name] = Table { name, step: number } }
+  for at, name in step.writes {
+    invariant every each: Text {
+      @is_ready(each) == ((old self).is_ready(each) or step.writes[..at].has(each))
+    }
+
+    @tables[name] = Table { name, step: number }
+  }
+
   Reply { outcome: :done, step: number }
 }
 
@@ -194,6 +284,12 @@ fn Session.then_rebuild(edit self, take reply: Reply, take rebuild: Rebuild) -> 
 // Replaces the helper with a fresh one, and replays the history into it.
 pub fn Session.rebuild(edit self) -> Report {
   claim before Rebuild.prepare(_, retries_crashes) { not retries_crashes }
+  claim keeps_steps(old @history.entries(), @history.entries())
+  claim if succeeds {
+    @helper is not none and every name: Text {
+      @is_ready(name) == (@has_table(name) and not result.calls_lost(name))
+    }
+  }
 
   @replace_helper(@prepare())
 }
