@@ -26,6 +26,9 @@ pub fn serve(folder: Path, helper_command: Command) {
   // A step has no way to the helper but these two, which check what it reads.
   claim never uses Helper.run except [Session.forward, Rebuild.run]
 
+  // Only a request for a retry gives the steps that crashed another try.
+  claim never uses History.clear_crashes except [Session.restore]
+
   io.make_private_folders(folder)
 
   // This takes the lock, so it has to come before the socket is replaced.

@@ -166,10 +166,8 @@ pub fn History.undoable(self) -> Size? {
 
 pub fn History.undo(edit self, at: Size) {
   require @undoable() == at
-  claim if succeeds {
-    was_saved(:undid(at)) and @entries() == (old @entries()).without(at)
-  }
-
+  claim if succeeds { was_saved(:undid(at)) }
+  claim if succeeds { @entries() == (old @entries()).without(at) }
   claim if fails { @entries() == old @entries() }
 
   @commit(:undid(at))

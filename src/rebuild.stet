@@ -43,6 +43,22 @@ pub spec fn Rebuild.is_for(self, entries: [Entry]) -> Bool {
   }
 }
 
+pub spec fn Rebuild.avoids_crashes(self, entries: [Entry]) -> Bool {
+  every at, entry in entries {
+    at >= @steps.size or not entry.has_crashed or @blocked.has(at)
+  }
+}
+
+// A rebuild of the steps before the last one that writes a table suits the history without it.
+pub proof fn fits_after_undo(rebuild: Rebuild, before: [Entry], at: Int, after: [Entry]) {
+  require 0 <= at < before.size and after == before.without(at)
+  require every later in at + 1..before.size { before[later].step.writes.is_empty() }
+  require rebuild.steps.size == at
+    and rebuild.is_for(before[..at])
+    and rebuild.avoids_crashes(before[..at])
+  claim rebuild.is_for(after) and rebuild.avoids_crashes(after)
+}
+
 pub spec fn Rebuild.loses(self, table: Text) -> Bool { is_lost(@steps, @blocked, table) }
 
 spec fn Rebuild.needs(self, at: Int) -> Bool { is_needed(@steps, @blocked, at) }
@@ -71,9 +87,7 @@ pub fn Rebuild.prepare(entries: [Entry], retries_crashes: Bool = false) -> Rebui
   claim if succeeds { result.steps.size == entries.size and result.is_for(entries) }
 
   // A step that has crashed is held back, unless the user asks for a retry.
-  claim if succeeds and not retries_crashes {
-    every at, entry in entries { not entry.has_crashed or result.blocked.has(at) }
-  }
+  claim if succeeds and not retries_crashes { result.avoids_crashes(entries) }
 
   // Each source of each step that will be replayed has just been read, and was as it's recorded.
   claim if succeeds {
@@ -149,16 +163,17 @@ pub fn Rebuild.losses(self) -> List<Loss> {
 
 // Returns a helper that holds every table but those that the report calls lost.
 pub fn Rebuild.run(edit self, command: Command, edit history: History) -> (Helper, Report) {
-  proved require @is_for(history.entries())
+  proved require @is_for(history.entries()) and @avoids_crashes(history.entries())
   claim never uses Helper.run except [Rebuild.replay_step]
 
-  // However many helpers it takes, none gets an export, a step that was held back, or one that has
-  // gone wrong in this rebuild.
+  // However many helpers it takes, none gets an export, a step that was held back or has crashed
+  // before, or one that has gone wrong in this rebuild.
   claim before Rebuild.replay_step(rebuild, _, at) {
     rebuild.steps == old @steps
       and 0 <= at < rebuild.steps.size
       and not rebuild.steps[at].is_export
       and not (old @blocked).has(at)
+      and not (old history.entries())[at].has_crashed
       and not went_wrong(at)
   }
 

@@ -6,7 +6,7 @@ import ./helper { CannotStart, Helper }
 import ./history { Entry, History, keeps_steps }
 import ./progress { await_helper }
 import ./protocol { Loss, Record, Reply, Report, Table, refusal }
-import ./rebuild { Rebuild }
+import ./rebuild { Rebuild, fits_after_undo }
 import ./sources { Snapshot }
 import ./steps { Step }
 
@@ -26,6 +26,14 @@ pub type Session {
 // Whether some recorded step writes the table.
 spec fn Session.has_table(self, name: Text) -> Bool {
   any entry in @history.entries() { entry.step.writes.has(name) }
+}
+
+spec fn Session.would_lose_tables(self, rebuild: Rebuild) -> Bool {
+  any name, _ in @tables { @is_ready(name) and rebuild.loses(name) }
+}
+
+spec fn has_done_nothing() -> Bool {
+  Helper.kill never called and Rebuild.run never called and History.commit never called
 }
 
 // Whether the reply tells of a rebuild, and names each table that can't be read.
@@ -180,6 +188,18 @@ fn Session.record(edit self, step: Step, snapshots: [Snapshot]) -> Reply {
         and ((old self).is_ready(name) or (result.outcome is :done and step.writes.has(name))))
   }
 
+  claim if result.outcome is :done {
+    @history.entries().last() is some(entry)
+      and entry.step == step
+      and result.step == entry.number
+      and History.add(_, step) returned entry.number
+      and @history.entries() == old @history.entries() + [entry]
+      and @helper is not none
+  } else {
+    @history.entries() == old @history.entries()
+      and every name in step.writes { not @is_ready(name) }
+  }
+
   // There would be no knowing which contents a replay has to find.
   if sources.first_disturbed(snapshots) is some(path) {
     @disown_writes(step)
@@ -209,7 +229,34 @@ fn unrecorded(what: Str, e: error.Error) -> Reply {
 }
 
 pub fn Session.undo(edit self, is_forced: Bool) -> Reply {
-  claim if succeeds and result.outcome is :done { History.undo returned _ and @is_reported(result) }
+  // It's refused just if there's nothing to undo, or it would lose a ready table and isn't forced.
+  claim if succeeds {
+    (result.outcome is :refused)
+      == ((old @history.undoable()) is none
+        or (not is_forced
+          and any Rebuild.prepare returned rebuild { (old self).would_lose_tables(rebuild) }))
+  }
+
+  claim if succeeds and result.outcome is :refused {
+    identical(self, old self) and has_done_nothing()
+  }
+
+  claim before Session.replace_helper(session, rebuild) {
+    is_forced or not session.would_lose_tables(rebuild)
+  }
+
+  // It takes back the latest step that wrote a table, and no other, just when it's said to be done.
+  claim if succeeds and result.outcome is :done {
+    (old @history.undoable()) is some(at)
+      and History.undo(_, at) returned _
+      and result.step == (old @history.entries())[at].number
+      and keeps_steps((old @history.entries()).without(at), @history.entries())
+      and @is_reported(result)
+  }
+
+  claim if succeeds and result.outcome is not :done {
+    @history.entries() == old @history.entries() and Helper.kill never called
+  }
 
   at = @history.undoable() else return refusal("there's no step to undo")
   number = @history.entries()[at].number
@@ -217,10 +264,27 @@ pub fn Session.undo(edit self, is_forced: Bool) -> Reply {
   if not is_forced and @warning_against(rebuild) is some(warning) { return refusal(warning) }
 
   @history.undo(at) catch e { return unrecorded("the undo wasn't recorded", e) }
+  proof fits_after_undo(rebuild, old @history.entries(), at, @history.entries())
   @then_rebuild(Reply { outcome: :done, message: "step {number} is undone", step: number }, rebuild)
 }
 
 pub fn Session.restore(edit self, asked: protocol.Restore) -> Reply {
+  // It's refused just if it would lose a ready table and isn't forced.
+  claim if succeeds {
+    (result.outcome is :refused)
+      == (not asked.force
+        and any Rebuild.prepare returned rebuild { (old self).would_lose_tables(rebuild) })
+  }
+
+  claim if succeeds and result.outcome is :refused {
+    identical(self, old self) and has_done_nothing()
+  }
+
+  claim before Session.replace_helper(session, rebuild) {
+    asked.force or not session.would_lose_tables(rebuild)
+  }
+
+  claim before History.clear_crashes(_) { asked.retry }
   claim if succeeds and result.outcome is :done { @is_reported(result) }
 
   rebuild = Rebuild.prepare(@history.entries(), retries_crashes: asked.retry)
@@ -235,6 +299,8 @@ pub fn Session.restore(edit self, asked: protocol.Restore) -> Reply {
 
 // The helper may hold the only copy of a table, so look before killing one that's alive.
 fn Session.warning_against(self, rebuild: Rebuild) -> Text? {
+  claim (result is not none) == @would_lose_tables(rebuild)
+
   doomed = rebuild.losses().filter(loss => @is_ready(loss.table))
   if doomed.is_empty() { return none }
 
@@ -249,6 +315,9 @@ fn Session.warning_against(self, rebuild: Rebuild) -> Text? {
 // A step that isn't recorded may have written its tables all the same. That's harmless if they're
 // all new or lost, since nobody can read one of those until it's written again.
 fn Session.disown_writes(edit self, step: Step) {
+  claim every name in step.writes { not @is_ready(name) }
+  claim identical(@history, old @history) and (@helper is none or identical(self, old self))
+
   if step.writes.any(name => @is_ready(name)) { @discard_helper() }
 }
 
@@ -257,13 +326,15 @@ fn Session.is_ready(self, name: Str) -> Bool {
 }
 
 pub fn Session.discard_helper(edit self) {
+  claim @helper is none and identical(@history, old @history)
+
   if @helper.take() is some(helper) { helper.kill() }
   for _, edit table in @tables { table.lost_because = no_helper }
 }
 
 // Rebuilds, and adds how that went to `reply`.
 fn Session.then_rebuild(edit self, take reply: Reply, take rebuild: Rebuild) -> Reply {
-  proved require rebuild.is_for(@history.entries())
+  proved require rebuild.is_for(@history.entries()) and rebuild.avoids_crashes(@history.entries())
   claim keeps_steps(old @history.entries(), @history.entries())
   claim if succeeds {
     result.outcome == reply.outcome and result.step == reply.step and @is_reported(result)
@@ -283,7 +354,6 @@ fn Session.then_rebuild(edit self, take reply: Reply, take rebuild: Rebuild) -> 
 
 // Replaces the helper with a fresh one, and replays the history into it.
 pub fn Session.rebuild(edit self) -> Report {
-  claim before Rebuild.prepare(_, retries_crashes) { not retries_crashes }
   claim keeps_steps(old @history.entries(), @history.entries())
   claim if succeeds {
     @helper is not none and every name: Text {
@@ -297,7 +367,7 @@ pub fn Session.rebuild(edit self) -> Report {
 fn Session.prepare(self) -> Rebuild { Rebuild.prepare(@history.entries()) }
 
 fn Session.replace_helper(edit self, take rebuild: Rebuild) -> Report {
-  proved require rebuild.is_for(@history.entries())
+  proved require rebuild.is_for(@history.entries()) and rebuild.avoids_crashes(@history.entries())
   claim keeps_steps(old @history.entries(), @history.entries())
   claim every name: Text { @tables.has(name) == @has_table(name) }
 
