@@ -542,6 +542,8 @@ test "a crash in a replay is remembered even if the disk refuses it" with scenar
 type Name = a | b | c
 type Names = List<Name> where it.size <= 3
 
+type Fault = fail_midway | crash
+
 type Deed =
   | transform(reads: Names, writes: Names)
   | load(Name)
@@ -549,99 +551,225 @@ type Deed =
   | fail_midway(Name)
   | edit_source
   | crash
-  | undo
+  | undo(is_forced: Bool)
+  | rebuild(is_forced: Bool, retries: Bool)
   | restart
+  | break_step(which: u8, Fault)  // A recorded step goes wrong if it's replayed.
+  | mend_steps
 
 type Deeds = List<Deed> where it.size <= 14
 
-// The model keeps a copy of every table after every step, so it needs no replay. `versions` are
-// those of the source that a table came from.
-data ModelTable { text: Text, versions: List<Int> }
-data Model { states: List<Map<Text, ModelTable>>, source: Int = 0, lost: Set<Text> = Set() }
+// The model keeps a copy of every table after every step, so it needs no plan. `needs` has the
+// positions of all the steps that went into a table.
+data ModelTable { text: Text, needs: Set<Int> }
 
-fn Model.tables(self) -> Map<Text, ModelTable> { copy @states.last() else Map() }
-
-fn Model.can_read(self, name: Name) -> Bool {
-  @tables().has(name.name) and not @lost.has(name.name)
+data ModelStep {
+  code: Text,
+  source: Int?,  // the version that it loaded
+  tables: Map<Text, ModelTable>,
+  fault: Fault? = none,
+  has_crashed: Bool = false,
 }
 
-fn Model.write(edit self, names: [Name], table: ModelTable) {
+data Model { steps: List<ModelStep> = [], source: Int = 0, lost: Set<Text> = Set() }
+
+fn Model.tables(self) -> Map<Text, ModelTable> { copy @steps.last()?.tables else Map() }
+
+fn Model.can_read(self, name: Str) -> Bool { @tables().has(name) and not @lost.has(name) }
+
+fn Model.write(edit self, code: Str, names: [Name], take table: ModelTable, source: Int?) {
   if names.is_empty() { return }
+  table.needs.add(@steps.size)
   var tables = @tables()
   for name in names {
     tables[name.name] = table
     @lost.swap_remove(name.name)
   }
 
-  @states.push(tables)
+  @steps.push(ModelStep { code, source, tables })
 }
 
-fn Model.restart_helper(edit self) {
-  source = @source
-  @lost = Set.of(@tables()
-    .filter_map((name, table) => if table.versions.any(v => v != source) { name } else { none }))
+// The steps that are known to be unusable before a replay begins.
+fn Model.unusable(self) -> Set<Int> {
+  var found = Set<Int>()
+  for at, step in @steps {
+    if step.has_crashed or (step.source is some(version) and version != @source) { found.add(at) }
+  }
+
+  found
+}
+
+fn Model.tables_needing(self, steps: Set<Int>) -> Set<Text> {
+  Set.of(@tables()
+    .filter_map((name, table) => if table.needs.has_any(steps) { name } else { none }))
+}
+
+// Returns what the helpers should run, as `Toy.take_runs` shows it.
+fn Model.restart_helper(edit self) -> Text {
+  tables = @tables()
+  var unusable = @unusable(), runs = "|", next = 0
+  while next < @steps.size {
+    at = next
+    next += 1
+    if not tables.any((_, each) => each.needs.has(at) and not each.needs.has_any(unusable)) {
+      continue
+    }
+
+    edit step = @steps[at]
+    runs.add(" {step.code}")
+    if step.fault is not none { unusable.add(at) }
+    if step.fault is some(:crash) {
+      step.has_crashed = true
+      runs.add(" |")
+      next = 0
+    }
+  }
+
+  @lost = @tables_needing(unusable)
+  runs
+}
+
+// Expects an undo or a rebuild to turn the model into `after`, or else to name the ready tables
+// that it would lose and do nothing.
+fn Model.ask(edit self, command: Str, is_forced: Bool, take after: Model) -> Text {
+  result = session("{command}{if is_forced { " --force" } else { "" }}")
+  doomed = after.tables_needing(after.unusable()).filter(name => @can_read(name))
+  if not is_forced and not doomed.is_empty() {
+    expect result.exit_code == 1 and named(result, " can't be rebuilt") == doomed
+    return ""
+  }
+
+  self = after
+  runs = @restart_helper()
+  expect result.exit_code == if @lost.is_empty() { 0 } else { 3 }
+  expect named(result, " is lost") == @lost
+  runs
+}
+
+// The tables that a client's report says this of.
+fn named(result: CommandResult, words: Str) -> Set<Text> {
+  Set.of(
+    Name.all.map(name => "{name.name}").filter(name => result.stderr.contains("\n{name}{words}"))
+  )
 }
 
 fn flags(flag: Str, names: [Name]) -> Text { names.map(name => " {flag} {name.name}").join("") }
 
-fn act(deed: Deed, code: Str, edit model: Model) {
+// Does the deed to the daemon and the model, and returns what the helpers should have run.
+fn act(deed: Deed, code: Str, edit model: Model) -> Text {
   match deed {
     :transform(reads, writes) => {
-      is_allowed = reads.all(name => model.can_read(name))
+      is_allowed = reads.all(name => model.can_read(name.name))
       expect (session("run {code}{flags("-r", reads)}{flags("-w", writes)}").exit_code == 0)
         == is_allowed
-      if not is_allowed { return }
+      if not is_allowed { return "" }
       inputs = reads.map(name => model.tables()[name.name])
       text = "{code}({inputs.map(input => input.text).join(",")})"
-      model.write(writes, ModelTable { text, versions: inputs.flat_map(input => input.versions) })
+      needs = Set.of(inputs.flat_map(input => input.needs.keys()))
+      model.write(code, writes, ModelTable { text, needs }, none)
+      code
     }
     :load(name) => {
       run_all(["{code} -s x.csv -w {name.name}"])
-      model.write([name], ModelTable { text: "{code}({model.source})", versions: [model.source] })
+      source = model.source
+      model.write(code, [name], ModelTable { text: "{code}({source})", needs: Set() }, source)
+      code
     }
     :export(name) => {
-      expect (session("run save --export -r {name.name}").exit_code == 0) == model.can_read(name)
-      _ = Toy.take_runs()
+      is_allowed = model.can_read(name.name)
+      expect (session("run save --export -r {name.name}").exit_code == 0) == is_allowed
+      if is_allowed { "save" } else { "" }
     }
     :fail_midway(name) => {
       expect session("run mess -w {name.name}").exit_code == 1
-      if model.can_read(name) { model.restart_helper() }
+      if model.can_read(name.name) { "mess {model.restart_helper()}" } else { "mess" }
     }
     :edit_source => {
       model.source = 1 - model.source
       write_file("x.csv", "{model.source}")
+      ""
     }
     :crash => {
-      expect crash_helper().exit_code == 1
-      runs = Toy.take_runs()
-      expect runs.count("boom") == 1 and not runs.contains("save")
-      model.restart_helper()
+      (result, runs) = (crash_helper(), model.restart_helper())
+      expect result.exit_code == 1 and named(result, " is lost") == model.lost
+      "boom {runs}"
     }
-    :undo => {
-      _ = session("undo --force")
-      if model.states.pop() is not none { model.restart_helper() }
+    :undo(is_forced) => {
+      var after = model
+      if after.steps.pop() is not none { return model.ask("undo", is_forced, after) }
+      expect session("undo").stderr == "there's no step to undo\n"
+      ""
+    }
+    :rebuild(is_forced, retries) => {
+      var after = model
+      if retries {
+        for edit step in after.steps { step.has_crashed = false }
+      }
+
+      model.ask(if retries { "rebuild --retry" } else { "rebuild" }, is_forced, after)
     }
     :restart => {
       restart_after_power_loss()
       model.restart_helper()
     }
+    :break_step(which, fault) => {
+      if model.steps.is_empty() { return "" }
+      edit step = model.steps[Int(which) % model.steps.size]
+      step.fault = fault
+      Toy.set(step.code, if fault is :crash { :crash } else { :messy_failure })
+      ""
+    }
+    :mend_steps => {
+      for edit step in model.steps {
+        step.fault = none
+        Toy.set(step.code, :takes(0s))
+      }
+
+      ""
+    }
   }
+}
+
+fn compare_with_model(deeds: [Deed]) {
+  with_daemon(() => {
+    var model = Model {}
+    write_file("x.csv", "0")
+    Toy.set("mess", :messy_failure)
+    for at, deed in deeds {
+      runs = act(deed, "step{at}", edit model)
+      expect Toy.take_runs() == runs
+      for name in Name.all {
+        expect contents(name.name)
+          == if model.can_read(name.name) { model.tables()[name.name].text } else { "" }
+      }
+
+      _ = Toy.take_runs()
+    }
+  })
 }
 
 test "the tables agree with a model that keeps every version" (deeds: Deeds) with scenarios {
   set_time_limit(120s)
-  with_daemon(() => {
-    var model = Model { states: [] }
-    write_file("x.csv", "0")
-    Toy.set("mess", :messy_failure)
-    for at, deed in deeds {
-      act(deed, "step{at}", edit model)
-      runs = Toy.take_runs()
-      expect not runs.contains("save") and not runs.contains("boom")
-      for name in Name.all {
-        expect contents(name.name)
-          == if model.can_read(name) { model.tables()[name.name].text } else { "" }
-      }
-    }
-  })
+  compare_with_model(deeds)
+}
+
+type Mishaps = List<Deed> where it.size <= 6
+
+// A drawn session seldom gets this far by itself.
+test "they agree too when a step goes wrong among others that depend on it" (
+  which: u8,
+  fault: Fault,
+  deeds: Mishaps,
+) with scenarios {
+  set_time_limit(120s)
+  opening: List<Deed> = [
+    :load(:a),
+    :transform([], [:b, :c]),
+    :transform([:a], [:b]),
+    :transform([:c], [:c]),
+    :transform([:a, :c], [:a]),
+    :break_step(which, fault),
+  ]
+
+  compare_with_model(opening + deeds + [:crash, :mend_steps, :restart, :rebuild(false, true)])
 }
