@@ -89,15 +89,26 @@ def as_unicode(text):
     return text.encode(errors="backslashreplace").decode()
 
 
+def describe(error):
+    try:
+        return "".join(traceback.format_exception_only(type(error), error)).rstrip()
+    except Exception:  # as for a class that has no module, since a step made it with type()
+        return type(error).__name__
+
+
+class Output(io.StringIO):
+    def close(self):
+        """A step may close sys.stdout, as `with sys.stdout as file` does, before it's read."""
+
+
 def answer(question, tables):
-    output = io.StringIO()
+    output = Output()
     result = {"id": question["id"], "ok": True}
     try:
         with contextlib.redirect_stdout(output):
             run(question["step"], tables)
     except BaseException as error:  # This includes a call of exit().
-        message = "".join(traceback.format_exception_only(type(error), error)).rstrip()
-        result.update(ok=False, error=as_unicode(message), unchanged=True)
+        result.update(ok=False, error=as_unicode(describe(error)), unchanged=True)
     result["output"] = as_unicode(output.getvalue())
     return result
 

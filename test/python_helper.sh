@@ -10,6 +10,8 @@ python3 "$(dirname "$0")/../helpers/python_helper.py" > answers <<'END'
 {"id":5,"step":{"folder":"/","reads":[],"writes":["a", "c"],"code":"a = []"}}
 {"id":6,"step":{"folder":"/","reads":[],"writes":[],"code":"import os; os.system('cat; echo stray')"}}
 {"id":7,"step":{"folder":"/","reads":["a", "b"],"writes":[],"code":"print(a, b, '\\udcff')"}}
+{"id":8,"step":{"folder":"/","reads":[],"writes":[],"code":"raise type('Odd', (Exception,), {})"}}
+{"id":9,"step":{"folder":"/","reads":[],"writes":[],"code":"import sys; print(1); sys.stdout.close()"}}
 END
 
 diff - answers <<'END'
@@ -21,4 +23,6 @@ diff - answers <<'END'
 {"id": 5, "ok": false, "error": "NameError: the step didn't assign to c", "unchanged": true, "output": ""}
 {"id": 6, "ok": true, "output": ""}
 {"id": 7, "ok": true, "output": "[1] [1, 3] \\udcff\n"}
+{"id": 8, "ok": false, "error": "Odd", "unchanged": true, "output": ""}
+{"id": 9, "ok": true, "output": "1\n"}
 END
