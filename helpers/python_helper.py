@@ -102,13 +102,19 @@ class Output(io.StringIO):
 
 
 def answer(question, tables):
+    """A process that the step forks mustn't answer too, so it ends as it would in a script."""
+    helper = os.getpid()
     output = Output()
     result = {"id": question["id"], "ok": True}
     try:
         with contextlib.redirect_stdout(output):
             run(question["step"], tables)
     except BaseException as error:  # This includes a call of exit().
+        if os.getpid() != helper:
+            raise
         result.update(ok=False, error=as_unicode(describe(error)), unchanged=True)
+    if os.getpid() != helper:
+        sys.exit()
     result["output"] = as_unicode(output.getvalue())
     return result
 

@@ -46,7 +46,15 @@ SHAPES = [
 
 # These come after the step has spoiled its inputs and assigned its outputs. WRITTEN is its last
 # output, and HIDDEN a table that it didn't declare.
-SUCCESSES = ["", "HIDDEN = [9]", "leftover = 1", "os.chdir('/dev')", "sys.stdout.close()"]
+SUCCESSES = [
+    "",
+    "HIDDEN = [9]",
+    "leftover = 1",
+    "os.chdir('/dev')",
+    "sys.stdout.close()",
+    "os.wait() if os.fork() else sys.exit()",
+    "os.wait() if os.fork() else None",
+]
 FAILURES = [
     "1 / 0",
     "sys.exit(0)",

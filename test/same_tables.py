@@ -141,5 +141,14 @@ with case("a set that's written out in the step"):
     assert "steps replayed: 1 4\n" in crash()
     expect_shown("order", order)
 
+with case("a worker that's forked"):
+    write("n", "n = 1")
+    for ending, status in [("sys.exit(3)", 3), ("1 / 0", 1), ("None", 0)]:
+        code = f"import os, sys; n += 1; print(os.wait()[1] >> 8) if os.fork() else {ending}"
+        assert session("run", "-r", "n", "-w", "n", code).stdout == f"{status}\n"
+    expect_shown("n", "4")
+    assert "steps replayed: 1 2 4 5 6\n" in crash()
+    expect_shown("n", "4")
+
 if failures:
     sys.exit(f"failed: {', '.join(failures)}")
