@@ -2,7 +2,8 @@
 """A helper whose steps are Python, and whose tables are any Python values.
 
 A step sees the tables that it reads as variables, and assigns to those that it writes. It works on
-copies, so it can't change a table that it didn't declare, and a failure changes nothing.
+copies, so it can't change a table that it didn't declare, and a failure changes nothing. README.md
+lists what a copy still shares with its table.
 """
 import contextlib
 import copy
@@ -12,6 +13,7 @@ import os
 import subprocess
 import sys
 import traceback
+import types
 
 # A replay has to find Python set up as it was the first time, whichever terminal the daemon was
 # started from. Changing these would change the tables of existing histories.
@@ -84,6 +86,13 @@ def run(step, tables):
     tables.update({name: variables[name] for name in step["writes"]})
 
 
+def works_in_place(step, tables):
+    """Whether the step changes a table that deepcopy hands over as it is."""
+    uncopied = (type, types.FunctionType, types.BuiltinFunctionType)
+    changed = set(step["reads"]) & set(step["writes"])
+    return any(isinstance(tables.get(name), uncopied) for name in changed)
+
+
 def as_unicode(text):
     """Escapes lone surrogates, as in the name of a file that isn't UTF-8."""
     return text.encode(errors="backslashreplace").decode()
@@ -112,7 +121,8 @@ def answer(question, tables):
     except BaseException as error:  # This includes a call of exit().
         if os.getpid() != helper:
             raise
-        result.update(ok=False, error=as_unicode(describe(error)), unchanged=True)
+        unchanged = not works_in_place(question["step"], tables)
+        result.update(ok=False, error=as_unicode(describe(error)), unchanged=unchanged)
     if os.getpid() != helper:
         sys.exit()
     result["output"] = as_unicode(output.getvalue())

@@ -150,5 +150,21 @@ with case("a worker that's forked"):
     assert "steps replayed: 1 2 4 5 6\n" in crash()
     expect_shown("n", "4")
 
+with case("a failure that has changed a class or a function"):
+    for code, change, read in [
+        ("class kept: n = 0", "kept.n += 1", "kept.n"),
+        ("def kept(seen=[]): return len(seen)", "kept.__defaults__[0].append(1)", "kept()"),
+        ("kept = {'n': 0}.setdefault", "kept.__self__['n'] += 1", "kept('n')"),
+    ]:
+        session("run", "-w", "kept", code)
+        session("run", "-r", "kept", "-w", "kept", change)
+        failed = session("run", "-r", "kept", "-w", "kept", f"{change}; 1 / 0", code=1)
+        assert session("run", "-r", "kept", f"print({read})").stdout == "1\n", code
+        assert "steps replayed" in failed.stderr
+
+    # A typo in a step that only uses one costs no rebuild.
+    failed = session("run", "-r", "kept", "-r", "people", "-w", "people", "1 / 0", code=1)
+    assert "steps replayed" not in failed.stderr
+
 if failures:
     sys.exit(f"failed: {', '.join(failures)}")
