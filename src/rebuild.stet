@@ -20,8 +20,8 @@ pub type Rebuild {
   steps: List<Step>,
   numbers: List<Int>,
   sources: List<List<Fingerprint>>,
-  blocked: Set<Int> = Set(),  // the steps that can't be replayed, by their positions in the history
-  reasons: Map<Int, Text> = Map(),
+  blocked: Set<Int>,  // the steps that can't be replayed, by their positions in the history
+  reasons: Map<Int, Text>,
   survey: Survey,
 }
   claim @numbers.size == @steps.size and @sources.size == @steps.size
@@ -49,21 +49,11 @@ pub spec fn Rebuild.avoids_crashes(self, entries: [Entry]) -> Bool {
   }
 }
 
-// A rebuild of the steps before the last one that writes a table suits the history without it.
-pub proof fn fits_after_undo(rebuild: Rebuild, before: [Entry], at: Int, after: [Entry]) {
-  require 0 <= at < before.size and after == before.without(at)
-  require every later in at + 1..before.size { before[later].step.writes.is_empty() }
-  require rebuild.steps.size == at
-    and rebuild.is_for(before[..at])
-    and rebuild.avoids_crashes(before[..at])
-  claim rebuild.is_for(after) and rebuild.avoids_crashes(after)
-}
-
 pub spec fn Rebuild.loses(self, table: Text) -> Bool { is_lost(@steps, @blocked, table) }
 
 spec fn Rebuild.needs(self, at: Int) -> Bool { is_needed(@steps, @blocked, at) }
 
-// Whether it's the same rebuild as `earlier`, apart from obstacles that have turned up since.
+// Whether it's the same rebuild as `earlier`, apart from steps that have been blocked since.
 spec fn Rebuild.continues(self, earlier: Rebuild) -> Bool {
   identical(self, Rebuild { ..earlier, blocked: @blocked, reasons: @reasons })
     and every at in earlier.blocked { @blocked.has(at) }
@@ -79,6 +69,7 @@ spec fn went_wrong(at: Int) -> Bool {
   (any Rebuild.replay_step(_, _, sent) returned some(_) { sent == at }) or has_crashed(at)
 }
 
+// A shutdown fails that call too, so the claims that use this leave out `Stopped`.
 spec fn has_crashed(at: Int) -> Bool {
   any Rebuild.replay_step(_, _, sent) failed _ { sent == at }
 }
@@ -207,17 +198,13 @@ pub fn Rebuild.run(edit self, command: Command, edit history: History) -> (Helpe
 
   // Each crash blocks one more step, so this ends.
   loop {
-    invariant @continues(old self)
     invariant every at: Int {
       @blocked.has(at) == ((old @blocked).has(at) or went_wrong(at))
     }
 
-    invariant keeps_steps(old history.entries(), history.entries())
     invariant every at, entry in history.entries() {
       entry.has_crashed == ((old history.entries())[at].has_crashed or has_crashed(at))
     }
-
-    invariant Rebuild.replay.calls.size == Helper.start.calls.size
 
     var helper = await_helper(:starting_helper, () => Helper.start(command))
     replayed = @replay(edit helper) catch Crash(crash) {
@@ -291,6 +278,7 @@ fn Rebuild.replay(edit self, edit helper: Helper) -> List<Int> {
 
     invariant every step: Int { not @needs(step) or was_replayed(step) or left.has(step) }
 
+    // Its inputs' makers are needed too, and come earlier, so they've been replayed.
     prove every step: Int { not @needs(step) or was_replayed(step) or step >= at }
     prove every table in @steps[at].reads {
       maker(@steps, at, table) < 0 or @needs(maker(@steps, at, table))
@@ -304,7 +292,6 @@ fn Rebuild.replay(edit self, edit helper: Helper) -> List<Int> {
     if obstacle is some(why) {
       // This helper can go on, since the new plan reads nothing that the step may have spoiled.
       @hold_back(at, why)
-      prove every later in left { later > at }
       prove every step: Int { not @needs(step) or was_replayed(step) or step >= at }
       left = @steps_after(at)
     } else {

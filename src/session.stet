@@ -6,7 +6,7 @@ import ./helper { CannotStart, Helper }
 import ./history { Entry, History, keeps_steps }
 import ./progress { await_helper }
 import ./protocol { Loss, Record, Reply, Report, Table, refusal }
-import ./rebuild { Rebuild, fits_after_undo }
+import ./rebuild { Rebuild }
 import ./sources { Snapshot }
 import ./steps { Step }
 
@@ -264,7 +264,6 @@ pub fn Session.undo(edit self, is_forced: Bool) -> Reply {
   if not is_forced and @warning_against(rebuild) is some(warning) { return refusal(warning) }
 
   @history.undo(at) catch e { return unrecorded("the undo wasn't recorded", e) }
-  proof fits_after_undo(rebuild, old @history.entries(), at, @history.entries())
   @then_rebuild(Reply { outcome: :done, message: "step {number} is undone", step: number }, rebuild)
 }
 

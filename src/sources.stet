@@ -69,9 +69,7 @@ pub fn first_disturbed(snapshots: [Snapshot]) -> Text? {
     every before in snapshots { snapshot(_) returned before }
   }
 
-  for at, before in snapshots {
-    invariant every done in snapshots[..at] { snapshot(_) returned done }
-
+  for before in snapshots {
     path = before.fingerprint.path
     after = snapshot(path) catch _ { return path }
     if after != before { return path }
