@@ -74,6 +74,17 @@ pub fn Helper.start(command: Command) -> Helper {
 
 // Runs a step, for as long as it takes. Canceling the task kills the helper.
 pub fn Helper.run(edit self, step: Step) -> Outcome {
+  // A success, or a failure that changed nothing, is only ever the helper's answer to this step.
+  claim if result is not :crashed(_) {
+    any json.decode<Answer>(_) returned answer {
+      answer.id == old @questions + 1
+        and answer.ok == (result is :done(_))
+        and (answer.ok or answer.unchanged == (result is :failed(_, _, true)))
+    }
+  }
+
+  claim @questions == old @questions + 1
+
   @questions += 1
   question = json.encode(Question { id: @questions, step })
   @input.add("{question}\n") catch _ { return :crashed(@describe_end()) }

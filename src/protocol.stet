@@ -71,5 +71,8 @@ pub fn is_own_user(connection: net.Conn) -> Bool {
       asked == connection and Process.user returned peer.user
     }
 
+  // It does ask, so that it can't refuse everyone.
+  claim Sockets.peer_credentials(connection) returned :unknown or Process.user called
+
   Sockets.peer_credentials(connection) is :known(peer) and peer.user == Process.user()
 }

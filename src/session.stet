@@ -61,7 +61,7 @@ pub fn Session.wait_for_crash(self) -> Text? {
 }
 
 pub fn Session.run(edit self, step: Step) -> Reply {
-  // The step goes to the helper at most once, and always does if its inputs are there.
+  // The step goes to the helper at most once, and is passed on whenever its inputs are there.
   claim before Session.forward(_, sent) { sent == step and Session.forward never called }
   claim if succeeds and Session.forward never called {
     result.outcome is :refused
@@ -120,6 +120,7 @@ fn Session.forward(edit self, step: Step) -> Reply {
   // No step is given a table that's lost, or that doesn't exist.
   proved require @helper is not none and every name in step.reads { @is_ready(name) }
   claim before Helper.run(_, sent) { sent == step and Helper.run never called }
+  claim Helper.run called or sources.snapshot failed _
 
   // Only a step that succeeded is recorded, so one that crashed is never replayed.
   claim before History.add(_, added, _) { added == step and Helper.run returned :done(_) }

@@ -125,6 +125,7 @@ pub fn Survey.objection(edit self, fingerprints: [Fingerprint]) -> Text? {
 // Call this after replaying a step that had no objection, since a load can take minutes.
 pub fn Survey.late_objection(self, fingerprints: [Fingerprint]) -> Text? {
   proved require @confirms(fingerprints)
+  claim (result is none) == first_disturbed returned none
   claim if result is none {
     every wanted in fingerprints { was_found(wanted) }
   }
