@@ -1,7 +1,7 @@
 # Notes
 
 ## Open questions about the spec
-None.
+- Should every failed Python step that reads and writes a table cost a rebuild? A copy can share state with its table, such as a function inside it or a list in a pandas cell, and a step that changes that and then fails isn't noticed. A rebuild would make rule 1 hold there too, but each typo would cost minutes. For now there's none, and README.md names the limit.
 
 ## Rules that must always hold
 1. After a crash or an undo, every table that I can read holds what my recorded steps put in it.
@@ -18,6 +18,9 @@ None.
 - An undo takes back the latest step that wrote a table. An export can't be taken back, and is passed over.
 - An undo that would lose tables, as when a source has changed, names them and does nothing, unless it's forced.
 - A recorded step that crashes during a replay counts as a step that crashed, so no later replay runs it, unless the user asks for that.
+- If the disk refuses to record such a crash, that's logged, and the step is held back only until the daemon restarts.
+- With the supplied helper, a failed step costs a rebuild only if it reads and writes a table that's itself a function or a class.
+- With the supplied helper, a process that a step forks ends when it reaches the end of the step, as it would in a script.
 - A step that writes no table is recorded but never replayed, whether or not it's marked as an export. Its sources aren't checked.
 - A step is refused if it reads a table that's lost or doesn't exist, or if it writes a table and one of its sources isn't a readable regular file.
 - A source has changed if its contents have, by SHA-256. Its time doesn't count, and a missing source counts as changed.

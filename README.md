@@ -29,7 +29,7 @@ Then send it steps from another terminal:
 
 A client exits with 0 if it's done, 1 if it was refused or went wrong, 2 for a wrong command line or no answer, and 3 if it's done but its rebuild reported lost tables.
 
-A lost table can't be read. Write it again, or put its source back and `rebuild`. An `undo` or a `rebuild` that would lose a ready table names it and does nothing, unless you add `--force`.
+A lost table can't be read. Write it again, or put its source back and `rebuild`. An `undo` or a `rebuild` that would lose a ready table names it and does nothing, unless you add `--force`. That covers what's known beforehand, which is a changed source or a step that has crashed. A step that only goes wrong in the replay itself still loses its tables, and they're reported.
 
 **Replay trusts your declarations.** Writing a table replaces it whole, so a step that changes part of one has to read it too. The Python helper gives a step copies of just the tables that it reads, which costs their time and memory.
 
@@ -47,7 +47,7 @@ Nothing compares a rebuilt table with the original. **These can still come back 
 | Another version or build of Python or of a library, as when another terminal has another `python3` on its `PATH` | Name the one to use, as in `serve --helper .venv/bin/python -- helpers/python_helper.py`, and don't upgrade it during a session |
 | Whatever depends on an object's address: `id()`, a default `repr`, and the hash or the order in a set of NaN, functions, classes, objects with no `__hash__` of their own, and tuples that hold any of those | Remove duplicates with `dict.fromkeys(items)`, which keeps their order, or sort them by value |
 | Before Python 3.12, the hash of `None`, and so the order of a set that holds it, even inside a tuple, but only if the daemon is restarted with another `ulimit -s` or `LD_` variable, the system is upgraded, or the daemon's log warns of it, as it may in a container | Use Python 3.12 or later, or `dict.fromkeys` |
-| State that's kept inside a function, a class or a module in a table. Those aren't copied, so a step that only reads one can change it | Keep that state in a table of its own, and declare it with `-w` |
+| State that a copy shares with its table. Functions and classes aren't copied, so a step that only reads one, or that fails, can change what's kept inside it, including another table that the function uses. The same goes for a value that a module also holds, as in a cache, and for parts that a library's `deepcopy` leaves shared, such as lists in the cells of a pandas frame | Keep that state as plain data in a table of its own, and declare it with `-w`. Replace a shared part rather than editing it. If a failed step may have changed one, `rebuild` |
 | Steps that were recorded before the helper fixed those two variables. Their first replay may give sets a new order, and it reads their files as UTF-8. Later replays agree with it | Export what you need before you restart or rebuild, or export it all again afterward. If the files aren't UTF-8, serve with `--helper python3 -- -X utf8=0 helpers/python_helper.py`, always in the same locale |
 
 ## Other helpers and clients
@@ -61,14 +61,40 @@ It should run the step in `folder`, and it's up to the helper to give the same r
 A client connects to FOLDER/socket, sends a line such as `{"command":"run","code":"a = 1","folder":"/work","writes":["a"]}`, and gets one such as `{"outcome":"done","message":"","output":"","step":1}`. It has to keep both directions open until then. src/protocol.stet has every message.
 
 ## What's proved
-For any history, and any set of steps that can't be replayed, the plan (src/plan.stet):
+The proofs are about the daemon's own code, for any history and any answers from the helper and the disk. They work from the steps' declarations, and know nothing of what a helper holds.
+
+**The plan** (src/plan.stet), for any set of steps that can't be replayed:
 - keeps the original order, and has no step twice
 - has no export, no step from that set, and no step that depends on one
 - calls a table lost exactly when it depends on such a step
 - has the step that last wrote each other table, and the steps that made each planned step's inputs
 - has no other steps
 
-It's also proved that the replay loop never sends the helper an export, that the daemon only says a step or an undo is done after a write to the history has succeeded, and that it only answers a connection that has passed the check of its user.
+**A replay** (src/rebuild.stet), even when it plans again after a failure or a crash:
+- gives a helper its steps in their order, each at most once, and only after those that made its inputs have succeeded
+- sends only steps that are still needed, and has left none out when it finishes
+- never sends an export, a step that's marked as crashed, or one that has gone wrong in this rebuild
+- marks each step that crashes, and only `rebuild --retry` clears a mark. That the mark gets to the disk is only tested
+
+**Sources.** A step is only replayed if each of its sources was read for this rebuild, and had the recorded fingerprint. Its tables only count if the sources read the same afterward. Before a replay begins, a step is only held back for a crash, or for a source that differs or can't be read. The report names exactly the tables that depend on a step that was held back or went wrong. Working out a source's full path and its fingerprint is only tested.
+
+**The history** (src/history.stet):
+- A step or an undo is only called done once the log has accepted a record that reads back as that very step or undo. The history then differs by just that step, and by any marks of crashes.
+- If it's answered in any other way, the history in memory has the same steps as before. So a step that crashed or failed isn't recorded.
+- The steps in memory, with their numbers and fingerprints, are always those that the log's records describe, and opening a log passes over no record. So the same records give the same steps after a restart. That the disk hands back the records that it accepted is left to Stet's log library, and is only tested here. A record whose write failed may still turn up after a restart.
+
+**Requests** (src/session.stet):
+- A step only goes to the helper if each table that it reads is ready, and then it does go, unless a source can't be read or no helper starts.
+- A lost table stays lost until a recorded step writes it, or a rebuild doesn't report it. The reply that tells of a rebuild names every table that's lost.
+- If a step runs but isn't recorded, no table that it writes can be read until it's rebuilt or written again, unless the helper answered that nothing changed.
+- An unforced `undo` or `rebuild` is refused if it's known beforehand to lose a ready table, and then it changes nothing and leaves the helper alone. The only other refusal is of an undo with no step to take back.
+
+**Users.** The daemon only answers a connection, and a client only sends on one, if the system says that the other end runs as the same user.
 
 ## What's only tested
-Everything else: that the daemon follows the plan, which steps it holds back after a crash or a changed source, what it writes to the history, and the Python helper. src/main.tests runs the daemon and its clients on a simulated machine, with kills, power cuts and a failing disk, and compares its tables with a model that keeps every version. The scripts in test/ use real processes, and large inputs. That the Python helper's tables come back the same is only tested, on examples (test/same_tables.py) and on drawn sessions of steps, crashes and restarts (test/drawn_sessions.py). No test connects as another user.
+- **The rest of the daemon and the client:** passing requests and replies along one at a time, starting and killing helpers, `status`, `interrupt`, the wording of messages, and exit codes. src/main.tests runs them on a simulated machine, with kills, power cuts and a failing disk. It compares the tables, the reports, the refusals and every step that a helper runs with a model that keeps every version.
+- **Another user,** who is simulated. No test uses a second real account.
+- **The Python helper.** That a step changes only the tables it writes, and that a failure changes none, is tested on drawn steps that spoil all they can reach (test/drawn_isolation.py). That its tables come back the same is tested on examples (test/same_tables.py) and on drawn sessions of steps, crashes and restarts (test/drawn_sessions.py). Neither holds for the shared state in the table above, and no test uses pandas or NumPy.
+- **Real processes and large inputs,** by the other scripts in test/.
+
+It isn't proved that the daemon never panics, or that a rebuild ends. Some indexes and sums are checked at run time, and a failed check stops the daemon.
