@@ -86,6 +86,16 @@ os.mkfifo("pipe")
 for name in ["pipe", "work"]:
     assert "can't be read" in session("run", "-s", name, "-w", "t", "t = 1", code=1).stderr
 
+# An export that's done survives a crash, even if it defined a function and left its file open.
+export = """
+def line(value): return f"{value}\\n"
+file = open("left_open", "w")
+file.writelines(map(line, tidy))
+"""
+session("run", "-r", "tidy", "--export", export)
+session("run", "import os; os._exit(1)", code=1)
+assert Path("left_open").read_text() == "1\n2\n3\n"
+
 # Bad requests are refused, and the connection still works.
 ask = connect()
 step = {"command": "run", "code": "t = 1", "folder": "/"}
