@@ -4,12 +4,10 @@
 A step may only change the tables that it declares with -w. One that fails may change none, since
 the daemon takes the helper's word for that and skips a rebuild. The argument is how many to draw.
 """
-import json
 import random
-import subprocess
 import sys
 
-from lib import HELPER
+from lib import Helper
 
 NAMES = ["a", "b", "c", "d"]
 
@@ -74,22 +72,10 @@ class Session:
         self.draw = random.Random(seed)
         self.story = [f"session {seed}"]
         self.shown = {}
-        self.questions = 0
-        self.helper = subprocess.Popen(
-            [sys.executable, HELPER], stdin=subprocess.PIPE, stdout=subprocess.PIPE, text=True
-        )
-        assert json.loads(self.helper.stdout.readline()) == {"ready": True}
+        self.helper = Helper()
 
     def check(self, is_true, complaint):
         assert is_true, "\n".join([complaint, *self.story])
-
-    def ask(self, code, reads, writes):
-        self.questions += 1
-        step = {"code": code, "folder": "/", "reads": reads, "writes": writes}
-        print(json.dumps({"id": self.questions, "step": step}), file=self.helper.stdin, flush=True)
-        answer = json.loads(self.helper.stdout.readline())
-        self.check(answer["id"] == self.questions, f"{answer} is out of turn")
-        return answer
 
     def value(self, inputs, depth):
         if depth == 0:
@@ -118,7 +104,7 @@ class Session:
         )
 
         self.story.append(f"reads {reads}, writes {writes}: {'; '.join(lines)}")
-        answer = self.ask(PRELUDE + "\n".join(lines), reads, writes)
+        answer = self.helper.ask(PRELUDE + "\n".join(lines), reads, writes)
         self.check(answer["ok"] == (ending in SUCCESSES), f"it got {answer}")
         if answer["ok"]:
             self.shown.update(zip(writes, answer["output"].splitlines()))
@@ -127,7 +113,7 @@ class Session:
 
     def check_tables(self):
         for name in NAMES:
-            answer = self.ask(f"print(repr({name}), end='')", [name], [])
+            answer = self.helper.ask(f"print(repr({name}), end='')", [name], [])
             now = answer["output"] if answer["ok"] else None
             self.check(now == self.shown.get(name), f"{name} was {self.shown.get(name)}, not {now}")
 
@@ -135,8 +121,7 @@ class Session:
         for _ in range(100):
             self.step()
             self.check_tables()
-        self.helper.stdin.close()
-        self.check(self.helper.stdout.read() == "" and self.helper.wait() == 0, "it didn't end")
+        self.helper.finish()
 
 
 for seed in range(int(sys.argv[1]) if len(sys.argv) > 1 else 10):

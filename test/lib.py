@@ -4,6 +4,7 @@ import json
 import os
 import socket
 import subprocess
+import sys
 import time
 
 PROGRAM = os.environ["PROGRAM"]
@@ -51,3 +52,31 @@ def connect():
         return json.loads(replies.readline())
 
     return ask
+
+
+class Helper:
+    """The Python helper by itself, with no daemon. It has these variables too."""
+
+    def __init__(self, **variables):
+        self.questions = 0
+        self.process = subprocess.Popen(
+            [sys.executable, HELPER],
+            stdin=subprocess.PIPE,
+            stdout=subprocess.PIPE,
+            text=True,
+            env={**os.environ, **variables},
+        )
+        assert json.loads(self.process.stdout.readline()) == {"ready": True}
+
+    def ask(self, code, reads=(), writes=(), sources=(), folder="."):
+        self.questions += 1
+        step = {"code": code, "reads": reads, "writes": writes, "sources": sources}
+        question = {"id": self.questions, "step": {**step, "folder": os.path.abspath(folder)}}
+        print(json.dumps(question), file=self.process.stdin, flush=True)
+        answer = json.loads(self.process.stdout.readline())
+        assert answer["id"] == self.questions, f"{answer} is out of turn, after {code}"
+        return answer
+
+    def finish(self):
+        self.process.stdin.close()
+        assert self.process.stdout.read() == "" and self.process.wait() == 0, "it didn't end"
