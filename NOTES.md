@@ -13,7 +13,7 @@
 7. With the supplied helper, a step that uses only its declared tables and sources comes back from a replay with the same values in the same order, apart from the limits that README.md names. That holds even if the daemon is restarted with another environment.
 
 ## Other rules
-- A helper is any program that answers lines of JSON, and helpers/ has one that runs Python.
+- A helper is any program that answers lines of JSON, and helpers/ has one that runs Python 3.8 or later.
 - An export that writes a table is refused, since the table could only be rebuilt by repeating the export.
 - An undo takes back the latest step that wrote a table. An export can't be taken back, and is passed over.
 - An undo that would lose tables, as when a source has changed, names them and does nothing, unless it's forced.
@@ -21,6 +21,7 @@
 - If the disk refuses to record such a crash, that's logged, and the step is held back only until the daemon restarts.
 - With the supplied helper, a failed step costs a rebuild only if it reads and writes a table that's itself a function or a class.
 - With the supplied helper, a process that a step forks ends when it reaches the end of the step, as it would in a script.
+- With the supplied helper, files that a step leaves open are closed when it ends, and an error in that isn't reported. If it leaves behind a function that can still use them, they're only flushed, which doesn't finish a gzip or zip file.
 - A step that writes no table is recorded but never replayed, whether or not it's marked as an export. Its sources aren't checked.
 - A step is refused if it reads a table that's lost or doesn't exist, or if it writes a table and one of its sources isn't a readable regular file.
 - A source has changed if its contents have, by SHA-256. Its time doesn't count, and a missing source counts as changed.

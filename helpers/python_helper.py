@@ -7,6 +7,7 @@ lists what a copy still shares with its table.
 """
 import contextlib
 import copy
+import gc
 import io
 import json
 import os
@@ -14,6 +15,7 @@ import subprocess
 import sys
 import traceback
 import types
+import weakref
 
 # A replay has to find Python set up as it was the first time, whichever terminal the daemon was
 # started from. Changing these would change the tables of existing histories.
@@ -76,9 +78,50 @@ def compile_repeatably(code):
     return compile(code, "<step>", "exec")
 
 
-def run(step, tables):
+class Scope:
+    """A step's variables. If it defines a function, they and it keep each other alive."""
+
+    def __init__(self):
+        self.variables = {}
+
+    def close(self):
+        """Frees them, which closes the step's files, unless something outside still uses them."""
+        marker = weakref.ref(self.variables.setdefault("<marker>", Marker()))
+        was_collecting = gc.isenabled()
+        gc.disable()  # Only collect_garbage is safe for the files.
+        del self.variables
+        for generation in [1, 2]:  # The last takes longer, since it visits every table.
+            if marker() is not None:
+                collect_garbage(generation)
+        if was_collecting:
+            gc.enable()
+
+
+class Marker:
+    """Shows when the dict that holds it is freed, since a dict can't have a weak reference."""
+
+
+def collect_garbage(oldest_generation):
+    """Flushes the open files, and holds them until the collection is over.
+
+    Python's collector would close a file's descriptor first, and so lose what's in its buffers.
+    """
+    buffered = (io.TextIOWrapper, io.BufferedWriter, io.BufferedRandom)
+    files = [
+        each
+        for generation in range(oldest_generation + 1)
+        for each in gc.get_objects(generation)
+        if issubclass(type(each), buffered)
+    ]
+    for file in files:
+        with contextlib.suppress(Exception):  # It may be closed. Dropping it would be as quiet.
+            file.flush()
+    gc.collect(oldest_generation)
+
+
+def run(step, tables, variables):
     os.chdir(step["folder"])
-    variables = {name: copy.deepcopy(tables[name]) for name in step["reads"]}
+    variables.update({name: copy.deepcopy(tables[name]) for name in step["reads"]})
     exec(compile_repeatably(step["code"]), variables)
     for name in step["writes"]:
         if name not in variables:
@@ -115,14 +158,14 @@ def answer(question, tables):
     helper = os.getpid()
     output = Output()
     result = {"id": question["id"], "ok": True}
-    try:
-        with contextlib.redirect_stdout(output):
-            run(question["step"], tables)
-    except BaseException as error:  # This includes a call of exit().
-        if os.getpid() != helper:
-            raise
-        unchanged = not works_in_place(question["step"], tables)
-        result.update(ok=False, error=as_unicode(describe(error)), unchanged=unchanged)
+    with contextlib.redirect_stdout(output), contextlib.closing(Scope()) as scope:
+        try:
+            run(question["step"], tables, scope.variables)
+        except BaseException as error:  # This includes a call of exit().
+            if os.getpid() != helper:
+                raise
+            unchanged = not works_in_place(question["step"], tables)
+            result.update(ok=False, error=as_unicode(describe(error)), unchanged=unchanged)
     if os.getpid() != helper:
         sys.exit()
     result["output"] = as_unicode(output.getvalue())
@@ -130,6 +173,9 @@ def answer(question, tables):
 
 
 def main():
+    if sys.version_info < (3, 8):
+        sys.exit("the helper needs Python 3.8 or later")
+
     apply_settings()
 
     # Move the protocol off descriptors 0 and 1, which a step's libraries and children may use.
