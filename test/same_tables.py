@@ -166,5 +166,29 @@ with case("a failure that has changed a class or a function"):
     failed = session("run", "-r", "kept", "-r", "people", "-w", "people", "1 / 0", code=1)
     assert "steps replayed" not in failed.stderr
 
+IMPORT = "import os, sys; sys.path.insert(0, os.getcwd()); import rules; limit = rules.limit"
+
+with case("a module that's edited between steps"):
+    Path("rules.py").write_text("limit = 1")
+    session("run", "-s", "rules.py", "-w", "limit", IMPORT)
+    Path("rules.py").write_text("limit = 200")
+    failed = session("run", "-s", "rules.py", "-w", "limit", IMPORT, code=1)
+    assert "rules.py" in failed.stderr and "rebuild" in failed.stderr
+    expect_shown("limit", "1")
+
+    session("rebuild", "--force", code=3)
+    session("run", "-s", "rules.py", "-w", "limit", IMPORT)
+    expect_shown("limit", "200")
+    crash()
+    expect_shown("limit", "200")
+
+with case("a module that Python would cache") as daemon:
+    restart(daemon, PYTHONDONTWRITEBYTECODE="")
+    Path("rules.py").write_text('limit = list({"Zürich", "Rome", "Kyiv", "Łódź"})')
+    session("run", "-s", "rules.py", "-w", "limit", IMPORT)
+    limit = show("limit")
+    crash()
+    expect_shown("limit", limit)
+
 if failures:
     sys.exit(f"failed: {', '.join(failures)}")
