@@ -36,19 +36,22 @@ A lost table can't be read. Write it again, or put its source back and `rebuild`
 ## What a replay gives back
 With the Python helper, a step that uses only its declared tables and sources comes back with the same values in the same order. That includes the order of a set and the `hash()` of text, even if the daemon is restarted from another terminal. To that end the helper sets `PYTHONHASHSEED=0` and `PYTHONUTF8=1`, whatever your environment says. So files are UTF-8 unless the step names an `encoding`.
 
+Python imports a module only once. So a step that writes a table fails if it declares a `.py` file of yours and the helper holds another version of that module, as after an edit. Then `rebuild`, or call `importlib.reload` in the step.
+
 Nothing compares a rebuilt table with the original. **These can still come back different, and you won't be told:**
 
 | What | What to do |
 |-|-|
 | A random seed or another setting made in an earlier step, such as `decimal`'s precision, a library's options, `os.environ` or `sys.path`. A replay may skip that step, or others that drew numbers or changed the setting, so seeding in one step and sampling in the next can give another sample | Seed or set it in each step that relies on it. Or keep a generator in a table, as `rng = random.Random(1)`, and have each step that draws from it read and write `rng` |
 | Unseeded random numbers, UUIDs, the clock, the network, a database, other programs, and the order in which threads finish | Seed in the same step. Otherwise export the values to a file once, and load that with `-s` |
-| A file that the step didn't declare, a module of your own, or a folder's listing | Declare each file with `-s`, and name the files in the step |
+| A file that the step didn't declare, even a module of your own, or a folder's listing | Declare each file with `-s`, and name the files in the step |
+| What a module took when it was first imported: a data file that has since changed, or names from a module that you've since reloaded | `rebuild` after the change, and before the next step that uses the module |
 | The daemon's time zone, as in `datetime.fromtimestamp(t)`, its locale if the step asks for that, and other environment variables, including Python's own, such as `PYTHONPATH` and `PYTHONOPTIMIZE` | Write the zone, the locale or the value in the step |
 | Another version or build of Python or of a library, as when another terminal has another `python3` on its `PATH` | Name the one to use, as in `serve --helper .venv/bin/python -- helpers/python_helper.py`, and don't upgrade it during a session |
 | Whatever depends on an object's address: `id()`, a default `repr`, and the hash or the order in a set of NaN, functions, classes, objects with no `__hash__` of their own, and tuples that hold any of those | Remove duplicates with `dict.fromkeys(items)`, which keeps their order, or sort them by value |
 | Before Python 3.12, the hash of `None`, and so the order of a set that holds it, even inside a tuple, but only if the daemon is restarted with another `ulimit -s` or `LD_` variable, the system is upgraded, or the daemon's log warns of it, as it may in a container | Use Python 3.12 or later, or `dict.fromkeys` |
 | State that a copy shares with its table. Functions and classes aren't copied, so a step that only reads one, or that fails, can change what's kept inside it, including another table that the function uses. The same goes for a value that a module also holds, as in a cache, and for parts that a library's `deepcopy` leaves shared, such as lists in the cells of a pandas frame | Keep that state as plain data in a table of its own, and declare it with `-w`. Replace a shared part rather than editing it. If a failed step may have changed one, `rebuild` |
-| Steps that were recorded before the helper fixed those two variables. Their first replay may give sets a new order, and it reads their files as UTF-8. Later replays agree with it | Export what you need before you restart or rebuild, or export it all again afterward. If the files aren't UTF-8, serve with `--helper python3 -- -X utf8=0 helpers/python_helper.py`, always in the same locale |
+| Steps that were recorded by an older version of the helper. Their first replay may give sets a new order. It reads their files as UTF-8, and imports the modules that they declared, even if they ran with an earlier version. Later replays agree with it | Export what you need before you restart or rebuild, or export it all again afterward. If the files aren't UTF-8, serve with `--helper python3 -- -X utf8=0 helpers/python_helper.py`, always in the same locale |
 
 ## Other helpers and clients
 Both talk in lines of JSON. A helper prints `{"ready":true}`, and then answers each question on its standard input:

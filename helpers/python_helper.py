@@ -16,6 +16,8 @@ import sys
 import traceback
 import types
 import weakref
+from importlib.machinery import SourceFileLoader
+from pathlib import Path
 
 # A replay has to find Python set up as it was the first time, whichever terminal the daemon was
 # started from. Changing these would change the tables of existing histories.
@@ -68,14 +70,55 @@ def apply_settings():
     os.execve(sys.executable, [sys.executable, *flags, *sys.argv], variables)
 
 
-def compile_repeatably(code):
+def compile_repeatably(compile_once):
     """Compiles code the same way, whichever steps came before it.
 
     Python rebuilds a literal such as {"a", "b", "c"}, which can reorder it, if one of its strings
     is interned already. While the first compilation is alive, they always are.
     """
-    _first = compile(code, "<step>", "exec")
-    return compile(code, "<step>", "exec")
+    _first = compile_once()
+    return compile_once()
+
+
+def watch_imports():
+    """Has the user's own modules compiled from their files, whose contents their loaders keep.
+
+    The copy in __pycache__ may be out of date, and gives a set such as {"a", "b"} another order.
+    """
+    get_cached_code = SourceFileLoader.get_code
+    standard_library = Path(os.__file__).parent
+
+    def get_code(loader, name):
+        path = Path(loader.path)
+        if standard_library in path.parents or {"site-packages", "dist-packages"} & set(path.parts):
+            return get_cached_code(loader, name)
+        loader.loaded_source = path.read_bytes()
+        return compile_repeatably(lambda: loader.source_to_code(loader.loaded_source, loader.path))
+
+    SourceFileLoader.get_code = get_code
+
+
+def imported_source(path):
+    """The contents of the user's module that an import of the file would give, if it's loaded."""
+    parts = (path.parent if path.stem == "__init__" else path.with_suffix("")).parts
+    for start in range(1, len(parts)):
+        loader = getattr(sys.modules.get(".".join(parts[start:])), "__loader__", None)
+        if hasattr(loader, "loaded_source"):
+            return loader.loaded_source
+    return None
+
+
+def check_modules(step):
+    """Python imports a module only once, so a step may have used another version than it declares.
+
+    Importing it again wouldn't help the modules and the tables that hold parts of the old one.
+    """
+    names = [name for name in step.get("sources", []) if name.endswith(".py")]
+    paths = [Path(step["folder"], name) for name in names]
+    declared = [path.read_bytes() for path in paths]
+    for path in paths:
+        if imported_source(path) not in [None, *declared]:
+            raise ImportError(f"another version of {path} is imported already, so rebuild first")
 
 
 class Scope:
@@ -122,7 +165,9 @@ def collect_garbage(oldest_generation):
 def run(step, tables, variables):
     os.chdir(step["folder"])
     variables.update({name: copy.deepcopy(tables[name]) for name in step["reads"]})
-    exec(compile_repeatably(step["code"]), variables)
+    exec(compile_repeatably(lambda: compile(step["code"], "<step>", "exec")), variables)
+    if step["writes"]:  # Other steps are never replayed.
+        check_modules(step)
     for name in step["writes"]:
         if name not in variables:
             raise NameError(f"the step didn't assign to {name}")
@@ -177,6 +222,7 @@ def main():
         sys.exit("the helper needs Python 3.8 or later")
 
     apply_settings()
+    watch_imports()
 
     # Move the protocol off descriptors 0 and 1, which a step's libraries and children may use.
     questions = os.fdopen(os.dup(0), "rb")

@@ -182,6 +182,15 @@ with case("a module that's edited between steps"):
     crash()
     expect_shown("limit", "200")
 
+with case("a module that's reloaded"):
+    reload = f"{IMPORT}; import importlib; limit = importlib.reload(rules).limit"
+    for limit in "12":
+        Path("rules.py").write_text(f"limit = {limit}")
+        session("run", "-s", "rules.py", "-w", "limit", reload)
+        expect_shown("limit", limit)
+    crash()
+    expect_shown("limit", "2")
+
 with case("a module that Python would cache") as daemon:
     restart(daemon, PYTHONDONTWRITEBYTECODE="")
     Path("rules.py").write_text('limit = list({"Zürich", "Rome", "Kyiv", "Łódź"})')
