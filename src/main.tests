@@ -296,6 +296,35 @@ test "a source that changes during a replay is reported" with scenarios {
   })
 }
 
+test "a source that's saved unchanged before its step is replayed loses nothing" with scenarios {
+  with_daemon(() => {
+    write_file("x.csv", "1")
+    run_all(["slow -w z", "x -s x.csv -w a"])
+    Toy.set("slow", :takes(1m))
+    restart_after_power_loss()
+    write_file("x.csv", "1")
+    expect contents("a") == "x(1)"
+  })
+}
+
+test "a step isn't given a source that changed earlier in the replay" with scenarios {
+  with_daemon(() => {
+    write_file("x.csv", "1")
+    run_all(["slow -w z", "x -s x.csv -w a"])
+    Toy.set("slow", :takes(1m))
+    _ = Toy.take_runs()
+    restart_after_power_loss()
+    write_file("x.csv", "half written")
+    Toy.set("x", :crash)
+    wait(5m)
+    expect Toy.take_runs() == "| slow"
+
+    write_file("x.csv", "1")
+    Toy.set("x", :takes(0s))
+    expect session("rebuild").exit_code == 0 and contents("a") == "x(1)"
+  })
+}
+
 test "a source that's removed during a replay is reported" with scenarios {
   with_daemon(() => {
     write_file("x.csv", "1")
