@@ -307,6 +307,15 @@ fn Rebuild.replay_step(self, edit helper: Helper, at: Int) -> Text? {
   proved require @needs(at)
   claim before Helper.run(_, step) { step == @steps[at] }
   claim Helper.run.calls.size <= 1
+
+  // Its sources are judged by how they are at its own turn, whatever happened during earlier steps.
+  claim before Helper.run(_, _) {
+    every wanted in @sources[at] { was_found(wanted) }
+  }
+
+  claim Helper.run called or any wanted in @sources[at] { was_missed(wanted) }
+  claim before Survey.late_objection(survey, _) { survey.is_fresh() }
+
   claim if succeeds {
     not Helper.run returned :crashed(_)
       and (result is none)
