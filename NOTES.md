@@ -25,7 +25,7 @@
 - A step that writes no table is recorded but never replayed, whether or not it's marked as an export. Its sources aren't checked.
 - A step is refused if it reads a table that's lost or doesn't exist, or if it writes a table and one of its sources isn't a readable regular file.
 - A source has changed if its contents have, by SHA-256. Its time doesn't count, and a missing source counts as changed.
-- A source that's touched in any way while its step runs keeps the step from being recorded. During a replay, that loses the step's tables until the next rebuild.
+- A source that's touched in any way while its step runs keeps the step from being recorded. During a replay, that loses the step's tables until the next rebuild. Touching it while other steps run does no harm.
 - A changed source doesn't disturb the tables in a living helper. It's reported at the next rebuild or undo.
 - A step that fails in a replay loses the tables that depend on it, and is tried again at the next rebuild. That includes a step whose folder has been removed.
 - Whatever kills the helper during a replay, even `interrupt`, counts against the step that was running. A shutdown of the daemon doesn't.

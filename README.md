@@ -79,7 +79,7 @@ The proofs are about the daemon's own code, for any history and any answers from
 - never sends an export, a step that's marked as crashed, or one that has gone wrong in this rebuild
 - marks each step that crashes, and only `rebuild --retry` clears a mark. That the mark gets to the disk is only tested
 
-**Sources.** A step is only replayed if each of its sources was read for this rebuild, and had the recorded fingerprint. Its tables only count if the sources read the same afterward. Before a replay begins, a step is only held back for a crash, or for a source that differs or can't be read. The report names exactly the tables that depend on a step that was held back or went wrong. Working out a source's full path and its fingerprint is only tested.
+**Sources.** A step is only replayed if each of its sources has just been read, and had the recorded fingerprint. Its tables only count if the sources read the same afterward. A step that's needed is only held back for a crash, or for a source that differs or can't be read. The report names exactly the tables that depend on a step that was held back or went wrong. Working out a source's full path and its fingerprint is only tested.
 
 **The history** (src/history.stet):
 - A step or an undo is only called done once the log has accepted a record that reads back as that very step or undo. The history then differs by just that step, and by any marks of crashes.

@@ -287,11 +287,12 @@ test "a source that changes during a replay is reported" with scenarios {
   with_daemon(() => {
     write_file("x.csv", "1")
     run_all(["slow -w z", "x -s x.csv -w a", "clean -r a -w b"])
-    Toy.set(each("slow", "x"), :takes(1m))
+    (running, how) = each(("slow", "has changed"), ("x", "changed during the replay"))
+    Toy.set(running, :takes(1m))
     power_loss()
     _ = start_daemon()
     write_file("x.csv", "2")
-    expect session("run show -r b").stderr.contains("x.csv, which changed during the replay")
+    expect session("run show -r b").stderr.contains("x.csv, which {how}")
     expect contents("z") == "slow()"
   })
 }

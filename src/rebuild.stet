@@ -22,15 +22,9 @@ pub type Rebuild {
   sources: List<List<Fingerprint>>,
   blocked: Set<Int>,  // the steps that can't be replayed, by their positions in the history
   reasons: Map<Int, Text>,
-  survey: Survey,
 }
   claim @numbers.size == @steps.size and @sources.size == @steps.size
   claim every at in @blocked { @reasons.has(at) }
-
-  // A step whose source has changed is never needed: it's blocked, or else of no use.
-  claim every at in 0..@steps.size {
-    not is_needed(@steps, @blocked, at) or @survey.confirms(@sources[at])
-  }
 
 // Whether it was prepared from the first few of `entries`, and the rest write no table.
 pub spec fn Rebuild.is_for(self, entries: [Entry]) -> Bool {
@@ -64,7 +58,7 @@ spec fn was_replayed(at: Int) -> Bool {
   any Rebuild.replay_step(_, _, sent) returned none { sent == at }
 }
 
-// Whether the step at `at` was given to a helper, and failed, crashed or had a source disturbed.
+// Whether the step at `at` had its turn, and failed, crashed or had a source change.
 spec fn went_wrong(at: Int) -> Bool {
   (any Rebuild.replay_step(_, _, sent) returned some(_) { sent == at }) or has_crashed(at)
 }
@@ -138,7 +132,7 @@ pub fn Rebuild.prepare(entries: [Entry], retries_crashes: Bool = false) -> Rebui
   check_not_stopped()
   proof blocking_needs_no_more(steps, crashed, blocked, 0)
   numbers = entries.map(entry => entry.number)
-  Rebuild { steps, numbers, sources: entries.map(entry => entry.sources), blocked, reasons, survey }
+  Rebuild { steps, numbers, sources: entries.map(entry => entry.sources), blocked, reasons }
 }
 
 // The tables that are known so far to be beyond rebuilding.
@@ -302,7 +296,7 @@ fn Rebuild.replay(edit self, edit helper: Helper) -> List<Int> {
   replayed
 }
 
-// Runs the step at `at`, and says why its tables can't be trusted, or returns none if they can.
+// Replays the step at `at`, and says why its tables can't be trusted, or returns none if they can.
 fn Rebuild.replay_step(self, edit helper: Helper, at: Int) -> Text? {
   proved require @needs(at)
   claim before Helper.run(_, step) { step == @steps[at] }
@@ -313,7 +307,10 @@ fn Rebuild.replay_step(self, edit helper: Helper, at: Int) -> Text? {
     every wanted in @sources[at] { was_found(wanted) }
   }
 
-  claim Helper.run called or any wanted in @sources[at] { was_missed(wanted) }
+  claim if not fails Stopped(_) {
+    Helper.run called or any wanted in @sources[at] { was_missed(wanted) }
+  }
+
   claim before Survey.late_objection(survey, _) { survey.is_fresh() }
 
   claim if succeeds {
@@ -324,10 +321,16 @@ fn Rebuild.replay_step(self, edit helper: Helper, at: Int) -> Text? {
 
   claim if fails Crash(crash) { crash.at == at and Helper.run returned :crashed(_) }
 
+  // The earlier steps may have taken minutes since the sources were read for the plan.
+  var survey = Survey.new()
+  objection = survey.objection(@sources[at])
+  check_not_stopped()
+  if objection is not none { return objection }
+
   outcome = await_helper(:replaying(@numbers[at]), () => helper.run(@steps[at]))
   check_not_stopped()
   obstacle: Text? = match outcome {
-    :done(_) => @survey.late_objection(@sources[at])
+    :done(_) => survey.late_objection(@sources[at])
     :failed(_, error, _) => "failed when it was replayed: {error}"
     :crashed(_) => fail Crash { at }
   }

@@ -78,7 +78,7 @@ pub fn first_disturbed(snapshots: [Snapshot]) -> Text? {
   none
 }
 
-// The snapshots for one rebuild, so that a file which many steps load is read once to plan it.
+// The snapshots for one plan or one replayed step. A file that's named many times is read once.
 pub type Survey { pub readonly snapshots: Map<Text, Snapshot> = Map() }
 
 pub spec fn Survey.confirms(self, fingerprints: [Fingerprint]) -> Bool {
