@@ -1,4 +1,5 @@
 // These run the real daemon and clients on a simulated machine. The scripts in test/ use real ones.
+import file_details
 import tasks
 import unix { FakeProcess }
 import server/scenarios {
@@ -231,6 +232,35 @@ test "a client sends nothing to another user's daemon" with scenarios {
     expect run_command("s run load -w a", program: "guest")
       == CommandResult { exit_code: 2, stderr: "session: that daemon is another user's\n" }
     expect Toy.take_runs() == "|"
+  })
+}
+
+data Access { owner: Int, mode: Int }
+
+fn set_access(path: Path, access: Access) {
+  scenarios.main_host().edit_disk((edit disk) => {
+    with Fs, Disk, FileInfo, FileControl = edit disk {
+      {
+        file_details.chmod(path, access.mode)
+        file_details.chown(path, access.owner, none)
+      } catch e {
+        panic("{e}")
+      }
+    }
+  })
+}
+
+test "a history that another user put in the folder isn't replayed" with scenarios {
+  with_daemon(() => {
+    run_all(["planted -w a"])
+    power_loss()
+    _ = Toy.take_runs()
+    set_access("s", Access { owner: 0, mode: 0o777 })
+    set_access("s/history.0", Access { owner: 1000, mode: 0o600 })
+    set_access("s/history.1", Access { owner: 1000, mode: 0o600 })
+    daemon = start_daemon()
+    expect Toy.take_runs() == ""
+    expect daemon.exit_code() == 1 and daemon.stderr().contains("another user")
   })
 }
 
