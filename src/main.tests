@@ -264,6 +264,27 @@ test "a history that another user put in the folder isn't replayed" with scenari
   })
 }
 
+test "a session is served just if nobody else could have written its history" with scenarios {
+  with_daemon(() => {
+    run_all(["load -w a"])
+    power_loss()
+    _ = Toy.take_runs()
+    paths: List<Path> = ["s", "s/history.0", "s/history.1"]
+    (access, is_safe) = each(
+      (Access { owner: 0, mode: 0o700 }, true),
+      (Access { owner: 0, mode: 0o755 }, true),
+      (Access { owner: 0, mode: 0o720 }, false),
+      (Access { owner: 0, mode: 0o702 }, false),
+      (Access { owner: 1000, mode: 0o700 }, false),
+    )
+
+    set_access(paths[each(0..3)], access)
+    daemon = start_daemon()
+    expect Toy.take_runs() == if is_safe { "| load" } else { "" }
+    expect daemon.exit_code() == if is_safe { none } else { 1 }
+  })
+}
+
 test "a changed source is reported with all that depends on it, and the rest is rebuilt"
     with scenarios {
   with_daemon(() => {
