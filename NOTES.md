@@ -35,5 +35,6 @@
 - A helper that dies while idle is replaced at once, but only once between requests. After that, or if a fresh one can't start, the next step tries again. If the first helper can't start, the daemon exits with 1.
 - Step numbers aren't reused, and an undone step leaves the history. There's no redo.
 - While a request is under way, `status` lists the tables as they were before it, and none during the daemon's first replay.
+- The daemon exits with 1 if its folder or its history belongs to another user, apart from root, or if a group or everyone can write to either. The folders above aren't checked.
 - A folder has one daemon at a time, and a second exits with 1.
 - Before Python 3.12, the supplied helper runs without address randomization, though the programs that its steps start have it. If the system refuses that, the helper warns in the daemon's log and goes on.

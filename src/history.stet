@@ -1,5 +1,8 @@
 // The steps that have succeeded. They're kept on disk as a log of changes.
 import bytes { Bytes }
+import error
+import file_details
+import unix
 import server/wal
 import ./sources { Fingerprint }
 import ./steps { Step }
@@ -125,6 +128,11 @@ pub fn History.open(folder: Path) -> History {
   // It starts from nothing, and passes over no record.
   claim if succeeds { result.ledger.changes.size == Ledger.load.calls.size }
 
+  // Its steps will run as this user. The files may date from when the folder was open to others.
+  check_only_ours(folder)
+  check_only_ours("{folder}/history.0")
+  check_only_ours("{folder}/history.1")
+
   var ledger = Ledger {}
   log = wal.open_blocking(folder, "history", record => {
     claim Ledger.load(_, record) returned result
@@ -133,6 +141,17 @@ pub fn History.open(folder: Path) -> History {
   })
 
   History { log, ledger }
+}
+
+const writable_by_others = 0o022
+
+// Fails if anyone but this user and root can change what's at `path`.
+fn check_only_ours(path: Path) {
+  found = file_details.metadata(path, follow: true) else return
+  is_ours = found.user == Process.user() or found.user == 0
+  if not is_ours or (found.mode & writable_by_others) != 0 {
+    fail error.other("another user can write to {path.display()}, so it needs chown or chmod go-w")
+  }
 }
 
 pub fn History.entries(self) -> [Entry] { @ledger.entries }
