@@ -1,6 +1,7 @@
 #!/usr/bin/env python3
 """Examples of tables that have to come back from a replay just as they were."""
 import contextlib
+import multiprocessing
 import os
 import sys
 import traceback
@@ -149,6 +150,18 @@ with case("a worker that's forked"):
     expect_shown("n", "4")
     assert "steps replayed: 1 2 4 5 6\n" in crash()
     expect_shown("n", "4")
+
+with case("workers that are started in any way"):
+    for method in multiprocessing.get_all_start_methods():
+        start = f"import multiprocessing, shutil; workers = multiprocessing.get_context('{method}')"
+        job = f"job = workers.Process(target=shutil.copy, args=['people.csv', '{method}'])"
+        session("run", "--export", f"{start}; {job}; job.start(); job.join()")
+        assert Path(method).exists(), f"the export by {method} did nothing"
+
+        pool = "with workers.Pool(2) as pool: sizes = pool.map(len, people[:2])"
+        assert write("sizes", f"{start}\n{pool}") == "[2, 2]"
+        crash()
+        expect_shown("sizes", "[2, 2]")
 
 with case("a failure that has changed a class or a function"):
     for code, change, read in [
