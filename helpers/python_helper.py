@@ -236,4 +236,5 @@ def main():
         print(json.dumps(answer(json.loads(line), tables)), file=answers, flush=True)
 
 
-main()
+if __name__ == "__main__":  # A step's multiprocessing workers may import this file.
+    main()
