@@ -2,6 +2,12 @@
 
 ## Open questions about the spec
 - Should every failed Python step that reads and writes a table cost a rebuild? A copy can share state with its table, such as a function inside it or a list in a pandas cell, and a step that changes that and then fails isn't noticed. A rebuild would make rule 1 hold there too, but each typo would cost minutes. For now there's none, and README.md names the limit.
+- Should a rebuilt table be compared with the original? Seeding `random` in one step and sampling in the next, or a restart in another time zone, gives other values with no report. A digest of each table would notice, but costs a pass over it at every step. For now README.md lists the cases.
+- Should a crash whose mark the disk refused be saved later? For now the step runs once more after a restart, against rule 3, even if the disk has recovered by then.
+- Should a step whose folder has been removed count as known beforehand to fail? For now an unforced `undo` or `rebuild` goes ahead and loses its tables until the folder is back, even if it uses no file.
+- Should a history file that's been cut short, as by a broken copy, stop the daemon? It looks like a torn write, so for now the daemon logs that and goes on with the earlier steps.
+- Should `__name__` be `"__main__"` in a Python step? For now it isn't, so a script's `if __name__ == "__main__":` block is skipped and the step is still called done. Changing it would change what recorded steps do in a replay.
+- Should a Python step fail if it writes a table that can't be copied, such as a generator? For now the table is called ready, and each step that reads it fails. Finding out would cost a copy at every write.
 
 ## Rules that must always hold
 1. After a crash or an undo, every table that I can read holds what my recorded steps put in it.
@@ -21,7 +27,7 @@
 - If the disk refuses to record such a crash, that's logged, and the step is held back only until the daemon restarts.
 - With the supplied helper, a failed step costs a rebuild only if it reads and writes a table that's itself a function or a class.
 - With the supplied helper, a process that a step forks ends when it reaches the end of the step, as it would in a script.
-- With the supplied helper, files that a step leaves open are closed when it ends, and an error in that isn't reported. If it leaves behind a function that can still use them, they're only flushed, which doesn't finish a gzip or zip file.
+- With the supplied helper, files that a step leaves open in its variables are closed when it ends, and an error in that isn't reported. If it leaves behind a function that can still use them, they're only flushed, which doesn't finish a gzip or zip file.
 - A step that writes no table is recorded but never replayed, whether or not it's marked as an export. Its sources aren't checked.
 - A step is refused if it reads a table that's lost or doesn't exist, or if it writes a table and one of its sources isn't a readable regular file.
 - A source has changed if its contents have, by SHA-256. Its time doesn't count, and a missing source counts as changed.

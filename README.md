@@ -2,7 +2,7 @@
 A Linux daemon that keeps a data-cleaning helper loaded between commands. Each step says which named tables it reads and writes, and the successful ones are recorded on disk. After a crash, an undo or a restart, the daemon works backward from the tables, and replays only the steps that they still need into a fresh helper. If a source file has changed, it reports the affected tables and rebuilds the rest.
 
 ## Running it
-Build it, and start the daemon. The folder, here .work, holds its socket and history, so nobody else may be able to write to it.
+Build it, and start the daemon. The folder, here .work, holds its socket and history, and has to be one that only you can write to.
 
     stet release -o out/session
     out/session .work serve --helper helpers/python_helper.py
@@ -97,7 +97,7 @@ The proofs are about the daemon's own code, for any history and any answers from
 ## What's only tested
 - **The rest of the daemon and the client:** passing requests and replies along one at a time, starting and killing helpers, `status`, `interrupt`, the wording of messages, and exit codes. src/main.tests runs them on a simulated machine, with kills, power cuts and a failing disk. It compares the tables, the reports, the refusals and every step that a helper runs with a model that keeps every version.
 - **Another user,** who is simulated, and the refusal of a history that one could have written. No test uses a second real account.
-- **The Python helper.** That a step changes only the tables it writes, and that a failure changes none, is tested on drawn steps that spoil all they can reach (test/drawn_isolation.py). That its tables come back the same is tested on examples (test/same_tables.py) and on drawn sessions of steps, crashes and restarts (test/drawn_sessions.py). Neither holds for the shared state in the table above, and no test uses pandas or NumPy.
+- **The Python helper.** That a step changes only the tables it writes, and that a failure changes none, is tested on drawn steps that spoil all they can reach (test/drawn_isolation.py). That its tables come back the same is tested on examples (test/same_tables.py) and on drawn sessions of steps, crashes and restarts (test/drawn_sessions.py). Neither holds for the shared state in the table above. Other drawn steps edit and import modules (test/drawn_modules.py), and leave files open (test/drawn_leftovers.py). No test uses pandas or NumPy.
 - **Real processes and large inputs,** by the other scripts in test/.
 
 It isn't proved that the daemon never panics, or that a rebuild ends. Some indexes and sums are checked at run time, and a failed check stops the daemon.
