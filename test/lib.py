@@ -9,6 +9,7 @@ import time
 
 PROGRAM = os.environ["PROGRAM"]
 HELPER = os.path.join(os.path.dirname(os.path.abspath(__file__)), "../helpers/python_helper.py")
+LOAD = 'import csv; people = list(csv.DictReader(open("people.csv")))'
 
 
 def wait_until(is_true):
@@ -38,6 +39,21 @@ def session(*arguments, code=0, cwd="."):
 
 def show(table):
     return session("run", "-r", table, f"print({table})").stdout.strip()
+
+
+def crash():
+    return session("run", "import os; os.abort()", code=1).stderr
+
+
+def restart(daemon, helper=(HELPER,), **variables):
+    daemon.terminate()
+    daemon.wait()
+    return start_daemon(helper, **variables)
+
+
+def expect_shown(table, expected):
+    shown = show(table)
+    assert shown == expected, f"{table} was {expected}, and is now {shown}"
 
 
 def connect():

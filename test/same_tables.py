@@ -7,10 +7,9 @@ import sys
 import traceback
 from pathlib import Path
 
-from lib import HELPER, session, show, start_daemon
+from lib import HELPER, LOAD, crash, expect_shown, restart, session, show, start_daemon
 
 PEOPLE = "name,city\nann,Oslo\nbob,Rome\ncy,Lima\ndi,Oslo\ned,Bern\nfay,Kyiv\n"
-LOAD = 'import csv; people = list(csv.DictReader(open("people.csv")))'
 CODES = 'codes = {city: i for i, city in enumerate({p["city"] for p in people})}'
 
 failures = []
@@ -37,21 +36,6 @@ def write(table, code, reads="people"):
     """Runs a step, and shows the table that it wrote."""
     session("run", "-r", reads, "-w", table, code)
     return show(table)
-
-
-def crash():
-    return session("run", "import os; os.abort()", code=1).stderr
-
-
-def restart(daemon, helper=(HELPER,), **variables):
-    daemon.terminate()
-    daemon.wait()
-    return start_daemon(helper, **variables)
-
-
-def expect_shown(table, expected):
-    shown = show(table)
-    assert shown == expected, f"{table} was {expected}, and is now {shown}"
 
 
 with case("crashes"):
