@@ -1,11 +1,13 @@
 """What the scripts share. They run the built program, with the Python helper, in an empty folder."""
 import atexit
+import contextlib
 import json
 import os
 import socket
 import subprocess
 import sys
 import time
+from pathlib import Path
 
 PROGRAM = os.environ["PROGRAM"]
 HELPER = os.path.join(os.path.dirname(os.path.abspath(__file__)), "../helpers/python_helper.py")
@@ -96,3 +98,17 @@ class Helper:
     def finish(self):
         self.process.stdin.close()
         assert self.process.stdout.read() == "" and self.process.wait() == 0, "it didn't end"
+
+
+@contextlib.contextmanager
+def new_folder(name):
+    """Works in it, so that the session which is started there is a fresh one."""
+    os.mkdir(name)
+    os.chdir(name)
+    yield
+    os.chdir("..")
+
+
+def load_people():
+    Path("people.csv").write_text("name,age\nann,31\nbob,\n")
+    session("run", "-s", "people.csv", "-w", "people", LOAD)
