@@ -6,7 +6,6 @@
 - Should a crash whose mark the disk refused be saved later? For now the step runs once more after a restart, against rule 3, even if the disk has recovered by then.
 - Should a step whose folder has been removed count as known beforehand to fail? For now an unforced `undo` or `rebuild` goes ahead and loses its tables until the folder is back, even if it uses no file.
 - Should a history file that's been cut short, as by a broken copy, stop the daemon? It looks like a torn write, so for now the daemon logs that and goes on with the earlier steps.
-- Should `__name__` be `"__main__"` in a Python step? For now it isn't, so a script's `if __name__ == "__main__":` block is skipped and the step is still called done. Changing it would change what recorded steps do in a replay.
 - Should a Python step fail if it writes a table that can't be copied, such as a generator? For now the table is called ready, and each step that reads it fails. Finding out would cost a copy at every write.
 
 ## Rules that must always hold
@@ -17,6 +16,7 @@
 5. If a source file has changed, I'm told which tables that affects. They aren't rebuilt from it, and the rest still are.
 6. Only my own user can send steps, and they run one at a time.
 7. With the supplied helper, a step that uses only its declared tables and sources comes back from a replay with the same values in the same order, apart from the limits that README.md names. That holds even if the daemon is restarted with another environment.
+8. A step that an earlier version recorded replays as it did then, even once newer steps follow it.
 
 ## Other rules
 - A helper is any program that answers lines of JSON, and helpers/ has one that runs Python 3.8 or later.

@@ -33,6 +33,8 @@ A lost table can't be read. Write it again, or put its source back and `rebuild`
 
 **Replay trusts your declarations.** Writing a table replaces it whole, so a step that changes part of one has to read it too. The Python helper gives a step copies of just the tables that it reads, which costs their time and memory.
 
+A Python step's `__name__` is `"__main__"`, so a script's `if __name__ == "__main__":` block runs, and runs in replays too. A step that was recorded before that was so still skips the block. A call of `exit` fails a step, even with 0, so write `main()` and not `sys.exit(main())`. `import __main__` gives the helper, so a function or a class that a step defines can't be pickled, as for a `multiprocessing.Pool`.
+
 ## What a replay gives back
 With the Python helper, a step that uses only its declared tables and sources comes back with the same values in the same order. That includes the order of a set and the `hash()` of text, even if the daemon is restarted from another terminal. To that end the helper sets `PYTHONHASHSEED=0` and `PYTHONUTF8=1`, whatever your environment says. So files are UTF-8 unless the step names an `encoding`.
 
@@ -56,10 +58,10 @@ Nothing compares a rebuilt table with the original. **These can still come back 
 ## Other helpers and clients
 Both talk in lines of JSON. A helper prints `{"ready":true}`, and then answers each question on its standard input:
 
-    {"id":1,"step":{"code":"b = a","folder":"/work","reads":["a"],"writes":["b"],"sources":[],"export":false}}
+    {"id":1,"edition":2,"step":{"code":"b = a","folder":"/work","reads":["a"],"writes":["b"],"sources":[],"export":false}}
     {"id":1,"ok":true,"output":"what the step printed"}
 
-It should run the step in `folder`, and it's up to the helper to give the same result in a replay. A failure is `{"id":1,"ok":false,"error":"why"}`. If that may have spoiled a ready table, the daemon rebuilds, unless the answer has `"unchanged":true`. Any other line counts as a crash.
+It should run the step in `folder`, and it's up to the helper to give the same result in a replay. `edition` is 2, or 1 for a step that was recorded before there were editions, and a step keeps it in every replay. So a helper can treat new steps differently without changing old ones. A failure is `{"id":1,"ok":false,"error":"why"}`. If that may have spoiled a ready table, the daemon rebuilds, unless the answer has `"unchanged":true`. Any other line counts as a crash.
 
 A client connects to FOLDER/socket, sends a line such as `{"command":"run","code":"a = 1","folder":"/work","writes":["a"]}`, and gets one such as `{"outcome":"done","message":"","output":"","step":1}`. It has to keep both directions open until then. src/protocol.stet has every message.
 

@@ -162,8 +162,11 @@ def collect_garbage(oldest_generation):
     gc.collect(oldest_generation)
 
 
-def run(step, tables, variables):
+def run(step, edition, tables, variables):
+    """A step keeps the edition that it was recorded in, so that it's replayed as it first ran."""
     os.chdir(step["folder"])
+    if edition >= 2:
+        variables["__name__"] = "__main__"
     variables.update({name: copy.deepcopy(tables[name]) for name in step["reads"]})
     exec(compile_repeatably(lambda: compile(step["code"], "<step>", "exec")), variables)
     if step["writes"]:  # Other steps are never replayed.
@@ -205,7 +208,7 @@ def answer(question, tables):
     result = {"id": question["id"], "ok": True}
     with contextlib.redirect_stdout(output), contextlib.closing(Scope()) as scope:
         try:
-            run(question["step"], tables, scope.variables)
+            run(question["step"], question.get("edition", 1), tables, scope.variables)
         except BaseException as error:  # This includes a call of exit().
             if os.getpid() != helper:
                 raise

@@ -14,6 +14,7 @@ import ./progress { Board, Progress }
 import ./protocol { Reply, Request }
 import ./rebuild { Rebuild }
 import ./session { Session }
+import ./steps { Step, current_edition }
 
 shared port Inbox = mailbox.Mailbox<Request, Reply>
 
@@ -72,7 +73,7 @@ fn answer_requests(edit session: Session) {
 
 fn carry_out(edit session: Session, request: Request) -> Reply {
   match request {
-    :run(step) => session.run(step)
+    :run(step) => session.run(Step { ..step, edition: current_edition })
     :undo(undo) => session.undo(undo.force)
     :rebuild(restore) => session.restore(restore)
     :history => Reply { outcome: :done, history: session.records() }

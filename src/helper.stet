@@ -22,7 +22,7 @@ pub type Outcome =
   | crashed(how: Text)  // The helper is gone, so don't use it again.
 
 data Greeting is Json { ready: Bool }
-data Question is Json { id: Int, step: Step }
+data Question is Json { id: Int, edition: Int, step: Step }
 
 data Answer is Json {
   id: Int,
@@ -86,7 +86,7 @@ pub fn Helper.run(edit self, step: Step) -> Outcome {
   claim @questions == old @questions + 1
 
   @questions += 1
-  question = json.encode(Question { id: @questions, step })
+  question = json.encode(Question { id: @questions, edition: step.edition, step })
   @input.add("{question}\n") catch _ { return :crashed(@describe_end()) }
   if not @next_line() { return :crashed(@describe_end()) }
 

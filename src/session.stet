@@ -8,7 +8,7 @@ import ./progress { await_helper }
 import ./protocol { Loss, Record, Reply, Report, Table, refusal }
 import ./rebuild { Rebuild }
 import ./sources { Snapshot }
-import ./steps { Step }
+import ./steps { Step, current_edition }
 
 const no_helper = "there's no helper"
 
@@ -61,6 +61,8 @@ pub fn Session.wait_for_crash(self) -> Text? {
 }
 
 pub fn Session.run(edit self, step: Step) -> Reply {
+  proved require step.edition == current_edition
+
   // The step goes to the helper at most once, and is passed on whenever its inputs are there.
   claim before Session.forward(_, sent) { sent == step and Session.forward never called }
   claim if succeeds and Session.forward never called {

@@ -5,6 +5,10 @@ import json { Json }
 
 pub type Folder = Text where it.starts_with("/"), "must be an absolute path"
 
+// A change to how helpers run steps takes a new edition, so that recorded steps replay as they ran.
+// Since edition 2, a Python step runs as `__main__`.
+pub const current_edition = 2
+
 pub data Step {
   code: Text,
   folder: Folder,  // Relative paths start here, both in `code` and in `sources`.
@@ -13,7 +17,13 @@ pub data Step {
   writes: List<Text> = [],
   sources: List<Text> = [],  // the files that it loads
   is_export: Bool = false,
+  // The daemon sets this. The default is for steps that were recorded without it.
+  edition: Int = 1,
 } where not is_export or writes.is_empty(), "an export can't write a table, as it's never replayed"
 
-pub Step is Json { is_export as "export" }
+pub Step is Json {
+  is_export as "export"
+  skip edition
+}
+
 pub Step is Bytes

@@ -100,7 +100,7 @@ assert Path("left_open").read_text() == "1\n2\n3\n"
 ask = connect()
 step = {"command": "run", "code": "t = 1", "folder": "/"}
 for bad in [b"\xff", b"", {"command": "dance"}, {**step, "write": ["t"]}, {**step, "folder": "x"},
-            {**step, "writes": ["t"], "export": True}]:
+            {**step, "writes": ["t"], "export": True}, {**step, "edition": 1}]:
     assert ask(bad)["outcome"] == "refused", bad
 assert ask({**step, "writes": ["t"]})["outcome"] == "done"
 

@@ -86,10 +86,11 @@ class Helper:
         )
         assert json.loads(self.process.stdout.readline()) == {"ready": True}
 
-    def ask(self, code, reads=(), writes=(), sources=(), folder="."):
+    def ask(self, code, reads=(), writes=(), sources=(), folder=".", edition=2):
         self.questions += 1
         step = {"code": code, "reads": reads, "writes": writes, "sources": sources}
-        question = {"id": self.questions, "step": {**step, "folder": os.path.abspath(folder)}}
+        step["folder"] = os.path.abspath(folder)
+        question = {"id": self.questions, "edition": edition, "step": step}
         print(json.dumps(question), file=self.process.stdin, flush=True)
         answer = json.loads(self.process.stdout.readline())
         assert answer["id"] == self.questions, f"{answer} is out of turn, after {code}"
