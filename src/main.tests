@@ -3,8 +3,8 @@ import file_details
 import tasks
 import unix { FakeProcess }
 import server/scenarios {
-  CommandResult, run_command, power_loss, remove_file, set_disk_fault, start_command, wait,
-  write_file,
+  CommandResult, HostProcess, run_command, power_loss, remove_file, set_disk_fault, start_command,
+  wait, write_file,
 }
 import ./toy { Bench, Toy, contents, run_all, session, start_daemon }
 
@@ -617,6 +617,67 @@ test "a crash in a replay is remembered even if the disk refuses it" with scenar
     set_disk_fault(:ok)
     expect session("rebuild").exit_code == 3
     expect Toy.take_runs() == "boom | one | two | two"
+  })
+}
+
+// Step 1 crashes in a replay while the disk refuses writes, and then the disk recovers.
+fn daemon_with_unsaved_crash() -> HostProcess {
+  daemon = start_daemon()
+  run_all(["one -w a", "two -w b"])
+  Toy.set("one", :crash)
+  set_disk_fault(:error)
+  result = session("rebuild")
+  expect result.exit_code == 3 and result.stderr.contains("a is lost")
+  set_disk_fault(:ok)
+  _ = Toy.take_runs()
+  daemon
+}
+
+test "a crash that the disk refused is saved with the next step or undo" with scenarios {
+  in_scene(() => {
+    daemon = daemon_with_unsaved_crash()
+    (command, exit_code, replayed) =
+      each(("run three -w c", 0, "| two three"), ("run show -r b", 0, "| two"), ("undo", 3, "|"))
+
+    expect session(command).exit_code == exit_code
+    daemon.signal(:kill)
+    wait(1s)
+    _ = Toy.take_runs()
+    _ = start_daemon()
+    expect Toy.take_runs() == replayed
+    expect session("run show -r a").stderr.starts_with("a is lost, because step 1 crashed")
+  })
+}
+
+test "a crash that the disk refused is saved when the daemon is stopped" with scenarios {
+  in_scene(() => {
+    daemon = daemon_with_unsaved_crash()
+    is_busy = each(false, true)
+    if is_busy {
+      Toy.set("spin", :takes(24h))
+      _ = start_command("s run spin")
+      wait(1s)
+    }
+
+    daemon.signal(each(:term, :int, :hup))
+    expect daemon.wait_for_exit(5s) is not none
+    _ = Toy.take_runs()
+    restart_after_power_loss()
+    expect Toy.take_runs() == "| two"
+    expect session("run show -r a").stderr.starts_with("a is lost, because step 1 crashed")
+  })
+}
+
+test "a crash that the disk refused stays cleared after a retry" with scenarios {
+  in_scene(() => {
+    daemon = daemon_with_unsaved_crash()
+    Toy.set("one", :takes(0s))
+    expect session("rebuild --retry").exit_code == 0
+    run_all(["three -w c"])
+    daemon.signal(each(:term, :kill))
+    wait(1s)
+    _ = start_daemon()
+    expect contents("a") == "one()" and contents("b") == "two()" and contents("c") == "three()"
   })
 }
 

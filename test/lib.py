@@ -21,12 +21,12 @@ def wait_until(is_true):
         time.sleep(0.02)
 
 
-def start_daemon(helper=("python3", HELPER), **variables):
+def start_daemon(helper=("python3", HELPER), log="daemon.log", **variables):
     """Its environment is this script's, without any hash seed, and with these variables."""
     command = [PROGRAM, "s", "serve", "--helper", helper[0], "--", *helper[1:]]
     inherited = {name: value for name, value in os.environ.items() if name != "PYTHONHASHSEED"}
-    with open("daemon.log", "a") as log:
-        daemon = subprocess.Popen(command, stderr=log, env={**inherited, **variables})
+    with open(log, "a") as file:
+        daemon = subprocess.Popen(command, stderr=file, env={**inherited, **variables})
     atexit.register(daemon.kill)
     wait_until(lambda: subprocess.run([PROGRAM, "s", "status"], capture_output=True).returncode == 0)
     return daemon
