@@ -62,6 +62,14 @@ spec fn agrees_with(entries: [Entry], changes: [Change]) -> Bool {
   }
 }
 
+// Whether a log of `changes` has every mark that `entries` have, so that a restart forgets no
+// crash.
+spec fn has_every_mark(changes: [Change], entries: [Entry]) -> Bool {
+  read_back(changes) is some(saved)
+    and saved.size == entries.size
+    and every at in 0..entries.size { saved[at].has_crashed or not entries[at].has_crashed }
+}
+
 type Ledger {
   entries: List<Entry> = [],
   last_number: Int = 0,
@@ -221,6 +229,11 @@ spec fn was_saved(change: Change) -> Bool {
 fn History.commit(edit self, change: Change) {
   // A record that made no sense would keep the history from ever opening again.
   proved require read_back(@ledger.changes + [change]) is not none
+
+  // The disk takes no step and no undo until it has every crash that came before.
+  proved require change is :crashed(_) | :crashes_cleared
+    or has_every_mark(@ledger.changes, @ledger.entries)
+
   claim succeeds == was_saved(change)
   claim if succeeds { @ledger.changes == old @ledger.changes + [change] }
 
