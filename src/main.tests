@@ -620,6 +620,20 @@ test "a crash in a replay is remembered even if the disk refuses it" with scenar
   })
 }
 
+test "a daemon that starts on a full disk records steps as soon as there's room" with scenarios {
+  with_daemon(() => {
+    run_all(["load -w a"])
+    power_loss()
+    set_disk_fault(:full)
+    _ = start_daemon()
+    for _ in 0..each(0, 1, 40) { expect session("run other -w b").exit_code == 1 }
+    set_disk_fault(:ok)
+    run_all(["clean -r a -w a"])
+    restart_after_power_loss()
+    expect contents("a") == "clean(load())"
+  })
+}
+
 // Step 1 crashes in a replay while the disk refuses writes, and then the disk recovers.
 fn daemon_with_unsaved_crash() -> HostProcess {
   daemon = start_daemon()
