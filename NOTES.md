@@ -25,6 +25,7 @@
 - An undo that would lose tables, as when a source has changed, names them and does nothing, unless it's forced.
 - A recorded step that crashes during a replay counts as a step that crashed, so no later replay runs it, unless the user asks for that.
 - If the disk refuses to record such a crash, that's logged, and the step is held back only until the daemon restarts.
+- A daemon that's started on a full disk replays as usual, and records steps again as soon as there's room.
 - With the supplied helper, a failed step costs a rebuild only if it reads and writes a table that's itself a function or a class.
 - With the supplied helper, a process that a step forks ends when it reaches the end of the step, as it would in a script.
 - With the supplied helper, files that a step leaves open in its variables are closed when it ends, and an error in that isn't reported. If it leaves behind a function that can still use them, they're only flushed, which doesn't finish a gzip or zip file.

@@ -237,6 +237,17 @@ fn History.commit(edit self, change: Change) {
   claim succeeds == was_saved(change)
   claim if succeeds { @ledger.changes == old @ledger.changes + [change] }
 
+  repair(edit @log)
   @log.append(bytes.encode(change))
   if not @ledger.apply(change) { panic("a change was made for another history") }
+}
+
+const max_skipped_repairs = 32  // The log skips up to this many after one has failed.
+
+// A log that was opened on a full disk takes no record until it's repaired. If that fails, so does
+// the append, which says why.
+fn repair(edit log: wal.BlockingLog) {
+  for _ in 0..=max_skipped_repairs {
+    if log.repair() { return }
+  }
 }
