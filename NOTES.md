@@ -3,7 +3,6 @@
 ## Open questions about the spec
 - Should every failed Python step that reads and writes a table cost a rebuild? A copy can share state with its table, such as a function inside it or a list in a pandas cell, and a step that changes that and then fails isn't noticed. A rebuild would make rule 1 hold there too, but each typo would cost minutes. For now there's none, and README.md names the limit.
 - Should a rebuilt table be compared with the original? Seeding `random` in one step and sampling in the next, or a restart in another time zone, gives other values with no report. A digest of each table would notice, but costs a pass over it at every step. For now README.md lists the cases.
-- Should a crash whose mark the disk refused be saved later? For now the step runs once more after a restart, against rule 3, even if the disk has recovered by then.
 - Should a step whose folder has been removed count as known beforehand to fail? For now an unforced `undo` or `rebuild` goes ahead and loses its tables until the folder is back, even if it uses no file.
 - Should a history file that's been cut short, as by a broken copy, stop the daemon? It looks like a torn write, so for now the daemon logs that and goes on with the earlier steps.
 - Should a Python step fail if it writes a table that can't be copied, such as a generator? For now the table is called ready, and each step that reads it fails. Finding out would cost a copy at every write.
@@ -11,7 +10,7 @@
 ## Rules that must always hold
 1. After a crash or an undo, every table that I can read holds what my recorded steps put in it.
 2. A step that I was told is done is never forgotten, even if the power fails.
-3. Replay never repeats an export, or a step that crashed.
+3. Replay never repeats an export, or a step that crashed, unless I ask for that step. If the disk refused the crash, this holds across restarts once it has taken any later step or undo.
 4. Replay keeps my steps in their order, and skips those whose results were overwritten without being used.
 5. If a source file has changed, I'm told which tables that affects. They aren't rebuilt from it, and the rest still are.
 6. Only my own user can send steps, and they run one at a time.
@@ -24,7 +23,7 @@
 - An undo takes back the latest step that wrote a table. An export can't be taken back, and is passed over.
 - An undo that would lose tables, as when a source has changed, names them and does nothing, unless it's forced.
 - A recorded step that crashes during a replay counts as a step that crashed, so no later replay runs it, unless the user asks for that.
-- If the disk refuses to record such a crash, that's logged, and the step is held back only until the daemon restarts.
+- If the disk refuses to record such a crash, that's logged, and no step or undo is recorded until the crash has been.
 - A daemon that's started on a full disk replays as usual, and records steps again as soon as there's room.
 - With the supplied helper, a failed step costs a rebuild only if it reads and writes a table that's itself a function or a class.
 - With the supplied helper, a process that a step forks ends when it reaches the end of the step, as it would in a script.

@@ -31,6 +31,8 @@ A client exits with 0 if it's done, 1 if it was refused or went wrong, 2 for a w
 
 A lost table can't be read. Write it again, or put its source back and `rebuild`. An `undo` or a `rebuild` that would lose a ready table names it and does nothing, unless you add `--force`. That covers what's known beforehand, which is a changed source or a step that has crashed. A step that only goes wrong in the replay itself still loses its tables, and they're reported.
 
+If a step crashes in a replay while the disk is refusing writes, the daemon remembers that. It saves the crash before it records the next step or undo, or when it's stopped by SIGTERM, SIGINT or SIGHUP, unless `rebuild --retry` has cleared it. If the daemon ends in another way first, or the disk never recovers, the step may run once more after a restart.
+
 **Replay trusts your declarations.** Writing a table replaces it whole, so a step that changes part of one has to read it too. The Python helper gives a step copies of just the tables that it reads, which costs their time and memory.
 
 A Python step's `__name__` is `"__main__"`, so a script's `if __name__ == "__main__":` block runs, and runs in replays too. A step that was recorded before that was so still skips the block. A call of `exit` fails a step, even with 0, so write `main()` and not `sys.exit(main())`. `import __main__` gives the helper, so a function or a class that a step defines can't be pickled, as for a `multiprocessing.Pool`.
@@ -79,13 +81,14 @@ The proofs are about the daemon's own code, for any history and any answers from
 - gives a helper its steps in their order, each at most once, and only after those that made its inputs have succeeded
 - sends only steps that are still needed, and has left none out when it finishes
 - never sends an export, a step that's marked as crashed, or one that has gone wrong in this rebuild
-- marks each step that crashes, and only `rebuild --retry` clears a mark. That the mark gets to the disk is only tested
+- marks each step that crashes, and only `rebuild --retry` clears a mark
 
 **Sources.** A step is only replayed if each of its sources has just been read, and had the recorded fingerprint. Its tables only count if the sources read the same afterward. A step that's needed is only held back for a crash, or for a source that differs or can't be read. The report names exactly the tables that depend on a step that was held back or went wrong. Working out a source's full path and its fingerprint is only tested.
 
 **The history** (src/history.stet):
 - A step or an undo is only called done once the log has accepted a record that reads back as that very step or undo. The history then differs by just that step, and by any marks of crashes.
 - If it's answered in any other way, the history in memory has the same steps as before. So a step that crashed or failed isn't recorded.
+- The log is only given a step or an undo once it has accepted the mark of every crash that came before and hasn't been cleared. When the daemon stops serving, it offers the log any marks that are still waiting. That a signal leads there, and that a disk which has recovered takes them, is only tested.
 - The steps in memory, with their numbers and fingerprints, are always those that the log's records describe, and opening a log passes over no record. So the same records give the same steps after a restart. That the disk hands back the records that it accepted is left to Stet's log library, and is only tested here. A record whose write failed may still turn up after a restart.
 
 **Requests** (src/session.stet):

@@ -8,6 +8,7 @@ import streams
 import system
 import tasks
 import server/mailbox
+import server/wal
 import ./helper { CannotStart, Helper }
 import ./history { History }
 import ./progress { Board, Progress }
@@ -30,6 +31,14 @@ pub fn serve(folder: Path, helper_command: Command) {
   // Only a request for a retry gives the steps that crashed another try.
   claim never uses History.clear_crashes except [Session.restore]
 
+  // The log and the steps in memory only change together, a record at a time.
+  claim never uses wal.BlockingLog.append except [History.commit]
+  claim never uses history.Ledger.apply except [History.commit, History.open]
+
+  // However the serving ends, the crashes that the disk refused are offered to it once more.
+  claim after answer_requests(_) returned _ { Session.close called }
+  claim after answer_requests(_) failed _ { Session.close called }
+
   io.make_private_folders(folder)
 
   // This takes the lock, so it has to come before the socket is replaced.
@@ -43,8 +52,13 @@ pub fn serve(folder: Path, helper_command: Command) {
     tasks.cancel_when(
       () => answer_requests(edit session),
       () => tasks.workers(() => listener.next_client(), client => serve_client(client)),
-    )
+    ) catch e {
+      session.close()
+      fail e
+    }
   }
+
+  session.close()
 }
 
 fn answer_requests(edit session: Session) {

@@ -51,14 +51,14 @@ spec fn read_back(changes: [Change]) -> List<Saved>? {
 
 spec fn steps_added(changes: [Change]) -> Int { changes.count(change => change is :added(_, _)) }
 
-// Whether `entries` are the steps in a log of `changes`. They may have more marks than it does,
-// since a crash is remembered even if the disk refuses it.
-spec fn agrees_with(entries: [Entry], changes: [Change]) -> Bool {
+// Whether `entries` are the steps in a log of `changes`. The marks that it lacks are just those
+// of the steps in `unsaved`, since a crash is remembered even if the disk refuses it.
+spec fn agrees_with(entries: [Entry], changes: [Change], unsaved: Set<Int>) -> Bool {
   read_back(changes) is some(saved) and saved.size == entries.size and every at in 0..entries.size {
     entries[at].number == saved[at].number
       and entries[at].step == saved[at].step
       and entries[at].sources == saved[at].sources
-      and (entries[at].has_crashed or not saved[at].has_crashed)
+      and entries[at].has_crashed == (saved[at].has_crashed or unsaved.has(saved[at].number))
   }
 }
 
@@ -73,18 +73,28 @@ spec fn has_every_mark(changes: [Change], entries: [Entry]) -> Bool {
 type Ledger {
   entries: List<Entry> = [],
   last_number: Int = 0,
+  unsaved_crashes: Set<Int> = Set(),  // the numbers of the steps whose marks aren't in the log yet
   changes: ProofOnly<List<Change>> = proof_only([]),  // those that made it, in order
 }
-  claim agrees_with(@entries, @changes) and @last_number == steps_added(@changes)
+  claim agrees_with(@entries, @changes, @unsaved_crashes) and @last_number == steps_added(@changes)
 
   // No number is used twice.
   claim every i in 1..@entries.size { @entries[i - 1].number < @entries[i].number }
   claim every entry in @entries { entry.number <= @last_number }
+  claim every number in @unsaved_crashes { number <= @last_number }
 
 // Returns false if the change makes no sense here, as only one from a damaged log could.
 fn Ledger.apply(edit self, change: Change) -> Bool {
   claim result == (read_back(old @changes + [change]) is not none)
   claim @changes == if result { old @changes + [change] } else { old @changes }
+  claim if change is :added(step, sources) {
+    identical(@entries, old @entries + [Entry { number: @last_number, step, sources }])
+  }
+
+  claim if result and change is :undid(at) { identical(@entries, (old @entries).without(at)) }
+  claim if change is :crashes_cleared {
+    identical(@entries, (old @entries).map(entry => Entry { ..entry, has_crashed: false }))
+  }
 
   match change {
     :added(step, sources) => {
@@ -94,12 +104,16 @@ fn Ledger.apply(edit self, change: Change) -> Bool {
     :crashed(at) => {
       edit entry = @entries.get(at) else return false
       entry.has_crashed = true
+      @unsaved_crashes.swap_remove(entry.number)
     }
     :undid(at) => {
       if at >= @entries.size { return false }
       _ = @entries.remove(at)
     }
-    :crashes_cleared => for edit entry in @entries { entry.has_crashed = false }
+    :crashes_cleared => {
+      for edit entry in @entries { entry.has_crashed = false }
+      @unsaved_crashes.clear()
+    }
   }
 
   @changes = proof_only(@changes + [change])
@@ -121,14 +135,11 @@ fn Ledger.load(edit self, record: [u8]) -> Bool {
 pub type History { log: wal.BlockingLog, ledger: Ledger }
   // The ledger gets each change that's saved, and no other, so reopening the log rebuilds it.
   claim every method {
-    wal.BlockingLog.append.calls.size <= 1
-      and if wal.BlockingLog.append returned _ {
-        @ledger.changes.last() is some(change)
-          and was_saved(change)
-          and @ledger.changes == old @ledger.changes + [change]
-      } else {
-        @ledger.changes == old @ledger.changes
-      }
+    known = (old @ledger.changes).size
+    refused = if wal.BlockingLog.append failed _ { 1 } else { 0 }
+    @ledger.changes.size == known + wal.BlockingLog.append.calls.size - refused
+      and @ledger.changes[..known] == old @ledger.changes
+      and every at in known..@ledger.changes.size { was_saved(@ledger.changes[at]) }
   }
 
 // The log stays locked until the program ends, so a second daemon fails here.
@@ -173,6 +184,7 @@ pub fn History.add(edit self, step: Step, sources: [Fingerprint]) -> Int {
 
   claim if fails { @entries() == old @entries() }
 
+  @save_crashes()
   @commit(:added(step, copy sources))
   @ledger.last_number
 }
@@ -197,17 +209,56 @@ pub fn History.undo(edit self, at: Size) {
   claim if succeeds { @entries() == (old @entries()).without(at) }
   claim if fails { @entries() == old @entries() }
 
+  @save_crashes()
+  spec before = @ledger.entries
+  prove identical(before, old @entries())
   @commit(:undid(at))
+  prove identical(@ledger.entries, before.without(at))
 }
 
-// The mark holds for the rest of this run even if it can't be saved, and then this fails.
+// If the mark can't be saved this fails, but the mark holds, and waits for `save_crashes`.
 pub fn History.mark_crashed(edit self, at: Size) {
-  claim if succeeds { was_saved(:crashed(at)) }
+  claim if succeeds { was_saved(:crashed(at)) and @has_saved_crashes() }
   claim @entries()
     == (old @entries()).with_item_at(at, Entry { ..(old @entries())[at], has_crashed: true })
 
   @ledger.entries[at].has_crashed = true
-  @commit(:crashed(at))
+  @ledger.unsaved_crashes.add(@ledger.entries[at].number)
+  @save_crashes()
+}
+
+// Whether the log has every mark, so that a restart forgets no crash.
+pub spec fn History.has_saved_crashes(self) -> Bool {
+  has_every_mark(@ledger.changes, @ledger.entries)
+}
+
+// Saves the marks that the disk hasn't taken yet.
+pub fn History.save_crashes(edit self) {
+  claim fails == wal.BlockingLog.append failed _
+  claim if succeeds { @has_saved_crashes() }
+  claim if succeeds {
+    every at, entry in @entries() {
+      not (old @ledger.unsaved_crashes).has(entry.number) or was_saved(:crashed(at))
+    }
+  }
+
+  claim identical(@entries(), old @entries())
+
+  // Otherwise each step would visit all the others.
+  if @ledger.unsaved_crashes.is_empty() { return }
+  for at in 0..@ledger.entries.size {
+    invariant identical(@entries(), old @entries())
+    invariant every step, entry in @entries() {
+      if step < at {
+        not @ledger.unsaved_crashes.has(entry.number)
+          and (not (old @ledger.unsaved_crashes).has(entry.number) or was_saved(:crashed(step)))
+      } else {
+        @ledger.unsaved_crashes.has(entry.number) == (old @ledger.unsaved_crashes).has(entry.number)
+      }
+    }
+
+    if @ledger.unsaved_crashes.has(@ledger.entries[at].number) { @commit(:crashed(at)) }
+  }
 }
 
 pub fn History.clear_crashes(edit self) {
@@ -231,11 +282,13 @@ fn History.commit(edit self, change: Change) {
   proved require read_back(@ledger.changes + [change]) is not none
 
   // The disk takes no step and no undo until it has every crash that came before.
-  proved require change is :crashed(_) | :crashes_cleared
-    or has_every_mark(@ledger.changes, @ledger.entries)
+  proved require change is :crashed(_) | :crashes_cleared or @has_saved_crashes()
 
   claim succeeds == was_saved(change)
-  claim if succeeds { @ledger.changes == old @ledger.changes + [change] }
+  claim wal.BlockingLog.append.calls.size == 1
+  claim if fails { identical(@ledger, old @ledger) }
+  claim @ledger.changes
+    == if succeeds { old @ledger.changes + [change] } else { old @ledger.changes }
 
   repair(edit @log)
   @log.append(bytes.encode(change))

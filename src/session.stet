@@ -53,6 +53,15 @@ pub fn Session.records(self) -> List<Record> {
   @history.entries().map(entry => Record { number: entry.number, step: entry.step })
 }
 
+// Call this last. A crash that the disk has refused so far would be forgotten otherwise.
+pub fn Session.close(edit self) {
+  claim History.save_crashes called
+
+  as_cleanup(() => @history.save_crashes()) catch e {
+    Log.line("a crash couldn't be recorded: {e}")
+  }
+}
+
 // Says how the helper ended, or returns none if the task is canceled first.
 pub fn Session.wait_for_crash(self) -> Text? {
   if @helper is some(helper) { return helper.wait_for_end() }
