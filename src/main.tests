@@ -11,7 +11,35 @@ import ./toy { Bench, Toy, contents, run_all, session, start_daemon }
 with Toy = Bench {}
 
 fn in_scene(story: fn()) {
-  scenarios.run(main, autostart: false, other_programs: _ => toy.helper_main(), story)
+  scenarios.run(
+    main,
+    autostart: false,
+    other_programs: name => if name == "in_scratch" { run_in_scratch() } else { toy.helper_main() },
+    story,
+  )
+}
+
+const scratch = "/here/scratch"
+
+// A scene's programs all start in /here, so this stands in for a client in another folder.
+fn run_in_scratch() -> u8 {
+  options = cli.read<Options>("session") catch e { return cli.report(e) }
+  :run(code, Declarations { reads, writes, .. }) = options.action else panic("it only runs steps")
+  client.send(options.folder.path(), :run(Step { code, folder: scratch, reads, writes }))
+}
+
+type Scratch = folder | missing | file
+
+fn set_scratch(state: Scratch) {
+  scenarios.main_host().run_function(() => {
+    {
+      io.remove(scratch)
+      if state is :folder { io.make_folders(scratch) }
+      if state is :file { io.save(scratch, "") }
+    } catch e {
+      panic("{e}")
+    }
+  })
 }
 
 fn with_daemon(story: fn()) {
@@ -786,11 +814,12 @@ type Names = List<Name> where it.size <= 3
 type Fault = fail_midway | crash
 
 type Deed =
-  | transform(reads: Names, writes: Names)
+  | transform(reads: Names, writes: Names, is_in_scratch: Bool)
   | load(Name)
   | export(Name)
   | fail_midway(Name)
   | edit_source
+  | set_scratch(Scratch)
   | crash
   | undo(is_forced: Bool)
   | rebuild(is_forced: Bool, retries: Bool)
@@ -808,17 +837,30 @@ data ModelStep {
   code: Text,
   source: Int?,  // the version that it loaded
   tables: Map<Text, ModelTable>,
+  is_in_scratch: Bool,
   fault: Fault? = none,
   has_crashed: Bool = false,
 }
 
-data Model { steps: List<ModelStep> = [], source: Int = 0, lost: Set<Text> = Set() }
+data Model {
+  steps: List<ModelStep> = [],
+  source: Int = 0,
+  scratch: Scratch = :folder,
+  lost: Set<Text> = Set(),
+}
 
 fn Model.tables(self) -> Map<Text, ModelTable> { copy @steps.last()?.tables else Map() }
 
 fn Model.can_read(self, name: Str) -> Bool { @tables().has(name) and not @lost.has(name) }
 
-fn Model.write(edit self, code: Str, names: [Name], take table: ModelTable, source: Int?) {
+fn Model.write(
+  edit self,
+  code: Str,
+  names: [Name],
+  take table: ModelTable,
+  source: Int?,
+  is_in_scratch: Bool = false,
+) {
   if names.is_empty() { return }
   table.needs.add(@steps.size)
   var tables = @tables()
@@ -827,7 +869,7 @@ fn Model.write(edit self, code: Str, names: [Name], take table: ModelTable, sour
     @lost.swap_remove(name.name)
   }
 
-  @steps.push(ModelStep { code, source, tables })
+  @steps.push(ModelStep { code, source, tables, is_in_scratch })
 }
 
 // The steps that are known to be unusable before a replay begins.
@@ -835,6 +877,7 @@ fn Model.unusable(self) -> Set<Int> {
   var found = Set<Int>()
   for at, step in @steps {
     if step.has_crashed or (step.source is some(version) and version != @source) { found.add(at) }
+    if step.is_in_scratch and @scratch is not :folder { found.add(at) }
   }
 
   found
@@ -899,15 +942,17 @@ fn flags(flag: Str, names: [Name]) -> Text { names.map(name => " {flag} {name.na
 // Does the deed to the daemon and the model, and returns what the helpers should have run.
 fn act(deed: Deed, code: Str, edit model: Model) -> Text {
   match deed {
-    :transform(reads, writes) => {
+    :transform(reads, writes, prefers_scratch) => {
       is_allowed = reads.all(name => model.can_read(name.name))
-      expect (session("run {code}{flags("-r", reads)}{flags("-w", writes)}").exit_code == 0)
-        == is_allowed
+      is_in_scratch = prefers_scratch and model.scratch is :folder
+      command = "s run {code}{flags("-r", reads)}{flags("-w", writes)}"
+      result = run_command(command, program: if is_in_scratch { "in_scratch" } else { "main" })
+      expect (result.exit_code == 0) == is_allowed
       if not is_allowed { return "" }
       inputs = reads.map(name => model.tables()[name.name])
       text = "{code}({inputs.map(input => input.text).join(",")})"
       needs = Set.of(inputs.flat_map(input => input.needs.keys()))
-      model.write(code, writes, ModelTable { text, needs }, none)
+      model.write(code, writes, ModelTable { text, needs }, none, is_in_scratch)
       code
     }
     :load(name) => {
@@ -928,6 +973,11 @@ fn act(deed: Deed, code: Str, edit model: Model) -> Text {
     :edit_source => {
       model.source = 1 - model.source
       write_file("x.csv", "{model.source}")
+      ""
+    }
+    :set_scratch(state) => {
+      model.scratch = state
+      set_scratch(state)
       ""
     }
     :crash => {
@@ -975,6 +1025,7 @@ fn compare_with_model(deeds: [Deed]) {
   with_daemon(() => {
     var model = Model {}
     write_file("x.csv", "0")
+    set_scratch(model.scratch)
     Toy.set("mess", :messy_failure)
     for at, deed in deeds {
       runs = act(deed, "step{at}", edit model)
@@ -1005,12 +1056,30 @@ test "they agree too when a step goes wrong among others that depend on it" (
   set_time_limit(120s)
   opening: List<Deed> = [
     :load(:a),
-    :transform([], [:b, :c]),
-    :transform([:a], [:b]),
-    :transform([:c], [:c]),
-    :transform([:a, :c], [:a]),
+    :transform([], [:b, :c], false),
+    :transform([:a], [:b], false),
+    :transform([:c], [:c], false),
+    :transform([:a, :c], [:a], false),
     :break_step(which, fault),
   ]
 
   compare_with_model(opening + deeds + [:crash, :mend_steps, :restart, :rebuild(false, true)])
+}
+
+test "they agree too when the folder of some steps goes, and is put back" (
+  is_in_scratch: [Bool; 4],
+  is_replaced: Bool,
+  deeds: Mishaps,
+) with scenarios {
+  set_time_limit(120s)
+  opening: List<Deed> = [
+    :transform([], [:a, :b], is_in_scratch[0]),
+    :transform([:a], [:c], is_in_scratch[1]),
+    :transform([], [:a], is_in_scratch[2]),
+    :transform([], [:b], is_in_scratch[3]),
+    :set_scratch(if is_replaced { :file } else { :missing }),
+  ]
+
+  ending: List<Deed> = [:undo(false), :crash, :set_scratch(:folder), :rebuild(false, false)]
+  compare_with_model(opening + deeds + ending)
 }
