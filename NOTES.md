@@ -3,7 +3,6 @@
 ## Open questions about the spec
 - Should every failed Python step that reads and writes a table cost a rebuild? A copy can share state with its table, such as a function inside it or a list in a pandas cell, and a step that changes that and then fails isn't noticed. A rebuild would make rule 1 hold there too, but each typo would cost minutes. For now there's none, and README.md names the limit.
 - Should a rebuilt table be compared with the original? Seeding `random` in one step and sampling in the next, or a restart in another time zone, gives other values with no report. A digest of each table would notice, but costs a pass over it at every step. For now README.md lists the cases.
-- Should a step whose folder has been removed count as known beforehand to fail? For now an unforced `undo` or `rebuild` goes ahead and loses its tables until the folder is back, even if it uses no file.
 - Should a history file that's been cut short, as by a broken copy, stop the daemon? It looks like a torn write, so for now the daemon logs that and goes on with the earlier steps.
 - Should a Python step fail if it writes a table that can't be copied, such as a generator? For now the table is called ready, and each step that reads it fails. Finding out would cost a copy at every write.
 
@@ -16,6 +15,7 @@
 6. Only my own user can send steps, and they run one at a time.
 7. With the supplied helper, a step that uses only its declared tables and sources comes back from a replay with the same values in the same order, apart from the limits that README.md names. That holds even if the daemon is restarted with another environment.
 8. A step that an earlier version recorded replays as it did then, even once newer steps follow it.
+9. An unforced `undo` or `rebuild` never loses a ready table to a folder that was already gone.
 
 ## Other rules
 - A helper is any program that answers lines of JSON, and helpers/ has one that runs Python 3.8 or later.
@@ -33,7 +33,9 @@
 - A source has changed if its contents have, by SHA-256. Its time doesn't count, and a missing source counts as changed.
 - A source that's touched in any way while its step runs keeps the step from being recorded. During a replay, that loses the step's tables until the next rebuild. Touching it while other steps run does no harm.
 - A changed source doesn't disturb the tables in a living helper. It's reported at the next rebuild or undo.
-- A step that fails in a replay loses the tables that depend on it, and is tried again at the next rebuild. That includes a step whose folder has been removed.
+- A step that fails in a replay loses the tables that depend on it, and is tried again at the next rebuild.
+- A step's folder is found by its path, so a new folder or a link to one will do. One that can't be looked up counts as gone. One that's there but can't be entered isn't known beforehand, and makes the step fail in the replay.
+- A folder is looked for before a replay begins, so one that an earlier step would make again counts as gone until the next rebuild.
 - Whatever kills the helper during a replay, even `interrupt`, counts against the step that was running. A shutdown of the daemon doesn't.
 - Steps have no time limit. One that's running when the daemon stops isn't recorded.
 - A client that hangs up withdraws a request that's still waiting. One that has begun runs to its end.

@@ -29,7 +29,7 @@ Then send it steps from another terminal:
 
 A client exits with 0 if it's done, 1 if it was refused or went wrong, 2 for a wrong command line or no answer, and 3 if it's done but its rebuild reported lost tables.
 
-A lost table can't be read. Write it again, or put its source back and `rebuild`. An `undo` or a `rebuild` that would lose a ready table names it and does nothing, unless you add `--force`. That covers what's known beforehand, which is a changed source or a step that has crashed. A step that only goes wrong in the replay itself still loses its tables, and they're reported.
+A lost table can't be read. Write it again, or put its source or its step's folder back and `rebuild`. An `undo` or a `rebuild` that would lose a ready table names it and does nothing, unless you add `--force`. That covers what's known beforehand, which is a changed source, a step that has crashed, or a needed step whose folder is missing or is no longer a folder. A step is replayed in the folder that you ran it from, so it needs that even if it uses no file. A step that only goes wrong in the replay itself still loses its tables, and they're reported.
 
 If a step crashes in a replay while the disk is refusing writes, the daemon remembers that. It saves the crash before it records the next step or undo, or when it's stopped by SIGTERM, SIGINT or SIGHUP, unless `rebuild --retry` has cleared it. If the daemon ends in another way first, or the disk never recovers, the step may run once more after a restart.
 
@@ -83,7 +83,7 @@ The proofs are about the daemon's own code, for any history and any answers from
 - never sends an export, a step that's marked as crashed, or one that has gone wrong in this rebuild
 - marks each step that crashes, and only `rebuild --retry` clears a mark
 
-**Sources.** A step is only replayed if each of its sources has just been read, and had the recorded fingerprint. Its tables only count if the sources read the same afterward. A step that's needed is only held back for a crash, or for a source that differs or can't be read. The report names exactly the tables that depend on a step that was held back or went wrong. Working out a source's full path and its fingerprint is only tested.
+**Sources and folders.** A step is only replayed if its folder has just been found, and each of its sources has just been read, and had the recorded fingerprint. Its tables only count if the sources read the same afterward. A step that's needed is only held back for a crash, for a folder that wasn't found, or for a source that differs or can't be read. The report names exactly the tables that depend on a step that was held back or went wrong. Working out the full paths and a source's fingerprint is only tested.
 
 **The history** (src/history.stet):
 - A step or an undo is only called done once the log has accepted a record that reads back as that very step or undo. The history then differs by just that step, and by any marks of crashes.

@@ -416,6 +416,21 @@ test "a source that's removed during a replay is reported" with scenarios {
   })
 }
 
+test "a step isn't sent to a folder that was removed earlier in the replay" with scenarios {
+  with_daemon(() => {
+    set_scratch(:folder)
+    run_all(["slow -w z"])
+    expect run_command("s run one -w a", program: "in_scratch").exit_code == 0
+    Toy.set("slow", :takes(1m))
+    _ = Toy.take_runs()
+    restart_after_power_loss()
+    set_scratch(:missing)
+    expect session("run show -r a").stderr
+      == "a is lost, because step 2 ran in /here/scratch, which is missing\n"
+    expect Toy.take_runs() == "| slow"
+  })
+}
+
 test "each source is checked against what its own step loaded" with scenarios {
   with_daemon(() => {
     write_file("x.csv", "1")

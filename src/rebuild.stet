@@ -5,7 +5,9 @@ import ./history { Entry, History, keeps_steps }
 import ./plan { Plan, blocking_needs_no_more, is_needed, is_lost, maker, plan }
 import ./progress { await_helper }
 import ./protocol { Loss, Report }
-import ./sources { Fingerprint, Survey, was_found, was_missed }
+import ./sources {
+  Fingerprint, Survey, folder_objection, had_folder, lacked_folder, was_found, was_missed,
+}
 import ./steps { Step }
 
 // The daemon is shutting down.
@@ -15,7 +17,7 @@ data Crash { at: Size }
 
 const crash_reason = "crashed the helper when it was replayed"
 
-// A rebuild that's ready to run. Making one only reads the sources.
+// A rebuild that's ready to run. Making one only looks at the steps' folders and sources.
 pub type Rebuild {
   steps: List<Step>,
   numbers: List<Int>,
@@ -58,7 +60,8 @@ spec fn was_replayed(at: Int) -> Bool {
   any Rebuild.replay_step(_, _, sent) returned none { sent == at }
 }
 
-// Whether the step at `at` had its turn, and failed, crashed or had a source change.
+// Whether the step at `at` had its turn, and failed, crashed, or had its folder go or a source
+// change.
 spec fn went_wrong(at: Int) -> Bool {
   (any Rebuild.replay_step(_, _, sent) returned some(_) { sent == at }) or has_crashed(at)
 }
@@ -83,11 +86,17 @@ pub fn Rebuild.prepare(entries: [Entry], retries_crashes: Bool = false) -> Rebui
     }
   }
 
+  // Each of those steps' folders has just been found.
+  claim if succeeds {
+    every at, entry in entries { not result.needs(at) or had_folder(entry.step) }
+  }
+
   // No step is held back for any other reason.
   claim if succeeds {
     every at in result.blocked {
       entries.get(at) is some(entry)
         and ((entry.has_crashed and not retries_crashes)
+          or lacked_folder(entry.step)
           or any wanted in entry.sources { was_missed(wanted) })
     }
   }
@@ -107,7 +116,7 @@ pub fn Rebuild.prepare(entries: [Entry], retries_crashes: Bool = false) -> Rebui
     }
   }
 
-  // A source matters only if its step would be replayed.
+  // A folder or a source matters only if its step would be replayed.
   spec crashed = blocked
   candidates = plan(steps, blocked).replay
   for index, at in candidates {
@@ -116,14 +125,18 @@ pub fn Rebuild.prepare(entries: [Entry], retries_crashes: Bool = false) -> Rebui
     invariant every step in blocked { reasons.has(step) }
     invariant every step in blocked {
       crashed.has(step)
-        or (0 <= step < entries.size and any wanted in entries[step].sources { was_missed(wanted) })
+        or (0 <= step < entries.size
+          and (lacked_folder(entries[step].step)
+            or any wanted in entries[step].sources { was_missed(wanted) }))
     }
 
     invariant every step in candidates[..index] {
-      blocked.has(step) or survey.confirms(entries[step].sources)
+      blocked.has(step)
+        or (had_folder(entries[step].step) and survey.confirms(entries[step].sources))
     }
 
-    if survey.objection(entries[at].sources) is some(why) {
+    objection = folder_objection(steps[at].folder) else survey.objection(entries[at].sources)
+    if objection is some(why) {
       blocked.add(at)
       reasons[at] = why
     }
@@ -302,13 +315,15 @@ fn Rebuild.replay_step(self, edit helper: Helper, at: Int) -> Text? {
   claim before Helper.run(_, step) { step == @steps[at] }
   claim Helper.run.calls.size <= 1
 
-  // Its sources are judged by how they are at its own turn, whatever happened during earlier steps.
+  // Its folder and sources are judged at its own turn, whatever happened during earlier steps.
   claim before Helper.run(_, _) {
-    every wanted in @sources[at] { was_found(wanted) }
+    had_folder(@steps[at]) and every wanted in @sources[at] { was_found(wanted) }
   }
 
   claim if not fails Stopped(_) {
-    Helper.run called or any wanted in @sources[at] { was_missed(wanted) }
+    Helper.run called
+      or lacked_folder(@steps[at])
+      or any wanted in @sources[at] { was_missed(wanted) }
   }
 
   claim before Survey.late_objection(survey, _) { survey.is_fresh() }
@@ -321,9 +336,9 @@ fn Rebuild.replay_step(self, edit helper: Helper, at: Int) -> Text? {
 
   claim if fails Crash(crash) { crash.at == at and Helper.run returned :crashed(_) }
 
-  // The earlier steps may have taken minutes since the sources were read for the plan.
+  // The earlier steps may have taken minutes since the plan was made.
   var survey = Survey.new()
-  objection = survey.objection(@sources[at])
+  objection = folder_objection(@steps[at].folder) else survey.objection(@sources[at])
   check_not_stopped()
   if objection is not none { return objection }
 

@@ -1,6 +1,7 @@
-// Tells whether the files that a step loads are still what they were.
+// Tells whether a step's folder is still there, and the files that it loads are what they were.
 import bytes { Bytes }
 import file_details
+import io
 import sha256 { Sha256 }
 import system { FileTime }
 import tasks
@@ -77,6 +78,28 @@ pub fn first_disturbed(snapshots: [Snapshot]) -> Text? {
 
   none
 }
+
+// Says why a step that ran in `folder` can't be replayed there, or returns none if it can.
+pub fn folder_objection(folder: Str) -> Text? {
+  claim io.stat called
+  claim (result is none) == any io.stat(_) returned some(found) { found.kind is :folder }
+
+  found = io.stat(system.any_path(folder)) catch e {
+    return "ran in {folder}, which can't be reached: {e.reason}"
+  }
+
+  match found?.kind {
+    some(:folder) => none
+    some(_) => "ran in {folder}, which is no longer a folder"
+    none => "ran in {folder}, which is missing"
+  }
+}
+
+// Whether the step's folder has been looked for, and was there.
+pub spec fn had_folder(step: Step) -> Bool { folder_objection(step.folder) returned none }
+
+// Whether it has been looked for, and wasn't.
+pub spec fn lacked_folder(step: Step) -> Bool { folder_objection(step.folder) returned some(_) }
 
 // The snapshots for one plan or one replayed step. A file that's named many times is read once.
 pub type Survey { pub readonly snapshots: Map<Text, Snapshot> = Map() }
