@@ -4,7 +4,6 @@
 - Should every failed Python step that reads and writes a table cost a rebuild? A copy can share state with its table, such as a function inside it or a list in a pandas cell, and a step that changes that and then fails isn't noticed. A rebuild would make rule 1 hold there too, but each typo would cost minutes. For now there's none, and README.md names the limit.
 - Should a rebuilt table be compared with the original? Seeding `random` in one step and sampling in the next, or a restart in another time zone, gives other values with no report. A digest of each table would notice, but costs a pass over it at every step. For now README.md lists the cases.
 - Should a history file that's been cut short, as by a broken copy, stop the daemon? It looks like a torn write, so for now the daemon logs that and goes on with the earlier steps.
-- Should a Python step fail if it writes a table that can't be copied, such as a generator? For now the table is called ready, and each step that reads it fails. Finding out would cost a copy at every write.
 
 ## Rules that must always hold
 1. After a crash or an undo, every table that I can read holds what my recorded steps put in it.

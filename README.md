@@ -37,6 +37,8 @@ If a step crashes in a replay while the disk is refusing writes, the daemon reme
 
 A Python step's `__name__` is `"__main__"`, so a script's `if __name__ == "__main__":` block runs, and runs in replays too. A step that was recorded before that was so still skips the block. A call of `exit` fails a step, even with 0, so write `main()` and not `sys.exit(main())`. `import __main__` gives the helper, so a function or a class that a step defines can't be pickled, as for a `multiprocessing.Pool`.
 
+A Python step fails if a table that it writes is an iterator, or a dict's keys, values or items, and can't be copied for a later step to read. A generator, an open file and a `csv.DictReader` can't, so wrap them in `list(...)`. One that can, such as a `filter` over a list, is accepted, at the cost of one copy. **Nothing else is checked:** not what's inside a list, a dict or a frame, nor other values, such as a database connection, nor steps that were recorded before this check. Such a table is called ready even if every read of it fails, and `undo` takes it back.
+
 ## What a replay gives back
 With the Python helper, a step that uses only its declared tables and sources comes back with the same values in the same order. That includes the order of a set and the `hash()` of text, even if the daemon is restarted from another terminal. To that end the helper sets `PYTHONHASHSEED=0` and `PYTHONUTF8=1`, whatever your environment says. So files are UTF-8 unless the step names an `encoding`.
 

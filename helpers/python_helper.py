@@ -16,6 +16,7 @@ import sys
 import traceback
 import types
 import weakref
+from collections.abc import Iterator, MappingView
 from importlib.machinery import SourceFileLoader
 from pathlib import Path
 
@@ -162,6 +163,19 @@ def collect_garbage(oldest_generation):
     gc.collect(oldest_generation)
 
 
+def check_readable(name, value):
+    """Reading a table copies it, which Python can't do for many iterators and views of a dict.
+
+    Other values aren't tried, since that would cost a copy of every table that's written.
+    """
+    if issubclass(type(value), (Iterator, MappingView)):
+        try:
+            copy.deepcopy(value)
+        except Exception as error:
+            problem = f"no later step could read {name} ({describe(error)})"
+            raise TypeError(f"{problem}, so wrap its value in list(...)") from None
+
+
 def run(step, edition, tables, variables):
     """A step keeps the edition that it was recorded in, so that it's replayed as it first ran."""
     os.chdir(step["folder"])
@@ -174,6 +188,8 @@ def run(step, edition, tables, variables):
     for name in step["writes"]:
         if name not in variables:
             raise NameError(f"the step didn't assign to {name}")
+        if edition >= 2:
+            check_readable(name, variables[name])
     tables.update({name: variables[name] for name in step["writes"]})
 
 

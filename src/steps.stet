@@ -6,7 +6,7 @@ import json { Json }
 pub type Folder = Text where it.starts_with("/"), "must be an absolute path"
 
 // A change to how helpers run steps takes a new edition, so that recorded steps replay as they ran.
-// Since edition 2, a Python step runs as `__main__`.
+// Since edition 2, a Python step runs as `__main__`, and can't write an unreadable iterator.
 pub const current_edition = 2
 
 pub data Step {
