@@ -1,9 +1,8 @@
 # Notes
 
 ## Open questions about the spec
-- Should every failed Python step that reads and writes a table cost a rebuild? A copy can share state with its table, such as a function inside it or a list in a pandas cell, and a step that changes that and then fails isn't noticed. A rebuild would make rule 1 hold there too, but each typo would cost minutes. For now there's none, and README.md names the limit.
-- Should a rebuilt table be compared with the original? Seeding `random` in one step and sampling in the next, or a restart in another time zone, gives other values with no report. A digest of each table would notice, but costs a pass over it at every step. For now README.md lists the cases.
-- Should a history file that's been cut short, as by a broken copy, stop the daemon? It looks like a torn write, so for now the daemon logs that and goes on with the earlier steps.
+- Should a history that's cut exactly between two records be noticed? It looks like a whole history with fewer steps, so it's the one cut that opens with nothing logged. Noticing it would take a second file with the length, and a second sync at every step.
+- Should a folder that's there but can't be entered, as after `chmod 000`, count as known beforehand too? For now it doesn't, so an unforced `undo` or `rebuild` goes ahead, and the step fails in the replay.
 
 ## Rules that must always hold
 1. After a crash or an undo, every table that I can read holds what my recorded steps put in it.
@@ -33,7 +32,7 @@
 - A source that's touched in any way while its step runs keeps the step from being recorded. During a replay, that loses the step's tables until the next rebuild. Touching it while other steps run does no harm.
 - A changed source doesn't disturb the tables in a living helper. It's reported at the next rebuild or undo.
 - A step that fails in a replay loses the tables that depend on it, and is tried again at the next rebuild.
-- A step's folder is found by its path, so a new folder or a link to one will do. One that can't be looked up counts as gone. One that's there but can't be entered isn't known beforehand, and makes the step fail in the replay.
+- A step's folder is found by its path, so a new folder or a link to one will do. One that can't be looked up counts as gone.
 - A folder is looked for before a replay begins, so one that an earlier step would make again counts as gone until the next rebuild.
 - Whatever kills the helper during a replay, even `interrupt`, counts against the step that was running. A shutdown of the daemon doesn't.
 - Steps have no time limit. One that's running when the daemon stops isn't recorded.

@@ -33,6 +33,8 @@ A lost table can't be read. Write it again, or put its source or its step's fold
 
 If a step crashes in a replay while the disk is refusing writes, the daemon remembers that. It saves the crash before it records the next step or undo, or when it's stopped by SIGTERM, SIGINT or SIGHUP, unless `rebuild --retry` has cleared it. If the daemon ends in another way first, or the disk never recovers, the step may run once more after a restart.
 
+A history file that's been cut short, as by a broken copy, opens with its earlier steps. The daemon logs that, and keeps the piece of a record that was left in history.torn. But a cut that falls exactly between two records can't be seen, and isn't logged, and a file that has lost even its header is refused.
+
 **Replay trusts your declarations.** Writing a table replaces it whole, so a step that changes part of one has to read it too. The Python helper gives a step copies of just the tables that it reads, which costs their time and memory.
 
 A Python step's `__name__` is `"__main__"`, so a script's `if __name__ == "__main__":` block runs, and runs in replays too. A step that was recorded before that was so still skips the block. A call of `exit` fails a step, even with 0, so write `main()` and not `sys.exit(main())`. `import __main__` gives the helper, so a function or a class that a step defines can't be pickled, as for a `multiprocessing.Pool`.
@@ -104,7 +106,8 @@ The proofs are about the daemon's own code, for any history and any answers from
 ## What's only tested
 - **The rest of the daemon and the client:** passing requests and replies along one at a time, starting and killing helpers, `status`, `interrupt`, the wording of messages, and exit codes. src/main.tests runs them on a simulated machine, with kills, power cuts and a failing disk. It compares the tables, the reports, the refusals and every step that a helper runs with a model that keeps every version.
 - **Another user,** who is simulated, and the refusal of a history that one could have written. No test uses a second real account.
-- **The Python helper.** That a step changes only the tables it writes, and that a failure changes none, is tested on drawn steps that spoil all they can reach (test/drawn_isolation.py). That its tables come back the same is tested on examples (test/same_tables.py) and on drawn sessions of steps, crashes and restarts (test/drawn_sessions.py). Neither holds for the shared state in the table above. Other drawn steps edit and import modules (test/drawn_modules.py), and leave files open (test/drawn_leftovers.py). No test uses pandas or NumPy.
+- **The Python helper.** That a step changes only the tables it writes, and that a failure changes none, is tested on drawn steps that spoil all they can reach (test/drawn_isolation.py). That its tables come back the same is tested on examples (test/same_tables.py) and on drawn sessions of steps, crashes and restarts (test/drawn_sessions.py). Neither holds for the shared state in the table above. Other drawn steps edit and import modules (test/drawn_modules.py), leave files open (test/drawn_leftovers.py), depend on `__name__` (test/drawn_scripts.py) and write iterators (test/drawn_iterators.py). No test uses pandas or NumPy.
+- **Old histories.** test/old_session.py has one that was recorded before there were editions, and its tables have to stay as they were while newer steps follow.
 - **Real processes and large inputs,** by the other scripts in test/.
 
 It isn't proved that the daemon never panics, or that a rebuild ends. Some indexes and sums are checked at run time, and a failed check stops the daemon.

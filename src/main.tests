@@ -663,6 +663,20 @@ test "a crash in a replay is remembered even if the disk refuses it" with scenar
   })
 }
 
+test "a history that's cut short opens with its earlier steps, and says so" with scenarios {
+  in_scene(() => {
+    daemon = start_daemon()
+    run_all(["load -w a", "clean -r a -w a"])
+    daemon.signal(:term)
+    wait(1s)
+    whole = scenarios.read_file_bytes("s/history.0") else panic("the log starts in this file")
+    cut = whole.find_bytes("clean") else panic("a record has its step's code")
+    write_file("s/history.0", whole[..cut])
+    expect start_daemon().stderr().contains("history.torn")
+    expect contents("a") == "load()"
+  })
+}
+
 test "a daemon that starts on a full disk records steps as soon as there's room" with scenarios {
   with_daemon(() => {
     run_all(["load -w a"])
