@@ -210,6 +210,8 @@ pub fn History.undo(edit self, at: Size) {
   claim if fails { @entries() == old @entries() }
 
   @save_crashes()
+
+  // Saving the marks moves no step, so `at` is still the one to take back.
   spec before = @ledger.entries
   prove identical(before, old @entries())
   @commit(:undid(at))

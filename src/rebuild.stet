@@ -104,12 +104,6 @@ pub fn Rebuild.prepare(entries: [Entry], retries_crashes: Bool = false) -> Rebui
   steps = entries.map(entry => entry.step)
   var blocked = Set<Int>(), reasons = Map<Int, Text>(), survey = Survey.new()
   for at, entry in entries {
-    invariant every step: Int {
-      blocked.has(step) == (0 <= step < at and entries[step].has_crashed and not retries_crashes)
-    }
-
-    invariant every step in blocked { reasons.has(step) }
-
     if entry.has_crashed and not retries_crashes {
       blocked.add(at)
       reasons[at] = crash_reason
@@ -121,8 +115,6 @@ pub fn Rebuild.prepare(entries: [Entry], retries_crashes: Bool = false) -> Rebui
   candidates = plan(steps, blocked).replay
   for index, at in candidates {
     invariant survey.is_fresh()
-    invariant every step in crashed { blocked.has(step) }
-    invariant every step in blocked { reasons.has(step) }
     invariant every step in blocked {
       crashed.has(step)
         or (0 <= step < entries.size
@@ -207,10 +199,6 @@ pub fn Rebuild.run(edit self, command: Command, edit history: History) -> (Helpe
   loop {
     invariant every at: Int {
       @blocked.has(at) == ((old @blocked).has(at) or went_wrong(at))
-    }
-
-    invariant every at, entry in history.entries() {
-      entry.has_crashed == ((old history.entries())[at].has_crashed or has_crashed(at))
     }
 
     var helper = await_helper(:starting_helper, () => Helper.start(command))

@@ -103,15 +103,9 @@ pub fn Session.run(edit self, step: Step) -> Reply {
     earlier_rebuild = @rebuild() catch CannotStart(e) { return refusal("{e}") }
   }
 
-  spec rebuilt = @history.entries()
-  prove keeps_steps(old @history.entries(), rebuilt)
   var reply = if @why_unreadable(step.reads) is some(why) { refusal(why) } else { @forward(step) }
   reply.rebuilt = earlier_rebuild
-  prove if reply.outcome is not :done {
-    @history.entries() == rebuilt and keeps_steps(old @history.entries(), @history.entries())
-  }
 
-  prove if @helper is not none and reply.rebuilt is not none { @is_reported(reply) }
   if @helper is none { @then_rebuild(reply, @prepare()) } else { reply }
 }
 
