@@ -720,6 +720,25 @@ test "a crash that the disk refused is saved with the next step or undo" with sc
   })
 }
 
+test "a crash in an undo's own replay is saved by its reply, if the disk is back" with scenarios {
+  with_daemon(() => {
+    run_all(["slow -w z", "one -w a", "two -w b"])
+    Toy.set("slow", :takes(1m))
+    Toy.set("one", :crash)
+    client = start_command("s undo")
+    wait(1s)
+    set_disk_fault(:error)
+    wait(90s)  // The second helper is halfway through its replay.
+    set_disk_fault(:ok)
+    expect client.wait_for_exit(1m) == 3
+
+    _ = Toy.take_runs()
+    restart_after_power_loss()
+    wait(5m)
+    expect Toy.take_runs() == "| slow"
+  })
+}
+
 test "a crash that the disk refused is saved when the daemon is stopped" with scenarios {
   in_scene(() => {
     daemon = daemon_with_unsaved_crash()
