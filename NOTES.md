@@ -7,7 +7,7 @@
 ## Rules that must always hold
 1. After a crash or an undo, every table that I can read holds what my recorded steps put in it.
 2. A step that I was told is done is never forgotten, even if the power fails.
-3. Replay never repeats an export, or a step that crashed, unless I ask for that step. If the disk refused the crash, this holds across restarts once it has taken any later step or undo.
+3. Replay never repeats an export. It never repeats a step that crashed unless I ask, and if the disk refused the crash, that holds across restarts once it has taken any later step or undo.
 4. Replay keeps my steps in their order, and skips those whose results were overwritten without being used.
 5. If a source file has changed, I'm told which tables that affects. They aren't rebuilt from it, and the rest still are.
 6. Only my own user can send steps, and they run one at a time.
@@ -21,7 +21,7 @@
 - An undo takes back the latest step that wrote a table. An export can't be taken back, and is passed over.
 - An undo that would lose tables, as when a source has changed, names them and does nothing, unless it's forced.
 - A recorded step that crashes during a replay counts as a step that crashed, so no later replay runs it, unless the user asks for that.
-- If the disk refuses to record such a crash, that's logged, and no step or undo is recorded until the crash has been.
+- If the disk refuses to record such a crash, that's logged, and no step or undo is recorded until the crash has been. It's tried again before the reply to each `run`, `undo`, `rebuild` or `history`.
 - A daemon that's started on a full disk replays as usual, and records steps again as soon as there's room.
 - With the supplied helper, a failed step costs a rebuild only if it reads and writes a table that's itself a function or a class.
 - With the supplied helper, a process that a step forks ends when it reaches the end of the step, as it would in a script.

@@ -31,7 +31,7 @@ A client exits with 0 if it's done, 1 if it was refused or went wrong, 2 for a w
 
 A lost table can't be read. Write it again, or put its source or its step's folder back and `rebuild`. An `undo` or a `rebuild` that would lose a ready table names it and does nothing, unless you add `--force`. That covers what's known beforehand, which is a changed source, a step that has crashed, or a needed step whose folder is missing or is no longer a folder. A step is replayed in the folder that you ran it from, so it needs that even if it uses no file. A step that only goes wrong in the replay itself still loses its tables, and they're reported.
 
-If a step crashes in a replay while the disk is refusing writes, the daemon remembers that. It saves the crash before it records the next step or undo, or when it's stopped by SIGTERM, SIGINT or SIGHUP, unless `rebuild --retry` has cleared it. If the daemon ends in another way first, or the disk never recovers, the step may run once more after a restart.
+If a step crashes in a replay while the disk is refusing writes, the daemon remembers that. It saves the crash once the disk is back: at the latest before it records the next step or undo, or when it's stopped by SIGTERM, SIGINT or SIGHUP, unless `rebuild --retry` has cleared it. If the daemon ends in another way first, or the disk never recovers, the step may run once more after a restart.
 
 A history file that's been cut short, as by a broken copy, opens with its earlier steps. The daemon logs that, and keeps the piece of a record that was left in history.torn. But a cut that falls exactly between two records can't be seen, and isn't logged, and a file that has lost even its header is refused.
 
@@ -92,7 +92,7 @@ The proofs are about the daemon's own code, for any history and any answers from
 **The history** (src/history.stet):
 - A step or an undo is only called done once the log has accepted a record that reads back as that very step or undo. The history then differs by just that step, and by any marks of crashes.
 - If it's answered in any other way, the history in memory has the same steps as before. So a step that crashed or failed isn't recorded.
-- The log is only given a step or an undo once it has accepted the mark of every crash that came before and hasn't been cleared. When the daemon stops serving, it offers the log any marks that are still waiting. That a signal leads there, and that a disk which has recovered takes them, is only tested.
+- The log is only given a step or an undo once it has accepted the mark of every crash that came before and hasn't been cleared. When the daemon shuts down, it offers the log any marks that are still waiting. That a signal leads there, and that a disk which has recovered takes them, is only tested.
 - The steps in memory, with their numbers and fingerprints, are always those that the log's records describe, and opening a log passes over no record. So the same records give the same steps after a restart. That the disk hands back the records that it accepted is left to Stet's log library, and is only tested here. A record whose write failed may still turn up after a restart.
 
 **Requests** (src/session.stet):

@@ -36,8 +36,8 @@ pub fn serve(folder: Path, helper_command: Command) {
   claim never uses history.Ledger.apply except [History.commit, History.open]
 
   // However the serving ends, the crashes that the disk refused are offered to it once more.
-  claim after answer_requests(_) returned _ { Session.close called }
-  claim after answer_requests(_) failed _ { Session.close called }
+  claim after answer_requests(_) returned _ { Session.save_crashes called }
+  claim after answer_requests(_) failed _ { Session.save_crashes called }
 
   io.make_private_folders(folder)
 
@@ -53,12 +53,12 @@ pub fn serve(folder: Path, helper_command: Command) {
       () => answer_requests(edit session),
       () => tasks.workers(() => listener.next_client(), client => serve_client(client)),
     ) catch e {
-      session.close()
+      session.save_crashes()
       fail e
     }
   }
 
-  session.close()
+  session.save_crashes()
 }
 
 fn answer_requests(edit session: Session) {
@@ -76,7 +76,9 @@ fn answer_requests(edit session: Session) {
     }
 
     if received is some((ticket, request)) {
-      Inbox.reply(ticket, carry_out(edit session, request))
+      reply = carry_out(edit session, request)
+      session.save_crashes()  // The disk may have recovered since a crash in this request's replay.
+      Inbox.reply(ticket, reply)
       may_recover = true
     } else if crash is not none and may_recover {
       may_recover = false

@@ -53,8 +53,8 @@ pub fn Session.records(self) -> List<Record> {
   @history.entries().map(entry => Record { number: entry.number, step: entry.step })
 }
 
-// Call this last. A crash that the disk has refused so far would be forgotten otherwise.
-pub fn Session.close(edit self) {
+// Offers the disk the crashes that it has refused so far, even if the daemon is stopping.
+pub fn Session.save_crashes(edit self) {
   claim History.save_crashes called
 
   as_cleanup(() => @history.save_crashes()) catch e {
