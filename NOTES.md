@@ -1,19 +1,21 @@
 # Notes
 
 ## Open questions about the spec
-- Should a history that's cut exactly between two records be noticed? It looks like a whole history with fewer steps, so it's the one cut that opens with nothing logged. Noticing it would take a second file with the length, and a second sync at every step.
-- Should a folder that's there but can't be entered, as after `chmod 000`, count as known beforehand too? For now it doesn't, so an unforced `undo` or `rebuild` goes ahead, and the step fails in the replay.
+- Should `source PATH` show a link's own path? A refresh prints one line for each file, however many ways it's spelled, so for now that's the file's path with links resolved.
+- Should a refresh be kept if the old helper has died and the replay then loses a table that was ready? For now it's given up as usual, since only `--force` accepts a loss. The dead helper is then replaced from the old contents, which loses the tables of the changed sources until the next refresh.
 
 ## Rules that must always hold
-1. After a crash or an undo, every table that I can read holds what my recorded steps put in it.
+1. After a crash or an undo, every table that I can read holds what my recorded steps put in it. After a refresh, it holds what they make of the new contents, and later replays give the same.
 2. A step that I was told is done is never forgotten, even if the power fails.
-3. Replay never repeats an export. It never repeats a step that crashed unless I ask, and if the disk refused the crash, that holds across restarts once it has taken any later step or undo.
+3. Replay never repeats an export. It never repeats a step that crashed unless I ask, and if the disk refused the crash, that holds across restarts once it has taken any later step, undo or refresh.
 4. Replay keeps my steps in their order, and skips those whose results were overwritten without being used.
-5. If a source file has changed, I'm told which tables that affects. They aren't rebuilt from it, and the rest still are.
+5. If a source file has changed, I'm told which tables that affects. They aren't rebuilt from it unless I ask for a refresh, and the rest still are.
 6. Only my own user can send steps, and they run one at a time.
 7. With the supplied helper, a step that uses only its declared tables and sources comes back from a replay with the same values in the same order, apart from the limits that README.md names. That holds even if the daemon is restarted with another environment.
 8. A step that an earlier version recorded replays as it did then, even once newer steps follow it.
 9. An unforced `undo` or `rebuild` never loses a ready table to a folder that was already gone.
+10. A refresh takes in all of its files or none, even if the power fails.
+11. An unforced refresh never costs me a ready table, unless the helper that holds it dies.
 
 ## Other rules
 - A helper is any program that answers lines of JSON, and helpers/ has one that runs Python 3.8 or later.
@@ -21,7 +23,7 @@
 - An undo takes back the latest step that wrote a table. An export can't be taken back, and is passed over.
 - An undo that would lose tables, as when a source has changed, names them and does nothing, unless it's forced.
 - A recorded step that crashes during a replay counts as a step that crashed, so no later replay runs it, unless the user asks for that.
-- If the disk refuses to record such a crash, that's logged, and no step or undo is recorded until the crash has been. It's tried again before the reply to each `run`, `undo`, `rebuild` or `history`.
+- If the disk refuses to record such a crash, that's logged, and no step, undo or refresh is recorded until the crash has been. It's tried again before the reply to each `run`, `undo`, `rebuild`, `refresh` or `history`.
 - A daemon that's started on a full disk replays as usual, and records steps again as soon as there's room.
 - With the supplied helper, a failed step costs a rebuild only if it reads and writes a table that's itself a function or a class.
 - With the supplied helper, a process that a step forks ends when it reaches the end of the step, as it would in a script.
@@ -31,6 +33,12 @@
 - A source has changed if its contents have, by SHA-256. Its time doesn't count, and a missing source counts as changed.
 - A source that's touched in any way while its step runs keeps the step from being recorded. During a replay, that loses the step's tables until the next rebuild. Touching it while other steps run does no harm.
 - A changed source doesn't disturb the tables in a living helper. It's reported at the next rebuild or undo.
+- Two paths lead to the same file if they reach the same inode, so a hard link counts too. A refresh prints such a file once, by the first of its paths in sorted order.
+- A refresh takes in what a file held when the refresh read it, before its replay. A later edit counts as a change.
+- An unforced refresh is given up at the first step that loses a ready table, and runs no more. It's also given up if the fresh helper can't start, or has died by the end of the replay.
+- A step that goes wrong in a refresh, and that only lost tables rest on, doesn't stop it. Its sources are taken in too.
+- A refresh with nothing to take in does nothing, even with `--force` or `--retry`.
+- `refresh --retry` clears the mark of every step that had crashed, needed or not, apart from those that crash again.
 - A step that fails in a replay loses the tables that depend on it, and is tried again at the next rebuild.
 - A step's folder is found by its path, so a new folder or a link to one will do. One that can't be looked up counts as gone.
 - A folder is looked for before a replay begins, so one that an earlier step would make again counts as gone until the next rebuild.
