@@ -21,11 +21,27 @@ pub spec fn keeps_steps(earlier: [Entry], later: [Entry]) -> Bool {
   }
 }
 
+// What a refresh changes in the steps, which are named by their positions.
+pub data Revision {
+  sources: Map<Int, List<Fingerprint>>,  // all those of each step that takes in new contents
+  cleared: Set<Int> = Set(),             // the steps that no longer count as having crashed
+}
+
+// What `entries` are once the refresh is recorded.
+pub fn revised(entries: [Entry], revision: Revision) -> List<Entry> {
+  List.filled_by(entries.size, at => Entry {
+    ..entries[at],
+    sources: copy revision.sources.get(at) else entries[at].sources,
+    has_crashed: entries[at].has_crashed and not revision.cleared.has(at),
+  })
+}
+
 type Change =
   | added(step: Step, sources: List<Fingerprint>)
   | crashed(at: Size)
   | undid(at: Size)
   | crashes_cleared
+  | refreshed(Revision)  // It's one record, so that a power cut leaves all of it or none.
 
 Change is Bytes { is_saved = true }
 
@@ -46,6 +62,11 @@ spec fn read_back(changes: [Change]) -> List<Saved>? {
     }
     :undid(at) => if at < saved.size { saved.without(at) } else { none }
     :crashes_cleared => saved.map(each => Saved { ..each, has_crashed: false })
+    :refreshed(revision) => range_list(0, saved.size).map(at => Saved {
+      ..saved[at],
+      sources: revision.sources.get(at) else saved[at].sources,
+      has_crashed: saved[at].has_crashed and not revision.cleared.has(at),
+    })
   }
 }
 
@@ -113,6 +134,11 @@ fn Ledger.apply(edit self, change: Change) -> Bool {
     :crashes_cleared => {
       for edit entry in @entries { entry.has_crashed = false }
       @unsaved_crashes.clear()
+    }
+    :refreshed(revision) => {
+      @entries = revised(@entries, revision)
+      marked = Set.of(@entries.filter(entry => entry.has_crashed).map(entry => entry.number))
+      @unsaved_crashes.retain(number => marked.has(number))
     }
   }
 
@@ -274,6 +300,11 @@ pub fn History.clear_crashes(edit self) {
   @commit(:crashes_cleared)
 }
 
+pub fn History.revise(edit self, revision: Revision) {
+  @save_crashes()
+  @commit(:refreshed(revision))
+}
+
 // Whether a record that reads back as `change` has reached the disk.
 spec fn was_saved(change: Change) -> Bool {
   any wal.BlockingLog.append(_, record) returned _ { bytes.try_decode<Change>(record) == change }
@@ -283,7 +314,7 @@ fn History.commit(edit self, change: Change) {
   // A record that made no sense would keep the history from ever opening again.
   proved require read_back(@ledger.changes + [change]) is not none
 
-  // The disk takes no step and no undo until it has every crash that came before.
+  // The disk takes no step, undo or refresh until it has every crash that came before.
   proved require change is :crashed(_) | :crashes_cleared or @has_saved_crashes()
 
   claim succeeds == was_saved(change)
