@@ -40,6 +40,13 @@ pub spec fn Report.calls_lost(self, table: Text) -> Bool {
 
 pub fn Loss.describe(self) -> Text { "{@table} is lost, because {@reason}" }
 
+// What a refresh took in, or would in a dry run.
+pub data Refreshed {
+  sources: List<Text>,       // the files, by their full paths, sorted
+  tables: List<Text>,        // those that rest on a step that took one in, sorted
+  stale_exports: List<Int>,  // the exports that read a table of one of those names, in order
+}
+
 pub data Record { number: Int, step: Step }
 
 // While a request is under way, `tables` are as they were before it.

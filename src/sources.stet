@@ -13,9 +13,12 @@ pub data Fingerprint { path: Text, sha256: [u8; 32] }
 
 pub Fingerprint is Bytes
 
-// One look at a source. If the inode or its change time differs in a later one, the file may have
+// Paths lead to the same file just if they give the same FileId.
+pub data FileId { device: Int, inode: Int }
+
+// One look at a source. If the file or its change time differs in a later one, the file may have
 // held something else in between, even if the contents are the same again.
-pub data Snapshot { fingerprint: Fingerprint, inode: Int, changed: FileTime }
+pub data Snapshot { fingerprint: Fingerprint, file: FileId, changed: FileTime }
 
 // The absolute paths of the sources that a replay of `step` would read. Links are left as they are,
 // so that one which is pointed elsewhere counts as a change.
@@ -44,7 +47,14 @@ pub fn snapshot(path: Str) -> Snapshot {
   })
 
   fingerprint = Fingerprint { path, sha256: hash.digest() }
-  Snapshot { fingerprint, inode: details.inode, changed: details.changed }
+  id = FileId { device: details.device, inode: details.inode }
+  Snapshot { fingerprint, file: id, changed: details.changed }
+}
+
+// The path without links or dots, to show to a person. One that can't be resolved is shown as it
+// is.
+pub fn resolve(path: Str) -> Text {
+  io.real_path(system.any_path(path)) catch _ { path }
 }
 
 // Whether the file has been read, and had these contents.
