@@ -5,7 +5,7 @@ import net
 import streams
 import system
 import unicode
-import ./protocol { Record, Reply, Report, Request, Status }
+import ./protocol { Record, Refreshed, Reply, Report, Request, Status }
 
 // Returns the exit code.
 pub fn send(folder: Path, request: Request) -> u8 {
@@ -38,6 +38,7 @@ fn exit_code(reply: Reply) -> u8 {
 
 fn output_of(reply: Reply) -> Text {
   if reply.status is some(status) { return show_status(status) }
+  if reply.refreshed is some(refreshed) { return show_refreshed(refreshed) }
   if reply.history is some(records) {
     return unicode.format_table(records.map(history_row), [:right])
   }
@@ -65,6 +66,14 @@ fn show_status(status: Status) -> Text {
   })
 
   "{activity}\n{unicode.format_table(rows, [])}"
+}
+
+fn show_refreshed(refreshed: Refreshed) -> Text {
+  var text = ""
+  for path in refreshed.sources { text.add("source {path}\n") }
+  for name in refreshed.tables { text.add("table {name}\n") }
+  for number in refreshed.stale_exports { text.add("stale export {number}\n") }
+  text
 }
 
 fn history_row(record: Record) -> List<Text> {

@@ -92,6 +92,7 @@ fn carry_out(edit session: Session, request: Request) -> Reply {
     :run(step) => session.run(Step { ..step, edition: current_edition })
     :undo(undo) => session.undo(undo.force)
     :rebuild(restore) => session.restore(restore)
+    :refresh(asked) => session.refresh(asked)
     :history => Reply { outcome: :done, history: session.records() }
     :status | :interrupt => panic("`answer` doesn't queue these")
   }
@@ -122,6 +123,6 @@ fn answer(line: [u8]) -> Reply {
     } else {
       protocol.refusal("no step is running")
     }
-    :run(_) | :undo(_) | :rebuild(_) | :history => mailbox.call(Inbox, request)
+    :run(_) | :undo(_) | :rebuild(_) | :refresh(_) | :history => mailbox.call(Inbox, request)
   }
 }

@@ -7,7 +7,7 @@ import tasks
 import ./client
 import ./daemon
 import ./protocol
-import ./steps { Step }
+import ./steps { FullPath, Step }
 
 // Keeps a data-cleaning helper loaded between commands, and rebuilds its tables after a crash.
 data Options {
@@ -20,8 +20,10 @@ type Action =
   | run(code: Text, Declarations)  // run a step
   | undo(UndoOptions)  // take back the latest step that wrote a table
   | rebuild(RebuildOptions)  // replay into a fresh helper, as after putting a source back
-  | status  // list the tables, and say what the daemon is doing
-  | history  // list the recorded steps
+  // take in changed sources, or just these, and replay
+  | refresh(files: List<Text>, RefreshOptions)
+  | status     // list the tables, and say what the daemon is doing
+  | history    // list the recorded steps
   | interrupt  // kill the helper to stop a step, which then counts as having crashed
 
 data Serve {
@@ -44,6 +46,10 @@ data RebuildOptions {
   retry: Bool,  // give recorded steps that crashed in a replay another try
 }
 
+data RefreshOptions {
+  dry_run: Bool,  // only say what would be taken in
+}
+
 Options is cli.Cli { folder as "FOLDER", action as "COMMAND" }
 
 Serve is cli.Cli { helper as "--helper PROGRAM" }
@@ -63,6 +69,7 @@ fn main() -> u8 {
     :undo(given) => client.send(folder, :undo(protocol.Undo { force: given.force }))
     :rebuild(RebuildOptions { force, retry }) =>
       client.send(folder, :rebuild(protocol.Restore { force, retry }))
+    :refresh(files, given) => refresh(folder, files, given)
     :status => client.send(folder, :status)
     :history => client.send(folder, :history)
     :interrupt => client.send(folder, :interrupt)
@@ -86,4 +93,13 @@ fn run(folder: Path, code: Str, declared: Declarations) -> u8 {
   here = io.real_path(".") catch e { return io.report(2, "session: {e}") }
   Declarations { reads, writes, sources, export } = declared
   client.send(folder, :run(Step { code, folder: here, reads, writes, sources, is_export: export }))
+}
+
+fn refresh(folder: Path, names: [Text], given: RefreshOptions) -> u8 {
+  files = names.map(name => full_path(name)) catch e { return io.report(2, "session: {e}") }
+  client.send(folder, :refresh(protocol.Refresh { files, dry_run: given.dry_run }))
+}
+
+fn full_path(name: Str) -> FullPath {
+  if name.starts_with("/") { name } else { "{io.real_path(".").trim_suffix("/")}/{name}" }
 }

@@ -3,20 +3,32 @@ import json { Json }
 import net
 import sockets
 import unix
-import ./steps { Step }
+import ./steps { FullPath, Step }
 
-pub type Request = run(Step) | undo(Undo) | rebuild(Restore) | status | history | interrupt
+pub type Request =
+  | run(Step)
+  | undo(Undo)
+  | rebuild(Restore)
+  | refresh(Refresh)
+  | status
+  | history
+  | interrupt
 
 // Without `force`, these are refused if they would lose a table that the helper holds.
 pub data Undo { force: Bool = false }
 pub data Restore { force: Bool = false, retry: Bool = false }
+
+pub data Refresh {
+  files: List<FullPath> = [],  // With none, it takes in every changed source that can be read.
+  dry_run: Bool = false,
+}
 
 pub Request is Json { tag = :member("command") }
 
 pub type Outcome =
   | done
   | refused  // Nothing was run or changed.
-  | failed
+  | failed   // The step failed, or the refresh was given up.
   | crashed
   | unrecorded  // It didn't get into the history, so the tables are as they were before it.
 
@@ -26,6 +38,7 @@ pub data Reply {
   output: Text = "",   // what the step printed
   step: Int? = none,   // the number that the step was recorded under, or that was undone
   rebuilt: Report? = none,
+  refreshed: Refreshed? = none,
   status: Status? = none,
   history: List<Record>? = none,
 }

@@ -13,6 +13,9 @@ import ./steps { Step }
 // The daemon is shutting down.
 pub data Stopped {}
 
+// The replay has lost a table that it had to keep.
+pub data GivenUp {}
+
 data Crash { at: Size }
 
 const crash_reason = "crashed the helper when it was replayed"
@@ -151,8 +154,14 @@ pub fn Rebuild.losses(self) -> List<Loss> {
     .sorted_by(loss => loss.table[..])
 }
 
-// Returns a helper that holds every table but those that the report calls lost.
-pub fn Rebuild.run(edit self, command: Command, edit history: History) -> (Helper, Report) {
+// Returns a helper that holds every table but those that the report calls lost. It gives up as soon
+// as it has lost one of the tables in `kept`.
+pub fn Rebuild.run(
+  edit self,
+  command: Command,
+  edit history: History,
+  kept: Set<Text> = Set(),
+) -> (Helper, Report) {
   proved require @is_for(history.entries()) and @avoids_crashes(history.entries())
   claim never uses Helper.run except [Rebuild.replay_step]
 
@@ -168,9 +177,9 @@ pub fn Rebuild.run(edit self, command: Command, edit history: History) -> (Helpe
   }
 
   // Each attempt starts in a fresh helper, and it's the last one that's returned.
-  claim before Rebuild.replay(_, _) { Rebuild.replay.calls.size < Helper.start.calls.size }
+  claim before Rebuild.replay(_, _, _) { Rebuild.replay.calls.size < Helper.start.calls.size }
   claim if succeeds {
-    any Rebuild.replay(rebuild, helper) returned replayed {
+    any Rebuild.replay(rebuild, helper, _) returned replayed {
       identical(rebuild, self) and identical(helper, result.0) and replayed == result.1.replayed
     }
   }
@@ -202,8 +211,9 @@ pub fn Rebuild.run(edit self, command: Command, edit history: History) -> (Helpe
     }
 
     var helper = await_helper(:starting_helper, () => Helper.start(command))
-    replayed = @replay(edit helper) catch Crash(crash) {
+    replayed = @replay(edit helper, kept) catch Crash(crash) {
       history.mark_crashed(crash.at) catch e { Log.line("a crash couldn't be recorded: {e}") }
+      if @loses_any(kept) { fail GivenUp {} }
       continue
     }
 
@@ -212,7 +222,7 @@ pub fn Rebuild.run(edit self, command: Command, edit history: History) -> (Helpe
 }
 
 // Gives one helper the steps that are needed. Returns the numbers of those that it replayed.
-fn Rebuild.replay(edit self, edit helper: Helper) -> List<Int> {
+fn Rebuild.replay(edit self, edit helper: Helper, kept: Set<Text>) -> List<Int> {
   // The order is the original one, even if it has to plan again, and no step runs twice.
   claim before Rebuild.replay_step(_, _, at) {
     every Rebuild.replay_step(_, _, earlier) returned _ { earlier < at }
@@ -287,6 +297,11 @@ fn Rebuild.replay(edit self, edit helper: Helper) -> List<Int> {
     if obstacle is some(why) {
       // This helper can go on, since the new plan reads nothing that the step may have spoiled.
       @hold_back(at, why)
+      if @loses_any(kept) {
+        helper.kill()
+        fail GivenUp {}
+      }
+
       prove every step: Int { not @needs(step) or was_replayed(step) or step >= at }
       left = @steps_after(at)
     } else {
@@ -354,6 +369,10 @@ fn Rebuild.steps_after(self, done: Int) -> List<Int> {
   @plan().replay.filter(at => at > done).reversed()
 }
 
+fn Rebuild.loses_any(self, tables: Set<Text>) -> Bool {
+  not tables.is_empty() and @plan().lost.any((table, _) => tables.has(table))
+}
+
 fn Rebuild.plan(self) -> Plan { plan(@steps, @blocked) }
 
 fn Rebuild.hold_back(edit self, at: Int, take why: Text) {
@@ -371,6 +390,6 @@ fn Rebuild.hold_back(edit self, at: Int, take why: Text) {
 }
 
 // A shutdown kills the helper and cuts reads short, and that's no fault of any step's.
-fn check_not_stopped() {
+pub fn check_not_stopped() {
   if tasks.is_canceled() { fail Stopped {} }
 }

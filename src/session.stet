@@ -3,10 +3,11 @@ import error
 import system
 import tasks
 import ./helper { CannotStart, Helper }
-import ./history { Entry, History, keeps_steps }
+import ./history { Entry, History, Revision, keeps_steps, revised }
+import ./intake { BadFile, Intake }
 import ./progress { await_helper }
 import ./protocol { Loss, Record, Reply, Report, Table, refusal }
-import ./rebuild { Rebuild }
+import ./rebuild { GivenUp, Rebuild, Stopped, check_not_stopped }
 import ./sources { Snapshot }
 import ./steps { Step, current_edition }
 
@@ -302,19 +303,73 @@ pub fn Session.restore(edit self, asked: protocol.Restore) -> Reply {
   @then_rebuild(Reply { outcome: :done }, rebuild)
 }
 
+pub fn Session.refresh(edit self, asked: protocol.Refresh) -> Reply {
+  intake = Intake.find(@history.entries(), asked.files) catch BadFile(e) { return refusal(e.why) }
+  check_not_stopped()
+  done = Reply { outcome: :done, refreshed: intake.summary(@history.entries()) }
+  if intake.sources.is_empty() {
+    return Reply {
+      ..done,
+      message: "there's nothing to take in\n{intake.unreadable.join("\n")}".trim_end(),
+    }
+  }
+
+  revision = Revision { sources: intake.sources }
+  rebuild = Rebuild.prepare(revised(@history.entries(), revision))
+  if @warning_against(rebuild) is some(warning) { return refusal(warning) }
+  if asked.dry_run { return done }
+
+  @try_refresh(done, revision, rebuild)
+}
+
+// Replays into a second helper. Nothing is recorded or killed until that has every ready table.
+fn Session.try_refresh(
+  edit self,
+  take done: Reply,
+  revision: Revision,
+  take rebuild: Rebuild,
+) -> Reply {
+  ready = Set.of(@tables.keys().filter(name => @is_ready(name)))
+  (fresh, report) = rebuild.run(@command, edit @history, ready) catch e {
+    match e {
+      GivenUp(_) => return given_up("it would lose tables{describe_doomed(@doomed_by(rebuild))}")
+      CannotStart(reason) => return given_up("{reason}")
+      Stopped(stopped) => fail stopped
+    }
+  }
+
+  // Checking the last step's sources may have taken minutes, with two helpers in memory.
+  if not fresh.is_alive() { return given_up("the fresh helper died after its replay") }
+
+  @history.revise(revision) catch e {
+    fresh.kill()
+    return unrecorded("the refresh wasn't recorded", e)
+  }
+
+  @clear_tables()
+  @adopt(fresh, report)
+  Reply { ..done, rebuilt: report }
+}
+
+fn given_up(why: Str) -> Reply {
+  Reply { outcome: :failed, message: "nothing was taken in, because {why}" }
+}
+
 // The helper may hold the only copy of a table, so look before killing one that's alive.
 fn Session.warning_against(self, rebuild: Rebuild) -> Text? {
   claim (result is not none) == @would_lose_tables(rebuild)
 
-  doomed = rebuild.losses().filter(loss => @is_ready(loss.table))
+  doomed = @doomed_by(rebuild)
   if doomed.is_empty() { return none }
+  "that would lose tables, so it has to be forced{describe_doomed(doomed)}"
+}
 
-  var warning = "that would lose tables, so it has to be forced"
-  for loss in doomed {
-    warning.add("\n{loss.table} can't be rebuilt, because {loss.reason}")
-  }
+fn Session.doomed_by(self, rebuild: Rebuild) -> List<Loss> {
+  rebuild.losses().filter(loss => @is_ready(loss.table))
+}
 
-  warning
+fn describe_doomed(doomed: [Loss]) -> Text {
+  doomed.map(loss => "\n{loss.table} can't be rebuilt, because {loss.reason}").join("")
 }
 
 // A step that isn't recorded may have written its tables all the same. That's harmless if they're
@@ -387,10 +442,23 @@ fn Session.replace_helper(edit self, take rebuild: Rebuild) -> Report {
     @helper is none
   }
 
+  @clear_tables()
+  (helper, report) = rebuild.run(@command, edit @history) catch GivenUp(_) {
+    panic("no table had to be kept")
+  }
+
+  @adopt(helper, report)
+  report
+}
+
+// Kills the helper, and lists each of the history's tables as lost.
+fn Session.clear_tables(edit self) {
   @discard_helper()
   @tables = tables_without_helper(@history.entries())
+}
 
-  (helper, report) = rebuild.run(@command, edit @history)
+// Takes on a helper that has replayed the history.
+fn Session.adopt(edit self, take helper: Helper, report: Report) {
   @helper = helper
   for _, edit table in @tables { table.lost_because = none }
   for at, loss in report.lost {
@@ -404,7 +472,6 @@ fn Session.replace_helper(edit self, take rebuild: Rebuild) -> Report {
   }
 
   Log.line("a fresh helper is ready. Steps replayed: {report.replayed.size}")
-  report
 }
 
 fn tables_without_helper(entries: [Entry]) -> Map<Text, Table> {

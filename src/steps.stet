@@ -3,7 +3,7 @@
 import bytes { Bytes }
 import json { Json }
 
-pub type Folder = Text where it.starts_with("/"), "must be an absolute path"
+pub type FullPath = Text where it.starts_with("/"), "must be an absolute path"
 
 // A change to how helpers run steps takes a new edition, so that recorded steps replay as they ran.
 // Since edition 2, a Python step runs as `__main__`, and can't write an unreadable iterator.
@@ -11,7 +11,7 @@ pub const current_edition = 2
 
 pub data Step {
   code: Text,
-  folder: Folder,  // Relative paths start here, both in `code` and in `sources`.
+  folder: FullPath,  // Relative paths start here, both in `code` and in `sources`.
   reads: List<Text> = [],
   // These tables are replaced whole. A step that changes part of one has to read it too.
   writes: List<Text> = [],
