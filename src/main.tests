@@ -821,7 +821,7 @@ test "a refresh replays the new contents, and from then on the old ones are a ch
 
 test "a dry run says what a refresh would take in, and does nothing" with scenarios {
   with_changed_source(() => {
-    expect session("refresh --dry-run") == CommandResult { stdout: taken_in }
+    expect session("refresh --dry-run{each("", " --force")}") == CommandResult { stdout: taken_in }
     expect Toy.take_runs() == ""
     expect_nothing_taken_in()
   })
@@ -831,7 +831,7 @@ test "a refresh with nothing to take in names the unreadable sources, and leaves
     with scenarios {
   with_changed_source(() => {
     remove_file("x.csv")
-    expect session("refresh") == CommandResult {
+    expect session(each("refresh", "refresh --force")) == CommandResult {
       stderr: "there's nothing to take in\n/here/x.csv can't be read: no such file or folder\n",
     }
 
@@ -843,7 +843,7 @@ test "a file that can't be taken in refuses the whole refresh" with scenarios {
   with_changed_source(() => {
     write_file("unused.csv", "2")
     name = each("unused.csv", "missing.csv", "s")
-    result = session("refresh x.csv {name}{each("", " --dry-run")}")
+    result = session("refresh x.csv {name}{each("", " --dry-run", " --force")}")
     expect result.exit_code == 1 and result.stdout == "" and result.stderr.contains("/here/{name}")
     expect Toy.take_runs() == ""
     expect_nothing_taken_in()
@@ -939,12 +939,81 @@ test "a refresh takes nothing in if the daemon ends during its replay" with scen
 test "a refresh that can't be recorded leaves the tables" with scenarios {
   with_changed_source(() => {
     set_disk_fault(:error)
-    result = session("refresh")
+    result = session(each("refresh", "refresh --force"))
     set_disk_fault(:ok)
     expect result.exit_code == 1
       and result.stdout == ""
       and result.stderr.contains("wasn't recorded")
     expect_nothing_taken_in()
+  })
+}
+
+test "a refresh that's known to lose a ready table has to be forced" with scenarios {
+  with_changed_source(() => {
+    write_file("y.csv", "1")
+    run_all(["y -s y.csv -w d"])
+    write_file("y.csv", "2")
+    _ = Toy.take_runs()
+    expect session(each("refresh x.csv", "refresh x.csv --dry-run")) == CommandResult {
+      exit_code: 1,
+      stderr: "that would lose tables, so it has to be forced\n"
+        + "d can't be rebuilt, because step 5 loaded /here/y.csv, which has changed\n",
+    }
+
+    expect session("refresh x.csv --force --dry-run") == CommandResult { stdout: taken_in }
+    expect Toy.take_runs() == "" and contents("d") == "y(1)"
+
+    expect session("refresh x.csv --force") == CommandResult {
+      exit_code: 3,
+      stdout: taken_in,
+      stderr: "steps replayed: 1 2 4\n"
+        + "d is lost, because step 5 loaded /here/y.csv, which has changed\n",
+    }
+
+    expect session("refresh").stdout == "source /here/y.csv\ntable d\n" and contents("d") == "y(2)"
+  })
+}
+
+test "a forced refresh keeps the new contents, whatever happens in its replay" with scenarios {
+  with_changed_source(() => {
+    (code, trouble, exit_code) = each(
+      ("clean", Trouble.messy_failure, 3),
+      ("|", Trouble.crash, 3),
+      ("clean", Trouble.takes(24h), -1),  // The power fails first.
+    )
+
+    Toy.set(code, trouble)
+    expect (start_command("s refresh --force").wait_for_exit(1m) else -1) == exit_code
+    Toy.set(code, :takes(0s))
+    restart_after_power_loss()
+    expect contents("a") == "clean(x(2))"
+  })
+}
+
+test "whatever fails, a refresh takes in all of its files or none" with scenarios {
+  set_time_limit(120s)
+  with_daemon(() => {
+    for name in ["x", "y"] { write_file(name, "1") }
+    run_all(["x -s x -w a", "y -s y -w b"])
+    for name in ["x", "y"] { write_file(name, "2") }
+
+    // With no FILE, a forced refresh would rightly pass over a source that a fault makes
+    // unreadable.
+    command = each("refresh", "refresh x y", "refresh --force x y")
+    result = simulate(() => session(command))
+    restart_after_power_loss()
+
+    // This retries, since a helper that a fault killed counts as a crash.
+    is_taken_in = session("rebuild --retry").exit_code == 0
+    if not is_taken_in {
+      could_read_neither = command == "refresh" and result.stderr.count("can't be read") == 2
+      expect result.stdout == "" and (result.exit_code is not 0 | 3 or could_read_neither)
+      for name in ["x", "y"] { write_file(name, "1") }
+      expect session("rebuild").exit_code == 0
+    }
+
+    version = if is_taken_in { 2 } else { 1 }
+    expect contents("a") == "x({version})" and contents("b") == "y({version})"
   })
 }
 

@@ -316,10 +316,12 @@ pub fn Session.refresh(edit self, asked: protocol.Refresh) -> Reply {
 
   revision = Revision { sources: intake.sources }
   rebuild = Rebuild.prepare(revised(@history.entries(), revision))
-  if @warning_against(rebuild) is some(warning) { return refusal(warning) }
+  if not asked.force and @warning_against(rebuild) is some(warning) { return refusal(warning) }
   if asked.dry_run { return done }
+  if not asked.force { return @try_refresh(done, revision, rebuild) }
 
-  @try_refresh(done, revision, rebuild)
+  @history.revise(revision) catch e { return unrecorded("the refresh wasn't recorded", e) }
+  @then_rebuild(done, rebuild)
 }
 
 // Replays into a second helper. Nothing is recorded or killed until that has every ready table.
