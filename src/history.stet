@@ -201,6 +201,16 @@ fn check_only_ours(path: Path) {
 
 pub fn History.entries(self) -> [Entry] { @ledger.entries }
 
+// The positions of the steps that are marked as crashed.
+pub fn History.crashed_steps(self) -> Set<Int> {
+  var found = Set<Int>()
+  for at, entry in @ledger.entries {
+    if entry.has_crashed { found.add(at) }
+  }
+
+  found
+}
+
 // Returns the step's number, once it's on the disk.
 pub fn History.add(edit self, step: Step, sources: [Fingerprint]) -> Int {
   claim if succeeds { was_saved(:added(step, sources)) }

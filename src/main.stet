@@ -48,6 +48,7 @@ data RebuildOptions {
 
 data RefreshOptions {
   force: Bool,    // drop the helper first, and keep the new contents even if that loses tables
+  retry: Bool,    // give recorded steps that crashed in a replay another try
   dry_run: Bool,  // only say what would be taken in
 }
 
@@ -98,8 +99,8 @@ fn run(folder: Path, code: Str, declared: Declarations) -> u8 {
 
 fn refresh(folder: Path, names: [Text], given: RefreshOptions) -> u8 {
   files = names.map(name => full_path(name)) catch e { return io.report(2, "session: {e}") }
-  RefreshOptions { force, dry_run } = given
-  client.send(folder, :refresh(protocol.Refresh { files, force, dry_run }))
+  RefreshOptions { force, retry, dry_run } = given
+  client.send(folder, :refresh(protocol.Refresh { files, force, retry, dry_run }))
 }
 
 fn full_path(name: Str) -> FullPath {

@@ -831,7 +831,7 @@ test "a refresh with nothing to take in names the unreadable sources, and leaves
     with scenarios {
   with_changed_source(() => {
     remove_file("x.csv")
-    expect session(each("refresh", "refresh --force")) == CommandResult {
+    expect session(each("refresh", "refresh --force --retry")) == CommandResult {
       stderr: "there's nothing to take in\n/here/x.csv can't be read: no such file or folder\n",
     }
 
@@ -987,6 +987,43 @@ test "a forced refresh keeps the new contents, whatever happens in its replay" w
     Toy.set(code, :takes(0s))
     restart_after_power_loss()
     expect contents("a") == "clean(x(2))"
+  })
+}
+
+test "a step that crashed in a refresh is retried on request, and cleared only if that's done"
+    with scenarios {
+  with_changed_source(() => {
+    Toy.set("x", :crash)
+    expect session("refresh").exit_code == 1 and Toy.take_runs() == "| x"
+    Toy.set("x", :takes(0s))
+    Toy.set("clean", :clean_failure)
+    expect session("refresh --retry --dry-run") == CommandResult { stdout: taken_in }
+    expect session("refresh --retry").exit_code == 1 and Toy.take_runs() == "| x clean"
+
+    Toy.set("clean", :takes(0s))
+    refused = session("refresh")
+    expect refused.exit_code == 1 and refused.stderr.contains("step 1 crashed")
+    expect Toy.take_runs() == "" and contents("a") == "clean(x(1))"
+
+    expect session(each("refresh --retry", "refresh --retry --force")).exit_code == 0
+    restart_after_power_loss()
+    expect contents("a") == "clean(x(2))"
+  })
+}
+
+test "a step that crashes again in a refresh that's done keeps its mark" with scenarios {
+  with_changed_source(() => {
+    for code in ["clean", "other"] { Toy.set(code, :crash) }
+    write_file("x.csv", "1")
+    _ = crash_helper()
+    write_file("x.csv", "2")
+    Toy.set("other", :takes(0s))
+    _ = Toy.take_runs()
+    expect session(each("refresh --retry", "refresh --retry --force")).exit_code == 3
+    expect Toy.take_runs() == "| x clean | x other"
+
+    restart_after_power_loss()
+    expect Toy.take_runs() == "| x other"
   })
 }
 

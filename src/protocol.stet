@@ -21,6 +21,7 @@ pub data Restore { force: Bool = false, retry: Bool = false }
 pub data Refresh {
   files: List<FullPath> = [],  // With none, it takes in every changed source that can be read.
   force: Bool = false,
+  retry: Bool = false,
   dry_run: Bool = false,
 }
 

@@ -27,6 +27,7 @@ pub type Rebuild {
   sources: List<List<Fingerprint>>,
   blocked: Set<Int>,  // the steps that can't be replayed, by their positions in the history
   reasons: Map<Int, Text>,
+  pub readonly crashed: Set<Int> = Set(),  // those of them that crashed in this rebuild
 }
   claim @numbers.size == @steps.size and @sources.size == @steps.size
   claim every at in @blocked { @reasons.has(at) }
@@ -54,7 +55,7 @@ spec fn Rebuild.needs(self, at: Int) -> Bool { is_needed(@steps, @blocked, at) }
 
 // Whether it's the same rebuild as `earlier`, apart from steps that have been blocked since.
 spec fn Rebuild.continues(self, earlier: Rebuild) -> Bool {
-  identical(self, Rebuild { ..earlier, blocked: @blocked, reasons: @reasons })
+  identical(self, Rebuild { ..earlier, blocked: @blocked, reasons: @reasons, crashed: @crashed })
     and every at in earlier.blocked { @blocked.has(at) }
 }
 
@@ -291,6 +292,7 @@ fn Rebuild.replay(edit self, edit helper: Helper, kept: Set<Text>) -> List<Int> 
 
     obstacle = @replay_step(edit helper, at) catch Crash(crash) {
       @hold_back(at, crash_reason)
+      @crashed.add(at)
       fail crash
     }
 

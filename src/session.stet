@@ -314,7 +314,8 @@ pub fn Session.refresh(edit self, asked: protocol.Refresh) -> Reply {
     }
   }
 
-  revision = Revision { sources: intake.sources }
+  cleared = if asked.retry { @history.crashed_steps() } else { Set() }
+  revision = Revision { sources: intake.sources, cleared }
   rebuild = Rebuild.prepare(revised(@history.entries(), revision))
   if not asked.force and @warning_against(rebuild) is some(warning) { return refusal(warning) }
   if asked.dry_run { return done }
@@ -343,7 +344,9 @@ fn Session.try_refresh(
   // Checking the last step's sources may have taken minutes, with two helpers in memory.
   if not fresh.is_alive() { return given_up("the fresh helper died after its replay") }
 
-  @history.revise(revision) catch e {
+  // A step that was retried and crashed again keeps its mark.
+  cleared = revision.cleared.difference(rebuild.crashed)
+  @history.revise(Revision { ..revision, cleared }) catch e {
     fresh.kill()
     return unrecorded("the refresh wasn't recorded", e)
   }
