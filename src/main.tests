@@ -1154,17 +1154,21 @@ type Name = a | b | c
 type Names = List<Name> where it.size <= 3
 
 type Fault = fail_midway | crash
+type File = x | y
+
+data Refresh { named: File?, is_forced: Bool, retries: Bool, is_dry: Bool = false }
 
 type Deed =
   | transform(reads: Names, writes: Names, is_in_scratch: Bool)
-  | load(Name)
+  | load(Name, File)
   | export(Name)
   | fail_midway(Name)
-  | edit_source
+  | edit_source(File)
   | set_scratch(Scratch)
   | crash
   | undo(is_forced: Bool)
   | rebuild(is_forced: Bool, retries: Bool)
+  | refresh(Refresh)
   | restart
   | break_step(which: u8, Fault)  // A recorded step goes wrong if it's replayed.
   | mend_steps
@@ -1177,16 +1181,19 @@ data ModelTable { text: Text, needs: Set<Int> }
 
 data ModelStep {
   code: Text,
-  source: Int?,  // the version that it loaded
-  tables: Map<Text, ModelTable>,
-  is_in_scratch: Bool,
+  reads: List<Name> = [],
+  writes: List<Name>,
+  source: (File, Int)? = none,  // the version that it loaded
+  tables: Map<Text, ModelTable> = Map(),
+  is_in_scratch: Bool = false,
   fault: Fault? = none,
   has_crashed: Bool = false,
 }
 
 data Model {
   steps: List<ModelStep> = [],
-  source: Int = 0,
+  versions: [Int; 2] = [0, 0],  // what each File holds
+  exported: List<Name> = [],
   scratch: Scratch = :folder,
   lost: Set<Text> = Set(),
 }
@@ -1195,30 +1202,32 @@ fn Model.tables(self) -> Map<Text, ModelTable> { copy @steps.last()?.tables else
 
 fn Model.can_read(self, name: Str) -> Bool { @tables().has(name) and not @lost.has(name) }
 
-fn Model.write(
-  edit self,
-  code: Str,
-  names: [Name],
-  take table: ModelTable,
-  source: Int?,
-  is_in_scratch: Bool = false,
-) {
-  if names.is_empty() { return }
-  table.needs.add(@steps.size)
-  var tables = @tables()
-  for name in names {
-    tables[name.name] = table
+// Adds a step, and works out its `tables`.
+fn Model.write(edit self, take step: ModelStep) {
+  if step.writes.is_empty() { return }
+  step.tables = @tables()
+  inputs = step.reads.map(name => step.tables[name.name])
+  var texts = inputs.map(input => input.text)
+  if step.source is some((_, version)) { texts.push("{version}") }
+  needs = Set.of(inputs.flat_map(input => input.needs.keys()) + [@steps.size])
+  for name in step.writes {
+    step.tables[name.name] = ModelTable { text: "{step.code}({texts.join(",")})", needs }
     @lost.swap_remove(name.name)
   }
 
-  @steps.push(ModelStep { code, source, tables, is_in_scratch })
+  @steps.push(step)
+}
+
+fn Model.changed_source(self, step: ModelStep) -> File? {
+  (file, version) = try step.source
+  if version == @versions[Int(file)] { none } else { file }
 }
 
 // The steps that are known to be unusable before a replay begins.
 fn Model.unusable(self) -> Set<Int> {
   var found = Set<Int>()
   for at, step in @steps {
-    if step.has_crashed or (step.source is some(version) and version != @source) { found.add(at) }
+    if step.has_crashed or @changed_source(step) is not none { found.add(at) }
     if step.is_in_scratch and @scratch is not :folder { found.add(at) }
   }
 
@@ -1230,8 +1239,9 @@ fn Model.tables_needing(self, steps: Set<Int>) -> Set<Text> {
     .filter_map((name, table) => if table.needs.has_any(steps) { name } else { none }))
 }
 
-// Returns what the helpers should run, as `Toy.take_runs` shows it.
-fn Model.restart_helper(edit self) -> Text {
+// Returns what the helpers should run, as `Toy.take_runs` shows it. They stop if one of the
+// tables in `kept` is lost.
+fn Model.restart_helper(edit self, kept: Set<Text> = Set()) -> Text {
   tables = @tables()
   var unusable = @unusable(), runs = "|", next = 0
   while next < @steps.size {
@@ -1244,8 +1254,10 @@ fn Model.restart_helper(edit self) -> Text {
     edit step = @steps[at]
     runs.add(" {step.code}")
     if step.fault is not none { unusable.add(at) }
-    if step.fault is some(:crash) {
-      step.has_crashed = true
+    crashes = step.fault is some(:crash)
+    if crashes { step.has_crashed = true }
+    if @tables_needing(unusable).has_any(kept) { break }
+    if crashes {
       runs.add(" |")
       next = 0
     }
@@ -1272,6 +1284,78 @@ fn Model.ask(edit self, command: Str, is_forced: Bool, take after: Model) -> Tex
   runs
 }
 
+// Expects a refresh to do what the model does, and returns what the helpers should have run.
+fn Model.refresh(edit self, asked: Refresh) -> Text {
+  var command = "refresh"
+  if asked.named is some(file) { command.add(" {file.name}.csv") }
+  if asked.is_forced { command.add(" --force") }
+  if asked.retries { command.add(" --retry") }
+  if asked.is_dry { command.add(" --dry-run") }
+  result = session(command)
+
+  // Run all the steps again, with the new contents for those that take them in.
+  var after = Model { ..self, steps: [] }, taking = Set<Int>(), taken = Set<File>()
+  var is_loaded = asked.named is none
+  for at, step in @steps {
+    var source = step.source
+    if step.source is some((file, _))
+        and (asked.named else file) == file
+        and @tables().any((_, table) => table.needs.has(at)) {
+      is_loaded = true
+      source = (file, @versions[Int(file)])
+      if source != step.source {
+        taking.add(at)
+        taken.add(file)
+      }
+    }
+
+    after.write(ModelStep { ..step, source, has_crashed: step.has_crashed and not asked.retries })
+  }
+
+  if taking.is_empty() {
+    expect result.exit_code == (if is_loaded { 0 } else { 1 }) and result.stdout == ""
+    return ""
+  }
+
+  kept = Set.of(@tables().keys().filter(name => @can_read(name) and not asked.is_forced))
+  doomed = after.tables_needing(after.unusable()).intersection(kept)
+  if not doomed.is_empty() {
+    expect result.exit_code == 1 and named(result, " can't be rebuilt") == doomed
+    return ""
+  }
+
+  if asked.is_dry {
+    expect result.exit_code == 0
+    @expect_summary(result, taken, taking)
+    return ""
+  }
+
+  runs = after.restart_helper(kept)
+  if after.lost.has_any(kept) {
+    expect result.exit_code == 1 and result.stdout == ""
+    expect named(result, " can't be rebuilt") == after.lost.intersection(kept)
+    for at, edit step in @steps {
+      step.has_crashed = step.has_crashed or after.steps[at].has_crashed
+    }
+  } else {
+    expect result.exit_code == if after.lost.is_empty() { 0 } else { 3 }
+    expect named(result, " is lost") == after.lost
+    @expect_summary(result, taken, taking)
+    self = after
+  }
+
+  runs
+}
+
+// The model doesn't number the exports, so it only counts them.
+fn Model.expect_summary(self, result: CommandResult, files: Set<File>, steps: Set<Int>) {
+  tables = @tables_needing(steps)
+  expected = files.map(file => "source /here/{file.name}.csv\n").sorted()
+    + tables.map(name => "table {name}\n").sorted()
+  expect result.stdout.cut_text("stale export").0 == expected.join("")
+  expect result.stdout.count("stale export") == @exported.count(name => tables.has(name.name))
+}
+
 // The tables that a client's report says this of.
 fn named(result: CommandResult, words: Str) -> Set<Text> {
   Set.of(
@@ -1291,30 +1375,28 @@ fn act(deed: Deed, code: Str, edit model: Model) -> Text {
       result = run_command(command, program: if is_in_scratch { "in_scratch" } else { "main" })
       expect (result.exit_code == 0) == is_allowed
       if not is_allowed { return "" }
-      inputs = reads.map(name => model.tables()[name.name])
-      text = "{code}({inputs.map(input => input.text).join(",")})"
-      needs = Set.of(inputs.flat_map(input => input.needs.keys()))
-      model.write(code, writes, ModelTable { text, needs }, none, is_in_scratch)
+      model.write(ModelStep { code, reads, writes, is_in_scratch })
       code
     }
-    :load(name) => {
-      run_all(["{code} -s x.csv -w {name.name}"])
-      source = model.source
-      model.write(code, [name], ModelTable { text: "{code}({source})", needs: Set() }, source)
+    :load(name, file) => {
+      run_all(["{code} -s {file.name}.csv -w {name.name}"])
+      model.write(ModelStep { code, writes: [name], source: (file, model.versions[Int(file)]) })
       code
     }
     :export(name) => {
       is_allowed = model.can_read(name.name)
       expect (session("run save --export -r {name.name}").exit_code == 0) == is_allowed
+      if is_allowed { model.exported.push(name) }
       if is_allowed { "save" } else { "" }
     }
     :fail_midway(name) => {
       expect session("run mess -w {name.name}").exit_code == 1
       if model.can_read(name.name) { "mess {model.restart_helper()}" } else { "mess" }
     }
-    :edit_source => {
-      model.source = 1 - model.source
-      write_file("x.csv", "{model.source}")
+    :edit_source(file) => {
+      edit version = model.versions[Int(file)]
+      version = 1 - version
+      write_file("{file.name}.csv", "{version}")
       ""
     }
     :set_scratch(state) => {
@@ -1341,6 +1423,7 @@ fn act(deed: Deed, code: Str, edit model: Model) -> Text {
 
       model.ask(if retries { "rebuild --retry" } else { "rebuild" }, is_forced, after)
     }
+    :refresh(asked) => model.refresh(asked)
     :restart => {
       restart_after_power_loss()
       model.restart_helper()
@@ -1366,7 +1449,7 @@ fn act(deed: Deed, code: Str, edit model: Model) -> Text {
 fn compare_with_model(deeds: [Deed]) {
   with_daemon(() => {
     var model = Model {}
-    write_file("x.csv", "0")
+    for file in File.all { write_file("{file.name}.csv", "0") }
     set_scratch(model.scratch)
     Toy.set("mess", :messy_failure)
     for at, deed in deeds {
@@ -1397,7 +1480,7 @@ test "they agree too when a step goes wrong among others that depend on it" (
 ) with scenarios {
   set_time_limit(120s)
   opening: List<Deed> = [
-    :load(:a),
+    :load(:a, :x),
     :transform([], [:b, :c], false),
     :transform([:a], [:b], false),
     :transform([:c], [:c], false),
@@ -1424,4 +1507,31 @@ test "they agree too when the folder of some steps goes, and is put back" (
 
   ending: List<Deed> = [:undo(false), :crash, :set_scratch(:folder), :rebuild(false, false)]
   compare_with_model(opening + deeds + ending)
+}
+
+data Upset { which: u8, fault: Fault?, is_met_early: Bool }
+
+test "they agree too when changed sources are taken in, and steps go wrong on them" (
+  changes_both: Bool,
+  upset: Upset,
+  refreshes: [Refresh; 2],
+  deeds: Mishaps,
+) with scenarios {
+  set_time_limit(120s)
+  var opening: List<Deed> = [
+    :load(:c, :x),
+    :load(:a, :x),
+    :load(:b, :y),
+    :transform([:a, :b], [:c], false),
+    :export(:c),
+    :transform([:a], [:a], false),
+  ]
+
+  if upset.fault is some(fault) { opening.push(:break_step(upset.which, fault)) }
+  if upset.is_met_early { opening.push(:crash) }
+  opening.push(:edit_source(:x))
+  if changes_both { opening.push(:edit_source(:y)) }
+
+  ending: List<Deed> = [:refresh(refreshes[1]), :restart, :undo(true), :undo(true), :undo(true)]
+  compare_with_model(opening + [:refresh(refreshes[0])] + deeds + ending)
 }
