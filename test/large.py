@@ -49,3 +49,9 @@ lap("an undo")
 
 assert session("history").stdout.count("\n") == 2 * steps + 3
 lap("the history")
+
+with open("huge", "ab") as file:
+    file.write(b"more")
+assert session("refresh").stdout == f"source {os.getcwd()}/huge\ntable n\n"
+assert run("print(n)", reads=["n"]) == f"{steps}\n"
+lap("a refresh")
