@@ -28,8 +28,11 @@ pub fn serve(folder: Path, helper_command: Command) {
   // A step has no way to the helper but these two, which check what it reads.
   claim never uses Helper.run except [Session.forward, Rebuild.run]
 
-  // Only a request for a retry gives the steps that crashed another try.
+  // Only a request for a retry gives the steps that crashed another try, and only a refresh takes
+  // in new contents.
   claim never uses History.clear_crashes except [Session.restore]
+  claim never uses History.revise except [Session.refresh]
+  claim never uses Rebuild.run except [Session.replace_helper, Session.refresh]
 
   // The log and the steps in memory only change together, a record at a time.
   claim never uses wal.BlockingLog.append except [History.commit]

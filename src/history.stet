@@ -27,8 +27,20 @@ pub data Revision {
   cleared: Set<Int> = Set(),             // the steps that no longer count as having crashed
 }
 
+// Whether `later` differs from `earlier` by just what the revision says.
+pub spec fn is_revised(earlier: [Entry], revision: Revision, later: [Entry]) -> Bool {
+  later.size == earlier.size and every at, entry in earlier {
+    later[at].number == entry.number
+      and later[at].step == entry.step
+      and later[at].sources == (revision.sources.get(at) else entry.sources)
+      and later[at].has_crashed == (entry.has_crashed and not revision.cleared.has(at))
+  }
+}
+
 // What `entries` are once the refresh is recorded.
 pub fn revised(entries: [Entry], revision: Revision) -> List<Entry> {
+  claim is_revised(entries, revision, result)
+
   List.filled_by(entries.size, at => Entry {
     ..entries[at],
     sources: copy revision.sources.get(at) else entries[at].sources,
@@ -107,7 +119,7 @@ type Ledger {
 // Returns false if the change makes no sense here, as only one from a damaged log could.
 fn Ledger.apply(edit self, change: Change) -> Bool {
   claim result == (read_back(old @changes + [change]) is not none)
-  claim @changes == if result { old @changes + [change] } else { old @changes }
+  claim identical(@changes, if result { old @changes + [change] } else { old @changes })
   claim if change is :added(step, sources) {
     identical(@entries, old @entries + [Entry { number: @last_number, step, sources }])
   }
@@ -116,6 +128,8 @@ fn Ledger.apply(edit self, change: Change) -> Bool {
   claim if change is :crashes_cleared {
     identical(@entries, (old @entries).map(entry => Entry { ..entry, has_crashed: false }))
   }
+
+  claim if change is :refreshed(revision) { is_revised(old @entries, revision, @entries) }
 
   match change {
     :added(step, sources) => {
@@ -138,6 +152,7 @@ fn Ledger.apply(edit self, change: Change) -> Bool {
     :refreshed(revision) => {
       @entries = revised(@entries, revision)
       marked = Set.of(@entries.filter(entry => entry.has_crashed).map(entry => entry.number))
+      prove every entry in @entries { marked.has(entry.number) == entry.has_crashed }
       @unsaved_crashes.retain(number => marked.has(number))
     }
   }
@@ -150,7 +165,7 @@ fn Ledger.apply(edit self, change: Change) -> Bool {
 fn Ledger.load(edit self, record: [u8]) -> Bool {
   claim if bytes.try_decode<Change>(record) is some(change) {
     result == (read_back(old @changes + [change]) is not none)
-      and (not result or @changes == old @changes + [change])
+      and (not result or identical(@changes, old @changes + [change]))
   } else {
     not result
   }
@@ -311,13 +326,17 @@ pub fn History.clear_crashes(edit self) {
 }
 
 pub fn History.revise(edit self, revision: Revision) {
+  claim if succeeds { was_saved(:refreshed(revision)) }
+  claim if succeeds { is_revised(old @entries(), revision, @entries()) }
+  claim if fails { @entries() == old @entries() }
+
   @save_crashes()
   @commit(:refreshed(revision))
 }
 
 // Whether a record that reads back as `change` has reached the disk.
 spec fn was_saved(change: Change) -> Bool {
-  any wal.BlockingLog.append(_, record) returned _ { bytes.try_decode<Change>(record) == change }
+  any wal.BlockingLog.append(_, record) returned _ { bytes.spells(record, change) }
 }
 
 fn History.commit(edit self, change: Change) {
@@ -330,8 +349,13 @@ fn History.commit(edit self, change: Change) {
   claim succeeds == was_saved(change)
   claim wal.BlockingLog.append.calls.size == 1
   claim if fails { identical(@ledger, old @ledger) }
-  claim @ledger.changes
-    == if succeeds { old @ledger.changes + [change] } else { old @ledger.changes }
+  claim identical(
+    @ledger.changes,
+    if succeeds { old @ledger.changes + [change] } else { old @ledger.changes },
+  )
+  claim if succeeds and change is :refreshed(revision) {
+    is_revised(old @entries(), revision, @entries())
+  }
 
   repair(edit @log)
   @log.append(bytes.encode(change))

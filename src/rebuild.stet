@@ -43,6 +43,17 @@ pub spec fn Rebuild.is_for(self, entries: [Entry]) -> Bool {
   }
 }
 
+// The same, but it may expect other contents of the sources, as a refresh does until it's recorded.
+pub spec fn Rebuild.has_steps_of(self, entries: [Entry]) -> Bool {
+  @steps.size <= entries.size and every at, entry in entries {
+    if at < @steps.size {
+      entry.step == @steps[at] and entry.number == @numbers[at]
+    } else {
+      entry.step.writes.is_empty()
+    }
+  }
+}
+
 pub spec fn Rebuild.avoids_crashes(self, entries: [Entry]) -> Bool {
   every at, entry in entries {
     at >= @steps.size or not entry.has_crashed or @blocked.has(at)
@@ -71,7 +82,7 @@ spec fn went_wrong(at: Int) -> Bool {
 }
 
 // A shutdown fails that call too, so the claims that use this leave out `Stopped`.
-spec fn has_crashed(at: Int) -> Bool {
+pub spec fn has_crashed(at: Int) -> Bool {
   any Rebuild.replay_step(_, _, sent) failed _ { sent == at }
 }
 
@@ -163,17 +174,18 @@ pub fn Rebuild.run(
   edit history: History,
   kept: Set<Text> = Set(),
 ) -> (Helper, Report) {
-  proved require @is_for(history.entries()) and @avoids_crashes(history.entries())
+  proved require @has_steps_of(history.entries())
   claim never uses Helper.run except [Rebuild.replay_step]
 
-  // However many helpers it takes, none gets an export, a step that was held back or has crashed
-  // before, or one that has gone wrong in this rebuild.
+  // However many helpers it takes, none gets an export, a step that was held back, or one that has
+  // gone wrong in this rebuild. Nor does it get one that has crashed before, short of a retry.
   claim before Rebuild.replay_step(rebuild, _, at) {
     rebuild.steps == old @steps
       and 0 <= at < rebuild.steps.size
       and not rebuild.steps[at].is_export
       and not (old @blocked).has(at)
-      and not (old history.entries())[at].has_crashed
+      and not ((old history.entries())[at].has_crashed
+        and (old self).avoids_crashes(old history.entries()))
       and not went_wrong(at)
   }
 
@@ -187,6 +199,15 @@ pub fn Rebuild.run(
 
   claim if succeeds {
     every table: Text { @loses(table) == result.1.calls_lost(table) }
+  }
+
+  // It keeps each table that it's asked to, and only gives up if it has lost one.
+  claim if succeeds {
+    every table in kept { (old self).loses(table) or not @loses(table) }
+  }
+
+  claim if fails GivenUp(_) {
+    any table in kept { @loses(table) }
   }
 
   // A step is only given up on if it went wrong.
@@ -205,8 +226,14 @@ pub fn Rebuild.run(
     }
   }
 
+  claim if succeeds {
+    every at: Int { not has_crashed(at) or @crashed.has(at) }
+  }
+
   // Each crash blocks one more step, so this ends.
   loop {
+    invariant every at: Int { not has_crashed(at) or @crashed.has(at) }
+    invariant every table in kept { (old self).loses(table) or not @loses(table) }
     invariant every at: Int {
       @blocked.has(at) == ((old @blocked).has(at) or went_wrong(at))
     }
@@ -236,7 +263,17 @@ fn Rebuild.replay(edit self, edit helper: Helper, kept: Set<Text>) -> List<Int> 
     every at: Int { has_crashed(at) == (at == crash.at) }
   }
 
-  claim if succeeds { Rebuild.replay_step never failed }
+  claim if succeeds or fails GivenUp(_) { Rebuild.replay_step never failed }
+  claim if fails Crash(crash) { @crashed.has(crash.at) }
+  claim every at in old @crashed { @crashed.has(at) }
+
+  claim if succeeds {
+    every table in kept { (old self).loses(table) or not @loses(table) }
+  }
+
+  claim if fails GivenUp(_) {
+    any table in kept { @loses(table) }
+  }
 
   // A step is only sent if it's still needed, and its inputs have been made again.
   claim before Rebuild.replay_step(rebuild, _, at) {
@@ -269,6 +306,8 @@ fn Rebuild.replay(edit self, edit helper: Helper, kept: Set<Text>) -> List<Int> 
     }
 
     invariant Rebuild.replay_step never failed
+    invariant identical(@crashed, old @crashed)
+    invariant every table in kept { (old self).loses(table) or not @loses(table) }
     invariant every i in 0..left.size, j in 0..i { left[i] < left[j] }
 
     invariant every later in left {
@@ -372,13 +411,15 @@ fn Rebuild.steps_after(self, done: Int) -> List<Int> {
 }
 
 fn Rebuild.loses_any(self, tables: Set<Text>) -> Bool {
+  claim result == any table in tables { @loses(table) }
+
   not tables.is_empty() and @plan().lost.any((table, _) => tables.has(table))
 }
 
 fn Rebuild.plan(self) -> Plan { plan(@steps, @blocked) }
 
 fn Rebuild.hold_back(edit self, at: Int, take why: Text) {
-  claim @continues(old self)
+  claim @continues(old self) and identical(@crashed, old @crashed)
   claim every step: Int {
     @blocked.has(step) == (step == at or (old @blocked).has(step))
   }

@@ -3,11 +3,11 @@ import error
 import system
 import tasks
 import ./helper { CannotStart, Helper }
-import ./history { Entry, History, Revision, keeps_steps, revised }
+import ./history { Entry, History, Revision, is_revised, keeps_steps, revised }
 import ./intake { BadFile, Intake }
 import ./progress { await_helper }
 import ./protocol { Loss, Record, Reply, Report, Table, refusal }
-import ./rebuild { GivenUp, Rebuild, Stopped, check_not_stopped }
+import ./rebuild { GivenUp, Rebuild, Stopped, check_not_stopped, has_crashed }
 import ./sources { Snapshot }
 import ./steps { Step, current_edition }
 
@@ -31,6 +31,13 @@ spec fn Session.has_table(self, name: Text) -> Bool {
 
 spec fn Session.would_lose_tables(self, rebuild: Rebuild) -> Bool {
   any name, _ in @tables { @is_ready(name) and rebuild.loses(name) }
+}
+
+// Whether each of the history's tables that was ready in `earlier` still is.
+spec fn Session.keeps_tables_of(self, earlier: Session) -> Bool {
+  every name: Text {
+    not (earlier.has_table(name) and earlier.is_ready(name)) or @is_ready(name)
+  }
 }
 
 spec fn has_done_nothing() -> Bool {
@@ -304,6 +311,49 @@ pub fn Session.restore(edit self, asked: protocol.Restore) -> Reply {
 }
 
 pub fn Session.refresh(edit self, asked: protocol.Refresh) -> Reply {
+  // Unless it's forced, it costs no ready table, however it ends.
+  claim if not asked.force { @keeps_tables_of(old self) }
+
+  // Forced or not, the old helper stays until the refresh is on the disk.
+  claim before Session.discard_helper(_) { History.revise returned _ }
+
+  // It's refused just for a bad file, or if it's known to lose a ready table and isn't forced.
+  claim if succeeds {
+    (result.outcome is :refused)
+      == (Intake.find failed _
+        or (not asked.force
+          and any Rebuild.prepare returned rebuild { (old self).would_lose_tables(rebuild) }))
+  }
+
+  claim if succeeds and (result.outcome is :refused or asked.dry_run) {
+    identical(self, old self) and has_done_nothing()
+  }
+
+  // It takes in all that was found for the files that were asked for, in one record, or nothing.
+  claim History.revise.calls.size <= 1
+  claim before History.revise(_, revision) {
+    (asked.retry or revision.cleared.is_empty())
+      and any Intake.find(_, files) returned intake {
+        files == asked.files and identical(revision.sources, intake.sources)
+      }
+  }
+
+  claim if succeeds and result.outcome is :done and not asked.dry_run {
+    (History.revise returned _ and @is_reported(result))
+      or any Intake.find returned intake {
+        intake.sources.is_empty() and identical(self, old self) and has_done_nothing()
+      }
+  }
+
+  claim if succeeds and result.outcome is not :done {
+    keeps_steps(old @history.entries(), @history.entries()) and identical(@tables, old @tables)
+  }
+
+  // A step that has crashed is only replayed on request.
+  claim before Rebuild.run(rebuild, _, history, _) {
+    asked.retry or rebuild.avoids_crashes(history.entries())
+  }
+
   intake = Intake.find(@history.entries(), asked.files) catch BadFile(e) { return refusal(e.why) }
   check_not_stopped()
   done = Reply { outcome: :done, refreshed: intake.summary(@history.entries()) }
@@ -332,6 +382,29 @@ fn Session.try_refresh(
   revision: Revision,
   take rebuild: Rebuild,
 ) -> Reply {
+  proved require rebuild.has_steps_of(@history.entries()) and not @would_lose_tables(rebuild)
+  proved require rebuild.is_for(revised(@history.entries(), revision))
+  proved require done.outcome is :done
+  claim @keeps_tables_of(old self)
+  claim if succeeds { result.outcome is not :refused }
+  claim if succeeds and result.outcome is :done {
+    History.revise returned _ and @is_reported(result)
+  }
+
+  claim if succeeds and result.outcome is not :done {
+    keeps_steps(old @history.entries(), @history.entries()) and identical(@tables, old @tables)
+  }
+
+  // Later replays expect the very contents that this one found.
+  claim if succeeds and result.outcome is :done {
+    any Rebuild.run(replayed, _, _, _) returned _ { replayed.is_for(@history.entries()) }
+  }
+
+  // No mark is cleared of a step that crashed in this replay.
+  claim before History.revise(_, recorded) {
+    every at in recorded.cleared { revision.cleared.has(at) and not has_crashed(at) }
+  }
+
   ready = Set.of(@tables.keys().filter(name => @is_ready(name)))
   (fresh, report) = rebuild.run(@command, edit @history, ready) catch e {
     match e {
@@ -340,6 +413,9 @@ fn Session.try_refresh(
       Stopped(stopped) => fail stopped
     }
   }
+
+  prove every name: Text { not @is_ready(name) or ready.has(name) }
+  prove every name: Text { not @is_ready(name) or not report.calls_lost(name) }
 
   // Checking the last step's sources may have taken minutes, with two helpers in memory.
   if not fresh.is_alive() { return given_up("the fresh helper died after its replay") }
@@ -351,6 +427,7 @@ fn Session.try_refresh(
     return unrecorded("the refresh wasn't recorded", e)
   }
 
+  prove every name: Text { not (old self).has_table(name) or @has_table(name) }
   @clear_tables()
   @adopt(fresh, report)
   Reply { ..done, rebuilt: report }
@@ -458,12 +535,22 @@ fn Session.replace_helper(edit self, take rebuild: Rebuild) -> Report {
 
 // Kills the helper, and lists each of the history's tables as lost.
 fn Session.clear_tables(edit self) {
+  claim @helper is none and identical(@history, old @history)
+  claim every name: Text { @tables.has(name) == @has_table(name) }
+
   @discard_helper()
   @tables = tables_without_helper(@history.entries())
 }
 
 // Takes on a helper that has replayed the history.
 fn Session.adopt(edit self, take helper: Helper, report: Report) {
+  proved require every name: Text { @tables.has(name) == @has_table(name) }
+  claim @helper is not none and identical(@history, old @history)
+  claim every name: Text { @tables.has(name) == @has_table(name) }
+  claim every name: Text {
+    @is_ready(name) == (@has_table(name) and not report.calls_lost(name))
+  }
+
   @helper = helper
   for _, edit table in @tables { table.lost_because = none }
   for at, loss in report.lost {
