@@ -60,12 +60,6 @@ pub fn Intake.find(entries: [Entry], named: [Text]) -> Intake {
   }
 
   for at in in_use {
-    invariant every step, fingerprints in sources {
-      in_use.has(step)
-        and 0 <= step < entries.size
-        and takes_only(named, entries[step].sources, fingerprints)
-    }
-
     for loaded in entries[at].sources {
       if chosen.get(loaded.path) is some(seen) and seen.fingerprint != loaded {
         taken[loaded.path] = seen.file

@@ -130,6 +130,8 @@ pub fn Rebuild.prepare(entries: [Entry], retries_crashes: Bool = false) -> Rebui
   candidates = plan(steps, blocked).replay
   for index, at in candidates {
     invariant survey.is_fresh()
+
+    // Each step that's held back has a reason, and each that has been passed has no objection.
     invariant every step in blocked {
       crashed.has(step)
         or (0 <= step < entries.size
