@@ -1,5 +1,5 @@
 # session
-A Linux daemon that keeps a data-cleaning helper loaded between commands. Each step says which named tables it reads and writes, and the successful ones are recorded on disk. After a crash, an undo or a restart, the daemon works backward from the tables, and replays only the steps that they still need into a fresh helper. If a source file has changed, it reports the affected tables and rebuilds the rest.
+A Linux daemon that keeps a data-cleaning helper loaded between commands. Each step says which named tables it reads and writes, and the successful ones are recorded on disk. After a crash, an undo or a restart, the daemon works backward from the tables, and replays only the steps that they still need into a fresh helper. If a source file has changed, it reports the affected tables and rebuilds the rest, until you ask it to take the new contents in.
 
 ## Running it
 Build it, and start the daemon. The folder, here .work, holds its socket and history, and has to be one that only you can write to.
@@ -23,15 +23,16 @@ Then send it steps from another terminal:
 | `run CODE` | Runs a step. Declare each table that it reads with `-r`, each that it writes with `-w`, and each file that it loads with `-s`. `--export` marks a step with effects outside the helper |
 | `undo` | Takes back the latest step that wrote a table |
 | `rebuild` | Replays into a fresh helper, as after you've put a source back. `--retry` also tries the recorded steps that crashed in an earlier replay |
+| `refresh [FILE...]` | Takes in changed sources, and replays the steps on them. It has `--force`, `--retry` and `--dry-run` |
 | `status` | Lists the tables, ready or lost, and says what the daemon is doing. It answers even during a step |
 | `history` | Lists the recorded steps |
 | `interrupt` | Kills the helper to stop a stuck step, which counts as a crash |
 
 A client exits with 0 if it's done, 1 if it was refused or went wrong, 2 for a wrong command line or no answer, and 3 if it's done but its rebuild reported lost tables.
 
-A lost table can't be read. Write it again, or put its source or its step's folder back and `rebuild`. An `undo` or a `rebuild` that would lose a ready table names it and does nothing, unless you add `--force`. That covers what's known beforehand, which is a changed source, a step that has crashed, or a needed step whose folder is missing or is no longer a folder. A step is replayed in the folder that you ran it from, so it needs that even if it uses no file. A step that only goes wrong in the replay itself still loses its tables, and they're reported.
+A lost table can't be read. Write it again, `refresh` its source, or put its source or its step's folder back and `rebuild`. An `undo` or a `rebuild` that would lose a ready table names it and does nothing, unless you add `--force`. That covers what's known beforehand, which is a changed source, a step that has crashed, or a needed step whose folder is missing or is no longer a folder. A step is replayed in the folder that you ran it from, so it needs that even if it uses no file. A step that only goes wrong in the replay itself still loses its tables, and they're reported. So does one whose folder is there but can't be entered, as after `chmod 000`, since that isn't known beforehand.
 
-If a step crashes in a replay while the disk is refusing writes, the daemon remembers that. It saves the crash once the disk is back: at the latest before it records the next step or undo, or when it's stopped by SIGTERM, SIGINT or SIGHUP, unless `rebuild --retry` has cleared it. If the daemon ends in another way first, or the disk never recovers, the step may run once more after a restart.
+If a step crashes in a replay while the disk is refusing writes, the daemon remembers that. It saves the crash once the disk is back: at the latest before it records the next step, undo or refresh, or when it's stopped by SIGTERM, SIGINT or SIGHUP, unless a retry has cleared it. If the daemon ends in another way first, or the disk never recovers, the step may run once more after a restart.
 
 A history file that's been cut short, as by a broken copy, opens with its earlier steps. The daemon logs that, and keeps the piece of a record that was left in history.torn. But a cut that falls exactly between two records can't be seen, and isn't logged, and a file that has lost even its header is refused.
 
@@ -40,6 +41,35 @@ A history file that's been cut short, as by a broken copy, opens with its earlie
 A Python step's `__name__` is `"__main__"`, so a script's `if __name__ == "__main__":` block runs, and runs in replays too. A step that was recorded before that was so still skips the block. A call of `exit` fails a step, even with 0, so write `main()` and not `sys.exit(main())`. `import __main__` gives the helper, so a function or a class that a step defines can't be pickled, as for a `multiprocessing.Pool`.
 
 A Python step fails if a table that it writes is an iterator, or a dict's keys, values or items, and can't be copied for a later step to read. A generator, an open file and a `csv.DictReader` can't, so wrap them in `list(...)`. One that can, such as a `filter` over a list, is accepted, at the cost of one copy. **Nothing else is checked:** not what's inside a list, a dict or a frame, nor other values, such as a database connection, nor steps that were recorded before this check. Such a table is called ready even if every read of it fails, and `undo` takes it back.
+
+## Taking in a changed source
+    echo cy,40 >> people.csv
+    out/session .work refresh people.csv
+
+`refresh` looks at the steps that some table, ready or lost, rests on. Each that loaded other contents from a FILE takes in today's, and they're replayed into a fresh helper. From then on, crashes, undos and restarts expect the new contents, and the old ones count as a change. Other steps keep their old contents, so an undo that needs one of them again may need another refresh. A refresh isn't a step, and `undo` doesn't take it back. **A build from before `refresh` refuses a history that has one.**
+
+A FILE is relative to where you run the command, and means every source whose path leads to that file. One that can't be read, or that none of those steps loaded, refuses the whole request. With no FILE, it takes in every changed source that can be read. With nothing to take in, it says so, names any source that can't be read, and exits with 0.
+
+When it's done, it prints these lines, and reports the replay and exits as `rebuild` does:
+
+| Line | For each |
+|-|-|
+| `source PATH` | file that was taken in, by its full path with links resolved, sorted |
+| `table NAME` | table that rests on a step that took one in, sorted |
+| `stale export N` | recorded export that reads a table of one of those names, in order. None is repeated, so run it again yourself |
+
+New data often breaks an old step, so the old helper is kept until the fresh one has every table that's ready now. **That takes memory for two sets of tables at once: about twice the usual, plus the copies that a step makes of its inputs.** Whatever else the old helper holds, such as a lock, also stays held.
+- A refresh that's known beforehand to lose a ready table, as to a changed source that you didn't name, is refused as `rebuild` is.
+- If the replay loses one, the refresh is given up. It names the table, the step and the reason, and exits with 1. Nothing is taken in, and the tables are as they were.
+- A step that crashes there still counts as crashed. So although its tables stay ready, no replay can bring them back until you retry it. `interrupt` kills only the fresh helper, and counts as such a crash.
+- If the old helper dies meanwhile, the refresh goes on.
+- If the disk refuses to record it, even with `--force`, it exits with 1 and the tables stay.
+
+| Option | What it does |
+|-|-|
+| `--force` | Drops the old helper before the replay, so it needs no extra memory. It keeps the new contents whatever happens there, and reports the lost tables |
+| `--retry` | Also tries the steps that have crashed, and clears their marks only if the refresh is done |
+| `--dry-run` | Prints the same lines and exits with 0, or gives the same refusal. It runs and changes nothing |
 
 ## What a replay gives back
 With the Python helper, a step that uses only its declared tables and sources comes back with the same values in the same order. That includes the order of a set and the `hash()` of text, even if the daemon is restarted from another terminal. To that end the helper sets `PYTHONHASHSEED=0` and `PYTHONUTF8=1`, whatever your environment says. So files are UTF-8 unless the step names an `encoding`.
@@ -69,7 +99,7 @@ Both talk in lines of JSON. A helper prints `{"ready":true}`, and then answers e
 
 It should run the step in `folder`, and it's up to the helper to give the same result in a replay. `edition` is 2, or 1 for a step that was recorded before there were editions, and a step keeps it in every replay. So a helper can treat new steps differently without changing old ones. A failure is `{"id":1,"ok":false,"error":"why"}`. If that may have spoiled a ready table, the daemon rebuilds, unless the answer has `"unchanged":true`. Any other line counts as a crash.
 
-A client connects to FOLDER/socket, sends a line such as `{"command":"run","code":"a = 1","folder":"/work","writes":["a"]}`, and gets one such as `{"outcome":"done","message":"","output":"","step":1}`. It has to keep both directions open until then. src/protocol.stet has every message.
+A client connects to FOLDER/socket, sends a line such as `{"command":"run","code":"a = 1","folder":"/work","writes":["a"]}`, and gets one such as `{"outcome":"done","message":"","output":"","step":1}`. It has to keep both directions open until then. A refresh is `{"command":"refresh","files":["/work/people.csv"],"force":false,"retry":false,"dry_run":false}`, where the paths are absolute and all but `command` can be left out. Its reply has `refreshed`, with `sources`, `tables` and `stale_exports`, and one that's given up has the outcome `failed`. src/protocol.stet has every message.
 
 ## What's proved
 The proofs are about the daemon's own code, for any history and any answers from the helper and the disk. They work from the steps' declarations, and know nothing of what a helper holds.
@@ -84,15 +114,15 @@ The proofs are about the daemon's own code, for any history and any answers from
 **A replay** (src/rebuild.stet), even when it plans again after a failure or a crash:
 - gives a helper its steps in their order, each at most once, and only after those that made its inputs have succeeded
 - sends only steps that are still needed, and has left none out when it finishes
-- never sends an export, a step that's marked as crashed, or one that has gone wrong in this rebuild
-- marks each step that crashes, and only `rebuild --retry` clears a mark
+- never sends an export, a step that's marked as crashed and isn't being retried, or one that has gone wrong in this rebuild
+- marks each step that crashes, and only `rebuild --retry` or `refresh --retry` clears a mark
 
-**Sources and folders.** A step is only replayed if its folder has just been found, and each of its sources has just been read, and had the recorded fingerprint. Its tables only count if the sources read the same afterward. A step that's needed is only held back for a crash, for a folder that wasn't found, or for a source that differs or can't be read. The report names exactly the tables that depend on a step that was held back or went wrong. Working out the full paths and a source's fingerprint is only tested.
+**Sources and folders.** A step is only replayed if its folder has just been found, and each of its sources has just been read, and had the recorded fingerprint, or the one that a refresh is taking in. Its tables only count if the sources read the same afterward. A step that's needed is only held back for a crash, for a folder that wasn't found, or for a source that differs or can't be read. The report names exactly the tables that depend on a step that was held back or went wrong. Working out the full paths and a source's fingerprint is only tested.
 
 **The history** (src/history.stet):
 - A step or an undo is only called done once the log has accepted a record that reads back as that very step or undo. The history then differs by just that step, and by any marks of crashes.
 - If it's answered in any other way, the history in memory has the same steps as before. So a step that crashed or failed isn't recorded.
-- The log is only given a step or an undo once it has accepted the mark of every crash that came before and hasn't been cleared. When the daemon shuts down, it offers the log any marks that are still waiting. That a signal leads there, and that a disk which has recovered takes them, is only tested.
+- The log is only given a step, an undo or a refresh once it has accepted the mark of every crash that came before and hasn't been cleared. When the daemon shuts down, it offers the log any marks that are still waiting. That a signal leads there, and that a disk which has recovered takes them, is only tested.
 - The steps in memory, with their numbers and fingerprints, are always those that the log's records describe, and opening a log passes over no record. So the same records give the same steps after a restart. That the disk hands back the records that it accepted is left to Stet's log library, and is only tested here. A record whose write failed may still turn up after a restart.
 
 **Requests** (src/session.stet):
@@ -101,6 +131,13 @@ The proofs are about the daemon's own code, for any history and any answers from
 - If a step runs but isn't recorded, no table that it writes can be read until it's rebuilt or written again, unless the helper answered that nothing changed.
 - An unforced `undo` or `rebuild` is refused if it's known beforehand to lose a ready table, and then it changes nothing and leaves the helper alone. The only other refusal is of an undo with no step to take back.
 
+**A refresh** (src/intake.stet, src/session.stet):
+- Nothing else changes the contents that a recorded step expects. It only changes them for a step that some table rests on, only for a file that was asked for, and only to what has just been read there. That it finds every such step is only tested, and so are the lines that it prints.
+- All that it takes in goes into one record, and the old helper is only dropped once the log has accepted that. That a power cut leaves a record whole or absent is left to Stet's log library, and is only tested here.
+- Unless it's forced, each of the history's tables that was ready is still ready afterward, however it ends. That's the daemon's own account: noticing that a helper has died is only tested.
+- If it replays and is done, the history expects the very contents that its replay checked for, and the reply names every table that's lost. If it isn't done, the steps and the list of tables are as they were, apart from marks of crashes.
+- It's refused just for a FILE that can't be taken in, or if it's unforced and known beforehand to lose a ready table. A refusal or a dry run changes nothing, and leaves the helper alone. Judging a FILE is only tested, as is that a refresh isn't given up without cause.
+
 **Users.** The daemon only answers a connection, and a client only sends on one, if the system says that the other end runs as the same user.
 
 ## What's only tested
@@ -108,6 +145,6 @@ The proofs are about the daemon's own code, for any history and any answers from
 - **Another user,** who is simulated, and the refusal of a history that one could have written. No test uses a second real account.
 - **The Python helper.** That a step changes only the tables it writes, and that a failure changes none, is tested on drawn steps that spoil all they can reach (test/drawn_isolation.py). That its tables come back the same is tested on examples (test/same_tables.py) and on drawn sessions of steps, crashes and restarts (test/drawn_sessions.py). Neither holds for the shared state in the table above. Other drawn steps edit and import modules (test/drawn_modules.py), leave files open (test/drawn_leftovers.py), depend on `__name__` (test/drawn_scripts.py) and write iterators (test/drawn_iterators.py). No test uses pandas or NumPy.
 - **Old histories.** test/old_session.py has one that was recorded before there were editions, and its tables have to stay as they were while newer steps follow.
-- **Real processes and large inputs,** by the other scripts in test/.
+- **Real processes and large inputs,** by the other scripts in test/, such as test/refresh.py.
 
 It isn't proved that the daemon never panics, or that a rebuild ends. Some indexes and sums are checked at run time, and a failed check stops the daemon.
