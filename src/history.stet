@@ -353,6 +353,11 @@ fn History.commit(edit self, change: Change) {
     @ledger.changes,
     if succeeds { old @ledger.changes + [change] } else { old @ledger.changes },
   )
+  claim if succeeds and change is :added(step, sources) {
+    identical(@entries(), old @entries() + [Entry { number: @ledger.last_number, step, sources }])
+  }
+
+  claim if succeeds and change is :undid(at) { identical(@entries(), (old @entries()).without(at)) }
   claim if succeeds and change is :refreshed(revision) {
     is_revised(old @entries(), revision, @entries())
   }
