@@ -143,7 +143,7 @@ The proofs are about the daemon's own code, for any history and any answers from
 ## What's only tested
 - **The rest of the daemon and the client:** passing requests and replies along one at a time, starting and killing helpers, `status`, `interrupt`, the wording of messages, and exit codes. src/main.tests runs them on a simulated machine, with kills, power cuts and a failing disk. It compares the tables, the reports, the refusals and every step that a helper runs with a model that keeps every version.
 - **Another user,** who is simulated, and the refusal of a history that one could have written. No test uses a second real account.
-- **The Python helper.** That a step changes only the tables it writes, and that a failure changes none, is tested on drawn steps that spoil all they can reach (test/drawn_isolation.py). That its tables come back the same is tested on examples (test/same_tables.py) and on drawn sessions of steps, crashes and restarts (test/drawn_sessions.py). Neither holds for the shared state in the table above. Other drawn steps edit and import modules (test/drawn_modules.py), leave files open (test/drawn_leftovers.py), depend on `__name__` (test/drawn_scripts.py) and write iterators (test/drawn_iterators.py). No test uses pandas or NumPy.
+- **The Python helper.** That a step changes only the tables it writes, and that a failure changes none, is tested on drawn steps that spoil all they can reach (test/drawn_isolation.py). That its tables come back the same is tested on examples (test/same_tables.py) and on drawn sessions of steps, crashes and restarts (test/drawn_sessions.py, and more of them in slow/drawn_sessions.sh). Neither holds for the shared state in the table above. Other drawn steps edit and import modules (test/drawn_modules.py), leave files open (test/drawn_leftovers.py), depend on `__name__` (test/drawn_scripts.py) and write iterators (test/drawn_iterators.py). No test uses pandas or NumPy.
 - **Old histories.** test/old_session.py has one that was recorded before there were editions, and its tables have to stay as they were while newer steps follow.
 - **Real processes and large inputs,** by the other scripts in test/, such as test/refresh.py.
 

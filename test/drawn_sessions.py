@@ -154,7 +154,7 @@ class Session:
         self.daemon.kill()
 
 
-for seed in range(int(sys.argv[1]) if len(sys.argv) > 1 else 30):
+for seed in range(int(sys.argv[1]) if len(sys.argv) > 1 else 15):
     os.mkdir(str(seed))
     os.chdir(str(seed))
     Session(seed).play()
