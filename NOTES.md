@@ -1,8 +1,7 @@
 # Notes
 
 ## Open questions about the spec
-- Should `source PATH` show a link's own path? A refresh prints one line for each file, however many ways it's spelled, so for now that's the file's path with links resolved.
-- Should a refresh be kept if the old helper has died and the replay then loses a table that was ready? For now it's given up as usual, since only `--force` accepts a loss. The dead helper is then replaced from the old contents, which loses the tables of the changed sources until the next refresh.
+- What should `undo N` do if a later step read what step N wrote? That step's tables can't keep their values without step N, and replaying it on the earlier version would change them, against rule 1. So for now they count as known to be lost: the undo is refused if one is ready, and `--force` loses them. There's no way to ask for the later steps to run again on the earlier version, short of retyping them.
 
 ## Rules that must always hold
 1. After a crash or an undo, every table that I can read holds what my recorded steps put in it. After a refresh, it holds what they make of the new contents, and later replays give the same.
@@ -16,11 +15,17 @@
 9. An unforced `undo` or `rebuild` never loses a ready table to a folder that was already gone.
 10. A refresh takes in all of its files or none, even if the power fails.
 11. An unforced refresh never costs me a ready table, unless the helper that holds it dies.
+12. An undo that I was told is done stays done, even if the power fails.
+13. A refused undo changes nothing, and leaves the helper alone.
 
 ## Other rules
 - A helper is any program that answers lines of JSON, and helpers/ has one that runs Python 3.8 or later.
 - An export that writes a table is refused, since the table could only be rebuilt by repeating the export.
-- An undo takes back the latest step that wrote a table. An export can't be taken back, and is passed over.
+- An undo takes back just one step: the one whose number it's given, or else the latest that wrote a table. A step that wrote none, such as an export, can't be taken back.
+- A step that read a table as an undone step left it is stranded. It stays in the history, but is never replayed, even by a retry or a refresh. The tables that rest on it are lost until they're written again or it's undone too.
+- An undo needn't be forced to strand a step that no ready table rests on. A later undo that would go back to that step's tables has to be.
+- A refresh counts a stranded step as resting on the earlier version of what it read, so it may list that step's tables, which stay lost.
+- A step's number that doesn't fit in 64 bits with a sign is a wrong command line. On the socket, a `step` that would be a wrong command line is refused.
 - An undo that would lose tables, as when a source has changed, names them and does nothing, unless it's forced.
 - A recorded step that crashes during a replay counts as a step that crashed, so no later replay runs it, unless the user asks for that.
 - If the disk refuses to record such a crash, that's logged, and no step, undo or refresh is recorded until the crash has been. It's tried again before the reply to each `run`, `undo`, `rebuild`, `refresh` or `history`.
@@ -33,9 +38,10 @@
 - A source has changed if its contents have, by SHA-256. Its time doesn't count, and a missing source counts as changed.
 - A source that's touched in any way while its step runs keeps the step from being recorded. During a replay, that loses the step's tables until the next rebuild. Touching it while other steps run does no harm.
 - A changed source doesn't disturb the tables in a living helper. It's reported at the next rebuild or undo.
-- Two paths lead to the same file if they reach the same inode, so a hard link counts too. A refresh prints such a file once, by the first of its paths in sorted order.
+- Two paths lead to the same file if they reach the same inode, so a hard link counts too. A refresh prints such a file once, by the first of its paths in sorted order, with links resolved.
 - A refresh takes in what a file held when the refresh read it, before its replay. A later edit counts as a change.
 - An unforced refresh is given up at the first step that loses a ready table, and runs no more. It's also given up if the fresh helper can't start, or has died by the end of the replay.
+- That holds even if the old helper has died meanwhile. It's then replaced from the old contents, which loses the tables of the changed sources until the next refresh.
 - A step that goes wrong in a refresh, and that only lost tables rest on, doesn't stop it. Its sources are taken in too.
 - A refresh with nothing to take in does nothing, even with `--force` or `--retry`.
 - `refresh --retry` clears the mark of every step that had crashed, needed or not, apart from those that crash again.
