@@ -4,6 +4,7 @@ import error
 import file_details
 import unix
 import server/wal
+import ./plan { maker }
 import ./sources { Fingerprint }
 import ./steps { Step }
 
@@ -12,6 +13,8 @@ pub data Entry {
   step: Step,
   sources: List<Fingerprint>,
   has_crashed: Bool = false,  // It crashed the helper when it was replayed.
+  // The number of an undone step that made one of its inputs. A replay would give it another one.
+  stranded_by: Int? = none,
 }
 
 // Whether `later` has the same steps as `earlier`, and still marks each one that had crashed.
@@ -34,6 +37,7 @@ pub spec fn is_revised(earlier: [Entry], revision: Revision, later: [Entry]) -> 
       and later[at].step == entry.step
       and later[at].sources == (revision.sources.get(at) else entry.sources)
       and later[at].has_crashed == (entry.has_crashed and not revision.cleared.has(at))
+      and later[at].stranded_by == entry.stranded_by
   }
 }
 
@@ -48,6 +52,43 @@ pub fn revised(entries: [Entry], revision: Revision) -> List<Entry> {
   })
 }
 
+// Whether the step at `reader` reads a table as the step at `writer` left it.
+spec fn reads_from(steps: [Step], reader: Int, writer: Int) -> Bool {
+  0 <= reader < steps.size
+    and any table in steps[reader].reads { maker(steps, reader, table) == writer }
+}
+
+// What `entries` are once the step at `at` is undone.
+pub spec fn after_undo(entries: [Entry], at: Int) -> [Entry] {
+  if not (0 <= at < entries.size) { return entries }
+  steps = entries.map(entry => entry.step)
+  range_list(0, entries.size)
+    .map(reader => Entry {
+      ..entries[reader],
+      stranded_by: entries[reader].stranded_by
+        else if reads_from(steps, reader, at) { entries[at].number } else { none },
+    })
+    .without(at)
+}
+
+// Removes the step at `at`, and strands the steps that read what it wrote.
+pub fn take_back(edit entries: List<Entry>, at: Size) {
+  claim identical(entries, after_undo(old entries, at))
+
+  var standing = Set.of(entries[at].step.writes)  // those that haven't been overwritten yet
+  number = entries[at].number
+  for later in at + 1..entries.size {
+    edit entry = entries[later]
+    if entry.stranded_by is none and entry.step.reads.any(table => standing.has(table)) {
+      entry.stranded_by = number
+    }
+
+    for table in entry.step.writes { standing.swap_remove(table) }
+  }
+
+  _ = entries.remove(at)
+}
+
 type Change =
   | added(step: Step, sources: List<Fingerprint>)
   | crashed(at: Size)
@@ -58,21 +99,37 @@ type Change =
 Change is Bytes { is_saved = true }
 
 // An Entry, as a log of changes describes it.
-spec data Saved { number: Int, step: Step, sources: List<Fingerprint>, has_crashed: Bool }
+spec data Saved {
+  number: Int,
+  step: Step,
+  sources: List<Fingerprint>,
+  has_crashed: Bool = false,
+  stranded_by: Int? = none,
+}
 
 // The steps that a log of `changes` holds, or none if it has a change that makes no sense.
 spec fn read_back(changes: [Change]) -> List<Saved>? {
   change = changes.last() else return []
   saved = try read_back(changes[..changes.size - 1])
   match change {
-    :added(step, sources) =>
-      saved + [Saved { number: steps_added(changes), step, sources, has_crashed: false }]
+    :added(step, sources) => saved + [Saved { number: steps_added(changes), step, sources }]
     :crashed(at) => if at < saved.size {
       saved.with_item_at(at, Saved { ..saved[at], has_crashed: true })
     } else {
       none
     }
-    :undid(at) => if at < saved.size { saved.without(at) } else { none }
+    :undid(at) => if at < saved.size {
+      steps = saved.map(each => each.step)
+      range_list(0, saved.size)
+        .map(reader => Saved {
+          ..saved[reader],
+          stranded_by: saved[reader].stranded_by
+            else if reads_from(steps, reader, at) { saved[at].number } else { none },
+        })
+        .without(at)
+    } else {
+      none
+    }
     :crashes_cleared => saved.map(each => Saved { ..each, has_crashed: false })
     :refreshed(revision) => range_list(0, saved.size).map(at => Saved {
       ..saved[at],
@@ -92,6 +149,7 @@ spec fn agrees_with(entries: [Entry], changes: [Change], unsaved: Set<Int>) -> B
       and entries[at].step == saved[at].step
       and entries[at].sources == saved[at].sources
       and entries[at].has_crashed == (saved[at].has_crashed or unsaved.has(saved[at].number))
+      and entries[at].stranded_by == saved[at].stranded_by
   }
 }
 
@@ -124,7 +182,7 @@ fn Ledger.apply(edit self, change: Change) -> Bool {
     identical(@entries, old @entries + [Entry { number: @last_number, step, sources }])
   }
 
-  claim if result and change is :undid(at) { identical(@entries, (old @entries).without(at)) }
+  claim if result and change is :undid(at) { identical(@entries, after_undo(old @entries, at)) }
   claim if change is :crashes_cleared {
     identical(@entries, (old @entries).map(entry => Entry { ..entry, has_crashed: false }))
   }
@@ -143,7 +201,7 @@ fn Ledger.apply(edit self, change: Change) -> Bool {
     }
     :undid(at) => {
       if at >= @entries.size { return false }
-      _ = @entries.remove(at)
+      take_back(edit @entries, at)
     }
     :crashes_cleared => {
       for edit entry in @entries { entry.has_crashed = false }
@@ -240,8 +298,7 @@ pub fn History.add(edit self, step: Step, sources: [Fingerprint]) -> Int {
   @ledger.last_number
 }
 
-// The position of the step that an undo takes back. No later step writes a table, so none of them
-// is ever replayed, and it doesn't matter what they read.
+// The position of the latest step that wrote a table.
 pub fn History.undoable(self) -> Size? {
   claim if result is some(at) {
     at < @entries().size and not @entries()[at].step.writes.is_empty()
@@ -255,9 +312,9 @@ pub fn History.undoable(self) -> Size? {
 }
 
 pub fn History.undo(edit self, at: Size) {
-  require @undoable() == at
+  require at < @entries().size
   claim if succeeds { was_saved(:undid(at)) }
-  claim if succeeds { @entries() == (old @entries()).without(at) }
+  claim if succeeds { @entries() == after_undo(old @entries(), at) }
   claim if fails { @entries() == old @entries() }
 
   @save_crashes()
@@ -266,7 +323,7 @@ pub fn History.undo(edit self, at: Size) {
   spec before = @ledger.entries
   prove identical(before, old @entries())
   @commit(:undid(at))
-  prove identical(@ledger.entries, before.without(at))
+  prove identical(@ledger.entries, after_undo(before, at))
 }
 
 // If the mark can't be saved this fails, but the mark holds, and waits for `save_crashes`.
@@ -357,7 +414,10 @@ fn History.commit(edit self, change: Change) {
     identical(@entries(), old @entries() + [Entry { number: @ledger.last_number, step, sources }])
   }
 
-  claim if succeeds and change is :undid(at) { identical(@entries(), (old @entries()).without(at)) }
+  claim if succeeds and change is :undid(at) {
+    identical(@entries(), after_undo(old @entries(), at))
+  }
+
   claim if succeeds and change is :refreshed(revision) {
     is_revised(old @entries(), revision, @entries())
   }

@@ -22,3 +22,33 @@ test "a revision changes just the steps that it names, and reads back from the l
   wal.read("s", "history", record => reread.load(record))
   expect reread.entries == history.entries()
 }
+
+test "an undo strands just the steps that read what it wrote, and reads back from the log" {
+  io.make_private_folders("s")
+  var history = History.open("s")
+  flows: List<(List<Text>, List<Text>)> = [
+    ([], ["a"]),
+    (["a"], ["a", "b"]),
+    (["a"], ["a"]),  // It reads step 2's `a` before it overwrites that.
+    (["a"], ["c"]),
+    (["c", "b"], ["d"]),
+  ]
+
+  for (reads, writes) in flows {
+    _ = history.add(Step { code: "", folder: "/", reads, writes }, [])
+  }
+
+  history.undo(1)
+  expect history.entries().map(entry => (entry.number, entry.stranded_by else 0))
+    == [(1, 0), (3, 2), (4, 0), (5, 2)]
+
+  // Step 3 never read step 1's `a`, though that has come just before it since.
+  history.undo(0)
+  history.undo(0)
+  expect history.entries().map(entry => (entry.number, entry.stranded_by else 0))
+    == [(4, 3), (5, 2)]
+
+  var reread = Ledger {}
+  wal.read("s", "history", record => reread.load(record))
+  expect reread.entries == history.entries()
+}

@@ -32,32 +32,22 @@ pub type Rebuild {
   claim @numbers.size == @steps.size and @sources.size == @steps.size
   claim every at in @blocked { @reasons.has(at) }
 
-// Whether it was prepared from the first few of `entries`, and the rest write no table.
+// Whether it was prepared from `entries`, and so holds back each of them that's stranded.
 pub spec fn Rebuild.is_for(self, entries: [Entry]) -> Bool {
-  @steps.size <= entries.size and every at, entry in entries {
-    if at < @steps.size {
-      entry.step == @steps[at] and entry.number == @numbers[at] and entry.sources == @sources[at]
-    } else {
-      entry.step.writes.is_empty()
-    }
-  }
+  @has_steps_of(entries) and every at, entry in entries { entry.sources == @sources[at] }
 }
 
 // The same, but it may expect other contents of the sources, as a refresh does until it's recorded.
 pub spec fn Rebuild.has_steps_of(self, entries: [Entry]) -> Bool {
-  @steps.size <= entries.size and every at, entry in entries {
-    if at < @steps.size {
-      entry.step == @steps[at] and entry.number == @numbers[at]
-    } else {
-      entry.step.writes.is_empty()
-    }
+  @steps.size == entries.size and every at, entry in entries {
+    entry.step == @steps[at]
+      and entry.number == @numbers[at]
+      and (entry.stranded_by is none or @blocked.has(at))
   }
 }
 
 pub spec fn Rebuild.avoids_crashes(self, entries: [Entry]) -> Bool {
-  every at, entry in entries {
-    at >= @steps.size or not entry.has_crashed or @blocked.has(at)
-  }
+  every at, entry in entries { not entry.has_crashed or @blocked.has(at) }
 }
 
 pub spec fn Rebuild.loses(self, table: Text) -> Bool { is_lost(@steps, @blocked, table) }
@@ -87,7 +77,7 @@ pub spec fn has_crashed(at: Int) -> Bool {
 }
 
 pub fn Rebuild.prepare(entries: [Entry], retries_crashes: Bool = false) -> Rebuild {
-  claim if succeeds { result.steps.size == entries.size and result.is_for(entries) }
+  claim if succeeds { result.is_for(entries) }
 
   // A step that has crashed is held back, unless the user asks for a retry.
   claim if succeeds and not retries_crashes { result.avoids_crashes(entries) }
@@ -110,7 +100,8 @@ pub fn Rebuild.prepare(entries: [Entry], retries_crashes: Bool = false) -> Rebui
   claim if succeeds {
     every at in result.blocked {
       entries.get(at) is some(entry)
-        and ((entry.has_crashed and not retries_crashes)
+        and (entry.stranded_by is not none
+          or (entry.has_crashed and not retries_crashes)
           or lacked_folder(entry.step)
           or any wanted in entry.sources { was_missed(wanted) })
     }
@@ -119,21 +110,24 @@ pub fn Rebuild.prepare(entries: [Entry], retries_crashes: Bool = false) -> Rebui
   steps = entries.map(entry => entry.step)
   var blocked = Set<Int>(), reasons = Map<Int, Text>(), survey = Survey.new()
   for at, entry in entries {
-    if entry.has_crashed and not retries_crashes {
+    if entry.stranded_by is some(undone) {
+      blocked.add(at)
+      reasons[at] = "read what step {undone} wrote, and can't be replayed without that step"
+    } else if entry.has_crashed and not retries_crashes {
       blocked.add(at)
       reasons[at] = crash_reason
     }
   }
 
   // A folder or a source matters only if its step would be replayed.
-  spec crashed = blocked
+  spec marked = blocked
   candidates = plan(steps, blocked).replay
   for index, at in candidates {
     invariant survey.is_fresh()
 
     // Each step that's held back has a reason, and each that has been passed has no objection.
     invariant every step in blocked {
-      crashed.has(step)
+      marked.has(step)
         or (0 <= step < entries.size
           and (lacked_folder(entries[step].step)
             or any wanted in entries[step].sources { was_missed(wanted) }))
@@ -152,7 +146,7 @@ pub fn Rebuild.prepare(entries: [Entry], retries_crashes: Bool = false) -> Rebui
   }
 
   check_not_stopped()
-  proof blocking_needs_no_more(steps, crashed, blocked, 0)
+  proof blocking_needs_no_more(steps, marked, blocked, 0)
   numbers = entries.map(entry => entry.number)
   Rebuild { steps, numbers, sources: entries.map(entry => entry.sources), blocked, reasons }
 }
@@ -179,12 +173,14 @@ pub fn Rebuild.run(
   proved require @has_steps_of(history.entries())
   claim never uses Helper.run except [Rebuild.replay_step]
 
-  // However many helpers it takes, none gets an export, a step that was held back, or one that has
-  // gone wrong in this rebuild. Nor does it get one that has crashed before, short of a retry.
+  // However many helpers it takes, none gets an export, a step that's stranded or was held back, or
+  // one that has gone wrong in this rebuild. Nor does it get one that has crashed before, short of
+  // a retry.
   claim before Rebuild.replay_step(rebuild, _, at) {
     rebuild.steps == old @steps
       and 0 <= at < rebuild.steps.size
       and not rebuild.steps[at].is_export
+      and (old history.entries())[at].stranded_by is none
       and not (old @blocked).has(at)
       and not ((old history.entries())[at].has_crashed
         and (old self).avoids_crashes(old history.entries()))

@@ -3,7 +3,9 @@ import error
 import system
 import tasks
 import ./helper { CannotStart, Helper }
-import ./history { Entry, History, Revision, is_revised, keeps_steps, revised }
+import ./history {
+  Entry, History, Revision, after_undo, is_revised, keeps_steps, revised, take_back,
+}
 import ./intake { BadFile, Intake }
 import ./progress { await_helper }
 import ./protocol { Loss, Record, Reply, Report, Table, refusal }
@@ -264,7 +266,7 @@ pub fn Session.undo(edit self, is_forced: Bool) -> Reply {
     (old @history.undoable()) is some(at)
       and History.undo(_, at) returned _
       and result.step == (old @history.entries())[at].number
-      and keeps_steps((old @history.entries()).without(at), @history.entries())
+      and keeps_steps(after_undo(old @history.entries(), at), @history.entries())
       and @is_reported(result)
   }
 
@@ -274,7 +276,9 @@ pub fn Session.undo(edit self, is_forced: Bool) -> Reply {
 
   at = @history.undoable() else return refusal("there's no step to undo")
   number = @history.entries()[at].number
-  rebuild = Rebuild.prepare(@history.entries()[..at])
+  var remaining = copy @history.entries()
+  take_back(edit remaining, at)
+  rebuild = Rebuild.prepare(remaining)
   if not is_forced and @warning_against(rebuild) is some(warning) { return refusal(warning) }
 
   @history.undo(at) catch e { return unrecorded("the undo wasn't recorded", e) }
