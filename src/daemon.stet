@@ -93,7 +93,7 @@ fn answer_requests(edit session: Session) {
 fn carry_out(edit session: Session, request: Request) -> Reply {
   match request {
     :run(step) => session.run(Step { ..step, edition: current_edition })
-    :undo(undo) => session.undo(undo.force)
+    :undo(asked) => session.undo(asked)
     :rebuild(restore) => session.restore(restore)
     :refresh(asked) => session.refresh(asked)
     :history => Reply { outcome: :done, history: session.records() }

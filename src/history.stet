@@ -298,14 +298,22 @@ pub fn History.add(edit self, step: Step, sources: [Fingerprint]) -> Int {
   @ledger.last_number
 }
 
-// The position of the latest step that wrote a table.
-pub fn History.undoable(self) -> Size? {
-  claim if result is some(at) {
-    at < @entries().size and not @entries()[at].step.writes.is_empty()
+// The position of the step with this number, or with no number, of the latest that wrote a table.
+pub fn History.to_undo(self, number: Int?) -> Size? {
+  claim if result is some(at) { at < @entries().size }
+  claim if number is some(wanted) {
+    every at, entry in @entries() { (entry.number == wanted) == (result == at) }
   }
 
-  claim every later in (result else -1) + 1..@entries().size {
-    @entries()[later].step.writes.is_empty()
+  claim if number is none and result is some(at) { not @entries()[at].step.writes.is_empty() }
+  claim if number is none {
+    every later in (result else -1) + 1..@entries().size {
+      @entries()[later].step.writes.is_empty()
+    }
+  }
+
+  if number is some(wanted) {
+    return @ledger.entries.find_where(entry => entry.number == wanted)
   }
 
   @ledger.entries.find_last_where(entry => not entry.step.writes.is_empty())

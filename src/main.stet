@@ -7,7 +7,7 @@ import tasks
 import ./client
 import ./daemon
 import ./protocol
-import ./steps { FullPath, Step }
+import ./steps { FullPath, Step, StepNumber }
 
 // Keeps a data-cleaning helper loaded between commands, and rebuilds its tables after a crash.
 data Options {
@@ -18,7 +18,7 @@ data Options {
 type Action =
   | serve(arguments: List<Text>, Serve)  // be the daemon. Any arguments are for the helper
   | run(code: Text, Declarations)  // run a step
-  | undo(UndoOptions)  // take back the latest step that wrote a table
+  | undo(UndoOptions)  // take back step N alone, or else the latest step that wrote a table
   | rebuild(RebuildOptions)  // replay into a fresh helper, as after putting a source back
   // take in changed sources, or just these, and replay
   | refresh(files: List<Text>, RefreshOptions)
@@ -38,7 +38,8 @@ data Declarations {
 } where not export or writes.is_empty(), "an export can't write a table, as it's never replayed"
 
 data UndoOptions {
-  force: Bool,  // even if that loses tables which can't be rebuilt
+  step: StepNumber?,  // the step's number, as `history` shows it
+  force: Bool,        // even if that loses tables which can't be rebuilt
 }
 
 data RebuildOptions {
@@ -56,6 +57,8 @@ Options is cli.Cli { folder as "FOLDER", action as "COMMAND" }
 
 Serve is cli.Cli { helper as "--helper PROGRAM" }
 
+UndoOptions is cli.Cli { step as "N" }
+
 Declarations is cli.Cli {
   reads as "-r --read TABLE"
   writes as "-w --write TABLE"
@@ -68,7 +71,7 @@ fn main() -> u8 {
   match options.action {
     :serve(arguments, given) => serve(folder, exec.any_program(given.helper.setting(), arguments))
     :run(code, declared) => run(folder, code, declared)
-    :undo(given) => client.send(folder, :undo(protocol.Undo { force: given.force }))
+    :undo(UndoOptions { step, force }) => client.send(folder, :undo(protocol.Undo { step, force }))
     :rebuild(RebuildOptions { force, retry }) =>
       client.send(folder, :rebuild(protocol.Restore { force, retry }))
     :refresh(files, given) => refresh(folder, files, given)

@@ -482,6 +482,107 @@ test "an undo that would lose a table has to be forced" with scenarios {
   })
 }
 
+fn with_five_steps(story: fn()) {
+  with_daemon(() => {
+    run_all(["load -w a", "filter -r a -w a", "one -w b", "add -r b -w b", "save -r a --export"])
+    _ = Toy.take_runs()
+    story()
+  })
+}
+
+// The steps that `history` lists.
+fn numbers() -> Text {
+  session("history").stdout.lines().map(line => line.trim().cut(' ').0).join(" ")
+}
+
+test "an undo with a number takes back that step alone" with scenarios {
+  with_five_steps(() => {
+    expect session("undo 2")
+      == CommandResult { stderr: "step 2 is undone\nsteps replayed: 1 3 4\n" }
+    expect Toy.take_runs() == "| load one add" and numbers() == "1 3 4 5"
+    if each(false, true) { restart_after_power_loss() }
+    expect contents("a") == "load()" and contents("b") == "add(one())"
+  })
+}
+
+test "an undo of a step that's missing or wrote no table is refused, even if it's forced"
+    with scenarios {
+  with_five_steps(() => {
+    run_all(["show -r a", "gone -w c"])
+    expect session("undo 7").exit_code == 0
+    _ = Toy.take_runs()
+    (number, why) = each(
+      (5, "step 5 wrote no table, so it can't be undone"),
+      (6, "step 6 wrote no table, so it can't be undone"),
+      (7, "the history has no step 7"),
+      (9, "the history has no step 9"),
+    )
+
+    expect session("undo {number}{each("", " --force")}")
+      == CommandResult { exit_code: 1, stderr: "{why}\n" }
+    expect Toy.take_runs() == "" and numbers() == "1 2 3 4 5 6"
+  })
+}
+
+test "an undo takes one whole number from 1 up" with scenarios {
+  with_five_steps(() => {
+    expect session("undo {each("0", "-1", "two", "2.0", "2 4")}").exit_code == 2
+    expect Toy.take_runs() == "" and numbers() == "1 2 3 4 5"
+  })
+}
+
+test "an undo has to be forced if a later step read what it takes back" with scenarios {
+  with_five_steps(() => {
+    run_all(["count -r a -w c"])
+    _ = Toy.take_runs()
+    why = "because step 6 read what step 2 wrote, and can't be replayed without that step\n"
+    expect session("undo 2") == CommandResult {
+      exit_code: 1,
+      stderr: "that would lose tables, so it has to be forced\nc can't be rebuilt, {why}",
+    }
+
+    expect Toy.take_runs() == "" and numbers() == "1 2 3 4 5 6"
+    expect contents("c") == "count(filter(load()))"
+    expect session("undo 2 --force") == CommandResult {
+      exit_code: 3,
+      stderr: "step 2 is undone\nsteps replayed: 1 3 4\nc is lost, {why}",
+    }
+
+    // Nothing gives step 6 the unfiltered table.
+    restart_after_power_loss()
+    expect session("rebuild --retry").exit_code == 3
+    expect session("run show -r c").stderr == "c is lost, {why}" and contents("a") == "load()"
+    expect session("undo 6").exit_code == 0
+  })
+}
+
+test "a later undo can't go back to a table that was made from an undone step" with scenarios {
+  with_five_steps(() => {
+    run_all(["count -r a -w c", "other -w c"])
+    expect session("undo 2").exit_code == 0
+    if each(false, true) { restart_after_power_loss() }
+    refused = session(each("undo", "undo 7"))
+    expect refused.exit_code == 1 and refused.stderr.contains("c can't be rebuilt, because step 6")
+    expect contents("c") == "other()"
+  })
+}
+
+test "undos and a step that are sent at once take turns" with scenarios {
+  with_five_steps(() => {
+    Toy.set("load", :takes(1s))
+    commands = ["undo 2", "run count -r a -w c", "undo 2"]
+    results = simulate(only: [], () => tasks.map_index(3, at => session(commands[at])))
+    expect results[1].exit_code == 0
+    exit_codes = [results[0].exit_code, results[2].exit_code].sorted()
+    if numbers() == "1 3 4 5 6" {
+      expect exit_codes == [0, 1] and contents("c") == "count(load())"
+    } else {
+      expect numbers() == "1 2 3 4 5 6"
+      expect exit_codes == [1, 1] and contents("c") == "count(filter(load()))"
+    }
+  })
+}
+
 test "a rebuild brings tables back once their source is put back" with scenarios {
   with_daemon(() => {
     write_file("x.csv", "1")
@@ -626,6 +727,19 @@ test "whatever fails, an undo that was done stays done, and takes back one step"
   })
 }
 
+test "whatever fails, an undo by number stays done, and asking again takes back no other step"
+    with scenarios {
+  set_time_limit(120s)
+  with_daemon(() => {
+    run_all(["load -w a", "clean -r a -w a", "other -w b"])
+    results = simulate(() => [session("undo 2"), session("undo 2")])
+    table = contents_after_faults("a")
+    was_told_done = results.any(result => result.exit_code is 0 | 3)
+    expect table == "load()" or (table == "clean(load())" and not was_told_done)
+    expect contents("b") == "other()"
+  })
+}
+
 test "a step that can't be recorded leaves no trace in the tables" with scenarios {
   with_daemon(() => {
     run_all(["load -w a"])
@@ -642,7 +756,7 @@ test "an undo or a retry that can't be recorded does nothing" with scenarios {
     run_all(["load -w a", "clean -r a -w a"])
     _ = Toy.take_runs()
     set_disk_fault(:error)
-    result = session(each("undo", "rebuild --retry"))
+    result = session(each("undo", "undo 2", "rebuild --retry"))
     set_disk_fault(:ok)
     expect result.exit_code == 1 and result.stderr.contains("wasn't recorded")
     expect Toy.take_runs() == "" and contents("a") == "clean(load())"

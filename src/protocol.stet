@@ -3,7 +3,7 @@ import json { Json }
 import net
 import sockets
 import unix
-import ./steps { FullPath, Step }
+import ./steps { FullPath, Step, StepNumber }
 
 pub type Request =
   | run(Step)
@@ -15,7 +15,11 @@ pub type Request =
   | interrupt
 
 // Without `force`, these are refused if they would lose a table that the helper holds.
-pub data Undo { force: Bool = false }
+pub data Undo {
+  step: StepNumber? = none,  // With none, it takes back the latest step that wrote a table.
+  force: Bool = false,
+}
+
 pub data Restore { force: Bool = false, retry: Bool = false }
 
 pub data Refresh {

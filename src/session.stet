@@ -244,12 +244,14 @@ fn unrecorded(what: Str, e: error.Error) -> Reply {
   Reply { outcome: :unrecorded, message: "{what}: {e}{doubt}" }
 }
 
-pub fn Session.undo(edit self, is_forced: Bool) -> Reply {
-  // It's refused just if there's nothing to undo, or it would lose a ready table and isn't forced.
+pub fn Session.undo(edit self, asked: protocol.Undo) -> Reply {
+  // It's refused just if there's no such step that wrote a table, or it would lose a ready table
+  // and isn't forced.
   claim if succeeds {
     (result.outcome is :refused)
-      == ((old @history.undoable()) is none
-        or (not is_forced
+      == (not ((old @history.to_undo(asked.step)) is some(at)
+          and not (old @history.entries())[at].step.writes.is_empty())
+        or (not asked.force
           and any Rebuild.prepare returned rebuild { (old self).would_lose_tables(rebuild) }))
   }
 
@@ -258,12 +260,12 @@ pub fn Session.undo(edit self, is_forced: Bool) -> Reply {
   }
 
   claim before Session.replace_helper(session, rebuild) {
-    is_forced or not session.would_lose_tables(rebuild)
+    asked.force or not session.would_lose_tables(rebuild)
   }
 
-  // It takes back the latest step that wrote a table, and no other, just when it's said to be done.
+  // It takes back the step that was asked for, and no other, just when it's said to be done.
   claim if succeeds and result.outcome is :done {
-    (old @history.undoable()) is some(at)
+    (old @history.to_undo(asked.step)) is some(at)
       and History.undo(_, at) returned _
       and result.step == (old @history.entries())[at].number
       and keeps_steps(after_undo(old @history.entries(), at), @history.entries())
@@ -274,12 +276,20 @@ pub fn Session.undo(edit self, is_forced: Bool) -> Reply {
     @history.entries() == old @history.entries() and Helper.kill never called
   }
 
-  at = @history.undoable() else return refusal("there's no step to undo")
+  at = @history.to_undo(asked.step) else {
+    if asked.step is some(number) { return refusal("the history has no step {number}") }
+    return refusal("there's no step to undo")
+  }
+
   number = @history.entries()[at].number
+  if @history.entries()[at].step.writes.is_empty() {
+    return refusal("step {number} wrote no table, so it can't be undone")
+  }
+
   var remaining = copy @history.entries()
   take_back(edit remaining, at)
   rebuild = Rebuild.prepare(remaining)
-  if not is_forced and @warning_against(rebuild) is some(warning) { return refusal(warning) }
+  if not asked.force and @warning_against(rebuild) is some(warning) { return refusal(warning) }
 
   @history.undo(at) catch e { return unrecorded("the undo wasn't recorded", e) }
   @then_rebuild(Reply { outcome: :done, message: "step {number} is undone", step: number }, rebuild)

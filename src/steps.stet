@@ -5,6 +5,8 @@ import json { Json }
 
 pub type FullPath = Text where it.starts_with("/"), "must be an absolute path"
 
+pub type StepNumber = Int where it >= 1, "must be a whole number from 1 up"
+
 // A change to how helpers run steps takes a new edition, so that recorded steps replay as they ran.
 // Since edition 2, a Python step runs as `__main__`, and can't write an unreadable iterator.
 pub const current_edition = 2
