@@ -1281,6 +1281,7 @@ type Deed =
   | set_scratch(Scratch)
   | crash
   | undo(is_forced: Bool)
+  | undo_step(which: u8, is_forced: Bool)
   | rebuild(is_forced: Bool, retries: Bool)
   | refresh(Refresh)
   | restart
@@ -1302,6 +1303,7 @@ data ModelStep {
   is_in_scratch: Bool = false,
   fault: Fault? = none,
   has_crashed: Bool = false,
+  is_stranded: Bool = false,  // Since an undo, running it again would give other tables.
 }
 
 data Model {
@@ -1320,7 +1322,7 @@ fn Model.can_read(self, name: Str) -> Bool { @tables().has(name) and not @lost.h
 fn Model.write(edit self, take step: ModelStep) {
   if step.writes.is_empty() { return }
   step.tables = @tables()
-  inputs = step.reads.map(name => step.tables[name.name])
+  inputs = step.reads.filter_map(name => copy step.tables.get(name.name))  // An undo may take one.
   var texts = inputs.map(input => input.text)
   if step.source is some((_, version)) { texts.push("{version}") }
   needs = Set.of(inputs.flat_map(input => input.needs.keys()) + [@steps.size])
@@ -1332,6 +1334,20 @@ fn Model.write(edit self, take step: ModelStep) {
   @steps.push(step)
 }
 
+// Takes back one step. No other may come out differently, so those that would can't run again.
+fn Model.without(self, undone: Int) -> Model {
+  var after = Model { ..self, steps: [] }
+  for at, step in @steps {
+    if at == undone { continue }
+    after.write(step)
+    edit again = after.steps[after.steps.size - 1]
+    name = step.writes[0].name
+    if again.tables[name].text != step.tables[name].text { again.is_stranded = true }
+  }
+
+  after
+}
+
 fn Model.changed_source(self, step: ModelStep) -> File? {
   (file, version) = try step.source
   if version == @versions[Int(file)] { none } else { file }
@@ -1341,7 +1357,7 @@ fn Model.changed_source(self, step: ModelStep) -> File? {
 fn Model.unusable(self) -> Set<Int> {
   var found = Set<Int>()
   for at, step in @steps {
-    if step.has_crashed or @changed_source(step) is not none { found.add(at) }
+    if step.has_crashed or step.is_stranded or @changed_source(step) is not none { found.add(at) }
     if step.is_in_scratch and @scratch is not :folder { found.add(at) }
   }
 
@@ -1479,6 +1495,12 @@ fn named(result: CommandResult, words: Str) -> Set<Text> {
 
 fn flags(flag: Str, names: [Name]) -> Text { names.map(name => " {flag} {name.name}").join("") }
 
+fn number_of(code: Str) -> Text {
+  history = session("history").stdout
+  line = history.lines().first_where(each => each.ends_with(" {code}")) else panic("it's recorded")
+  line.trim().cut(' ').0
+}
+
 // Does the deed to the daemon and the model, and returns what the helpers should have run.
 fn act(deed: Deed, code: Str, edit model: Model) -> Text {
   match deed {
@@ -1528,6 +1550,11 @@ fn act(deed: Deed, code: Str, edit model: Model) -> Text {
       if after.steps.pop() is not none { return model.ask("undo", is_forced, after) }
       expect session("undo").stderr == "there's no step to undo\n"
       ""
+    }
+    :undo_step(which, is_forced) => {
+      if model.steps.is_empty() { return "" }
+      at = Int(which) % model.steps.size
+      model.ask("undo {number_of(model.steps[at].code)}", is_forced, model.without(at))
     }
     :rebuild(is_forced, retries) => {
       var after = model
@@ -1648,4 +1675,34 @@ test "they agree too when changed sources are taken in, and steps go wrong on th
 
   ending: List<Deed> = [:refresh(refreshes[1]), :restart, :undo(true), :undo(true), :undo(true)]
   compare_with_model(opening + [:refresh(refreshes[0])] + deeds + ending)
+}
+
+test "they agree too when earlier steps are taken back, whether or not later ones read from them" (
+  undos: [(u8, Bool); 2],
+  refresh: Refresh,
+  deeds: Mishaps,
+) with scenarios {
+  set_time_limit(120s)
+  opening: List<Deed> = [
+    :load(:a, :x),
+    :transform([:a], [:a, :b], false),
+    :transform([:a], [:c], false),
+    :export(:c),
+    :load(:c, :y),
+    :transform([:b, :c], [:b], false),
+    :transform([], [:b], false),
+    :undo_step(undos[0].0, undos[0].1),
+  ]
+
+  ending: List<Deed> = [
+    :edit_source(:x),
+    :refresh(refresh),
+    :undo_step(undos[1].0, undos[1].1),
+    :restart,
+    :undo(false),
+    :undo(true),
+    :undo(true),
+  ]
+
+  compare_with_model(opening + deeds + ending)
 }
