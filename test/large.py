@@ -55,3 +55,10 @@ with open("huge", "ab") as file:
 assert session("refresh").stdout == f"source {os.getcwd()}/huge\ntable n\n"
 assert run("print(n)", reads=["n"]) == f"{steps}\n"
 lap("a refresh")
+
+assert "n can't be rebuilt" in session("undo", "2", code=1).stderr
+lap("a refused undo of an early step")
+
+assert session("undo", "3").stderr.startswith("step 3 is undone\n")
+assert run("print(n, scratch)", reads=["n", "scratch"]) == f"{steps} {steps - 2}\n"
+lap("an undo of an early step")

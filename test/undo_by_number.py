@@ -1,0 +1,161 @@
+#!/usr/bin/env python3
+"""One earlier step is taken back, with real processes and the Python helper."""
+import os
+import resource
+from pathlib import Path
+
+import old_session
+from lib import connect, expect_shown, new_folder, session, start_daemon
+
+
+def five_steps(**options):
+    daemon = start_daemon(**options)
+    session("run", "-w", "a", "a = [1, 2, 3]")
+    session("run", "-r", "a", "-w", "a", "a = a[:1]")
+    session("run", "-w", "b", "b = 10")
+    session("run", "-r", "b", "-w", "b", "b += 1")
+    session("run", "-r", "a", "--export", 'print(a, file=open("out.txt", "a"))')
+    return daemon
+
+
+def load_a():
+    Path("a.txt").write_text("1")
+    session("run", "-s", "a.txt", "-w", "a", 'a = open("a.txt").read()')
+
+
+def expect_undone(*arguments, step, replayed):
+    report = session("undo", *arguments).stderr
+    assert report == f"step {step} is undone\nsteps replayed: {replayed}\n", report
+
+
+def numbers():
+    return [int(line.split()[0]) for line in session("history").stdout.splitlines()]
+
+
+def states():
+    session("history")  # This waits for any replay.
+    rows = [line.split() for line in session("status").stdout.splitlines()[1:]]
+    return {row[0]: row[3].rstrip(",") for row in rows}
+
+
+def helper_pid(daemon):
+    """Finds it without running a step, which the history would list."""
+    lists = Path(f"/proc/{daemon.pid}/task").glob("*/children")
+    [pid] = [pid for path in lists for pid in path.read_text().split()]
+    return pid
+
+
+def kill_and_restart(daemon):
+    daemon.kill()
+    daemon.wait()
+    return start_daemon()
+
+
+with new_folder("a bad filter"):
+    daemon = five_steps()
+    expect_undone("2", step=2, replayed="1 3 4")
+    assert numbers() == [1, 3, 4, 5]
+    for _ in range(2):
+        expect_shown("a", "[1, 2, 3]")
+        expect_shown("b", "11")
+        daemon = kill_and_restart(daemon)
+    assert states() == {"a": "ready", "b": "ready"} and Path("out.txt").read_text() == "[1]\n"
+
+with new_folder("one after another"):
+    five_steps()
+    expect_undone("4", step=4, replayed="1 2 3")
+    expect_undone("3", step=3, replayed="1 2")
+    assert states() == {"a": "ready"}
+    expect_undone(step=2, replayed="1")
+    session("run", "-w", "c", "c = 1")
+    assert numbers() == [1, 5, 6]
+
+with new_folder("refusals"):
+    daemon = five_steps()
+    helper = helper_pid(daemon)
+    for arguments in ["5", "5 --force"]:
+        assert "wrote no table" in session("undo", *arguments.split(), code=1).stderr
+    assert "no step 9" in session("undo", "9", code=1).stderr
+    for arguments in ["0", "two", "2 4"]:
+        session("undo", *arguments.split(), code=2)
+    ask = connect()
+    for step in [0, -1, 2.5, "2", [2]]:
+        assert ask({"command": "undo", "step": step})["outcome"] == "refused", step
+    assert helper_pid(daemon) == helper and numbers() == [1, 2, 3, 4, 5]
+    session("undo", "2")
+    session("undo", "2", code=1)
+
+with new_folder("an overwritten step"):
+    start_daemon()
+    for value in [1, 2, 3]:
+        session("run", "-w", "x", f"x = {value}")
+    session("undo", "2")
+    expect_shown("x", "3")
+    expect_undone(step=3, replayed="1")
+    expect_shown("x", "1")
+
+with new_folder("a changed source"):
+    start_daemon()
+    load_a()
+    session("run", "-w", "a", 'a = "x"')
+    session("run", "-w", "k", "k = 1")
+    Path("a.txt").write_text("2")
+    assert "\na can't be rebuilt" in session("undo", "2", code=1).stderr
+    expect_shown("a", "x")
+    session("undo", "2", "--force", code=3)
+    assert states() == {"a": "lost", "k": "ready"}
+    session("refresh")
+    expect_shown("a", "2")
+
+with new_folder("a missing source"):
+    start_daemon()
+    load_a()
+    session("run", "-w", "k", "k = 1")
+    os.remove("a.txt")
+    session("undo", "1")
+    assert states() == {"k": "ready"}
+
+with new_folder("a refresh between undos"):
+    daemon = start_daemon()
+    session("run", "-w", "k", "k = 1")
+    session("run", "-w", "m", "m = 1")
+    load_a()
+    session("undo", "1")
+    Path("a.txt").write_text("2")
+    session("refresh")
+    session("undo", "2")
+    kill_and_restart(daemon)
+    assert states() == {"a": "ready"}
+    expect_shown("a", "2")
+
+with new_folder("a full disk"):
+    daemon = five_steps(log=os.devnull)  # A file would be refused too.
+    limits = resource.getrlimit(resource.RLIMIT_FSIZE)
+    resource.prlimit(daemon.pid, resource.RLIMIT_FSIZE, (0, limits[1]))
+    assert "wasn't recorded" in session("undo", "2", code=1).stderr
+    assert numbers() == [1, 2, 3, 4, 5]
+    resource.prlimit(daemon.pid, resource.RLIMIT_FSIZE, limits)
+    reply = connect()({"command": "undo", "step": 2})
+    assert (reply["outcome"], reply["step"]) == ("done", 2), reply
+    expect_shown("a", "[1, 2, 3]")
+
+with new_folder("a later step that read it"):
+    daemon = five_steps()
+    session("run", "-r", "a", "-w", "n", "n = len(a)")
+    assert "\nn can't be rebuilt, because step 6" in session("undo", "2", code=1).stderr
+    expect_shown("n", "1")
+    session("undo", "2", "--force", code=3)
+    kill_and_restart(daemon)
+    assert states() == {"a": "ready", "b": "ready", "n": "lost"}
+    session("run", "-r", "a", "-w", "n", "n = len(a)")
+    session("rebuild")
+    expect_shown("n", "3")
+
+with new_folder("an old history"):
+    old_session.install()
+    daemon = start_daemon()
+    assert "\npeople can't be rebuilt, because step 2" in session("undo", "1", code=1).stderr
+    expect_undone("2", step=2, replayed="1 3 4")
+    kill_and_restart(daemon)
+    for table, contents in old_session.TABLES.items():
+        expect_shown(table, contents)
