@@ -4,7 +4,7 @@ import error
 import file_details
 import unix
 import server/wal
-import ./plan { maker }
+import ./plan { maker, removal_keeps_makers }
 import ./sources { Fingerprint }
 import ./steps { Step }
 
@@ -71,19 +71,79 @@ pub spec fn after_undo(entries: [Entry], at: Int) -> [Entry] {
     .without(at)
 }
 
+// The number of the step whose version of `table` is there just before position `before`.
+spec fn version(entries: [Entry], before: Int, table: Text) -> Int? {
+  at = maker(entries.map(entry => entry.step), before, table)
+  if at < 0 { none } else { entries[at].number }
+}
+
+// What an undo must never do is change a table behind the user's back.
+pub proof fn undo_changes_nothing_else(entries: [Entry], at: Int, table: Text) {
+  require 0 <= at < entries.size
+
+  spec after = after_undo(entries, at)
+  spec was_last = maker(entries.map(entry => entry.step), entries.size, table) == at
+
+  // A table goes back to what it was before the step if that wrote it last, and otherwise stays.
+  claim version(after, after.size, table)
+    == version(entries, if was_last { at } else { entries.size }, table)
+
+  // A step that can still be replayed finds the version of each input that it found before.
+  claim every now, entry in after {
+    if entry.stranded_by is none and entry.step.reads.has(table) {
+      version(after, now, table) == version(entries, if now < at { now } else { now + 1 }, table)
+    }
+  }
+
+  spec steps = entries.map(entry => entry.step)
+  spec fewer = after.map(entry => entry.step)
+  prove after.size == entries.size - 1 and every now, entry in after {
+    was = if now < at { now } else { now + 1 }
+    entry.number == entries[was].number
+      and identical(fewer[now], steps[was])
+      and (entry.stranded_by is not none or not reads_from(steps, was, at))
+  }
+
+  removal_keeps_makers(steps, at, fewer, after.size, table)
+  prove every now in 0..after.size {
+    if after[now].stranded_by is none and after[now].step.reads.has(table) {
+      version(after, now, table) == version(entries, if now < at { now } else { now + 1 }, table)
+    }
+  } by {
+    removal_keeps_makers(steps, at, fewer, now, table)
+  }
+}
+
 // Removes the step at `at`, and strands the steps that read what it wrote.
 pub fn take_back(edit entries: List<Entry>, at: Size) {
   claim identical(entries, after_undo(old entries, at))
 
   var standing = Set.of(entries[at].step.writes)  // those that haven't been overwritten yet
   number = entries[at].number
+  spec steps = entries.map(entry => entry.step)
   for later in at + 1..entries.size {
+    invariant every table: Text { standing.has(table) == (maker(steps, later, table) == at) }
+    invariant entries.size == steps.size and every reader, was in old entries {
+      is_reader = reader < later and reads_from(steps, reader, at)
+      identical(entries[reader], Entry {
+        ..was,
+        stranded_by: was.stranded_by else if is_reader { number } else { none },
+      })
+    }
+
     edit entry = entries[later]
     if entry.stranded_by is none and entry.step.reads.any(table => standing.has(table)) {
       entry.stranded_by = number
     }
 
-    for table in entry.step.writes { standing.swap_remove(table) }
+    spec before = standing
+    for done, table in entry.step.writes {
+      invariant every each: Text {
+        standing.has(each) == (before.has(each) and not steps[later].writes[..done].has(each))
+      }
+
+      standing.swap_remove(table)
+    }
   }
 
   _ = entries.remove(at)
@@ -170,7 +230,7 @@ type Ledger {
   claim agrees_with(@entries, @changes, @unsaved_crashes) and @last_number == steps_added(@changes)
 
   // No number is used twice.
-  claim every i in 1..@entries.size { @entries[i - 1].number < @entries[i].number }
+  claim every i in 0..@entries.size, j in 0..i { @entries[j].number < @entries[i].number }
   claim every entry in @entries { entry.number <= @last_number }
   claim every number in @unsaved_crashes { number <= @last_number }
 

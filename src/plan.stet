@@ -14,6 +14,28 @@ pub spec fn maker(steps: [Step], before: Int, table: Text) -> Int {
   maker(steps, before - 1, table)
 }
 
+// Without the step at `gone`, its versions give way to those before it, and the others stay.
+pub proof fn removal_keeps_makers(
+  steps: [Step],
+  gone: Int,
+  fewer: [Step],
+  before: Int,
+  table: Text,
+) {
+  require 0 <= gone < steps.size and fewer.size == steps.size - 1 and 0 <= before <= fewer.size
+  require every at in 0..fewer.size {
+    identical(fewer[at], steps[if at < gone { at } else { at + 1 }])
+  }
+
+  spec was = maker(steps, if before < gone { before } else { before + 1 }, table)
+  claim maker(fewer, before, table)
+    == if was == gone { maker(steps, gone, table) } else if was < gone { was } else { was - 1 }
+
+  decreases before
+
+  if before > 0 { removal_keeps_makers(steps, gone, fewer, before - 1, table) }
+}
+
 // `replay` has the steps to run, in order. `lost` has the tables that can't be rebuilt, each with a
 // blocked step that it depends on.
 pub data Plan { replay: List<Int>, lost: Map<Text, Int> }

@@ -110,6 +110,8 @@ pub fn Rebuild.prepare(entries: [Entry], retries_crashes: Bool = false) -> Rebui
   steps = entries.map(entry => entry.step)
   var blocked = Set<Int>(), reasons = Map<Int, Text>(), survey = Survey.new()
   for at, entry in entries {
+    invariant every step in 0..at { entries[step].stranded_by is none or blocked.has(step) }
+
     if entry.stranded_by is some(undone) {
       blocked.add(at)
       reasons[at] = "read what step {undone} wrote, and can't be replayed without that step"

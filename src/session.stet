@@ -263,9 +263,16 @@ pub fn Session.undo(edit self, asked: protocol.Undo) -> Reply {
     asked.force or not session.would_lose_tables(rebuild)
   }
 
+  // What it would lose is judged on the history as the undo would leave it.
+  claim before Rebuild.prepare(entries, _) {
+    (old @history.to_undo(asked.step)) is some(at)
+      and identical(entries, after_undo(old @history.entries(), at))
+  }
+
   // It takes back the step that was asked for, and no other, just when it's said to be done.
   claim if succeeds and result.outcome is :done {
     (old @history.to_undo(asked.step)) is some(at)
+      and (asked.step is none or result.step == asked.step)
       and History.undo(_, at) returned _
       and result.step == (old @history.entries())[at].number
       and keeps_steps(after_undo(old @history.entries(), at), @history.entries())
