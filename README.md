@@ -21,7 +21,7 @@ Then send it steps from another terminal:
 |-|-|
 | `serve --helper PROGRAM [-- ARGUMENT...]` | Is the daemon, until SIGTERM, SIGINT or SIGHUP |
 | `run CODE` | Runs a step. Declare each table that it reads with `-r`, each that it writes with `-w`, and each file that it loads with `-s`. `--export` marks a step with effects outside the helper |
-| `undo` | Takes back the latest step that wrote a table |
+| `undo [N]` | Takes back step N alone, by its number in `history`, or else the latest step that wrote a table. It has `--force` |
 | `rebuild` | Replays into a fresh helper, as after you've put a source back. `--retry` also tries the recorded steps that crashed in an earlier replay |
 | `refresh [FILE...]` | Takes in changed sources, and replays the steps on them. It has `--force`, `--retry` and `--dry-run` |
 | `status` | Lists the tables, ready or lost, and says what the daemon is doing. It answers even during a step |
@@ -30,7 +30,7 @@ Then send it steps from another terminal:
 
 A client exits with 0 if it's done, 1 if it was refused or went wrong, 2 for a wrong command line or no answer, and 3 if it's done but its rebuild reported lost tables.
 
-A lost table can't be read. Write it again, `refresh` its source, or put its source or its step's folder back and `rebuild`. An `undo` or a `rebuild` that would lose a ready table names it and does nothing, unless you add `--force`. That covers what's known beforehand, which is a changed source, a step that has crashed, or a needed step whose folder is missing or is no longer a folder. A step is replayed in the folder that you ran it from, so it needs that even if it uses no file. A step that only goes wrong in the replay itself still loses its tables, and they're reported. So does one whose folder is there but can't be entered, as after `chmod 000`, since that isn't known beforehand.
+A lost table can't be read. Write it again, `refresh` its source, or put its source or its step's folder back and `rebuild`. An `undo` or a `rebuild` that would lose a ready table names it and does nothing, unless you add `--force`. That covers what's known beforehand, which is a changed source, a step that has crashed, one that read what an undone step wrote, or a needed step whose folder is missing or is no longer a folder. A step is replayed in the folder that you ran it from, so it needs that even if it uses no file. A step that only goes wrong in the replay itself still loses its tables, and they're reported. So does one whose folder is there but can't be entered, as after `chmod 000`, since that isn't known beforehand.
 
 If a step crashes in a replay while the disk is refusing writes, the daemon remembers that. It saves the crash once the disk is back: at the latest before it records the next step, undo or refresh, or when it's stopped by SIGTERM, SIGINT or SIGHUP, unless a retry has cleared it. If the daemon ends in another way first, or the disk never recovers, the step may run once more after a restart.
 
@@ -41,6 +41,13 @@ A history file that's been cut short, as by a broken copy, opens with its earlie
 A Python step's `__name__` is `"__main__"`, so a script's `if __name__ == "__main__":` block runs, and runs in replays too. A step that was recorded before that was so still skips the block. A call of `exit` fails a step, even with 0, so write `main()` and not `sys.exit(main())`. `import __main__` gives the helper, so a function or a class that a step defines can't be pickled, as for a `multiprocessing.Pool`.
 
 A Python step fails if a table that it writes is an iterator, or a dict's keys, values or items, and can't be copied for a later step to read. A generator, an open file and a `csv.DictReader` can't, so wrap them in `list(...)`. One that can, such as a `filter` over a list, is accepted, at the cost of one copy. **Nothing else is checked:** not what's inside a list, a dict or a frame, nor other values, such as a database connection, nor steps that were recorded before this check. Such a table is called ready even if every read of it fails, and `undo` takes it back.
+
+## Taking back an earlier step
+    out/session .work undo 2
+
+Step 2 leaves the history, and every other step stays, with its number. Each table that step 2 was the last to write goes back to what it held before, or goes away if it didn't exist then, which doesn't count as losing it. Your other tables keep their values. It's refused with exit 1, even with `--force`, if the history has no such step, or if that step wrote no table, as with an export.
+
+**Later steps aren't run again on other data.** One that read what step 2 wrote is *stranded*: it stays in the history, but can never be replayed. If a ready table rests on such a step, the undo names the table and the step, and does nothing. Either undo those steps first, starting with the latest, or add `--force`, which loses their tables. No `rebuild` or `refresh` brings those back, so write them again, or undo the stranded step too. Don't serve a history that has a stranded step with a build from before `undo N`, which would replay it on the earlier version of its input.
 
 ## Taking in a changed source
     echo cy,40 >> people.csv
@@ -99,7 +106,7 @@ Both talk in lines of JSON. A helper prints `{"ready":true}`, and then answers e
 
 It should run the step in `folder`, and it's up to the helper to give the same result in a replay. `edition` is 2, or 1 for a step that was recorded before there were editions, and a step keeps it in every replay. So a helper can treat new steps differently without changing old ones. A failure is `{"id":1,"ok":false,"error":"why"}`. If that may have spoiled a ready table, the daemon rebuilds, unless the answer has `"unchanged":true`. Any other line counts as a crash.
 
-A client connects to FOLDER/socket, sends a line such as `{"command":"run","code":"a = 1","folder":"/work","writes":["a"]}`, and gets one such as `{"outcome":"done","message":"","output":"","step":1}`. It has to keep both directions open until then. A refresh is `{"command":"refresh","files":["/work/people.csv"],"force":false,"retry":false,"dry_run":false}`, where the paths are absolute and all but `command` can be left out. Its reply has `refreshed`, with `sources`, `tables` and `stale_exports`, and one that's given up has the outcome `failed`. src/protocol.stet has every message.
+A client connects to FOLDER/socket, sends a line such as `{"command":"run","code":"a = 1","folder":"/work","writes":["a"]}`, and gets one such as `{"outcome":"done","message":"","output":"","step":1}`. It has to keep both directions open until then. An undo is `{"command":"undo","step":2,"force":false}`, where all but `command` can be left out, and its reply's `step` is the one that was undone. A refresh is `{"command":"refresh","files":["/work/people.csv"],"force":false,"retry":false,"dry_run":false}`, where the paths are absolute and all but `command` can be left out. Its reply has `refreshed`, with `sources`, `tables` and `stale_exports`, and one that's given up has the outcome `failed`. src/protocol.stet has every message.
 
 ## What's proved
 The proofs are about the daemon's own code, for any history and any answers from the helper and the disk. They work from the steps' declarations, and know nothing of what a helper holds.
@@ -114,22 +121,24 @@ The proofs are about the daemon's own code, for any history and any answers from
 **A replay** (src/rebuild.stet), even when it plans again after a failure or a crash:
 - gives a helper its steps in their order, each at most once, and only after those that made its inputs have succeeded
 - sends only steps that are still needed, and has left none out when it finishes
-- never sends an export, a step that's marked as crashed and isn't being retried, or one that has gone wrong in this rebuild
+- never sends an export, a stranded step, a step that's marked as crashed and isn't being retried, or one that has gone wrong in this rebuild
 - marks each step that crashes, and only `rebuild --retry` or `refresh --retry` clears a mark
 
-**Sources and folders.** A step is only replayed if its folder has just been found, and each of its sources has just been read, and had the recorded fingerprint, or the one that a refresh is taking in. Its tables only count if the sources read the same afterward. A step that's needed is only held back for a crash, for a folder that wasn't found, or for a source that differs or can't be read. The report names exactly the tables that depend on a step that was held back or went wrong. Working out the full paths and a source's fingerprint is only tested.
+**Sources and folders.** A step is only replayed if its folder has just been found, and each of its sources has just been read, and had the recorded fingerprint, or the one that a refresh is taking in. Its tables only count if the sources read the same afterward. A step that's needed is only held back because it's stranded, for a crash, for a folder that wasn't found, or for a source that differs or can't be read. The report names exactly the tables that depend on a step that was held back or went wrong. Working out the full paths and a source's fingerprint is only tested.
 
 **The history** (src/history.stet):
-- A step or an undo is only called done once the log has accepted a record that reads back as that very step or undo. The history then differs by just that step, and by any marks of crashes.
+- A step or an undo is only called done once the log has accepted a record that reads back as that very step or undo. The history then differs by just that step, by any marks of crashes, and after an undo by marks on exactly the steps that read what it wrote, which are stranded.
+- After an undo, each table that the step was the last to write comes from the step that wrote it before, if there's one. Every other table comes from the same step as it did, and so does each input of a step that isn't stranded.
 - If it's answered in any other way, the history in memory has the same steps as before. So a step that crashed or failed isn't recorded.
 - The log is only given a step, an undo or a refresh once it has accepted the mark of every crash that came before and hasn't been cleared. When the daemon shuts down, it offers the log any marks that are still waiting. That a signal leads there, and that a disk which has recovered takes them, is only tested.
-- The steps in memory, with their numbers and fingerprints, are always those that the log's records describe, and opening a log passes over no record. So the same records give the same steps after a restart. That the disk hands back the records that it accepted is left to Stet's log library, and is only tested here. A record whose write failed may still turn up after a restart.
+- The steps in memory, with their numbers, their fingerprints and whether they're stranded, are always those that the log's records describe, and opening a log passes over no record. So the same records give the same steps after a restart. That the disk hands back the records that it accepted is left to Stet's log library, and is only tested here. A record whose write failed may still turn up after a restart.
 
 **Requests** (src/session.stet):
 - A step only goes to the helper if each table that it reads is ready, and then it does go, unless a source can't be read or no helper starts.
 - A lost table stays lost until a recorded step writes it, or a rebuild doesn't report it. The reply that tells of a rebuild names every table that's lost.
 - If a step runs but isn't recorded, no table that it writes can be read until it's rebuilt or written again, unless the helper answered that nothing changed.
-- An unforced `undo` or `rebuild` is refused if it's known beforehand to lose a ready table, and then it changes nothing and leaves the helper alone. The only other refusal is of an undo with no step to take back.
+- An unforced `undo` or `rebuild` is refused if it's known beforehand to lose a ready table, and then it changes nothing and leaves the helper alone. The only other refusals are of an undo with no step to take back, or whose number is missing from the history or belongs to a step that wrote no table. Those change nothing either.
+- An undo that's done took back the step with the number that was asked for, or with no number, the latest that wrote a table.
 
 **A refresh** (src/intake.stet, src/session.stet):
 - Nothing else changes the contents that a recorded step expects. It only changes them for a step that some table rests on, only for a file that was asked for, and only to what has just been read there. That it finds every such step is only tested, and so are the lines that it prints.
@@ -141,10 +150,10 @@ The proofs are about the daemon's own code, for any history and any answers from
 **Users.** The daemon only answers a connection, and a client only sends on one, if the system says that the other end runs as the same user.
 
 ## What's only tested
-- **The rest of the daemon and the client:** passing requests and replies along one at a time, starting and killing helpers, `status`, `interrupt`, the wording of messages, and exit codes. src/main.tests runs them on a simulated machine, with kills, power cuts and a failing disk. It compares the tables, the reports, the refusals and every step that a helper runs with a model that keeps every version.
+- **The rest of the daemon and the client:** passing requests and replies along one at a time, starting and killing helpers, reading the command line, `status`, `interrupt`, the wording of messages, and exit codes. src/main.tests runs them on a simulated machine, with kills, power cuts and a failing disk. It compares the tables, the reports, the refusals and every step that a helper runs with a model that keeps every version.
 - **Another user,** who is simulated, and the refusal of a history that one could have written. No test uses a second real account.
 - **The Python helper.** That a step changes only the tables it writes, and that a failure changes none, is tested on drawn steps that spoil all they can reach (test/drawn_isolation.py). That its tables come back the same is tested on examples (test/same_tables.py) and on drawn sessions of steps, crashes and restarts (test/drawn_sessions.py, and more of them in slow/drawn_sessions.sh). Neither holds for the shared state in the table above. Other drawn steps edit and import modules (test/drawn_modules.py), leave files open (test/drawn_leftovers.py), depend on `__name__` (test/drawn_scripts.py) and write iterators (test/drawn_iterators.py). No test uses pandas or NumPy.
 - **Old histories.** test/old_session.py has one that was recorded before there were editions, and its tables have to stay as they were while newer steps follow.
-- **Real processes and large inputs,** by the other scripts in test/, such as test/refresh.py.
+- **Real processes and large inputs,** by the other scripts in test/, such as test/refresh.py and test/undo_by_number.py.
 
 It isn't proved that the daemon never panics, or that a rebuild ends. Some indexes and sums are checked at run time, and a failed check stops the daemon.
