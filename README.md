@@ -109,7 +109,10 @@ It should run the step in `folder`, and it's up to the helper to give the same r
 A client connects to FOLDER/socket, sends a line such as `{"command":"run","code":"a = 1","folder":"/work","writes":["a"]}`, and gets one such as `{"outcome":"done","message":"","output":"","step":1}`. It has to keep both directions open until then. An undo is `{"command":"undo","step":2,"force":false}`, where all but `command` can be left out, and its reply's `step` is the one that was undone. A refresh is `{"command":"refresh","files":["/work/people.csv"],"force":false,"retry":false,"dry_run":false}`, where the paths are absolute and all but `command` can be left out. Its reply has `refreshed`, with `sources`, `tables` and `stale_exports`, and one that's given up has the outcome `failed`. src/protocol.stet has every message.
 
 ## What's proved
-The proofs are about the daemon's own code, for any history and any answers from the helper and the disk. They work from the steps' declarations, and know nothing of what a helper holds.
+The proofs are about the daemon's own code, for any history and any answers from the helper and the disk. They work from the steps' declarations, and three things are outside them all:
+- **What a helper holds.** "Ready" is the daemon's own account of a table. It isn't proved that a replayed step gives the same values.
+- **Judging a crash.** Noticing that a helper has died is only tested. It isn't proved that the step which gets the blame was running.
+- **The disk.** "Saved" means that Stet's log library accepted a record. That it's there after a restart, and that a power cut leaves it whole or absent, is only tested here. A record whose write failed may still turn up after a restart.
 
 **The plan** (src/plan.stet), for any set of steps that can't be replayed:
 - keeps the original order, and has no step twice
@@ -127,23 +130,25 @@ The proofs are about the daemon's own code, for any history and any answers from
 **Sources and folders.** A step is only replayed if its folder has just been found, and each of its sources has just been read, and had the recorded fingerprint, or the one that a refresh is taking in. Its tables only count if the sources read the same afterward. A step that's needed is only held back because it's stranded, for a crash, for a folder that wasn't found, or for a source that differs or can't be read. The report names exactly the tables that depend on a step that was held back or went wrong. Working out the full paths and a source's fingerprint is only tested.
 
 **The history** (src/history.stet):
-- A step or an undo is only called done once the log has accepted a record that reads back as that very step or undo. The history then differs by just that step, by any marks of crashes, and after an undo by marks on exactly the steps that read what it wrote, which are stranded.
+- A step or an undo is only called done once that very step or undo is saved. Apart from marks of crashes, the history gains or loses just that step, and an undo strands exactly the steps that read what it wrote.
+- A step or an undo that isn't called done leaves the running daemon with the same steps as before. So a step that crashed or failed isn't recorded.
 - After an undo, each table that the step was the last to write comes from the step that wrote it before, if there's one. Every other table comes from the same step as it did, and so does each input of a step that isn't stranded.
-- If it's answered in any other way, the history in memory has the same steps as before. So a step that crashed or failed isn't recorded.
-- The log is only given a step, an undo or a refresh once it has accepted the mark of every crash that came before and hasn't been cleared. When the daemon shuts down, it offers the log any marks that are still waiting. That a signal leads there, and that a disk which has recovered takes them, is only tested.
-- The steps in memory, with their numbers, their fingerprints and whether they're stranded, are always those that the log's records describe, and opening a log passes over no record. So the same records give the same steps after a restart. That the disk hands back the records that it accepted is left to Stet's log library, and is only tested here. A record whose write failed may still turn up after a restart.
+- No step, undo or refresh is saved until every earlier mark of a crash has been saved or cleared. When the daemon shuts down, it tries to save any marks that are still waiting. That a signal leads there, and that a disk which has recovered takes them, is only tested.
+- The daemon's steps, with their numbers, their fingerprints and whether they're stranded, are always those that the saved records describe. A restart passes over no record that it's given, so the same records give the same steps.
 
 **Requests** (src/session.stet):
 - A step only goes to the helper if each table that it reads is ready, and then it does go, unless a source can't be read or no helper starts.
-- A lost table stays lost until a recorded step writes it, or a rebuild doesn't report it. The reply that tells of a rebuild names every table that's lost.
+- A lost table stays lost until a recorded step writes it, or a rebuild brings it back. The reply that tells of a rebuild names every table that's lost.
 - If a step runs but isn't recorded, no table that it writes can be read until it's rebuilt or written again, unless the helper answered that nothing changed.
-- An unforced `undo` or `rebuild` is refused if it's known beforehand to lose a ready table, and then it changes nothing and leaves the helper alone. The only other refusals are of an undo with no step to take back, or whose number is missing from the history or belongs to a step that wrote no table. Those change nothing either.
+- An unforced `undo` or `rebuild` is refused if it's known beforehand to lose a ready table. Other tables aren't protected: one that's lost for now, as while its source is missing or there's no helper, can be lost for good by an unforced undo that strands its step.
+- Otherwise a `rebuild` is never refused, and an `undo` only if there's no such step or the step wrote no table. Any refusal of either changes nothing, and leaves the helper alone.
 - An undo that's done took back the step with the number that was asked for, or with no number, the latest that wrote a table.
 
 **A refresh** (src/intake.stet, src/session.stet):
-- Nothing else changes the contents that a recorded step expects. It only changes them for a step that some table rests on, only for a file that was asked for, and only to what has just been read there. That it finds every such step is only tested, and so are the lines that it prints.
-- All that it takes in goes into one record, and the old helper is only dropped once the log has accepted that. That a power cut leaves a record whole or absent is left to Stet's log library, and is only tested here.
-- Unless it's forced, each of the history's tables that was ready is still ready afterward, however it ends. That's the daemon's own account: noticing that a helper has died is only tested.
+- Nothing else changes the contents that a recorded step expects. A refresh only changes them for a file that was asked for, and only to what has just been read there.
+- It only changes them for a step that some table rests on, ready or lost. Here a stranded step counts as resting on the earlier version of what it read, so the step that made that version can take in new contents too. That it finds every such step is only tested, and so are the lines that it prints.
+- All that it takes in goes into one record, and the old helper is only dropped once that's saved.
+- Unless it's forced, each of the history's tables that was ready is still ready afterward, however it ends. But if its step crashed in the refresh, the next replay loses it, until you retry that step.
 - If it replays and is done, the history expects the very contents that its replay checked for, and the reply names every table that's lost. If it isn't done, the steps and the list of tables are as they were, apart from marks of crashes.
 - It's refused just for a FILE that can't be taken in, or if it's unforced and known beforehand to lose a ready table. A refusal or a dry run changes nothing, and leaves the helper alone. Judging a FILE is only tested, as is that a refresh isn't given up without cause.
 
