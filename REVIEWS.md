@@ -59,3 +59,87 @@ README.md or NOTES.md allows each of these. I saw each, and each could hurt.
 - **A seed from an earlier step is skipped,** so a sample changes in a replay with no report.
 - **Two needed modules of one name, in two folders, can't both be imported plainly.** The second step says "rebuild first", and says it again after a rebuild.
 - **Two slow cases.** With 20,000 tables whose steps all fail in a replay, `rebuild` took 72 s, against 2.7 s when they succeed, and 5 s for 5,000. With 20 steps that each read one byte of the same 1 GB source, it took 44 s.
+
+## 2027-01-07, a second review, at 44809dc
+The code is the same as above, so I looked where that review didn't, and don't repeat its findings. The setup and the meaning of "crash" are the same too.
+
+### What I tried
+- 60 drawn sessions of steps, undos and refreshes, in which strace made the real daemon's writes, syncs and truncations fail, with 247 restarts after SIGKILL. Nothing that was called done went missing, and nothing that was plainly called unrecorded turned up. I didn't restart while a record was said to be in doubt.
+- A step of 11 minutes with a client waiting behind it, 1,500 waiting clients and an `interrupt`, and clients that hang up in line. All kept their order, and no withdrawn request ran.
+- A step of 300 MB, 1 GB of output, 3,000 sources in one step, and a table of 3 million rows.
+- Malformed requests, NUL and `..` in paths, pipes and devices as sources, odd umasks, a long socket path, `nohup`, a user's own files in the session's folder, and children that leave the helper's group. Nothing panicked, and no file was harmed.
+- Ways for a step to run its own code, copied modules and projects, and what a skipped step leaves in the helper. The worst bugs are here.
+
+Not tried: pandas, other versions of Python, a second account and real power cuts.
+
+### Bugs, worst first
+**1. A script that a step runs can give other values in a replay.** With `ids = {c: i for i, c in enumerate({"red", "green", "blue"})}` in clean.py, run this twice, and crash:
+
+    run -s clean.py -w ids 'exec(open("clean.py").read())'
+
+- Right: `ids` is the same before and after. The step declares its only file, and README.md and rule 7 promise the same values, including the order of a set. None of the listed limits applies. The same line as the step's own code does come back the same.
+- Seen: `ids` is `{'red': 0, 'blue': 1, 'green': 2}` before, and `{'red': 0, 'green': 1, 'blue': 2}` after. Nothing is reported. Undoing an unrelated later step changes it too, with exit 0.
+- One run is enough if it follows `run -w ids 'ids = ["red"]'`. `runpy.run_path` and `eval` reorder sets in the same way. It happened to two of the six sets of words that I tried.
+
+**2. An edited module runs in its old version if another declared file has its old contents.** With `LIMIT = 1` in defaults.py, and after `cp defaults.py rules.py`:
+
+    run -s defaults.py -s rules.py -w x 'import sys; sys.path.insert(0, "."); import defaults, rules; x = (defaults.LIMIT, rules.LIMIT)'
+
+Change rules.py to `LIMIT = 2`, and run the same step again.
+
+- Right: the second run fails and says to rebuild, as README.md promises for a declared `.py` file of which the helper holds another version.
+- Seen: it exits with 0, and `x` is `(1, 1)`. After a crash it's `(1, 2)`, and nothing is reported, against rules 1 and 7.
+- No copy is needed: the same happens to a module that was empty at first, if the step also declares an empty `__init__.py`.
+
+**3. A step in a copied project loads the original project's data.** jan/data.txt holds `1`, and jan/load.py is:
+
+    from pathlib import Path
+    def rows(): return Path(__file__).with_name("data.txt").read_text().split()
+
+Run `cp -r jan feb`, and write `2` to feb/data.txt. Run this from jan, and then from feb:
+
+    run -s load.py -s data.txt -w x 'import os, sys; sys.path.insert(0, os.getcwd()); import load; x = load.rows()'
+
+- Right: the second run fails, or `x` is `['2']` before and after a crash. The step sets its own path and declares both files, no file has changed, and the module takes nothing when it's imported, so README.md's limits don't cover it.
+- Seen: it exits with 0, and `x` is `['1']`, which is January's data. After a crash it's `['2']`, and nothing is reported.
+
+**4. A step that relies on an earlier step's import is recorded, and no replay can repeat it.**
+
+    run 'from urllib.request import urlopen'
+    run -w b 'import urllib; b = urllib.request.pathname2url("a b")'
+    run -w k 'k = 1'
+    undo
+
+- Right: the second step fails, as it does in a fresh helper, or `b` comes back. It uses no table and no file, so rule 7 applies. README.md warns of settings that an earlier step made, but not of imports, and a user can't see that this step relies on one.
+- Seen: the unforced undo exits with 3: "b is lost, because step 2 failed when it was replayed: AttributeError: module 'urllib' has no attribute 'request'". Neither `rebuild --retry` nor repeating the import brings it back. `xml.etree` and `importlib.metadata` do the same.
+
+**5. A module in a second folder can't be imported from `"."`.** With `V = 1` in a/one.py and `V = 2` in b/two.py, run the first from a, and the second from b:
+
+    run -s one.py -w x 'import sys; sys.path.insert(0, "."); import one; x = one.V'
+    run -s two.py -w y 'import sys; sys.path.insert(0, "."); import two; y = two.V'
+
+- Right: `y` is 2. A step runs in its own folder, and this one sets `sys.path` itself, as README.md advises. The modules' names differ.
+- Seen: "ModuleNotFoundError: No module named 'two'", also after a `rebuild`.
+
+**6. No step runs from a folder whose name isn't UTF-8.** After `mkdir $'caf\xe9'`, run `run -w a 'a = 1'` from there.
+
+- Right: it's done, or refused for the folder's name. A source with such a name is accepted.
+- Seen: it fails with "FileNotFoundError", for a folder `caf\U0010fee9` that the user never named.
+- Such a byte in a step's code is changed without a word. `run --export $'open("r\xe9s.txt", "w").write("x")'` exits with 0, and writes a file whose name has U+10FEE9 in its place.
+
+**7. `history` garbles a step that has a tab.** Run `run -w a $'if True:\n\ta = 1'`, and then `history`.
+
+- Right: the tab is shown, or escaped as the newline is. The listing is what a user retypes steps from after an undo.
+- Seen: `if True:\n�a = 1`, with U+FFFD for the tab, even into a file. The same goes for a tab inside a string, as in a `split` of tab-separated text.
+
+### For the owner to decide
+README.md or NOTES.md allows each of these, or says nothing of it. I saw each, and each could hurt.
+
+- **An export runs an edited module in its old version,** and exits with 0, even if it declares the file. Only a step that writes a table is checked. So fixing report.py and exporting again writes the old report.
+- **Other declared files can be stale too.** A step that imports from `-s lib.zip`, or that reads `-s a.txt` with `linecache`, gets the old contents when it's run again after an edit. A crash then changes its table with no report.
+- **Copying tables changes what ordinary code means.** If one step writes `people` and `bad = people[:1]`, of a class with no `__eq__`, then `[p for p in people if p not in bad]` in the next removes nobody. After `ids = defaultdict(lambda: len(ids))`, a later step gives every new key the same number.
+- **Copying costs more than loading.** 3 million rows of CSV took 9 s to load, and 18 s for `print(len(p))`, with the helper's memory going from 1.3 to 2.3 GB. A filter of them takes 0.3 s by itself. Every step that reads the table pays for a copy, and pays again in each replay.
+- **An export is called done while its threads still run.** A script would wait for them. Here a `rebuild` right afterward killed the thread, and the file was never written.
+- **Some of a step's output goes to the daemon's log,** as from `os.system("echo hi")`. An export to /dev/stdout exits with 0, shows nothing, and overwrites that log if it's a file.
+- **A step isn't quite a script.** With `from __future__ import annotations`, a dataclass's `ClassVar` becomes a field, and takes the first argument. And a step that fails inside `fileinput.input(...)` makes the corrected step fail with "input() already active".
+- **An unforced undo kills the helper before it knows that another can start.** With the helper's file moved away, every table is lost until it's put back.
