@@ -1,7 +1,7 @@
 # Notes
 
 ## Open questions about the spec
-- What should `undo N` do if a later step read what step N wrote? That step's tables can't keep their values without step N, and replaying it on the earlier version would change them, against rule 1. So for now they count as known to be lost: the undo is refused if one is ready, and `--force` loses them. There's no way to ask for the later steps to run again on the earlier version, short of retyping them.
+None.
 
 ## Rules that must always hold
 1. After a crash or an undo, every table that I can read holds what my recorded steps put in it. After a refresh, it holds what they make of the new contents, and later replays give the same.
@@ -22,7 +22,7 @@
 - A helper is any program that answers lines of JSON, and helpers/ has one that runs Python 3.8 or later.
 - An export that writes a table is refused, since the table could only be rebuilt by repeating the export.
 - An undo takes back just one step: the one whose number it's given, or else the latest that wrote a table. A step that wrote none, such as an export, can't be taken back.
-- A step that read a table as an undone step left it is stranded. It stays in the history, but is never replayed, even by a retry or a refresh. The tables that rest on it are lost until they're written again or it's undone too.
+- A step that read a table as an undone step left it is stranded. It stays in the history, but is never replayed, even by a retry or a refresh, and isn't run again on the earlier version. The tables that rest on it are lost until they're written again or it's undone too.
 - An undo needn't be forced to strand a step that no ready table rests on. A later undo that would go back to that step's tables has to be.
 - A refresh counts a stranded step as resting on the earlier version of what it read, so it may list that step's tables, which stay lost.
 - A step's number that doesn't fit in 64 bits with a sign is a wrong command line. On the socket, a `step` that would be a wrong command line is refused.
