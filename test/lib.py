@@ -12,6 +12,9 @@ from pathlib import Path
 PROGRAM = os.environ["PROGRAM"]
 HELPER = os.path.join(os.path.dirname(os.path.abspath(__file__)), "../helpers/python_helper.py")
 LOAD = 'import csv; people = list(csv.DictReader(open("people.csv")))'
+LOAD_PY = """from pathlib import Path
+def rows(): return Path(__file__).with_name("data.txt").read_text().split()
+"""
 
 
 def wait_until(is_true):
@@ -108,6 +111,12 @@ def new_folder(name):
     os.chdir(name)
     yield
     os.chdir("..")
+
+
+def write_files(texts):
+    for name, text in texts.items():
+        Path(name).parent.mkdir(parents=True, exist_ok=True)
+        Path(name).write_text(text)
 
 
 def load_people():

@@ -36,7 +36,11 @@ TABLES = {
 def install():
     """Puts the session and its source in the working folder."""
     Path("people.csv").write_text("name,age\nann,31\nbob,\n")
+    install_history(HISTORY)
+
+
+def install_history(history):
     os.mkdir("s", 0o700)
-    for name, contents in [("history.0", HISTORY), ("history.1", b"\n" + b"-" * 62 + b"\n")]:
+    for name, contents in [("history.0", history), ("history.1", b"\n" + b"-" * 62 + b"\n")]:
         Path("s", name).touch(0o600)
         Path("s", name).write_bytes(contents)
