@@ -101,10 +101,10 @@ Nothing compares a rebuilt table with the original. **These can still come back 
 ## Other helpers and clients
 Both talk in lines of JSON. A helper prints `{"ready":true}`, and then answers each question on its standard input:
 
-    {"id":1,"edition":2,"step":{"code":"b = a","folder":"/work","reads":["a"],"writes":["b"],"sources":[],"export":false}}
+    {"id":1,"edition":3,"step":{"code":"b = a","folder":"/work","reads":["a"],"writes":["b"],"sources":[],"export":false}}
     {"id":1,"ok":true,"output":"what the step printed"}
 
-It should run the step in `folder`, and it's up to the helper to give the same result in a replay. `edition` is 2, or 1 for a step that was recorded before there were editions, and a step keeps it in every replay. So a helper can treat new steps differently without changing old ones. A failure is `{"id":1,"ok":false,"error":"why"}`. If that may have spoiled a ready table, the daemon rebuilds, unless the answer has `"unchanged":true`. Any other line counts as a crash.
+It should run the step in `folder`, and it's up to the helper to give the same result in a replay. `edition` is 3, or 1 or 2 for a step that an earlier build recorded, and a step keeps it in every replay. So a helper can treat new steps differently without changing old ones. A failure is `{"id":1,"ok":false,"error":"why"}`. If that may have spoiled a ready table, the daemon rebuilds, unless the answer has `"unchanged":true`. Any other line counts as a crash.
 
 A client connects to FOLDER/socket, sends a line such as `{"command":"run","code":"a = 1","folder":"/work","writes":["a"]}`, and gets one such as `{"outcome":"done","message":"","output":"","step":1}`. It has to keep both directions open until then. An undo is `{"command":"undo","step":2,"force":false}`, where all but `command` can be left out, and its reply's `step` is the one that was undone. A refresh is `{"command":"refresh","files":["/work/people.csv"],"force":false,"retry":false,"dry_run":false}`, where the paths are absolute and all but `command` can be left out. Its reply has `refreshed`, with `sources`, `tables` and `stale_exports`, and one that's given up has the outcome `failed`. src/protocol.stet has every message.
 

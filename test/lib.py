@@ -89,7 +89,7 @@ class Helper:
         )
         assert json.loads(self.process.stdout.readline()) == {"ready": True}
 
-    def ask(self, code, reads=(), writes=(), sources=(), folder=".", edition=2):
+    def ask(self, code, reads=(), writes=(), sources=(), folder=".", edition=3):
         self.questions += 1
         step = {"code": code, "reads": reads, "writes": writes, "sources": sources}
         step["folder"] = os.path.abspath(folder)
