@@ -7,6 +7,7 @@ import socket
 import subprocess
 import sys
 import time
+import traceback
 from pathlib import Path
 
 PROGRAM = os.environ["PROGRAM"]
@@ -111,6 +112,21 @@ def new_folder(name):
     os.chdir(name)
     yield
     os.chdir("..")
+
+
+def cases(*functions):
+    """Calls each in a new session of its own. A failure doesn't stop the later ones."""
+    failures = []
+    for function in functions:
+        with new_folder(function.__name__):
+            daemon = start_daemon()
+            try:
+                function()
+            except AssertionError:
+                traceback.print_exc()
+                failures.append(function.__name__)
+            daemon.kill()
+    assert not failures, f"failed: {', '.join(failures)}"
 
 
 def write_files(texts):
