@@ -7,6 +7,7 @@ lists what a copy still shares with its table.
 """
 import contextlib
 import copy
+import functools
 import gc
 import io
 import json
@@ -81,21 +82,113 @@ def compile_repeatably(compile_once):
     return compile_once()
 
 
+@functools.lru_cache(maxsize=None)
+def is_library(path):
+    path = Path(path)
+    is_installed = {"site-packages", "dist-packages"} & set(path.parts)
+    return Path(os.__file__).parent in path.parents or bool(is_installed)
+
+
+def file_id(path):
+    """It's the same for all the paths that lead to a file, or that would if the file were there."""
+    try:
+        status = os.stat(path)
+        return status.st_dev, status.st_ino
+    except OSError:
+        return os.path.realpath(path)
+
+
+def file_version(path):
+    """An archive or a compiled module may be large, so it goes by its time instead of its contents."""
+    try:
+        contents = hash(path.read_bytes()) if path.suffix == ".py" else path.stat().st_ctime_ns
+        return os.path.realpath(path), contents
+    except OSError:
+        return None
+
+
+class ModuleRun:
+    """One run of a file as a module.
+
+    Its module and its loader keep it alive, so it lasts while anything can still use what it made,
+    even a function in a table.
+    """
+
+    still_alive = weakref.WeakSet()
+    by_module = weakref.WeakKeyDictionary()
+
+    def __init__(self, name, path):
+        self.name = name
+        self.path = Path(path).absolute()
+        self.real_path = os.path.realpath(path)
+        self.version = file_version(self.path)
+        self.rests_on = set()  # the runs that it may hold parts of
+        ModuleRun.still_alive.add(self)
+
+    def attach_to(self, module):
+        if module in ModuleRun.by_module:  # A reload leaves the old names in the module.
+            self.rests_on.add(ModuleRun.by_module[module])
+        ModuleRun.by_module[module] = self
+
+    def is_current(self):
+        return file_version(self.path) == self.version
+
+
+class WrongModule(Exception):
+    """It isn't an ImportError, which a step may take to mean that it should do without."""
+
+
+class ModuleCheck:
+    """Holds a step to the module files that it declares, though Python imports a name only once.
+
+    It fails the step, since importing the module again wouldn't help the other modules and the
+    tables that hold parts of the first.
+    """
+
+    current = None  # the running step's, or the last one's
+
+    def __init__(self, paths):
+        self.paths = {file_id(path): path for path in paths if "\0" not in str(path)}
+
+    def declared_path(self, run):
+        return self.paths.get(file_id(run.path)) or self.paths.get(file_id(run.real_path))
+
+    def first_edited(self):
+        runs = [run for run in ModuleRun.still_alive if self.declared_path(run)]
+        return next((self.declared_path(run) for run in runs if not run.is_current()), None)
+
+    def before_step(self):
+        if self.paths and self.first_edited():
+            collect_garbage(2)  # Nothing may use it any more, as after an import that failed.
+            if path := self.first_edited():
+                self.reject_edited(path)
+
+    def reject_edited(self, path):
+        raise WrongModule(
+            f"another version of {path} is imported already, so rebuild first. If that would lose"
+            " tables, either refresh, which makes them from the new version, or rebuild with --force"
+        )
+
+
 def watch_imports():
-    """Has the user's own modules compiled from their files, whose contents their loaders keep.
+    """Has the user's own modules compiled from their files, and notes each run of one.
 
     The copy in __pycache__ may be out of date, and gives a set such as {"a", "b"} another order.
     """
     get_cached_code = SourceFileLoader.get_code
-    standard_library = Path(os.__file__).parent
 
     def get_code(loader, name):
-        path = Path(loader.path)
-        if standard_library in path.parents or {"site-packages", "dist-packages"} & set(path.parts):
+        if is_library(loader.path) and file_id(loader.path) not in ModuleCheck.current.paths:
             return get_cached_code(loader, name)
-        loader.loaded_source = path.read_bytes()
+
+        loader.module_run = ModuleRun(name, loader.path)
+        module = sys.modules.get(name)
+        if getattr(module, "__loader__", None) is loader:
+            loader.module_run.attach_to(module)
+        loader.loaded_source = Path(loader.path).read_bytes()
         return compile_repeatably(lambda: loader.source_to_code(loader.loaded_source, loader.path))
 
+    ModuleCheck.current = ModuleCheck([])
     SourceFileLoader.get_code = get_code
 
 
@@ -176,9 +269,15 @@ def check_readable(name, value):
             raise TypeError(f"{problem}, so wrap its value in list(...)") from None
 
 
-def run(step, edition, tables, variables):
+def prepare(step, edition):
     """A step keeps the edition that it was recorded in, so that it's replayed as it first ran."""
     os.chdir(step["folder"])
+    sources = step.get("sources", []) if edition >= 3 else []
+    ModuleCheck.current = ModuleCheck(Path(step["folder"], name) for name in sources)
+    ModuleCheck.current.before_step()
+
+
+def run(step, edition, tables, variables):
     if edition >= 2:
         variables["__name__"] = "__main__"
     variables.update({name: copy.deepcopy(tables[name]) for name in step["reads"]})
@@ -222,13 +321,17 @@ def answer(question, tables):
     helper = os.getpid()
     output = Output()
     result = {"id": question["id"], "ok": True}
+    step, edition = question["step"], question.get("edition", 1)
+    has_begun = False
     with contextlib.redirect_stdout(output), contextlib.closing(Scope()) as scope:
         try:
-            run(question["step"], question.get("edition", 1), tables, scope.variables)
+            prepare(step, edition)
+            has_begun = True
+            run(step, edition, tables, scope.variables)
         except BaseException as error:  # This includes a call of exit().
             if os.getpid() != helper:
                 raise
-            unchanged = not works_in_place(question["step"], tables)
+            unchanged = not (has_begun and works_in_place(step, tables))
             result.update(ok=False, error=as_unicode(describe(error)), unchanged=unchanged)
     if os.getpid() != helper:
         sys.exit()

@@ -89,6 +89,36 @@ def a_reload_that_failed():
     assert session("history").stdout.count("\n") == 1
 
 
+def an_old_function_in_a_table():
+    Path("rules.py").write_text("def limit(): return 1")
+    session("run", "-s", "rules.py", "-w", "f", HERE + "from rules import limit as f")
+    session("run", "import sys; del sys.modules['rules']")
+    Path("rules.py").write_text("def limit(): return 2")
+    expect_failure("rules.py", "rebuild", "-s", "rules.py", "-r", "f", "print(f())")
+    expect_failure("rules.py", "rebuild", "-s", "rules.py", "-r", "f", "-w", "f", "f()")
+    session("refresh")
+    assert session("run", "-s", "rules.py", "-r", "f", "print(f())").stdout == "2\n"
+
+
+def a_module_that_is_removed():
+    Path("rules.py").write_text("LIMIT = 1")
+    session("run", "-s", "rules.py", LIMIT)
+    os.remove("rules.py")
+    expect_failure("rules.py", "rebuild", "-s", "rules.py", LIMIT)
+
+
+def a_module_that_is_mended_after_its_import_failed():
+    for text, code in [("LIMIT = (1", 1), ("def f(): pass\n1 / 0", 1), ("LIMIT = 1", 0)]:
+        Path("rules.py").write_text(text)
+        ended = session("run", "-s", "rules.py", "-w", "x", LIMIT, code=code)
+        assert "rebuild" not in ended.stderr
+
+
+def sources_that_an_export_cannot_read():
+    os.mkfifo("pipe.py")
+    session("run", "-s", "pipe.py", "-s", "missing.py", "-s", ".", "--export", "import json")
+
+
 cases(
     a_copied_project,
     a_copied_project_on_a_relative_path,
@@ -96,4 +126,8 @@ cases(
     an_export,
     a_reload,
     a_reload_that_failed,
+    an_old_function_in_a_table,
+    a_module_that_is_removed,
+    a_module_that_is_mended_after_its_import_failed,
+    sources_that_an_export_cannot_read,
 )

@@ -181,10 +181,16 @@ with case("a module that's edited between steps"):
 
 with case("a module that's reloaded"):
     reload = f"{IMPORT}; import importlib; limit = importlib.reload(rules).limit"
-    for limit in "12":
-        Path("rules.py").write_text(f"limit = {limit}")
+    Path("rules.py").write_text("limit = 1")
+    for _ in range(2):
         session("run", "-s", "rules.py", "-w", "limit", reload)
-        expect_shown("limit", limit)
+        expect_shown("limit", "1")
+
+    Path("rules.py").write_text("limit = 2")
+    session("run", "-s", "rules.py", "-w", "limit", reload, code=1)
+    session("refresh")
+    session("run", "-s", "rules.py", "-w", "limit", reload)
+    expect_shown("limit", "2")
     crash()
     expect_shown("limit", "2")
 
