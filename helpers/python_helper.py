@@ -5,10 +5,12 @@ A step sees the tables that it reads as variables, and assigns to those that it 
 copies, so it can't change a table that it didn't declare, and a failure changes nothing. README.md
 lists what a copy still shares with its table.
 """
+import builtins
 import contextlib
 import copy
 import functools
 import gc
+import importlib
 import io
 import json
 import os
@@ -17,6 +19,7 @@ import sys
 import traceback
 import types
 import weakref
+from collections import Counter
 from collections.abc import Iterator, MappingView
 from importlib.machinery import SourceFileLoader
 from pathlib import Path
@@ -27,6 +30,8 @@ SETTINGS = {
     "PYTHONHASHSEED": "0",  # The order of a set follows the hashes of its items.
     "PYTHONUTF8": "1",  # Otherwise open() decodes a source by the locale.
 }
+
+STANDARD_LIBRARY = f"{Path(os.__file__).parent}/"
 
 ADDR_NO_RANDOMIZE = 0x0040000  # These are from personality(2).
 QUERY_PERSONALITY = 0xFFFFFFFF
@@ -82,11 +87,9 @@ def compile_repeatably(compile_once):
     return compile_once()
 
 
-@functools.lru_cache(maxsize=None)
 def is_library(path):
-    path = Path(path)
-    is_installed = {"site-packages", "dist-packages"} & set(path.parts)
-    return Path(os.__file__).parent in path.parents or bool(is_installed)
+    is_installed = "/site-packages/" in f"/{path}" or "/dist-packages/" in f"/{path}"
+    return is_installed or str(path).startswith(STANDARD_LIBRARY)
 
 
 def file_id(path):
@@ -99,12 +102,15 @@ def file_id(path):
 
 
 def file_version(path):
-    """An archive or a compiled module may be large, so it goes by its time instead of its contents."""
+    """Where a module's path leads, and what's there. An archive or a binary goes by its time."""
+    real_path = path if is_library(path) else os.path.realpath(path)  # That's slow for thousands.
     try:
-        contents = hash(path.read_bytes()) if path.suffix == ".py" else path.stat().st_ctime_ns
-        return os.path.realpath(path), contents
+        if not path.endswith(".py"):
+            return real_path, os.stat(path).st_ctime_ns
+        with open(path, "rb", buffering=0) as file:
+            return real_path, hash(file.read())
     except OSError:
-        return None
+        return real_path, None
 
 
 class ModuleRun:
@@ -114,16 +120,20 @@ class ModuleRun:
     even a function in a table.
     """
 
-    still_alive = weakref.WeakSet()
+    by_id = weakref.WeakValueDictionary()
     by_module = weakref.WeakKeyDictionary()
 
     def __init__(self, name, path):
         self.name = name
-        self.path = Path(path).absolute()
-        self.real_path = os.path.realpath(path)
-        self.version = file_version(self.path)
+        self.path = str(path if os.path.isabs(path) else Path(path).absolute())
+        self.real_path, self.contents = file_version(self.path)
         self.rests_on = set()  # the runs that it may hold parts of
-        ModuleRun.still_alive.add(self)
+        ModuleRun.by_id[id(self)] = self
+
+    @staticmethod
+    def still_alive():
+        """Another thread may be importing, so this works from a copy."""
+        return [run for ref in ModuleRun.by_id.valuerefs() if (run := ref())]
 
     def attach_to(self, module):
         if module in ModuleRun.by_module:  # A reload leaves the old names in the module.
@@ -131,7 +141,53 @@ class ModuleRun:
         ModuleRun.by_module[module] = self
 
     def is_current(self):
-        return file_version(self.path) == self.version
+        return file_version(self.path) == (self.real_path, self.contents)
+
+    def is_named_like(self, path):
+        if not self.path.endswith(".py"):
+            return self.path.endswith(f"/{path.name}")
+        stem = self.name.replace(".", "/")
+        return str(path).endswith((f"/{stem}.py", f"/{stem}/__init__.py"))
+
+    def stands_for(self, path):
+        """A link in another folder gives another __file__, which a module may find its data by."""
+        if file_id(path) != file_id(self.path):
+            return False
+        is_beside = file_id(path.parent) == file_id(os.path.dirname(self.path))
+        return is_beside or b"__file__" not in path.read_bytes()
+
+
+def runs_behind(name):
+    """The runs that made what's imported under that name."""
+    module = sys.modules.get(name)
+    if module is None:
+        return []
+
+    spec = getattr(module, "__spec__", None)
+    if not (isinstance(module, types.ModuleType) and spec):  # It put an object in its own place.
+        return [run for run in ModuleRun.still_alive() if run.name == name]
+
+    if module not in ModuleRun.by_module:
+        path = getattr(spec.loader, "archive", spec.origin if spec.has_location else None)
+        if not path:
+            return []  # It's built in, or is only a folder.
+        (run_of(spec.loader) or ModuleRun(spec.name, path)).attach_to(module)
+    return [ModuleRun.by_module[module]]
+
+
+def run_of(loader):
+    return getattr(loader, "module_run", None)
+
+
+def imported_names(name, members, level, package):
+    """The modules that an import may hand over: its packages, itself, and what it takes from it."""
+    if level:
+        name = f"{package.rsplit('.', level - 1)[0]}.{name}".rstrip(".")
+    parts = name.split(".")
+    names = [".".join(parts[:count]) for count in range(1, len(parts) + 1)]
+    if "*" in members:
+        members = getattr(sys.modules.get(name), "__all__", ())
+    return names + [f"{name}.{member}" for member in members]
 
 
 class WrongModule(Exception):
@@ -149,12 +205,17 @@ class ModuleCheck:
 
     def __init__(self, paths):
         self.paths = {file_id(path): path for path in paths if "\0" not in str(path)}
+        self.used_as = {}  # the name that the step has run or imported each under
+        self.problem = None  # The step fails with this, even if it catches the exception.
+        self.inherited_entries = list(sys.path)
+        self.checked_entries = None
+        self.checked = set()  # the imports and the runs that were right with those in sys.path
 
     def declared_path(self, run):
         return self.paths.get(file_id(run.path)) or self.paths.get(file_id(run.real_path))
 
     def first_edited(self):
-        runs = [run for run in ModuleRun.still_alive if self.declared_path(run)]
+        runs = [run for run in ModuleRun.still_alive() if self.declared_path(run)]
         return next((self.declared_path(run) for run in runs if not run.is_current()), None)
 
     def before_step(self):
@@ -163,19 +224,109 @@ class ModuleCheck:
             if path := self.first_edited():
                 self.reject_edited(path)
 
-    def reject_edited(self, path):
-        raise WrongModule(
-            f"another version of {path} is imported already, so rebuild first. If that would lose"
-            " tables, either refresh, which makes them from the new version, or rebuild with --force"
+    def after_step(self):
+        if self.problem:
+            raise WrongModule(self.problem)
+
+    def before_run(self, run, frame):
+        if path := self.declared_path(run):
+            self.used_as[path] = run.name  # It may be loaded by its path, so its name is no clash.
+        self.check_runs(run.rests_on if path else [run])
+        note_use([run], frame)
+
+    def after_import(self, name, members, level, package, frame):
+        if self.checked_entries != sys.path:
+            self.checked_entries, self.checked = list(sys.path), set()
+        importer = frame.f_globals if frame else {}
+        own_run = run_of(importer.get("__loader__"))
+        key = name, members, level, package, importer.get("__name__"), own_run
+        if key in self.checked:  # An import may be inside a loop over a table's rows.
+            return
+
+        names = imported_names(name, members, level, package)
+        runs = [run for each in names for run in runs_behind(each)]
+        if not own_run and is_library(importer.get("__file__")):
+            # A library that imports `types` doesn't mean the user's types.py.
+            runs = [run for run in runs if not is_library(run.path)]
+        note_use(runs, frame)
+        self.check_runs(runs)
+        self.checked.add(key)
+
+    def check_runs(self, runs):
+        if not self.paths:
+            return
+
+        new_runs, pending = {}, list(runs)
+        while pending:
+            run = pending.pop()
+            if run not in self.checked and run not in new_runs:
+                new_runs[run] = self.declared_path(run)
+                pending.extend(run.rests_on)
+
+        self.used_as.update({path: run.name for run, path in new_runs.items() if path})
+        for run, own_path in new_runs.items():
+            if own_path and not run.is_current():  # The step itself may have written the file.
+                self.reject_edited(own_path)
+            if path := self.displaced_by(run):
+                self.reject_displaced(path, run)
+        self.checked.update(new_runs)
+
+    def displaced_by(self, run):
+        """The declared file that the step means by the run's name, if the run is of another."""
+        files = list(self.importable_as(run.name))
+        if self.declared_path(run):
+            return self.paths[file_id(files[0])] if files and not run.stands_for(files[0]) else None
+
+        paths = [self.paths[file_id(file)] for file in files]
+        if not is_library(run.path):  # The step may rely on a sys.path that leads to the original.
+            paths += [path for path in self.paths.values() if run.is_named_like(path)]
+        meant = [path for path in paths if self.used_as.get(path, run.name) == run.name]
+        return meant[0] if meant else None
+
+    def importable_as(self, name):
+        """Yields those of the declared files, starting where the step itself has said to look."""
+        own_entries = Counter(sys.path) - Counter(self.inherited_entries)
+        for entry in dict.fromkeys([*own_entries, *sys.path]):
+            stem = os.path.join(str(entry), *name.split("."))
+            for file in [f"{stem}/__init__.py", f"{stem}.py"]:
+                if os.path.exists(file) and file_id(file) in self.paths:
+                    yield Path(file)
+
+    def reject_displaced(self, path, run):
+        if not os.path.exists(run.path):  # It has been moved, so a fresh helper won't import it.
+            self.reject_edited(path)
+        self.reject(
+            f"{path} can't be imported as {run.name}, since {run.path} has that name. Rename your"
+            f" {run.name.split('.')[0]}, and import it from its own folder by the new name"
         )
+
+    def reject_edited(self, path):
+        self.reject(
+            f"another version of {path} is imported already, so rebuild first. If that would lose"
+            " tables, refresh to make them from the new version, or else rebuild with --force"
+        )
+
+    def reject(self, problem):
+        self.problem = problem
+        raise WrongModule(problem)
+
+
+def note_use(runs, frame):
+    """The nearest of the user's modules among the callers may keep parts of what it imports."""
+    while runs and frame:
+        if importer := run_of(frame.f_globals.get("__loader__")):
+            importer.rests_on.update(runs)
+            return
+        frame = frame.f_back
 
 
 def watch_imports():
-    """Has the user's own modules compiled from their files, and notes each run of one.
+    """Has the user's own modules compiled from their files, and every import checked.
 
     The copy in __pycache__ may be out of date, and gives a set such as {"a", "b"} another order.
     """
     get_cached_code = SourceFileLoader.get_code
+    plain_import, plain_import_module = builtins.__import__, importlib.import_module
 
     def get_code(loader, name):
         if is_library(loader.path) and file_id(loader.path) not in ModuleCheck.current.paths:
@@ -185,11 +336,32 @@ def watch_imports():
         module = sys.modules.get(name)
         if getattr(module, "__loader__", None) is loader:
             loader.module_run.attach_to(module)
+        ModuleCheck.current.before_run(loader.module_run, sys._getframe())
         loader.loaded_source = Path(loader.path).read_bytes()
         return compile_repeatably(lambda: loader.source_to_code(loader.loaded_source, loader.path))
 
+    # These check even after a failure, which may come from looking inside the wrong package.
+    @functools.wraps(plain_import)
+    def checked_import(name, globals=None, locals=None, fromlist=(), level=0):
+        try:
+            return plain_import(name, globals, locals, fromlist, level)
+        finally:
+            package = level and globals.get("__package__") or ""
+            caller = sys._getframe().f_back
+            ModuleCheck.current.after_import(name, tuple(fromlist or ()), level, package, caller)
+
+    @functools.wraps(plain_import_module)
+    def checked_import_module(name, package=None):
+        try:
+            return plain_import_module(name, package)
+        finally:
+            level = len(name) - len(name.lstrip("."))
+            caller = sys._getframe().f_back
+            ModuleCheck.current.after_import(name[level:], (), level, package or "", caller)
+
     ModuleCheck.current = ModuleCheck([])
     SourceFileLoader.get_code = get_code
+    builtins.__import__, importlib.import_module = checked_import, checked_import_module
 
 
 def imported_source(path):
@@ -202,11 +374,8 @@ def imported_source(path):
     return None
 
 
-def check_modules(step):
-    """Python imports a module only once, so a step may have used another version than it declares.
-
-    Importing it again wouldn't help the modules and the tables that hold parts of the old one.
-    """
+def check_old_modules(step):
+    """Before edition 3, this was the only check of a step's modules."""
     names = [name for name in step.get("sources", []) if name.endswith(".py")]
     paths = [Path(step["folder"], name) for name in names]
     declared = [path.read_bytes() for path in paths]
@@ -271,24 +440,28 @@ def check_readable(name, value):
 
 def prepare(step, edition):
     """A step keeps the edition that it was recorded in, so that it's replayed as it first ran."""
-    os.chdir(step["folder"])
     sources = step.get("sources", []) if edition >= 3 else []
     ModuleCheck.current = ModuleCheck(Path(step["folder"], name) for name in sources)
     ModuleCheck.current.before_step()
+    if edition >= 3:  # Python remembers which folder "." meant in an earlier step.
+        for entry in [entry for entry in sys.path_importer_cache if not os.path.isabs(entry)]:
+            del sys.path_importer_cache[entry]
 
 
 def run(step, edition, tables, variables):
+    os.chdir(step["folder"])
     if edition >= 2:
         variables["__name__"] = "__main__"
     variables.update({name: copy.deepcopy(tables[name]) for name in step["reads"]})
     exec(compile_repeatably(lambda: compile(step["code"], "<step>", "exec")), variables)
-    if step["writes"]:  # Other steps are never replayed.
-        check_modules(step)
+    if edition < 3 and step["writes"]:
+        check_old_modules(step)
     for name in step["writes"]:
         if name not in variables:
             raise NameError(f"the step didn't assign to {name}")
         if edition >= 2:
             check_readable(name, variables[name])
+    ModuleCheck.current.after_step()
     tables.update({name: variables[name] for name in step["writes"]})
 
 
@@ -332,7 +505,8 @@ def answer(question, tables):
             if os.getpid() != helper:
                 raise
             unchanged = not (has_begun and works_in_place(step, tables))
-            result.update(ok=False, error=as_unicode(describe(error)), unchanged=unchanged)
+            problem = ModuleCheck.current.problem or describe(error)
+            result.update(ok=False, error=as_unicode(problem), unchanged=unchanged)
     if os.getpid() != helper:
         sys.exit()
     result["output"] = as_unicode(output.getvalue())

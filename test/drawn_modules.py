@@ -1,10 +1,10 @@
 #!/usr/bin/env python3
-"""Draws sessions that import, edit and copy the user's modules, and gives them to the Python helper.
+"""Draws sessions that import, edit and copy modules, and gives them to the Python helper.
 
-A step that declares its modules may only succeed with what it gives alone in a fresh helper, whether
-or not it writes a table. It may only fail if the helper has met another version or another copy of
-one, and then it has to name a declared file, and mustn't have written anything. The argument is how
-many to draw.
+A step that declares its modules may only succeed with what it gives alone in a fresh helper,
+whether or not it writes a table. It may only fail if the helper has met another version or another
+copy of one, and then it has to name a declared file, and mustn't have written anything. The
+argument is how many to draw.
 """
 import os
 import random

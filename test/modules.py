@@ -1,5 +1,5 @@
 #!/usr/bin/env python3
-"""A step that declares a module's file runs that file as it is now, or fails and says what to do."""
+"""A step runs the module file that it declares, as it is now, or fails and says what to do."""
 import os
 import re
 from pathlib import Path
@@ -14,7 +14,8 @@ def expect_failure(file, cure, *step, cwd="."):
     """The step has to name the file and the cure, and leave the session as it was."""
     before = session("history").stdout, session("status").stdout
     error = session("run", *step, code=1, cwd=cwd).stderr
-    assert os.path.abspath(file) in error and re.findall("rebuild|[Rr]ename", error)[0] == cure, error
+    assert f"{os.getcwd()}/{file}" in error, error
+    assert re.findall("rebuild|Rename", error)[:1] == [cure], error
     assert (session("history").stdout, session("status").stdout) == before
     assert "replayed" not in error, error
 
@@ -47,6 +48,91 @@ def a_copied_project_on_a_relative_path():
 
 def a_copied_project_at_the_end_of_the_path():
     a_copied_project("sys.path.append(os.getcwd())")
+
+
+def a_copied_project_that_sets_no_path():
+    write_files({"jan/lib/rules.py": "LIMIT = 1", "feb/lib/rules.py": "LIMIT = 1"})
+    step = "-s", "lib/rules.py", "-w", "x", "import rules; x = rules.__file__"
+    session("run", "import os, sys; sys.path.append(os.path.abspath('jan/lib'))")
+    session("run", *step, cwd="jan")
+    expect_failure("feb/lib/rules.py", "Rename", *step, cwd="feb")
+
+
+def a_project_that_is_linked_to_the_original():
+    write_files({"jan/load.py": LOAD_PY, "jan/rules.py": "LIMIT = 1", "feb/data.txt": "2"})
+    session("run", HERE + "import load, rules", cwd="jan")
+    os.link("jan/load.py", "feb/load.py")
+    os.symlink("../jan/rules.py", "feb/rules.py")
+    session("run", "-s", "rules.py", LIMIT, cwd="feb")
+    expect_failure("feb/load.py", "Rename", "-s", "load.py", HERE + "import load", cwd="feb")
+
+
+def a_project_that_is_moved():
+    write_files({"jan/rules.py": "LIMIT = 1"})
+    session("run", "-s", "rules.py", LIMIT, cwd="jan")
+    os.rename("jan", "feb")
+    expect_failure("feb/rules.py", "rebuild", "-s", "rules.py", LIMIT, cwd="feb")
+    session("rebuild")
+    session("run", "-s", "rules.py", LIMIT, cwd="feb")
+
+
+def a_copy_that_is_reloaded_over_the_original():
+    write_files({"jan/rules.py": "LIMIT = 1", "feb/rules.py": ""})
+    reload = HERE + "importlib.reload(sys.modules['rules'])"
+    session("run", LIMIT, cwd="jan")
+    session("run", reload, cwd="feb")
+    for code in [LIMIT, reload]:
+        expect_failure("feb/rules.py", "Rename", "-s", "rules.py", code, cwd="feb")
+
+
+def both_copies_declared():
+    write_files({"jan/rules.py": "LIMIT = 1", "feb/rules.py": "LIMIT = 2"})
+    both = "-s", "../jan/rules.py", "-s", "../feb/rules.py"
+    for add in ["insert(0, os.getcwd())", "append(os.getcwd())"]:
+        code = f"import os, sys; sys.path.{add}; import rules"
+        session("run", *both, code, cwd="jan")
+        expect_failure("feb/../feb/rules.py", "Rename", *both, code, cwd="feb")
+        session("rebuild")
+
+
+def the_original_inside_a_shared_module():
+    write_files({"jan/rules.py": "LIMIT = 1", "feb/rules.py": "LIMIT = 2"})
+    Path("shared.py").write_text("from rules import LIMIT")
+    code = HERE + "sys.path.append('..'); import shared"
+    step = "-s", "../shared.py", "-s", "rules.py", code
+    session("run", HERE + "import rules", cwd="jan")
+    session("run", *step, cwd="jan")
+    expect_failure("feb/rules.py", "Rename", *step, cwd="feb")
+
+
+def a_module_that_puts_an_object_in_its_place():
+    text = "import sys\nclass Rules:\n  LIMIT = 1\n  def f(): pass\nsys.modules[__name__] = Rules()"
+    write_files({"jan/rules.py": text, "feb/rules.py": text})
+    for _ in range(2):
+        session("run", "-s", "rules.py", LIMIT, cwd="jan")
+    expect_failure("feb/rules.py", "Rename", "-s", "rules.py", LIMIT, cwd="feb")
+
+
+def a_name_that_a_library_has():
+    Path("copy.py").write_text("LIMIT = 1")
+    session("run", "-s", "copy.py", HERE + "import dataclasses")  # That imports the library's.
+    for ending in ["pass", "1 / 0"]:
+        code = f"{HERE}\ntry: import copy\nexcept BaseException: {ending}"
+        expect_failure("copy.py", "Rename", "-s", "copy.py", code)
+
+
+def names_that_only_seem_to_clash():
+    write_files({"rules.py": "LIMIT = 1", "feb/rules.py": "LIMIT = 2", "feb/json.py": ""})
+    write_files({"tools/rules.py": "from rules import LIMIT"})
+    session("run", "-s", "rules.py", LIMIT + "; rules.seen = True")
+    for source, code, printed in [
+        ("feb/rules.py", "from feb import rules; print(rules.LIMIT)", "2"),
+        ("feb/rules.py", "exec(open('feb/rules.py').read()); print(LIMIT)", "2"),
+        ("feb/json.py", "import json, feb.json; print(json.dumps(3))", "3"),
+        ("tools/rules.py", "from tools.rules import LIMIT; print(LIMIT)", "1"),
+        ("rules.py", "import rules; print(rules.seen)", "True"),
+    ]:
+        assert session("run", "-s", source, HERE + code).stdout == f"{printed}\n", code
 
 
 def an_export():
@@ -123,6 +209,15 @@ cases(
     a_copied_project,
     a_copied_project_on_a_relative_path,
     a_copied_project_at_the_end_of_the_path,
+    a_copied_project_that_sets_no_path,
+    a_project_that_is_linked_to_the_original,
+    a_project_that_is_moved,
+    a_copy_that_is_reloaded_over_the_original,
+    both_copies_declared,
+    the_original_inside_a_shared_module,
+    a_module_that_puts_an_object_in_its_place,
+    a_name_that_a_library_has,
+    names_that_only_seem_to_clash,
     an_export,
     a_reload,
     a_reload_that_failed,
