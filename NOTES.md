@@ -17,6 +17,7 @@ None.
 11. An unforced refresh never costs me a ready table, unless the helper that holds it dies.
 12. An undo that I was told is done stays done, even if the power fails.
 13. A refused undo changes nothing, and leaves the helper alone.
+14. With the supplied helper, a step that's done has used the module files that it declares, as they were when it ran. That holds for exports too.
 
 ## Other rules
 - A helper is any program that answers lines of JSON, and helpers/ has one that runs Python 3.8 or later.
@@ -31,9 +32,14 @@ None.
 - If the disk refuses to record such a crash, that's logged, and no step, undo or refresh is recorded until the crash has been. It's tried again before the reply to each `run`, `undo`, `rebuild`, `refresh` or `history`.
 - A daemon that's started on a full disk replays as usual, and records steps again as soon as there's room.
 - With the supplied helper, a failed step costs a rebuild only if it reads and writes a table that's itself a function or a class.
+- With the supplied helper, a step that declares an edited module is refused even if it wouldn't import it, and that never costs a rebuild. A removed module counts as edited, and one whose first import failed doesn't.
+- With the supplied helper, a module in an archive or a binary file counts as edited if that file is touched in any way.
+- With the supplied helper, one module that's linked into two folders counts as two if it mentions `__file__`, since it may find its data by that.
+- With the supplied helper, a step may not import an undeclared module of the user's while it declares a file of the same name, unless it has imported that file by another name first, as `tools.rules`.
+- With the supplied helper, a relative entry of `sys.path`, such as `"."`, starts from the folder of the step that's running.
 - With the supplied helper, a process that a step forks ends when it reaches the end of the step, as it would in a script.
 - With the supplied helper, files that a step leaves open in its variables are closed when it ends, and an error in that isn't reported. If it leaves behind a function that can still use them, they're only flushed, which doesn't finish a gzip or zip file.
-- A step that writes no table is recorded but never replayed, whether or not it's marked as an export. Its sources aren't checked.
+- A step that writes no table is recorded but never replayed, whether or not it's marked as an export. The daemon doesn't check its sources, and the supplied helper only checks those that are modules.
 - A step is refused if it reads a table that's lost or doesn't exist, or if it writes a table and one of its sources isn't a readable regular file.
 - A source has changed if its contents have, by SHA-256. Its time doesn't count, and a missing source counts as changed.
 - A source that's touched in any way while its step runs keeps the step from being recorded. During a replay, that loses the step's tables until the next rebuild. Touching it while other steps run does no harm.

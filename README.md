@@ -42,6 +42,16 @@ A Python step's `__name__` is `"__main__"`, so a script's `if __name__ == "__mai
 
 A Python step fails if a table that it writes is an iterator, or a dict's keys, values or items, and can't be copied for a later step to read. A generator, an open file and a `csv.DictReader` can't, so wrap them in `list(...)`. One that can, such as a `filter` over a list, is accepted, at the cost of one copy. **Nothing else is checked:** not what's inside a list, a dict or a frame, nor other values, such as a database connection, nor steps that were recorded before this check. Such a table is called ready even if every read of it fails, and `undo` takes it back.
 
+## Your own modules
+Python imports a name only once, so the helper may already hold another version of a module. **A Python step that declares a module's file either runs that very file, as it is now, or fails.** That goes for exports too, and for any path or link that leads to the file. The failure names the file, and comes before the step can use the wrong module.
+
+| If the helper holds | The step fails | What to do |
+|-|-|-|
+| Another version of the file, as after an edit, even if that's only a function in a table | Before it starts | `rebuild`. If that would lose tables, `refresh` makes them from the new version, and `rebuild --force` gives them up. `importlib.reload` is no cure, since it keeps the names that you deleted |
+| Another file under the same name, as from the project that this one is a copy of, or from a library | At the import, even one that's inside another module or a `try` | Rename the module, or its package, and import it by the new name. Or serve a session of its own for each copy of a project |
+
+The second also happens if `sys.path` leads to a namesake first, as when an earlier step put its own folder there.
+
 ## Taking back an earlier step
     out/session .work undo 2
 
@@ -81,16 +91,14 @@ New data often breaks an old step, so the old helper is kept until the fresh one
 ## What a replay gives back
 With the Python helper, a step that uses only its declared tables and sources comes back with the same values in the same order. That includes the order of a set and the `hash()` of text, even if the daemon is restarted from another terminal. To that end the helper sets `PYTHONHASHSEED=0` and `PYTHONUTF8=1`, whatever your environment says. So files are UTF-8 unless the step names an `encoding`.
 
-Python imports a module only once. So a step that writes a table fails if it declares a `.py` file of yours and the helper holds another version of that module, as after an edit. Then `rebuild`, or call `importlib.reload` in the step.
-
 Nothing compares a rebuilt table with the original. **These can still come back different, and you won't be told:**
 
 | What | What to do |
 |-|-|
-| A random seed or another setting made in an earlier step, such as `decimal`'s precision, a library's options, `os.environ` or `sys.path`. A replay may skip that step, or others that drew numbers or changed the setting, so seeding in one step and sampling in the next can give another sample | Seed or set it in each step that relies on it. Or keep a generator in a table, as `rng = random.Random(1)`, and have each step that draws from it read and write `rng` |
+| A random seed or another setting made in an earlier step, such as `decimal`'s precision, a library's options, `os.environ`, `sys.path` or `sys.modules`. A replay may skip that step, or others that drew numbers or changed the setting, so seeding in one step and sampling in the next can give another sample | Seed or set it in each step that relies on it. Or keep a generator in a table, as `rng = random.Random(1)`, and have each step that draws from it read and write `rng` |
 | Unseeded random numbers, UUIDs, the clock, the network, a database, other programs, and the order in which threads finish | Seed in the same step. Otherwise export the values to a file once, and load that with `-s` |
 | A file that the step didn't declare, even a module of your own, or a folder's listing | Declare each file with `-s`, and name the files in the step |
-| What a module took when it was first imported: a data file that has since changed, or names from a module that you've since reloaded | `rebuild` after the change, and before the next step that uses the module |
+| What a module took when it was first imported: a data file that has since changed, or the folder that it was run from or reached through | `rebuild` after the change, and before the next step that uses the module |
 | The daemon's time zone, as in `datetime.fromtimestamp(t)`, its locale if the step asks for that, and other environment variables, including Python's own, such as `PYTHONPATH` and `PYTHONOPTIMIZE` | Write the zone, the locale or the value in the step |
 | Another version or build of Python or of a library, as when another terminal has another `python3` on its `PATH` | Name the one to use, as in `serve --helper .venv/bin/python -- helpers/python_helper.py`, and don't upgrade it during a session |
 | Whatever depends on an object's address: `id()`, a default `repr`, and the hash or the order in a set of NaN, functions, classes, objects with no `__hash__` of their own, and tuples that hold any of those | Remove duplicates with `dict.fromkeys(items)`, which keeps their order, or sort them by value |
