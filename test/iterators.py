@@ -1,25 +1,71 @@
 #!/usr/bin/env python3
-"""A step that writes an iterator fails, unless later steps can read it."""
-from lib import crash, expect_shown, load_people, session, start_daemon
+"""A step that writes an iterator fails, unless every later step can read all of it."""
+from pathlib import Path
+
+from lib import cases, crash, expect_shown, load_people, session
 
 ANN, BOB = {"name": "ann", "age": "31"}, {"name": "bob", "age": ""}
 
-start_daemon()
-load_people()
-for table, flags, code in [
-    ("people", "-r people -w people -w n", 'n = 5; people = (p for p in people if p["age"])'),
-    ("rows", "-w rows", 'import csv; rows = csv.DictReader(open("people.csv"))'),
-    ("k", "-w k", 'k = {"a": 1}.keys()'),
-]:
+
+def expect_refused(table, flags, code):
     before = session("history").stdout, session("status").stdout
     error = session("run", *flags.split(), code, code=1).stderr
     assert f" {table} " in error and "list(...)" in error and "replayed" not in error, error
     assert (session("history").stdout, session("status").stdout) == before
-    expect_shown("people", str([ANN, BOB]))
-    assert session("run", "-r", "n", "", code=1).stderr == "there's no table named n\n"
 
-session("run", "-r", "people", "-w", "m", 'm = filter(lambda p: p["age"], people)')
-for is_crashed in [False, False, True]:
-    if is_crashed:
-        crash()
-    assert session("run", "-r", "m", "print(list(m))").stdout == f"{[ANN]}\n"
+
+def expect_whole(table, rows):
+    """Neither a look at the table nor a step that fails may use it up."""
+    for is_crashed in [False, False, True]:
+        if is_crashed:
+            crash()
+        assert session("run", "-r", table, f"print(list({table}))").stdout == f"{rows}\n"
+        session("run", "-r", table, "-w", "typo", f"typo = [row.tga for row in {table}]", code=1)
+
+
+def those_that_cannot_be_copied():
+    load_people()
+    for table, flags, code in [
+        ("people", "-r people -w people -w n", 'n = 5; people = (p for p in people if p["age"])'),
+        ("rows", "-w rows", 'import csv; rows = csv.DictReader(open("people.csv"))'),
+        ("k", "-w k", 'k = {"a": 1}.keys()'),
+    ]:
+        expect_refused(table, flags, code)
+        expect_shown("people", str([ANN, BOB]))
+        assert session("run", "-r", "n", "", code=1).stderr == "there's no table named n\n"
+
+
+def a_parser():
+    Path("a.xml").write_text("<r><a/><b/></r>")
+    code = 'import xml.etree.ElementTree as ET; rows = ET.iterparse("a.xml")'
+    expect_refused("rows", "-s a.xml -w rows", code)
+
+
+def lines_of_a_file():
+    Path("a.txt").write_text("1\n2\n")
+    expect_refused("lines", "-s a.txt -w lines", 'lines = iter(open("a.txt").readline, "")')
+
+
+def plain_filters():
+    load_people()
+    session("run", "-r", "people", "-w", "m", 'm = filter(lambda p: p["age"], people)')
+    expect_whole("m", [ANN])
+    session("run", "-w", "f", "f = filter(None, [0, 1, 2])")
+    expect_whole("f", [1, 2])
+    session("run", "-r", "f", "-w", "f", "next(f)")
+    expect_whole("f", [2])
+
+
+def a_filter_that_remembers():
+    code = "seen = set(); f = filter(lambda x: not (x in seen or seen.add(x)), [1, 2, 1])"
+    session("run", "-w", "f", code)
+    expect_whole("f", [1, 2])
+
+
+cases(
+    those_that_cannot_be_copied,
+    a_parser,
+    lines_of_a_file,
+    plain_filters,
+    a_filter_that_remembers,
+)
