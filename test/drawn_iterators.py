@@ -1,9 +1,9 @@
 #!/usr/bin/env python3
 """Draws iterators, views and containers, and gives the Python helper steps that write them.
 
-The reference is a step of edition 1, which is never checked. A new step has to fail just if its
-table is an iterator or a view that couldn't be read then, and otherwise to read the same. The
-argument is how many to draw.
+If a step is done, every later step has to read all the rows that the step itself would have,
+however others have read the table or failed. It has to fail just if README.md's rule refuses the
+table. Steps of editions 1 and 2 keep the rules that they had. The argument is how many to draw.
 """
 import random
 import sys
@@ -19,14 +19,28 @@ class Pages:
     def __iter__(self): return self
     def __next__(self): return next(self.rows)
 
+class Bare:
+    def __init__(self, rows): self.take = lambda rows=iter(rows): next(rows)
+    def __next__(self): return self.take()
+
+class Holder:
+    def __init__(self, rows): self.rows = rows
+    def __iter__(self): return Bare(self.rows)
+
 def each(rows): yield from rows
+
+def in_class(rows):
+    return type('Rows', (Pages,), {'rows': iter(rows), '__init__': lambda _: None})()
 """
 
-LISTS = ["['a', 'b']", "{'a': 1}", "('a',)", "'ab'", "[]"]
+SEQUENCES = ["['a', 'b', 'a']", "('a',)", "[]"]
+LISTS = [*SEQUENCES, "{'a': 1}", "'ab'"]
 STARTS = [
     "open('lines')",
     "io.StringIO('a')",
     "gzip.open('lines.gz', 'rt')",
+    "iter(open('lines').readline, '')",
+    "iter(['', 'a', 'b'].pop, '')",
     "os.scandir('empty')",
     "sqlite3.connect(':memory:').execute('select 1')",
     *(
@@ -36,12 +50,17 @@ STARTS = [
     ),
 ]
 
-# Each makes an iterator of the rows in X.
+# Each makes an iterator of the rows in X. A table may be made of the first few, over a sequence.
+PLAIN_WRAPPERS = [
+    "iter(X)",
+    "filter(None, X)",
+    "filter(lambda row: row, X)",
+    "filter(lambda row, seen=[]: row not in seen and not seen.append(row), X)",
+    "filter(lambda _, turns=itertools.count(): next(turns) < 2, X)",
+]
 WRAPPERS = [
     "(row for row in X)",
     "each(X)",
-    "iter(X)",
-    "filter(lambda row: row, X)",
     "map(str, X)",
     "enumerate(X)",
     "zip(X, range(9))",
@@ -51,53 +70,74 @@ WRAPPERS = [
     "csv.reader(map(str, X))",
     "csv.DictReader(map(str, X))",
     "Pages(X)",
+    "in_class(X)",
+    "filter(None, Holder(X))",
+    "iter(lambda rows=iter(X): next(rows, None), None)",
+    "map(lambda _, rows=iter(X): next(rows, None), 'abc')",
 ]
 
 # What's inside one of these isn't looked at.
 CONTAINERS = ["[X]", "{'rows': X}", "list(X)"]
 
 
+def printing(rows):
+    """Anything else is shown by its type, or as an iterator, whose copy may be of another type."""
+    kind = "'iterator' if hasattr(row, '__next__') else type(row).__name__"
+    return f"print([row if type(row) is str else {kind} for row in {rows}])"
+
+
 def read(helper, table):
-    """Returns none if it can't be read. Anything that has an address is shown by its type."""
-    show = f"print([row if type(row) is str else type(row) for row in {table}])"
-    answer = helper.ask(show, reads=[table])
+    """Returns none if it can't be read."""
+    answer = helper.ask(printing(table), reads=[table])
     return answer["output"] if answer["ok"] else None
 
 
 def try_step(helper, seed):
     draw = random.Random(seed)
-    value = draw.choice(draw.choice([LISTS, STARTS]))
-    for wrapper in draw.choices(WRAPPERS, k=draw.randint(0, 2)):
+    value = start = draw.choice(draw.choice([LISTS, STARTS]))
+    choices = draw.choice([PLAIN_WRAPPERS, PLAIN_WRAPPERS + WRAPPERS, WRAPPERS])
+    wrappers = draw.choices(choices, k=draw.randint(0, 2))
+    for wrapper in wrappers:
         value = wrapper.replace("X", value)
-    is_contained = draw.random() < 0.2
-    if is_contained:
-        value = draw.choice(CONTAINERS).replace("X", value)
+    container = draw.choice(CONTAINERS) if draw.random() < 0.2 else None
+    if container:
+        value = container.replace("X", value)
 
     def check(is_true, complaint):
         assert is_true, f"{complaint}, in step {seed}: {value}"
 
     answer = helper.ask(f"{PRELUDE}unchecked = {value}", writes=["unchecked"], edition=1)
-    check(answer["ok"], f"an old step got {answer}")
-    expected = read(helper, "unchecked")
+    check(answer["ok"], f"a step of edition 1 got {answer}")
+    can_be_copied = read(helper, "unchecked") is not None
+    answer = helper.ask(f"{PRELUDE}old = {value}", writes=["old"], edition=2)
+    check(answer["ok"] == bool(container or can_be_copied), f"a step of edition 2 got {answer}")
+
+    own_reading = f"{PRELUDE}rows = {value}; print(hasattr(rows, '__next__')); {printing('rows')}"
+    is_iterator, all_rows = helper.ask(own_reading)["output"].split("\n", 1)
 
     helper.ask("rows = ['old']; other = ['old']", writes=["rows", "other"])
     code = f"{PRELUDE}rows = {value}; other = ['new']; unwritten = each([])"
     answer = helper.ask(code, writes=draw.sample(["rows", "other"], 2))
-    check(answer["ok"] == (is_contained or expected is not None), f"it got {answer}")
     if answer["ok"]:
-        for _ in range(2):
+        expected = all_rows if can_be_copied else None
+        for look in ["", "next(iter(rows), None)", "list(rows); 1 / 0"]:
+            helper.ask(look, reads=["rows"])
             check(read(helper, "rows") == expected, f"it doesn't read as {expected}")
     else:
         check(" rows " in answer["error"] and "list(...)" in answer["error"], f"it got {answer}")
         check(answer["unchanged"], "a slip would cost a rebuild")
         check(read(helper, "rows") == read(helper, "other") == "['old']\n", "a table changed")
 
+    is_plain = start in SEQUENCES and set(wrappers) <= set(PLAIN_WRAPPERS)
+    is_allowed = is_plain if is_iterator == "True" else bool(container or can_be_copied)
+    check(answer["ok"] == is_allowed, f"it got {answer}")
+
 
 Path("lines").write_text("a\nb\n")
 Path("empty").mkdir()
 helper = Helper(PYTHONWARNINGS="ignore")
 helper.ask("import gzip; gzip.open('lines.gz', 'wt').write('a')")
-for seed in range(int(sys.argv[1]) if len(sys.argv) > 1 else 600):
+for seed in range(int(sys.argv[1]) if len(sys.argv) > 1 else 1000):
     try_step(helper, seed)
 
 # Writing a table that's no iterator mustn't cost a copy of it, or a look inside.
