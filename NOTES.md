@@ -18,6 +18,7 @@ None.
 12. An undo that I was told is done stays done, even if the power fails.
 13. A refused undo changes nothing, and leaves the helper alone.
 14. With the supplied helper, a step that's done has used the module files that it declares, as they were when it ran. That holds for exports too.
+15. With the supplied helper, a step that only reads a table, or that fails, leaves it as it was, apart from the limits that README.md names.
 
 ## Other rules
 - A helper is any program that answers lines of JSON, and helpers/ has one that runs Python 3.8 or later.

@@ -40,7 +40,9 @@ A history file that's been cut short, as by a broken copy, opens with its earlie
 
 A Python step's `__name__` is `"__main__"`, so a script's `if __name__ == "__main__":` block runs, and runs in replays too. A step that was recorded before that was so still skips the block. A call of `exit` fails a step, even with 0, so write `main()` and not `sys.exit(main())`. `import __main__` gives the helper, so a function or a class that a step defines can't be pickled, as for a `multiprocessing.Pool`.
 
-A Python step fails if a table that it writes is an iterator, or a dict's keys, values or items, and can't be copied for a later step to read. A generator, an open file and a `csv.DictReader` can't, so wrap them in `list(...)`. One that can, such as a `filter` over a list, is accepted, at the cost of one copy. **Nothing else is checked:** not what's inside a list, a dict or a frame, nor other values, such as a database connection, nor steps that were recorded before this check. Such a table is called ready even if every read of it fails, and `undo` takes it back.
+**The only iterators that a Python step may write as a table are an `iter` or a `filter` over a list, a tuple or another such iterator.** Any other fails the step, so wrap it in `list(...)`. That includes a generator, a `map`, a `zip`, an open file, a `csv.DictReader` and an `iterparse`. A filter is run to its end as the step finishes, so its function is only called then, and an error in it fails the step. The table is an iterator over the rows that passed, at the cost of one copy.
+
+A step also fails if such an iterator, or a dict's keys, values or items, can't be copied for a later step to read. **Nothing else is checked:** not what's inside a list, a dict or a frame, nor other values, such as a database connection, nor steps that were recorded before these checks. Such a table is called ready even if every read of it fails, and `undo` takes it back.
 
 ## Your own modules
 Python imports a name only once, so the helper may already hold another version of a module. **A Python step that declares a module's file either runs that very file, as it is now, or fails.** That goes for exports too, and for any path or link that leads to the file. The failure names the file, and comes before the step can use the wrong module.
@@ -104,6 +106,7 @@ Nothing compares a rebuilt table with the original. **These can still come back 
 | Whatever depends on an object's address: `id()`, a default `repr`, and the hash or the order in a set of NaN, functions, classes, objects with no `__hash__` of their own, and tuples that hold any of those | Remove duplicates with `dict.fromkeys(items)`, which keeps their order, or sort them by value |
 | Before Python 3.12, the hash of `None`, and so the order of a set that holds it, even inside a tuple, but only if the daemon is restarted with another `ulimit -s` or `LD_` variable, the system is upgraded, or the daemon's log warns of it, as it may in a container | Use Python 3.12 or later, or `dict.fromkeys` |
 | State that a copy shares with its table. Functions and classes aren't copied, so a step that only reads one, or that fails, can change what's kept inside it, including another table that the function uses. The same goes for a value that a module also holds, as in a cache, and for parts that a library's `deepcopy` leaves shared, such as lists in the cells of a pandas frame | Keep that state as plain data in a table of its own, and declare it with `-w`. Replace a shared part rather than editing it. If a failed step may have changed one, `rebuild` |
+| An iterator that's inside a table, as in a list or an object, or one that an earlier build accepted as a table. If it reads through a function or a class, as `iterparse` does, a step that only reads it, or that fails, can use up its rows | Make it a list in the step that writes it |
 | Steps that were recorded by an older version of the helper. Their first replay may give sets a new order. It reads their files as UTF-8, and imports the modules that they declared, even if they ran with an earlier version. Later replays agree with it | Export what you need before you restart or rebuild, or export it all again afterward. If the files aren't UTF-8, serve with `--helper python3 -- -X utf8=0 helpers/python_helper.py`, always in the same locale |
 
 ## Other helpers and clients

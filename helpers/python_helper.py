@@ -438,6 +438,24 @@ def check_readable(name, value):
             raise TypeError(f"{problem}, so wrap its value in list(...)") from None
 
 
+def plain_copy(name, iterator):
+    """Any other iterator may keep its place somewhere that its copies share, such as a closure."""
+    if type(iterator) in (type(iter([])), type(iter(()))):
+        return copy.copy(iterator)
+    if type(iterator) is filter:
+        predicate, rows = iterator.__reduce__()[1]
+        return filter(predicate, plain_copy(name, rows))
+    raise TypeError(f"reading {name} could use up its rows, so wrap its value in list(...)")
+
+
+def as_table(name, value, edition):
+    if edition >= 3 and hasattr(type(value), "__next__"):
+        value = iter(list(plain_copy(name, value)))  # A filter's function may keep state too.
+    if edition >= 2:
+        check_readable(name, value)
+    return value
+
+
 def prepare(step, edition):
     """A step keeps the edition that it was recorded in, so that it's replayed as it first ran."""
     sources = step.get("sources", []) if edition >= 3 else []
@@ -456,13 +474,13 @@ def run(step, edition, tables, variables):
     exec(compile_repeatably(lambda: compile(step["code"], "<step>", "exec")), variables)
     if edition < 3 and step["writes"]:
         check_old_modules(step)
-    for name in step["writes"]:
+    written = {}
+    for name in dict.fromkeys(step["writes"]):
         if name not in variables:
             raise NameError(f"the step didn't assign to {name}")
-        if edition >= 2:
-            check_readable(name, variables[name])
+        written[name] = as_table(name, variables[name], edition)
     ModuleCheck.current.after_step()
-    tables.update({name: variables[name] for name in step["writes"]})
+    tables.update(written)
 
 
 def works_in_place(step, tables):
