@@ -126,6 +126,21 @@ with case("a set that's written out in the step"):
     assert "steps replayed: 1 4\n" in crash()
     expect_shown("order", order)
 
+for name, code in [
+    ("exec", 'exec(open("clean.py").read())'),
+    ("runpy", 'import runpy; ids = runpy.run_path("clean.py")["ids"]'),
+]:
+    with case(f"a script that's run by {name}"):
+        Path("clean.py").write_text('ids = {c: i for i, c in enumerate({"red", "green", "blue"})}')
+        for _ in range(2):
+            session("run", "-s", "clean.py", "-w", "ids", code)
+        ids = show("ids")
+        session("run", "-w", "k", "k = 1")
+        session("undo")
+        expect_shown("ids", ids)
+        crash()
+        expect_shown("ids", ids)
+
 with case("a worker that's forked"):
     write("n", "n = 1")
     for ending, status in [("sys.exit(3)", 3), ("1 / 0", 1), ("None", 0)]:
