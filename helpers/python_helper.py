@@ -33,6 +33,8 @@ SETTINGS = {
 
 STANDARD_LIBRARY = f"{Path(os.__file__).parent}/"
 
+FUTURE_MASK = 0x1FE0000  # PyCF_MASK, from Python's compile.h
+
 ADDR_NO_RANDOMIZE = 0x0040000  # These are from personality(2).
 QUERY_PERSONALITY = 0xFFFFFFFF
 
@@ -83,8 +85,73 @@ def compile_repeatably(compile_once):
     Python rebuilds a literal such as {"a", "b", "c"}, which can reorder it, if one of its strings
     is interned already. While the first compilation is alive, they always are.
     """
-    _first = compile_once()
-    return compile_once()
+    first = compile_once()
+    return compile_once() if has_set_literal(first) else first
+
+
+def has_set_literal(value):
+    if type(value) is types.CodeType:
+        return any(map(has_set_literal, value.co_consts))
+    return type(value) is frozenset
+
+
+def with_new_strings(source):
+    """Compiling a syntax tree interns its own strings, while text gives new ones every time."""
+    if hasattr(source, "_fields"):
+        import ast
+
+        for node in ast.walk(source):
+            if isinstance(node, ast.Constant) and type(node.value) is str:
+                node.value = f"{node.value} "[:-1]
+    return source
+
+
+def future_flags(frame):
+    """Code inherits the `from __future__` imports of the code that compiles it."""
+    return frame.f_code.co_flags & FUTURE_MASK if frame else 0
+
+
+PLAIN_BUILTINS = {"compile": compile, "exec": exec, "eval": eval}
+
+
+@functools.wraps(compile)
+def repeatable_compile(source, filename, mode, flags=0, dont_inherit=False, optimize=-1, **options):
+    if not dont_inherit:
+        flags |= future_flags(sys._getframe().f_back)
+    others = filename, mode, flags, True, optimize
+    plain_compile = PLAIN_BUILTINS["compile"]
+    return compile_repeatably(lambda: plain_compile(with_new_strings(source), *others, **options))
+
+
+def repeatable_runner(mode):
+    """Returns an exec or an eval that's like Python's, but compiles its text repeatably."""
+
+    @functools.wraps(PLAIN_BUILTINS[mode])
+    def run_code(source, /, globals=None, locals=None, **options):
+        caller = sys._getframe().f_back
+        if isinstance(source, (str, bytes, bytearray, memoryview)):
+            text, blanks = (source, " \t") if isinstance(source, str) else (bytes(source), b" \t")
+            text = text.lstrip(blanks) if mode == "eval" else text
+            source = repeatable_compile(text, "<string>", mode, future_flags(caller), True)
+        if globals is None and caller:
+            globals, locals = caller.f_globals, locals_of(caller) if locals is None else locals
+        return PLAIN_BUILTINS[mode](source, globals, locals, **options)
+
+    return run_code
+
+
+def locals_of(frame):
+    """What locals() gives there. Since Python 3.13, a function's f_locals can change it."""
+    variables = frame.f_locals
+    return dict(variables) if type(variables).__name__ == "FrameLocalsProxy" else variables
+
+
+# An audit hook could do this without standing in for them, but would slow every copy of a table.
+REPEATABLE_BUILTINS = {
+    "compile": repeatable_compile,
+    "exec": repeatable_runner("exec"),
+    "eval": repeatable_runner("eval"),
+}
 
 
 def is_library(path):
@@ -458,6 +525,7 @@ def as_table(name, value, edition):
 
 def prepare(step, edition):
     """A step keeps the edition that it was recorded in, so that it's replayed as it first ran."""
+    vars(builtins).update(REPEATABLE_BUILTINS if edition >= 3 else PLAIN_BUILTINS)
     sources = step.get("sources", []) if edition >= 3 else []
     ModuleCheck.current = ModuleCheck(Path(step["folder"], name) for name in sources)
     ModuleCheck.current.before_step()
