@@ -4,6 +4,9 @@
 A step sees the tables that it reads as variables, and assigns to those that it writes. It works on
 copies, so it can't change a table that it didn't declare, and a failure changes nothing. README.md
 lists what a copy still shares with its table.
+
+Take care in naming things here. Python interns each name, and a word that's newly interned can
+reorder a set literal that has it, in a script that a step of edition 1 or 2 runs.
 """
 import builtins
 import contextlib
@@ -31,7 +34,7 @@ SETTINGS = {
     "PYTHONUTF8": "1",  # Otherwise open() decodes a source by the locale.
 }
 
-STANDARD_LIBRARY = f"{Path(os.__file__).parent}/"
+STANDARD_LIBRARY = Path(os.__file__).parent
 
 FUTURE_MASK = 0x1FE0000  # PyCF_MASK, from Python's compile.h
 
@@ -100,9 +103,9 @@ def with_new_strings(source):
     if hasattr(source, "_fields"):
         import ast
 
-        for node in ast.walk(source):
-            if isinstance(node, ast.Constant) and type(node.value) is str:
-                node.value = f"{node.value} "[:-1]
+        for each in ast.walk(source):
+            if type(getattr(each, "value", None)) is str:
+                each.value = f"{each.value} "[:-1]
     return source
 
 
@@ -115,27 +118,27 @@ PLAIN_BUILTINS = {"compile": compile, "exec": exec, "eval": eval}
 
 
 @functools.wraps(compile)
-def repeatable_compile(source, filename, mode, flags=0, dont_inherit=False, optimize=-1, **options):
+def repeatable_compile(source, filename, mode, flags=0, dont_inherit=False, optimize=-1, **kwargs):
     if not dont_inherit:
         flags |= future_flags(sys._getframe().f_back)
     others = filename, mode, flags, True, optimize
     plain_compile = PLAIN_BUILTINS["compile"]
-    return compile_repeatably(lambda: plain_compile(with_new_strings(source), *others, **options))
+    return compile_repeatably(lambda: plain_compile(with_new_strings(source), *others, **kwargs))
 
 
 def repeatable_runner(mode):
     """Returns an exec or an eval that's like Python's, but compiles its text repeatably."""
 
     @functools.wraps(PLAIN_BUILTINS[mode])
-    def run_code(source, /, globals=None, locals=None, **options):
-        caller = sys._getframe().f_back
+    def run_code(source, /, globals=None, locals=None, **kwargs):
+        frame = sys._getframe().f_back
         if isinstance(source, (str, bytes, bytearray, memoryview)):
-            text, blanks = (source, " \t") if isinstance(source, str) else (bytes(source), b" \t")
-            text = text.lstrip(blanks) if mode == "eval" else text
-            source = repeatable_compile(text, "<string>", mode, future_flags(caller), True)
-        if globals is None and caller:
-            globals, locals = caller.f_globals, locals_of(caller) if locals is None else locals
-        return PLAIN_BUILTINS[mode](source, globals, locals, **options)
+            text, indent = (source, " \t") if isinstance(source, str) else (bytes(source), b" \t")
+            text = text.lstrip(indent) if mode == "eval" else text
+            source = repeatable_compile(text, "<string>", mode, future_flags(frame), True)
+        if globals is None and frame:
+            globals, locals = frame.f_globals, locals_of(frame) if locals is None else locals
+        return PLAIN_BUILTINS[mode](source, globals, locals, **kwargs)
 
     return run_code
 
@@ -156,7 +159,7 @@ REPEATABLE_BUILTINS = {
 
 def is_library(path):
     is_installed = "/site-packages/" in f"/{path}" or "/dist-packages/" in f"/{path}"
-    return is_installed or str(path).startswith(STANDARD_LIBRARY)
+    return is_installed or str(path).startswith(f"{STANDARD_LIBRARY}/")
 
 
 def file_id(path):
@@ -347,8 +350,8 @@ class ModuleCheck:
         paths = [self.paths[file_id(file)] for file in files]
         if not is_library(run.path):  # The step may rely on a sys.path that leads to the original.
             paths += [path for path in self.paths.values() if run.is_named_like(path)]
-        meant = [path for path in paths if self.used_as.get(path, run.name) == run.name]
-        return meant[0] if meant else None
+        paths = [path for path in paths if self.used_as.get(path, run.name) == run.name]
+        return paths[0] if paths else None
 
     def importable_as(self, name):
         """Yields those of the declared files, starting where the step itself has said to look."""
@@ -362,18 +365,18 @@ class ModuleCheck:
     def reject_displaced(self, path, run):
         if not os.path.exists(run.path):  # It has been moved, so a fresh helper won't import it.
             self.reject_edited(path)
-        self.reject(
+        self.fail_step(
             f"{path} can't be imported as {run.name}, since {run.path} has that name. Rename your"
             f" {run.name.split('.')[0]}, and import it from its own folder by the new name"
         )
 
     def reject_edited(self, path):
-        self.reject(
+        self.fail_step(
             f"another version of {path} is imported already, so rebuild first. If that would lose"
             " tables, refresh to make them from the new version, or else rebuild with --force"
         )
 
-    def reject(self, problem):
+    def fail_step(self, problem):
         self.problem = problem
         raise WrongModule(problem)
 
@@ -414,8 +417,8 @@ def watch_imports():
             return plain_import(name, globals, locals, fromlist, level)
         finally:
             package = level and globals.get("__package__") or ""
-            caller = sys._getframe().f_back
-            ModuleCheck.current.after_import(name, tuple(fromlist or ()), level, package, caller)
+            frame = sys._getframe().f_back
+            ModuleCheck.current.after_import(name, tuple(fromlist or ()), level, package, frame)
 
     @functools.wraps(plain_import_module)
     def checked_import_module(name, package=None):
@@ -423,8 +426,8 @@ def watch_imports():
             return plain_import_module(name, package)
         finally:
             level = len(name) - len(name.lstrip("."))
-            caller = sys._getframe().f_back
-            ModuleCheck.current.after_import(name[level:], (), level, package or "", caller)
+            frame = sys._getframe().f_back
+            ModuleCheck.current.after_import(name[level:], (), level, package or "", frame)
 
     ModuleCheck.current = ModuleCheck([])
     SourceFileLoader.get_code = get_code
@@ -510,8 +513,8 @@ def plain_copy(name, iterator):
     if type(iterator) in (type(iter([])), type(iter(()))):
         return copy.copy(iterator)
     if type(iterator) is filter:
-        predicate, rows = iterator.__reduce__()[1]
-        return filter(predicate, plain_copy(name, rows))
+        predicate, inner = iterator.__reduce__()[1]
+        return filter(predicate, plain_copy(name, inner))
     raise TypeError(f"reading {name} could use up its rows, so wrap its value in list(...)")
 
 
@@ -523,7 +526,7 @@ def as_table(name, value, edition):
     return value
 
 
-def prepare(step, edition):
+def prepare_for(step, edition):
     """A step keeps the edition that it was recorded in, so that it's replayed as it first ran."""
     vars(builtins).update(REPEATABLE_BUILTINS if edition >= 3 else PLAIN_BUILTINS)
     sources = step.get("sources", []) if edition >= 3 else []
@@ -542,13 +545,13 @@ def run(step, edition, tables, variables):
     exec(compile_repeatably(lambda: compile(step["code"], "<step>", "exec")), variables)
     if edition < 3 and step["writes"]:
         check_old_modules(step)
-    written = {}
+    new_tables = {}
     for name in dict.fromkeys(step["writes"]):
         if name not in variables:
             raise NameError(f"the step didn't assign to {name}")
-        written[name] = as_table(name, variables[name], edition)
+        new_tables[name] = as_table(name, variables[name], edition)
     ModuleCheck.current.after_step()
-    tables.update(written)
+    tables.update(new_tables)
 
 
 def works_in_place(step, tables):
@@ -584,7 +587,7 @@ def answer(question, tables):
     has_begun = False
     with contextlib.redirect_stdout(output), contextlib.closing(Scope()) as scope:
         try:
-            prepare(step, edition)
+            prepare_for(step, edition)
             has_begun = True
             run(step, edition, tables, scope.variables)
         except BaseException as error:  # This includes a call of exit().
