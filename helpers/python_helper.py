@@ -365,9 +365,11 @@ class ModuleCheck:
     def reject_displaced(self, path, run):
         if not os.path.exists(run.path):  # It has been moved, so a fresh helper won't import it.
             self.reject_edited(path)
+        top_name, dot, _ = run.name.partition(".")
         self.fail_step(
             f"{path} can't be imported as {run.name}, since {run.path} has that name. Rename your"
-            f" {run.name.split('.')[0]}, and import it from its own folder by the new name"
+            f" {'package' if dot else 'module'} {top_name}, and import it from its own folder by"
+            " the new name"
         )
 
     def reject_edited(self, path):
