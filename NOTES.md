@@ -10,7 +10,7 @@ None.
 4. Replay keeps my steps in their order, and skips those whose results were overwritten without being used.
 5. If a source file has changed, I'm told which tables that affects. They aren't rebuilt from it unless I ask for a refresh, and the rest still are.
 6. Only my own user can send steps, and they run one at a time.
-7. With the supplied helper, a step that uses only its declared tables and sources comes back from a replay with the same values in the same order, apart from the limits that README.md names. That holds even if the daemon is restarted with another environment.
+7. With the supplied helper, a step that uses only its declared tables and sources comes back from a replay with the same values in the same order, apart from the limits that README.md names. That holds for the code that it runs from a declared file or from text too, and even if the daemon is restarted with another environment.
 8. A step that an earlier version recorded replays as it did then, even once newer steps follow it.
 9. An unforced `undo` or `rebuild` never loses a ready table to a folder that was already gone.
 10. A refresh takes in all of its files or none, even if the power fails.

@@ -52,7 +52,7 @@ Python imports a name only once, so the helper may already hold another version 
 | Another version of the file, as after an edit, even if that's only a function in a table | Before it starts | `rebuild`. If that would lose tables, `refresh` makes them from the new version, and `rebuild --force` gives them up. `importlib.reload` is no cure, since it keeps the names that you deleted |
 | Another file under the same name, as from the project that this one is a copy of, or from a library | At the import, even one that's inside another module or a `try` | Rename the module, or its package, and import it by the new name. Or serve a session of its own for each copy of a project |
 
-The second also happens if `sys.path` leads to a namesake first, as when an earlier step put its own folder there.
+The second also happens if `sys.path` leads to a namesake first, as when an earlier step put its own folder there. It's only noticed at an import, so not if the step takes the namesake from a table or straight from `sys.modules`, or if a library imported it in an earlier step.
 
 ## Taking back an earlier step
     out/session .work undo 2
@@ -93,6 +93,8 @@ New data often breaks an old step, so the old helper is kept until the fresh one
 ## What a replay gives back
 With the Python helper, a step that uses only its declared tables and sources comes back with the same values in the same order. That includes the order of a set and the `hash()` of text, even if the daemon is restarted from another terminal. To that end the helper sets `PYTHONHASHSEED=0` and `PYTHONUTF8=1`, whatever your environment says. So files are UTF-8 unless the step names an `encoding`.
 
+The same goes for code that a step runs from a declared file or from text, as by `exec`, `eval`, `compile` or `runpy`. For that, the first three are the helper's own functions while a step runs, and pass the work on to Python's.
+
 Nothing compares a rebuilt table with the original. **These can still come back different, and you won't be told:**
 
 | What | What to do |
@@ -103,11 +105,12 @@ Nothing compares a rebuilt table with the original. **These can still come back 
 | What a module took when it was first imported: a data file that has since changed, or the folder that it was run from or reached through | `rebuild` after the change, and before the next step that uses the module |
 | The daemon's time zone, as in `datetime.fromtimestamp(t)`, its locale if the step asks for that, and other environment variables, including Python's own, such as `PYTHONPATH` and `PYTHONOPTIMIZE` | Write the zone, the locale or the value in the step |
 | Another version or build of Python or of a library, as when another terminal has another `python3` on its `PATH` | Name the one to use, as in `serve --helper .venv/bin/python -- helpers/python_helper.py`, and don't upgrade it during a session |
+| The order of a set literal in an installed library, if it's loaded from Python's cache one time and from its source another. A step that declares the file and is the first to import it uses the source | Declare the file in every step that imports it, or in none |
 | Whatever depends on an object's address: `id()`, a default `repr`, and the hash or the order in a set of NaN, functions, classes, objects with no `__hash__` of their own, and tuples that hold any of those | Remove duplicates with `dict.fromkeys(items)`, which keeps their order, or sort them by value |
 | Before Python 3.12, the hash of `None`, and so the order of a set that holds it, even inside a tuple, but only if the daemon is restarted with another `ulimit -s` or `LD_` variable, the system is upgraded, or the daemon's log warns of it, as it may in a container | Use Python 3.12 or later, or `dict.fromkeys` |
 | State that a copy shares with its table. Functions and classes aren't copied, so a step that only reads one, or that fails, can change what's kept inside it, including another table that the function uses. The same goes for a value that a module also holds, as in a cache, and for parts that a library's `deepcopy` leaves shared, such as lists in the cells of a pandas frame | Keep that state as plain data in a table of its own, and declare it with `-w`. Replace a shared part rather than editing it. If a failed step may have changed one, `rebuild` |
 | An iterator that's inside a table, as in a list or an object, or one that an earlier build accepted as a table. If it reads through a function or a class, as `iterparse` does, a step that only reads it, or that fails, can use up its rows | Make it a list in the step that writes it |
-| Steps that were recorded by an older version of the helper. Their first replay may give sets a new order. It reads their files as UTF-8, and imports the modules that they declared, even if they ran with an earlier version. Later replays agree with it | Export what you need before you restart or rebuild, or export it all again afterward. If the files aren't UTF-8, serve with `--helper python3 -- -X utf8=0 helpers/python_helper.py`, always in the same locale |
+| Steps that were recorded by an older version of the helper. Their first replay may give sets a new order. It reads their files as UTF-8, and imports the modules that they declared, even if they ran with an earlier version. Later replays agree with it, apart from the order of a set literal in code that they run by `exec`, `eval` or `runpy`. Such a step may also have used a module from another copy of its project, and does so again if the step that imported that is replayed too | Export what you need before you restart or rebuild, or export it all again afterward. If the files aren't UTF-8, serve with `--helper python3 -- -X utf8=0 helpers/python_helper.py`, always in the same locale |
 
 ## Other helpers and clients
 Both talk in lines of JSON. A helper prints `{"ready":true}`, and then answers each question on its standard input:
@@ -168,8 +171,8 @@ The proofs are about the daemon's own code, for any history and any answers from
 ## What's only tested
 - **The rest of the daemon and the client:** passing requests and replies along one at a time, starting and killing helpers, reading the command line, `status`, `interrupt`, the wording of messages, and exit codes. src/main.tests runs them on a simulated machine, with kills, power cuts and a failing disk. It compares the tables, the reports, the refusals and every step that a helper runs with a model that keeps every version.
 - **Another user,** who is simulated, and the refusal of a history that one could have written. No test uses a second real account.
-- **The Python helper.** That a step changes only the tables it writes, and that a failure changes none, is tested on drawn steps that spoil all they can reach (test/drawn_isolation.py). That its tables come back the same is tested on examples (test/same_tables.py) and on drawn sessions of steps, crashes and restarts (test/drawn_sessions.py, and more of them in slow/drawn_sessions.sh). Neither holds for the shared state in the table above. Other drawn steps edit and import modules (test/drawn_modules.py), leave files open (test/drawn_leftovers.py), depend on `__name__` (test/drawn_scripts.py) and write iterators (test/drawn_iterators.py). No test uses pandas or NumPy.
-- **Old histories.** test/old_session.py has one that was recorded before there were editions, and its tables have to stay as they were while newer steps follow.
+- **The Python helper.** That a step changes only the tables it writes, and that a failure changes none, is tested on drawn steps that spoil all they can reach (test/drawn_isolation.py). That its tables come back the same is tested on examples (test/same_tables.py) and on drawn sessions of steps, crashes and restarts (test/drawn_sessions.py, and more of them in slow/drawn_sessions.sh). Neither holds for the shared state in the table above. Other drawn steps edit, copy and import modules (test/drawn_modules.py, with examples in test/modules.py), run code that has set literals (test/drawn_literals.py), leave files open (test/drawn_leftovers.py), depend on `__name__` (test/drawn_scripts.py) and write iterators (test/drawn_iterators.py). No test uses pandas or NumPy.
+- **Old histories.** test/old_session.py has one that was recorded before there were editions, and test/edition_2.py one of edition 2. Their tables have to stay as they were while newer steps follow.
 - **Real processes and large inputs,** by the other scripts in test/, such as test/refresh.py and test/undo_by_number.py.
 
 It isn't proved that the daemon never panics, or that a rebuild ends. Some indexes and sums are checked at run time, and a failed check stops the daemon.
