@@ -62,10 +62,18 @@ def a_filter_that_remembers():
     expect_whole("f", [1, 2])
 
 
+def a_filter_that_fails():
+    session("run", "-w", "f", "f = [7]")
+    error = session("run", "-w", "f", "f = filter(lambda x: 1 / x, [1, 0])", code=1).stderr
+    assert error == "the step failed: ZeroDivisionError: division by zero\n", error
+    expect_shown("f", "[7]")
+
+
 cases(
     those_that_cannot_be_copied,
     a_parser,
     lines_of_a_file,
     plain_filters,
     a_filter_that_remembers,
+    a_filter_that_fails,
 )

@@ -151,6 +151,16 @@ def an_export():
     assert Path("out.txt").read_text() == "new"
 
 
+def an_export_that_imports_nothing():
+    Path("rules.py").write_text("LIMIT = 1")
+    session("run", "-s", "rules.py", "-w", "x", LIMIT)
+    Path("rules.py").write_text("LIMIT = 2")
+    export = "-s", "rules.py", "--export", 'open("out.txt", "w").write("x")'
+    expect_failure("rules.py", "rebuild", *export)
+    assert not Path("out.txt").exists()
+    expect_shown("x", "1")
+
+
 def a_reload():
     code = HERE + 'import rules; importlib.reload(rules); x = getattr(rules, "LIMIT", 99)'
     step = "-s", "rules.py", "-w", "x", code
@@ -219,6 +229,7 @@ cases(
     a_name_that_a_library_has,
     names_that_only_seem_to_clash,
     an_export,
+    an_export_that_imports_nothing,
     a_reload,
     a_reload_that_failed,
     an_old_function_in_a_table,
