@@ -42,6 +42,28 @@ ADDR_NO_RANDOMIZE = 0x0040000  # These are from personality(2).
 QUERY_PERSONALITY = 0xFFFFFFFF
 
 
+class EditionRules:
+    """What an edition means. A step keeps the one that it was recorded in, to replay as it ran.
+
+    To change how steps run, add a rule here, and raise `current_edition` in src/steps.stet.
+    """
+
+    def __init__(self, edition):
+        # Otherwise a step's `__name__` is "builtins".
+        self.runs_as_main = edition >= 2
+        # It can't write an iterator or a view that no later step could read.
+        self.checks_readable = edition >= 2
+
+        # The only iterators that it can write are plain ones, and they're run to their end.
+        self.drains_iterators = edition >= 3
+        # Its exec, eval and compile give a set literal the same order every time.
+        self.has_repeatable_builtins = edition >= 3
+        # A relative entry of sys.path starts from its own folder, and not an earlier step's.
+        self.imports_from_own_folder = edition >= 3
+        # Otherwise it gets only check_old_modules.
+        self.has_module_check = edition >= 3
+
+
 def set_fixed_addresses(is_fixed):
     """Sets whether the programs that this process starts are loaded at the same address each time.
 
@@ -521,31 +543,32 @@ def plain_copy(name, iterator):
 
 
 def as_table(name, value, edition):
-    if edition >= 3 and hasattr(type(value), "__next__"):
+    if edition.drains_iterators and hasattr(type(value), "__next__"):
         value = iter(list(plain_copy(name, value)))  # A filter's function may keep state too.
-    if edition >= 2:
+    if edition.checks_readable:
         check_readable(name, value)
     return value
 
 
 def prepare_for(step, edition):
-    """A step keeps the edition that it was recorded in, so that it's replayed as it first ran."""
-    vars(builtins).update(REPEATABLE_BUILTINS if edition >= 3 else PLAIN_BUILTINS)
-    sources = step.get("sources", []) if edition >= 3 else []
+    """Sets Python up for the step's edition. If this fails, none of the step has run."""
+    new_builtins = REPEATABLE_BUILTINS if edition.has_repeatable_builtins else PLAIN_BUILTINS
+    vars(builtins).update(new_builtins)
+    sources = step.get("sources", []) if edition.has_module_check else []
     ModuleCheck.current = ModuleCheck(Path(step["folder"], name) for name in sources)
     ModuleCheck.current.before_step()
-    if edition >= 3:  # Python remembers which folder "." meant in an earlier step.
+    if edition.imports_from_own_folder:  # Python remembers what "." meant in an earlier step.
         for entry in [entry for entry in sys.path_importer_cache if not os.path.isabs(entry)]:
             del sys.path_importer_cache[entry]
 
 
-def run(step, edition, tables, variables):
+def run_step(step, edition, tables, variables):
     os.chdir(step["folder"])
-    if edition >= 2:
+    if edition.runs_as_main:
         variables["__name__"] = "__main__"
     variables.update({name: copy.deepcopy(tables[name]) for name in step["reads"]})
     exec(compile_repeatably(lambda: compile(step["code"], "<step>", "exec")), variables)
-    if edition < 3 and step["writes"]:
+    if step["writes"] and not edition.has_module_check:
         check_old_modules(step)
     new_tables = {}
     for name in dict.fromkeys(step["writes"]):
@@ -585,13 +608,13 @@ def answer(question, tables):
     helper = os.getpid()
     output = Output()
     result = {"id": question["id"], "ok": True}
-    step, edition = question["step"], question.get("edition", 1)
+    step, edition = question["step"], EditionRules(question.get("edition", 1))
     has_begun = False
     with contextlib.redirect_stdout(output), contextlib.closing(Scope()) as scope:
         try:
             prepare_for(step, edition)
             has_begun = True
-            run(step, edition, tables, scope.variables)
+            run_step(step, edition, tables, scope.variables)
         except BaseException as error:  # This includes a call of exit().
             if os.getpid() != helper:
                 raise

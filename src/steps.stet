@@ -8,8 +8,7 @@ pub type FullPath = Text where it.starts_with("/"), "must be an absolute path"
 pub type StepNumber = Int where it >= 1, "must be a whole number from 1 up"
 
 // A change to how helpers run steps takes a new edition, so that recorded steps replay as they ran.
-// Since edition 2, a Python step runs as `__main__`, and can't write an unreadable iterator.
-// Edition 3 has stricter rules for its modules, its iterators and the code that it compiles.
+// `EditionRules` in helpers/python_helper.py says what each one means for a Python step.
 pub const current_edition = 3
 
 pub data Step {
