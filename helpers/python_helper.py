@@ -60,7 +60,7 @@ class EditionRules:
         self.has_repeatable_builtins = edition >= 3
         # A relative entry of sys.path starts from its own folder, and not an earlier step's.
         self.imports_from_own_folder = edition >= 3
-        # Otherwise it gets only check_old_modules.
+        # Otherwise it gets only the OldModuleCheck.
         self.has_module_check = edition >= 3
 
 
@@ -221,6 +221,15 @@ class ModuleRun:
         self.real_path, self.contents = file_version(self.path)
         self.rests_on = set()  # the runs that it may hold parts of
         ModuleRun.by_id[id(self)] = self
+
+    @staticmethod
+    def for_loader(loader, name):
+        """Records that the loader is about to run its file."""
+        run = loader.module_run = ModuleRun(name, loader.path)
+        module = sys.modules.get(name)
+        if getattr(module, "__loader__", None) is loader:
+            run.attach_to(module)
+        return run
 
     @staticmethod
     def still_alive():
@@ -414,6 +423,39 @@ def note_use(runs, frame):
         frame = frame.f_back
 
 
+class OldModuleCheck:
+    """The only check of modules before edition 3, which steps of that time still have to pass.
+
+    It shares nothing with ModuleRun or ModuleCheck. It misses much that they catch, but mending it
+    would change which old steps can be replayed.
+    """
+
+    @staticmethod
+    def note_source(loader, source):
+        """It's told of every module, since it can't know whether an old step will follow."""
+        loader.loaded_source = source
+
+    @staticmethod
+    def after_step(step):
+        names = [name for name in step.get("sources", []) if name.endswith(".py")]
+        paths = [Path(step["folder"], name) for name in names]
+        declared = [path.read_bytes() for path in paths]
+        for path in paths:
+            if OldModuleCheck.imported_source(path) not in [None, *declared]:
+                problem = f"another version of {path} is imported already, so rebuild first"
+                raise ImportError(problem)
+
+    @staticmethod
+    def imported_source(path):
+        """The contents of the module that an import of the file would give, if it's loaded."""
+        parts = (path.parent if path.stem == "__init__" else path.with_suffix("")).parts
+        for start in range(1, len(parts)):
+            loader = getattr(sys.modules.get(".".join(parts[start:])), "__loader__", None)
+            if hasattr(loader, "loaded_source"):
+                return loader.loaded_source
+        return None
+
+
 def watch_imports():
     """Has the user's own modules compiled from their files, and every import checked.
 
@@ -426,13 +468,10 @@ def watch_imports():
         if is_library(loader.path) and file_id(loader.path) not in ModuleCheck.current.paths:
             return get_cached_code(loader, name)
 
-        loader.module_run = ModuleRun(name, loader.path)
-        module = sys.modules.get(name)
-        if getattr(module, "__loader__", None) is loader:
-            loader.module_run.attach_to(module)
-        ModuleCheck.current.before_run(loader.module_run, sys._getframe())
-        loader.loaded_source = Path(loader.path).read_bytes()
-        return compile_repeatably(lambda: loader.source_to_code(loader.loaded_source, loader.path))
+        ModuleCheck.current.before_run(ModuleRun.for_loader(loader, name), sys._getframe())
+        source = Path(loader.path).read_bytes()
+        OldModuleCheck.note_source(loader, source)
+        return compile_repeatably(lambda: loader.source_to_code(source, loader.path))
 
     # These check even after a failure, which may come from looking inside the wrong package.
     @functools.wraps(plain_import)
@@ -456,26 +495,6 @@ def watch_imports():
     ModuleCheck.current = ModuleCheck([])
     SourceFileLoader.get_code = get_code
     builtins.__import__, importlib.import_module = checked_import, checked_import_module
-
-
-def imported_source(path):
-    """The contents of the user's module that an import of the file would give, if it's loaded."""
-    parts = (path.parent if path.stem == "__init__" else path.with_suffix("")).parts
-    for start in range(1, len(parts)):
-        loader = getattr(sys.modules.get(".".join(parts[start:])), "__loader__", None)
-        if hasattr(loader, "loaded_source"):
-            return loader.loaded_source
-    return None
-
-
-def check_old_modules(step):
-    """Before edition 3, this was the only check of a step's modules."""
-    names = [name for name in step.get("sources", []) if name.endswith(".py")]
-    paths = [Path(step["folder"], name) for name in names]
-    declared = [path.read_bytes() for path in paths]
-    for path in paths:
-        if imported_source(path) not in [None, *declared]:
-            raise ImportError(f"another version of {path} is imported already, so rebuild first")
 
 
 class Scope:
@@ -569,7 +588,7 @@ def run_step(step, edition, tables, variables):
     variables.update({name: copy.deepcopy(tables[name]) for name in step["reads"]})
     exec(compile_repeatably(lambda: compile(step["code"], "<step>", "exec")), variables)
     if step["writes"] and not edition.has_module_check:
-        check_old_modules(step)
+        OldModuleCheck.after_step(step)
     new_tables = {}
     for name in dict.fromkeys(step["writes"]):
         if name not in variables:

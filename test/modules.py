@@ -4,7 +4,7 @@ import os
 import re
 from pathlib import Path
 
-from lib import LOAD_PY, cases, crash, expect_shown, session, write_files
+from lib import LOAD_PY, Helper, cases, crash, expect_shown, session, write_files
 
 HERE = 'import importlib, sys; sys.path.insert(0, "."); '
 LIMIT = HERE + "import rules; x = rules.LIMIT"
@@ -215,6 +215,23 @@ def sources_that_an_export_cannot_read():
     session("run", "-s", "pipe.py", "-s", "missing.py", "-s", ".", "--export", "import json")
 
 
+def an_old_step_keeps_the_old_check():
+    """That comes after the step has run, and only if it writes a table."""
+    for first_edition, edition in [(1, 1), (2, 2), (3, 2)]:
+        helper = Helper()
+        step = dict(code=f"{LIMIT}; print(x)", sources=["rules.py"])
+        Path("rules.py").write_text("LIMIT = 1")
+        assert helper.ask(**step, writes=["x"], edition=first_edition)["ok"]
+        assert helper.ask(**step, writes=["x"], edition=edition)["ok"]
+
+        Path("rules.py").write_text("LIMIT = 2")
+        assert helper.ask(**step, edition=edition)["ok"]
+        answer = helper.ask(**step, writes=["x"], edition=edition)
+        problem = f"another version of {os.getcwd()}/rules.py is imported already, so rebuild first"
+        assert (answer["error"], answer["output"]) == (f"ImportError: {problem}", "1\n"), answer
+        helper.finish()
+
+
 cases(
     a_copied_project,
     a_copied_project_on_a_relative_path,
@@ -236,4 +253,5 @@ cases(
     a_module_that_is_removed,
     a_module_that_is_mended_after_its_import_failed,
     sources_that_an_export_cannot_read,
+    an_old_step_keeps_the_old_check,
 )
