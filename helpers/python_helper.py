@@ -206,10 +206,11 @@ def file_version(path):
 
 
 class ModuleRun:
-    """One run of a file as a module.
+    """One run of a file as a module, with what the file held then.
 
-    Its module and its loader keep it alive, so it lasts while anything can still use what it made,
-    even a function in a table.
+    Runs are the helper's memory of imports, and outlast steps. Each step's ModuleCheck compares
+    them with the files that the step declares. A run's module and its loader keep it alive, so it
+    lasts while anything can still use what it made, even a function in a table.
     """
 
     by_id = weakref.WeakValueDictionary()
@@ -280,6 +281,15 @@ def run_of(loader):
     return getattr(loader, "module_run", None)
 
 
+def note_use(runs, frame):
+    """The nearest of the user's modules among the callers may keep parts of what it imports."""
+    while runs and frame:
+        if importer := run_of(frame.f_globals.get("__loader__")):
+            importer.rests_on.update(runs)
+            return
+        frame = frame.f_back
+
+
 def imported_names(name, members, level, package):
     """The modules that an import may hand over: its packages, itself, and what it takes from it."""
     if level:
@@ -299,18 +309,29 @@ class ModuleCheck:
     """Holds a step to the module files that it declares, though Python imports a name only once.
 
     It fails the step, since importing the module again wouldn't help the other modules and the
-    tables that hold parts of the first.
+    tables that hold parts of the first. A declared file is *edited* if there's a ModuleRun of
+    another version of it, and *hidden* if the step means it by a name that another file's run has.
+
+    There's one for each step, and it's called in this order:
+    - before_step looks for an edited file among all the runs, whether or not the step uses them.
+    - before_run and after_import come with each import. They look for both faults, in the runs
+      that the import hands over and those that they rest on. They also keep `rests_on` up to date,
+      which is all that they do for a step that declares nothing, or is older than edition 3.
+    - after_step fails the step if it caught the exception from one of those.
     """
 
     current = None  # the running step's, or the last one's
 
     def __init__(self, paths):
         self.paths = {file_id(path): path for path in paths if "\0" not in str(path)}
-        self.used_as = {}  # the name that the step has run or imported each under
+        self.name_by_path = {}  # the module name that the step has used each declared file under
         self.problem = None  # The step fails with this, even if it catches the exception.
         self.inherited_entries = list(sys.path)
+
+        # What has passed needn't be checked again, while sys.path has these entries.
         self.checked_entries = None
-        self.checked = set()  # the imports and the runs that were right with those in sys.path
+        self.checked_imports = set()
+        self.checked_runs = set()
 
     def declared_path(self, run):
         return self.paths.get(file_id(run.path)) or self.paths.get(file_id(run.real_path))
@@ -331,17 +352,19 @@ class ModuleCheck:
 
     def before_run(self, run, frame):
         if path := self.declared_path(run):
-            self.used_as[path] = run.name  # It may be loaded by its path, so its name is no clash.
+            self.name_by_path[path] = run.name
+        # A declared file may be loaded by its path, so its own name is no clash.
         self.check_runs(run.rests_on if path else [run])
         note_use([run], frame)
 
     def after_import(self, name, members, level, package, frame):
         if self.checked_entries != sys.path:
-            self.checked_entries, self.checked = list(sys.path), set()
+            self.checked_entries = list(sys.path)
+            self.checked_imports, self.checked_runs = set(), set()
         importer = frame.f_globals if frame else {}
         own_run = run_of(importer.get("__loader__"))
         key = name, members, level, package, importer.get("__name__"), own_run
-        if key in self.checked:  # An import may be inside a loop over a table's rows.
+        if key in self.checked_imports:  # An import may be inside a loop over a table's rows.
             return
 
         names = imported_names(name, members, level, package)
@@ -351,41 +374,51 @@ class ModuleCheck:
             runs = [run for run in runs if not is_library(run.path)]
         note_use(runs, frame)
         self.check_runs(runs)
-        self.checked.add(key)
+        self.checked_imports.add(key)
 
     def check_runs(self, runs):
+        """Fails if one of them, or one that they rest on, is edited or hides a declared file."""
         if not self.paths:
             return
 
         new_runs, pending = {}, list(runs)
         while pending:
             run = pending.pop()
-            if run not in self.checked and run not in new_runs:
+            if run not in self.checked_runs and run not in new_runs:
                 new_runs[run] = self.declared_path(run)
                 pending.extend(run.rests_on)
 
-        self.used_as.update({path: run.name for run, path in new_runs.items() if path})
+        self.name_by_path.update({path: run.name for run, path in new_runs.items() if path})
         for run, own_path in new_runs.items():
             if own_path and not run.is_current():  # The step itself may have written the file.
                 self.reject_edited(own_path)
-            if path := self.displaced_by(run):
-                self.reject_displaced(path, run)
-        self.checked.update(new_runs)
+            path = self.hidden_by_declared(run) if own_path else self.hidden_by_undeclared(run)
+            if path:
+                self.reject_hidden(path, run)
+        self.checked_runs.update(new_runs)
 
-    def displaced_by(self, run):
-        """The declared file that the step means by the run's name, if the run is of another."""
-        files = list(self.importable_as(run.name))
-        if self.declared_path(run):
-            return self.paths[file_id(files[0])] if files and not run.stands_for(files[0]) else None
+    def hidden_by_declared(self, run):
+        """If several declared files could have the run's name, the step means the first of them."""
+        first = next(self.importable_as(run.name), None)
+        if first and not run.stands_for(first):
+            return self.paths[file_id(first)]
+        return None
 
-        paths = [self.paths[file_id(file)] for file in files]
+    def hidden_by_undeclared(self, run):
+        """If a declared file could have the run's name, the step means that one.
+
+        But it doesn't if the step has used that file under another name, such as `tools.rules`.
+        """
+        paths = [self.paths[file_id(file)] for file in self.importable_as(run.name)]
         if not is_library(run.path):  # The step may rely on a sys.path that leads to the original.
             paths += [path for path in self.paths.values() if run.is_named_like(path)]
-        paths = [path for path in paths if self.used_as.get(path, run.name) == run.name]
-        return paths[0] if paths else None
+        for path in paths:
+            if self.name_by_path.get(path) in (None, run.name):
+                return path
+        return None
 
     def importable_as(self, name):
-        """Yields those of the declared files, starting where the step itself has said to look."""
+        """Yields the declared files that the name leads to, the step's own sys.path first."""
         own_entries = Counter(sys.path) - Counter(self.inherited_entries)
         for entry in dict.fromkeys([*own_entries, *sys.path]):
             stem = os.path.join(str(entry), *name.split("."))
@@ -393,7 +426,7 @@ class ModuleCheck:
                 if os.path.exists(file) and file_id(file) in self.paths:
                     yield Path(file)
 
-    def reject_displaced(self, path, run):
+    def reject_hidden(self, path, run):
         if not os.path.exists(run.path):  # It has been moved, so a fresh helper won't import it.
             self.reject_edited(path)
         top_name, dot, _ = run.name.partition(".")
@@ -412,15 +445,6 @@ class ModuleCheck:
     def fail_step(self, problem):
         self.problem = problem
         raise WrongModule(problem)
-
-
-def note_use(runs, frame):
-    """The nearest of the user's modules among the callers may keep parts of what it imports."""
-    while runs and frame:
-        if importer := run_of(frame.f_globals.get("__loader__")):
-            importer.rests_on.update(runs)
-            return
-        frame = frame.f_back
 
 
 class OldModuleCheck:
