@@ -5,8 +5,26 @@ A step sees the tables that it reads as variables, and assigns to those that it 
 copies, so it can't change a table that it didn't declare, and a failure changes nothing. README.md
 lists what a copy still shares with its table.
 
-Take care in naming things here. Python interns each name, and a word that's newly interned can
-reorder a set literal that has it, in a script that a step of edition 1 or 2 runs.
+Its parts come in this order, each under a heading. To follow a step, start at `answer`.
+
+    Editions             how the rules for a step depend on when it was recorded
+    Python's settings    starting Python the same way every time
+    Compiling            giving a set literal the same order every time
+    Imported modules     remembering which version of which file each import ran
+    Checking modules     failing a step that would use another module than it declares
+    Checking old steps   what did that job before edition 3
+    Import hooks         where Python tells those three about each import
+    Open files           closing what a step leaves open
+    Iterators            refusing a table that a reader could use up
+    Running a step       the order in which all that happens
+    The protocol         the lines of JSON that the daemon sends and expects
+
+It's one file because a module of its own would take that name from every step.
+
+Take care in naming things here. Python interns each name, and each string that looks like one. A
+word that's newly interned, or no longer is, can reorder a set literal that has it, in a script that
+a step of edition 1 or 2 runs. So make a new name a compound, such as `real_path`, keep the plain
+words that are here, and import nothing new at the top.
 """
 import builtins
 import contextlib
@@ -27,19 +45,8 @@ from collections.abc import Iterator, MappingView
 from importlib.machinery import SourceFileLoader
 from pathlib import Path
 
-# A replay has to find Python set up as it was the first time, whichever terminal the daemon was
-# started from. Changing these would change the tables of existing histories.
-SETTINGS = {
-    "PYTHONHASHSEED": "0",  # The order of a set follows the hashes of its items.
-    "PYTHONUTF8": "1",  # Otherwise open() decodes a source by the locale.
-}
 
-STANDARD_LIBRARY = Path(os.__file__).parent
-
-FUTURE_MASK = 0x1FE0000  # PyCF_MASK, from Python's compile.h
-
-ADDR_NO_RANDOMIZE = 0x0040000  # These are from personality(2).
-QUERY_PERSONALITY = 0xFFFFFFFF
+# --- Editions -------------------------------------------------------------------------------------
 
 
 class EditionRules:
@@ -49,7 +56,7 @@ class EditionRules:
     """
 
     def __init__(self, edition):
-        # Otherwise a step's `__name__` is "builtins".
+        # The step's `__name__` is "__main__", and not "builtins".
         self.runs_as_main = edition >= 2
         # It can't write an iterator or a view that no later step could read.
         self.checks_readable = edition >= 2
@@ -60,8 +67,21 @@ class EditionRules:
         self.has_repeatable_builtins = edition >= 3
         # A relative entry of sys.path starts from its own folder, and not an earlier step's.
         self.imports_from_own_folder = edition >= 3
-        # Otherwise it gets only the OldModuleCheck.
+        # Its modules get the ModuleCheck, in place of the OldModuleCheck.
         self.has_module_check = edition >= 3
+
+
+# --- Python's settings ----------------------------------------------------------------------------
+
+# A replay has to find Python set up as it was the first time, whichever terminal the daemon was
+# started from. Changing these would change the tables of existing histories.
+SETTINGS = {
+    "PYTHONHASHSEED": "0",  # The order of a set follows the hashes of its items.
+    "PYTHONUTF8": "1",  # Otherwise open() decodes a source by the locale.
+}
+
+ADDR_NO_RANDOMIZE = 0x0040000  # These are from personality(2).
+QUERY_PERSONALITY = 0xFFFFFFFF
 
 
 def set_fixed_addresses(is_fixed):
@@ -102,6 +122,11 @@ def apply_settings():
     variables.update(SETTINGS, PYTHON_HELPER_RESTARTED="1")
     set_fixed_addresses(True)
     os.execve(sys.executable, [sys.executable, *flags, *sys.argv], variables)
+
+
+# --- Compiling ------------------------------------------------------------------------------------
+
+FUTURE_MASK = 0x1FE0000  # PyCF_MASK, from Python's compile.h
 
 
 def compile_repeatably(compile_once):
@@ -177,6 +202,11 @@ REPEATABLE_BUILTINS = {
     "exec": repeatable_runner("exec"),
     "eval": repeatable_runner("eval"),
 }
+
+
+# --- Imported modules -----------------------------------------------------------------------------
+
+STANDARD_LIBRARY = Path(os.__file__).parent
 
 
 def is_library(path):
@@ -290,6 +320,13 @@ def note_use(runs, frame):
         frame = frame.f_back
 
 
+# --- Checking modules -----------------------------------------------------------------------------
+
+
+class WrongModule(Exception):
+    """It isn't an ImportError, which a step may take to mean that it should do without."""
+
+
 def imported_names(name, members, level, package):
     """The modules that an import may hand over: its packages, itself, and what it takes from it."""
     if level:
@@ -299,10 +336,6 @@ def imported_names(name, members, level, package):
     if "*" in members:
         members = getattr(sys.modules.get(name), "__all__", ())
     return names + [f"{name}.{member}" for member in members]
-
-
-class WrongModule(Exception):
-    """It isn't an ImportError, which a step may take to mean that it should do without."""
 
 
 class ModuleCheck:
@@ -447,6 +480,9 @@ class ModuleCheck:
         raise WrongModule(problem)
 
 
+# --- Checking old steps ---------------------------------------------------------------------------
+
+
 class OldModuleCheck:
     """The only check of modules before edition 3, which steps of that time still have to pass.
 
@@ -478,6 +514,9 @@ class OldModuleCheck:
             if hasattr(loader, "loaded_source"):
                 return loader.loaded_source
         return None
+
+
+# --- Import hooks ---------------------------------------------------------------------------------
 
 
 def watch_imports():
@@ -521,6 +560,9 @@ def watch_imports():
     builtins.__import__, importlib.import_module = checked_import, checked_import_module
 
 
+# --- Open files -----------------------------------------------------------------------------------
+
+
 class Scope:
     """A step's variables. If it defines a function, they and it keep each other alive."""
 
@@ -562,6 +604,9 @@ def collect_garbage(oldest_generation):
     gc.collect(oldest_generation)
 
 
+# --- Iterators ------------------------------------------------------------------------------------
+
+
 def check_readable(name, value):
     """Reading a table copies it, which Python can't do for many iterators and views of a dict.
 
@@ -591,6 +636,9 @@ def as_table(name, value, edition):
     if edition.checks_readable:
         check_readable(name, value)
     return value
+
+
+# --- Running a step -------------------------------------------------------------------------------
 
 
 def prepare_for(step, edition):
@@ -627,6 +675,9 @@ def works_in_place(step, tables):
     uncopied = (type, types.FunctionType, types.BuiltinFunctionType)
     changed = set(step["reads"]) & set(step["writes"])
     return any(isinstance(tables.get(name), uncopied) for name in changed)
+
+
+# --- The protocol ---------------------------------------------------------------------------------
 
 
 def as_unicode(text):
