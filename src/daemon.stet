@@ -30,7 +30,7 @@ pub fn serve(folder: Path, helper_command: Command) {
 
   // Only a request for a retry gives the steps that crashed another try, and only a refresh takes
   // in new contents.
-  claim never uses History.clear_crashes except [Session.restore]
+  claim never uses History.clear_crashes except [Session.rebuild]
   claim never uses History.revise except [Session.refresh]
   claim never uses Rebuild.run except [Session.replace_helper, Session.refresh]
 
@@ -65,7 +65,7 @@ pub fn serve(folder: Path, helper_command: Command) {
 }
 
 fn answer_requests(edit session: Session) {
-  _ = session.rebuild()
+  _ = session.recover()
 
   // A helper that keeps dying by itself is replaced only once between requests.
   var may_recover = true
@@ -85,7 +85,7 @@ fn answer_requests(edit session: Session) {
       may_recover = true
     } else if crash is not none and may_recover {
       may_recover = false
-      _ = session.rebuild() catch CannotStart(e) { Log.line("{e}") }
+      _ = session.recover() catch CannotStart(e) { Log.line("{e}") }
     }
   }
 }
@@ -94,7 +94,7 @@ fn carry_out(edit session: Session, request: Request) -> Reply {
   match request {
     :run(step) => session.run(Step { ..step, edition: current_edition })
     :undo(asked) => session.undo(asked)
-    :rebuild(restore) => session.restore(restore)
+    :rebuild(restore) => session.rebuild(restore)
     :refresh(asked) => session.refresh(asked)
     :history => Reply { outcome: :done, history: session.records() }
     :status | :interrupt => panic("`answer` doesn't queue these")

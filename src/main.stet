@@ -71,9 +71,10 @@ fn main() -> u8 {
   match options.action {
     :serve(arguments, given) => serve(folder, exec.any_program(given.helper.setting(), arguments))
     :run(code, declared) => run(folder, code, declared)
-    :undo(UndoOptions { step, force }) => client.send(folder, :undo(protocol.Undo { step, force }))
+    :undo(UndoOptions { step, force }) =>
+      client.send(folder, :undo(protocol.UndoRequest { step, force }))
     :rebuild(RebuildOptions { force, retry }) =>
-      client.send(folder, :rebuild(protocol.Restore { force, retry }))
+      client.send(folder, :rebuild(protocol.RebuildRequest { force, retry }))
     :refresh(files, given) => refresh(folder, files, given)
     :status => client.send(folder, :status)
     :history => client.send(folder, :history)
@@ -103,7 +104,7 @@ fn run(folder: Path, code: Str, declared: Declarations) -> u8 {
 fn refresh(folder: Path, names: [Text], given: RefreshOptions) -> u8 {
   files = names.map(name => full_path(name)) catch e { return io.report(2, "session: {e}") }
   RefreshOptions { force, retry, dry_run } = given
-  client.send(folder, :refresh(protocol.Refresh { files, force, retry, dry_run }))
+  client.send(folder, :refresh(protocol.RefreshRequest { files, force, retry, dry_run }))
 }
 
 fn full_path(name: Str) -> FullPath {

@@ -7,22 +7,22 @@ import ./steps { FullPath, Step, StepNumber }
 
 pub type Request =
   | run(Step)
-  | undo(Undo)
-  | rebuild(Restore)
-  | refresh(Refresh)
+  | undo(UndoRequest)
+  | rebuild(RebuildRequest)
+  | refresh(RefreshRequest)
   | status
   | history
   | interrupt
 
 // Without `force`, these are refused if they would lose a table that the helper holds.
-pub data Undo {
+pub data UndoRequest {
   step: StepNumber? = none,  // With none, it takes back the latest step that wrote a table.
   force: Bool = false,
 }
 
-pub data Restore { force: Bool = false, retry: Bool = false }
+pub data RebuildRequest { force: Bool = false, retry: Bool = false }
 
-pub data Refresh {
+pub data RefreshRequest {
   files: List<FullPath> = [],  // With none, it takes in every changed source that can be read.
   force: Bool = false,
   retry: Bool = false,

@@ -1,11 +1,13 @@
 // The session owns the helper and the history, and carries out one request at a time.
+//
+// Each request has a method of its name: `run`, `undo`, `rebuild` and `refresh`. `recover` is for
+// when there's no helper. They all replay by `replace_helper`, which kills the old helper first,
+// apart from an unforced refresh, which keeps it through `try_refresh`.
 import error
 import system
 import tasks
 import ./helper { CannotStart, Helper }
-import ./history {
-  Entry, History, Revision, after_undo, is_revised, keeps_steps, revised, take_back,
-}
+import ./history { Entry, History, Revision, after_undo, keeps_steps, revised, take_back }
 import ./intake { BadFile, Intake }
 import ./progress { await_helper }
 import ./protocol { Loss, Record, Reply, Report, Table, refusal }
@@ -86,7 +88,7 @@ pub fn Session.run(edit self, step: Step) -> Reply {
   claim before Session.forward(_, sent) { sent == step and Session.forward never called }
   claim if succeeds and Session.forward never called {
     result.outcome is :refused
-      and (Session.rebuild failed _
+      and (Session.recover failed _
         or any Session.why_unreadable(_, names) returned some(_) { names == step.reads })
   }
 
@@ -104,19 +106,20 @@ pub fn Session.run(edit self, step: Step) -> Reply {
   }
 
   // If it took a rebuild, before or after the step, the reply names each table that's lost.
-  claim if succeeds and (Session.rebuild returned _ or Session.then_rebuild called) {
+  claim if succeeds and (Session.recover returned _ or Session.replace_helper_and_reply called) {
     @is_reported(result)
   }
 
   var earlier_rebuild: Report? = none
   if not (@helper is some(helper) and helper.is_alive()) {
-    earlier_rebuild = @rebuild() catch CannotStart(e) { return refusal("{e}") }
+    earlier_rebuild = @recover() catch CannotStart(e) { return refusal("{e}") }
   }
 
   var reply = if @why_unreadable(step.reads) is some(why) { refusal(why) } else { @forward(step) }
   reply.rebuilt = earlier_rebuild
 
-  if @helper is none { @then_rebuild(reply, @prepare()) } else { reply }
+  if @helper is not none { return reply }
+  @replace_helper_and_reply(reply, Rebuild.prepare(@history.entries()))
 }
 
 fn Session.why_unreadable(self, names: [Text]) -> Text? {
@@ -244,7 +247,7 @@ fn unrecorded(what: Str, e: error.Error) -> Reply {
   Reply { outcome: :unrecorded, message: "{what}: {e}{doubt}" }
 }
 
-pub fn Session.undo(edit self, asked: protocol.Undo) -> Reply {
+pub fn Session.undo(edit self, asked: protocol.UndoRequest) -> Reply {
   // It's refused just if there's no such step that wrote a table, or it would lose a ready table
   // and isn't forced.
   claim if succeeds {
@@ -296,13 +299,16 @@ pub fn Session.undo(edit self, asked: protocol.Undo) -> Reply {
   var remaining = copy @history.entries()
   take_back(edit remaining, at)
   rebuild = Rebuild.prepare(remaining)
-  if not asked.force and @warning_against(rebuild) is some(warning) { return refusal(warning) }
+  if not asked.force and @refusal_for_losses(rebuild) is some(refused) { return refused }
 
   @history.undo(at) catch e { return unrecorded("the undo wasn't recorded", e) }
-  @then_rebuild(Reply { outcome: :done, message: "step {number} is undone", step: number }, rebuild)
+  @replace_helper_and_reply(
+    Reply { outcome: :done, message: "step {number} is undone", step: number },
+    rebuild,
+  )
 }
 
-pub fn Session.restore(edit self, asked: protocol.Restore) -> Reply {
+pub fn Session.rebuild(edit self, asked: protocol.RebuildRequest) -> Reply {
   // It's refused just if it would lose a ready table and isn't forced.
   claim if succeeds {
     (result.outcome is :refused)
@@ -322,16 +328,16 @@ pub fn Session.restore(edit self, asked: protocol.Restore) -> Reply {
   claim if succeeds and result.outcome is :done { @is_reported(result) }
 
   rebuild = Rebuild.prepare(@history.entries(), retries_crashes: asked.retry)
-  if not asked.force and @warning_against(rebuild) is some(warning) { return refusal(warning) }
+  if not asked.force and @refusal_for_losses(rebuild) is some(refused) { return refused }
 
   if asked.retry {
     @history.clear_crashes() catch e { return unrecorded("the retry wasn't recorded", e) }
   }
 
-  @then_rebuild(Reply { outcome: :done }, rebuild)
+  @replace_helper_and_reply(Reply { outcome: :done }, rebuild)
 }
 
-pub fn Session.refresh(edit self, asked: protocol.Refresh) -> Reply {
+pub fn Session.refresh(edit self, asked: protocol.RefreshRequest) -> Reply {
   // Unless it's forced, it costs no ready table, however it ends.
   claim if not asked.force { @keeps_tables_of(old self) }
 
@@ -388,12 +394,12 @@ pub fn Session.refresh(edit self, asked: protocol.Refresh) -> Reply {
   cleared = if asked.retry { @history.crashed_steps() } else { Set() }
   revision = Revision { sources: intake.sources, cleared }
   rebuild = Rebuild.prepare(revised(@history.entries(), revision))
-  if not asked.force and @warning_against(rebuild) is some(warning) { return refusal(warning) }
+  if not asked.force and @refusal_for_losses(rebuild) is some(refused) { return refused }
   if asked.dry_run { return done }
   if not asked.force { return @try_refresh(done, revision, rebuild) }
 
   @history.revise(revision) catch e { return unrecorded("the refresh wasn't recorded", e) }
-  @then_rebuild(done, rebuild)
+  @replace_helper_and_reply(done, rebuild)
 }
 
 // Replays into a second helper. Nothing is recorded or killed until that has every ready table.
@@ -459,12 +465,12 @@ fn given_up(why: Str) -> Reply {
 }
 
 // The helper may hold the only copy of a table, so look before killing one that's alive.
-fn Session.warning_against(self, rebuild: Rebuild) -> Text? {
+fn Session.refusal_for_losses(self, rebuild: Rebuild) -> Reply? {
   claim (result is not none) == @would_lose_tables(rebuild)
 
   doomed = @doomed_by(rebuild)
   if doomed.is_empty() { return none }
-  "that would lose tables, so it has to be forced{describe_doomed(doomed)}"
+  refusal("that would lose tables, so it has to be forced{describe_doomed(doomed)}")
 }
 
 fn Session.doomed_by(self, rebuild: Rebuild) -> List<Loss> {
@@ -495,8 +501,20 @@ pub fn Session.discard_helper(edit self) {
   for _, edit table in @tables { table.lost_because = no_helper }
 }
 
-// Rebuilds, and adds how that went to `reply`.
-fn Session.then_rebuild(edit self, take reply: Reply, take rebuild: Rebuild) -> Reply {
+// Gets a helper when the daemon starts, or the last one has died. Nothing refuses this.
+pub fn Session.recover(edit self) -> Report {
+  claim keeps_steps(old @history.entries(), @history.entries())
+  claim if succeeds {
+    @helper is not none and every name: Text {
+      @is_ready(name) == (@has_table(name) and not result.calls_lost(name))
+    }
+  }
+
+  @replace_helper(Rebuild.prepare(@history.entries()))
+}
+
+// Adds how the replay went to `reply`, even if no helper starts.
+fn Session.replace_helper_and_reply(edit self, take reply: Reply, take rebuild: Rebuild) -> Reply {
   proved require rebuild.is_for(@history.entries()) and rebuild.avoids_crashes(@history.entries())
   claim keeps_steps(old @history.entries(), @history.entries())
   claim if succeeds {
@@ -515,20 +533,7 @@ fn Session.then_rebuild(edit self, take reply: Reply, take rebuild: Rebuild) -> 
   Reply { ..reply, rebuilt: report }
 }
 
-// Replaces the helper with a fresh one, and replays the history into it.
-pub fn Session.rebuild(edit self) -> Report {
-  claim keeps_steps(old @history.entries(), @history.entries())
-  claim if succeeds {
-    @helper is not none and every name: Text {
-      @is_ready(name) == (@has_table(name) and not result.calls_lost(name))
-    }
-  }
-
-  @replace_helper(@prepare())
-}
-
-fn Session.prepare(self) -> Rebuild { Rebuild.prepare(@history.entries()) }
-
+// Kills any helper, and replays the history into a fresh one.
 fn Session.replace_helper(edit self, take rebuild: Rebuild) -> Report {
   proved require rebuild.is_for(@history.entries()) and rebuild.avoids_crashes(@history.entries())
   claim keeps_steps(old @history.entries(), @history.entries())
