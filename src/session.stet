@@ -44,6 +44,24 @@ spec fn Session.keeps_tables_of(self, earlier: Session) -> Bool {
   }
 }
 
+// Whether the step is the history's last entry, and was saved under the reply's number.
+spec fn Session.has_just_recorded(self, step: Step, reply: Reply) -> Bool {
+  @history.entries().last() is some(entry)
+    and entry.step == step
+    and reply.step == entry.number
+    and History.add(_, step) returned entry.number
+}
+
+// Whether the ready tables are just those of `earlier`, and the step's if it's done. None is ready
+// without a helper.
+spec fn Session.has_tables_after(self, earlier: Session, step: Step, reply: Reply) -> Bool {
+  every name: Text {
+    @is_ready(name)
+      == (@helper is not none
+        and (earlier.is_ready(name) or (reply.outcome is :done and step.writes.has(name))))
+  }
+}
+
 spec fn has_done_nothing() -> Bool {
   Helper.kill never called and Rebuild.run never called and History.commit never called
 }
@@ -94,10 +112,7 @@ pub fn Session.run(edit self, step: Step) -> Reply {
 
   // It's in the history just when it's said to be done, and under the number that's given.
   claim if succeeds and result.outcome is :done {
-    @history.entries().last() is some(entry)
-      and entry.step == step
-      and result.step == entry.number
-      and History.add(_, step) returned entry.number
+    @has_just_recorded(step, result)
       and keeps_steps(old @history.entries(), @history.entries()[..@history.entries().size - 1])
   }
 
@@ -156,22 +171,15 @@ fn Session.forward(edit self, step: Step) -> Reply {
   }
 
   claim if result.outcome is :done {
-    @history.entries().last() is some(entry)
-      and entry.step == step
-      and result.step == entry.number
-      and History.add(_, step) returned entry.number
-      and @history.entries() == old @history.entries() + [entry]
+    @has_just_recorded(step, result)
+      and @history.entries()[..@history.entries().size - 1] == old @history.entries()
       and @helper is not none
   } else {
     @history.entries() == old @history.entries()
   }
 
   // A lost table stays lost until a recorded step writes it.
-  claim every name: Text {
-    @is_ready(name)
-      == (@helper is not none
-        and ((old self).is_ready(name) or (result.outcome is :done and step.writes.has(name))))
-  }
+  claim @has_tables_after(old self, step, result)
 
   // No table can be read that an unrecorded step may have written.
   claim if result.outcome is not :done and Helper.run called {
@@ -201,18 +209,11 @@ fn Session.forward(edit self, step: Step) -> Reply {
 
 fn Session.record(edit self, step: Step, snapshots: [Snapshot]) -> Reply {
   proved require @helper is not none
-  claim every name: Text {
-    @is_ready(name)
-      == (@helper is not none
-        and ((old self).is_ready(name) or (result.outcome is :done and step.writes.has(name))))
-  }
+  claim @has_tables_after(old self, step, result)
 
   claim if result.outcome is :done {
-    @history.entries().last() is some(entry)
-      and entry.step == step
-      and result.step == entry.number
-      and History.add(_, step) returned entry.number
-      and @history.entries() == old @history.entries() + [entry]
+    @has_just_recorded(step, result)
+      and @history.entries()[..@history.entries().size - 1] == old @history.entries()
       and @helper is not none
   } else {
     @history.entries() == old @history.entries()
