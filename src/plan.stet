@@ -1,5 +1,8 @@
 // Decides which steps a fresh helper has to be given. Steps are named by their positions.
-import ./steps { Step }
+import ./steps { Reason, Step }
+
+// The steps that can't be replayed, and why.
+pub type Blocked = Map<Int, Reason>
 
 // The step whose version of `table` is there just before position `before`, or -1 if there's none.
 pub spec fn maker(steps: [Step], before: Int, table: Text) -> Int {
@@ -41,7 +44,7 @@ pub proof fn removal_keeps_makers(
 pub data Plan { replay: List<Int>, lost: Map<Text, Int> }
 
 // Whether the step at `at` is blocked, or depends on one that is.
-pub spec fn is_spoiled(steps: [Step], blocked: Set<Int>, at: Int) -> Bool {
+pub spec fn is_spoiled(steps: [Step], blocked: Blocked, at: Int) -> Bool {
   decreases max(at + 1, 0)
 
   if not (0 <= at < steps.size) { return false }
@@ -50,13 +53,13 @@ pub spec fn is_spoiled(steps: [Step], blocked: Set<Int>, at: Int) -> Bool {
 }
 
 // Whether the last version of `table` depends on a blocked step.
-pub spec fn is_lost(steps: [Step], blocked: Set<Int>, table: Text) -> Bool {
+pub spec fn is_lost(steps: [Step], blocked: Blocked, table: Text) -> Bool {
   is_spoiled(steps, blocked, maker(steps, steps.size, table))
 }
 
 // Whether the step at `at` made the last version of a table that isn't lost, or an input of a step
 // that's needed.
-pub spec fn is_needed(steps: [Step], blocked: Set<Int>, at: Int) -> Bool {
+pub spec fn is_needed(steps: [Step], blocked: Blocked, at: Int) -> Bool {
   decreases max(steps.size - at, 0)
 
   if not (0 <= at < steps.size) { return false }
@@ -71,9 +74,9 @@ pub spec fn is_needed(steps: [Step], blocked: Set<Int>, at: Int) -> Bool {
 
 // Blocking more steps never calls for one that was skipped before. So a replay that has to plan
 // again partway through can go on from where it is.
-pub proof fn blocking_needs_no_more(steps: [Step], few: Set<Int>, more: Set<Int>, from: Int) {
+pub proof fn blocking_needs_no_more(steps: [Step], few: Blocked, more: Blocked, from: Int) {
   require 0 <= from <= steps.size
-  require every at in few { more.has(at) }
+  require every at, _ in few { more.has(at) }
   claim every at in from..steps.size {
     if is_needed(steps, more, at) {
       is_needed(steps, few, at) and not is_spoiled(steps, more, at)
@@ -88,9 +91,9 @@ pub proof fn blocking_needs_no_more(steps: [Step], few: Set<Int>, more: Set<Int>
   }
 }
 
-pub proof fn blocking_spoils_no_less(steps: [Step], few: Set<Int>, more: Set<Int>, end: Int) {
+pub proof fn blocking_spoils_no_less(steps: [Step], few: Blocked, more: Blocked, end: Int) {
   require 0 <= end <= steps.size
-  require every at in few { more.has(at) }
+  require every at, _ in few { more.has(at) }
   claim every at in 0..end {
     if is_spoiled(steps, few, at) { is_spoiled(steps, more, at) }
   }
@@ -101,7 +104,7 @@ pub proof fn blocking_spoils_no_less(steps: [Step], few: Set<Int>, more: Set<Int
 }
 
 // Plans to rebuild every table that doesn't depend on a step in `blocked`.
-pub fn plan(steps: [Step], blocked: Set<Int>) -> Plan {
+pub fn plan(steps: [Step], blocked: Blocked) -> Plan {
   // The order is the original one, and no step runs twice.
   claim every i in 0..result.replay.size, j in 0..i { result.replay[j] < result.replay[i] }
 
@@ -151,7 +154,7 @@ pub fn plan(steps: [Step], blocked: Set<Int>) -> Plan {
 }
 
 // Works forward from the blocked steps to the tables whose last versions depend on them.
-fn lost_tables(steps: [Step], blocked: Set<Int>) -> Map<Text, Int> {
+fn lost_tables(steps: [Step], blocked: Blocked) -> Map<Text, Int> {
   claim every table: Text {
     result.has(table) == is_spoiled(steps, blocked, maker(steps, steps.size, table))
   }
@@ -223,7 +226,7 @@ fn positions(flags: [Bool]) -> List<Int> {
 // A goal that isn't spoiled can't need a step that is.
 proof fn needed_steps_are_sound(
   steps: [Step],
-  blocked: Set<Int>,
+  blocked: Blocked,
   goals: Set<Text>,
   chosen: [Bool],
   from: Int,
@@ -247,7 +250,7 @@ proof fn needed_steps_are_sound(
 
 proof fn needed_steps_are_exact(
   steps: [Step],
-  blocked: Set<Int>,
+  blocked: Blocked,
   goals: Set<Text>,
   chosen: [Bool],
   from: Int,

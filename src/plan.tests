@@ -33,18 +33,20 @@ test "a step is needed if any one of its results is" {
 
 expect needed([], "").is_empty()
 
+const first_blocked: Blocked = Map.of_pairs([(0, "failed")])
+
 test "a blocked step loses the tables that depend on it, and no others" {
-  result = plan(parse(["> a", "a > b", "> c", "b c > d"]), Set.of([0]))
+  result = plan(parse(["> a", "a > b", "> c", "b c > d"]), first_blocked)
   expect result.replay == [2]
   expect result.lost == Map.of_pairs([("a", 0), ("b", 0), ("d", 0)])
 }
 
 test "a blocked step that isn't needed loses nothing" {
-  expect plan(parse(["> a", "> a"]), Set.of([0])) == Plan { replay: [1], lost: Map() }
+  expect plan(parse(["> a", "> a"]), first_blocked) == Plan { replay: [1], lost: Map() }
 }
 
 test "a step that only feeds a lost table is skipped" {
-  result = plan(parse(["> a", "> b", "a b > a b"]), Set.of([0]))
+  result = plan(parse(["> a", "> b", "a b > a b"]), first_blocked)
   expect result.replay.is_empty() and result.lost.size == 2
 }
 
@@ -66,12 +68,12 @@ fn contents_after(steps: [Step], order: [Int], edit numbers: Map<Text, Int>) -> 
 }
 
 test "a replay gives each table that isn't lost the contents that it had" (drawn: List<Drawn>) {
-  var steps = List<Step>(), everything = List<Int>(), blocked = Set<Int>()
+  var steps = List<Step>(), everything = List<Int>(), blocked: Blocked = Map()
   for at, each in drawn {
     (reads, writes) = (each.reads.map(n => "{n.name}"), each.writes.map(n => "{n.name}"))
     steps.push(Step { code: "", folder: "/", reads, writes })
     everything.push(at)
-    if each.is_blocked { blocked.add(at) }
+    if each.is_blocked { blocked[at] = "failed" }
   }
 
   result = plan(steps, blocked)

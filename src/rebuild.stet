@@ -2,13 +2,13 @@
 import tasks
 import ./helper { Helper }
 import ./history { Entry, History, keeps_steps }
-import ./plan { Plan, blocking_needs_no_more, is_needed, is_lost, maker, plan }
+import ./plan { Blocked, Plan, blocking_needs_no_more, is_needed, is_lost, maker, plan }
 import ./progress { await_helper }
 import ./protocol { Loss, Report }
 import ./sources {
-  Fingerprint, Survey, folder_objection, had_folder, lacked_folder, was_found, was_missed,
+  Fingerprint, Survey, reason_from_folder, had_folder, lacked_folder, was_found, was_missed,
 }
-import ./steps { Step }
+import ./steps { Reason, Step }
 
 // The daemon is shutting down.
 pub data Stopped {}
@@ -25,14 +25,12 @@ pub type Rebuild {
   steps: List<Step>,
   numbers: List<Int>,
   sources: List<List<Fingerprint>>,
-  blocked: Set<Int>,  // the steps that can't be replayed, by their positions in the history
-  reasons: Map<Int, Text>,
+  blocked: Blocked,
   pub readonly crashed: Set<Int> = Set(),  // those of them that crashed in this rebuild
 }
   claim @numbers.size == @steps.size and @sources.size == @steps.size
-  claim every at in @blocked { @reasons.has(at) }
 
-// Whether it was prepared from `entries`, and so holds back each of them that's stranded.
+// Whether it was prepared from `entries`, and so blocks each of them that's stranded.
 pub spec fn Rebuild.is_for(self, entries: [Entry]) -> Bool {
   @has_steps_of(entries) and every at, entry in entries { entry.sources == @sources[at] }
 }
@@ -56,11 +54,11 @@ spec fn Rebuild.needs(self, at: Int) -> Bool { is_needed(@steps, @blocked, at) }
 
 // Whether it's the same rebuild as `earlier`, apart from steps that have been blocked since.
 spec fn Rebuild.continues(self, earlier: Rebuild) -> Bool {
-  identical(self, Rebuild { ..earlier, blocked: @blocked, reasons: @reasons, crashed: @crashed })
-    and every at in earlier.blocked { @blocked.has(at) }
+  identical(self, Rebuild { ..earlier, blocked: @blocked, crashed: @crashed })
+    and every at, _ in earlier.blocked { @blocked.has(at) }
 }
 
-// Whether the helper has run the step at `at`, and there was no objection to what it made.
+// Whether the helper has run the step at `at`, and what it made can be trusted.
 spec fn was_replayed(at: Int) -> Bool {
   any Rebuild.replay_step(_, _, sent) returned none { sent == at }
 }
@@ -79,7 +77,7 @@ pub spec fn has_crashed(at: Int) -> Bool {
 pub fn Rebuild.prepare(entries: [Entry], retries_crashes: Bool = false) -> Rebuild {
   claim if succeeds { result.is_for(entries) }
 
-  // A step that has crashed is held back, unless the user asks for a retry.
+  // A step that has crashed is blocked, unless the user asks for a retry.
   claim if succeeds and not retries_crashes { result.avoids_crashes(entries) }
 
   // Each source of each step that will be replayed has just been read, and was as it's recorded.
@@ -96,9 +94,9 @@ pub fn Rebuild.prepare(entries: [Entry], retries_crashes: Bool = false) -> Rebui
     every at, entry in entries { not result.needs(at) or had_folder(entry.step) }
   }
 
-  // No step is held back for any other reason.
+  // No step is blocked for any other reason.
   claim if succeeds {
-    every at in result.blocked {
+    every at, _ in result.blocked {
       entries.get(at) is some(entry)
         and (entry.stranded_by is not none
           or (entry.has_crashed and not retries_crashes)
@@ -108,16 +106,14 @@ pub fn Rebuild.prepare(entries: [Entry], retries_crashes: Bool = false) -> Rebui
   }
 
   steps = entries.map(entry => entry.step)
-  var blocked = Set<Int>(), reasons = Map<Int, Text>(), survey = Survey.new()
+  var blocked: Blocked = Map(), survey = Survey.new()
   for at, entry in entries {
     invariant every step in 0..at { entries[step].stranded_by is none or blocked.has(step) }
 
     if entry.stranded_by is some(undone) {
-      blocked.add(at)
-      reasons[at] = "read what step {undone} wrote, and can't be replayed without that step"
+      blocked[at] = "read what step {undone} wrote, and can't be replayed without that step"
     } else if entry.has_crashed and not retries_crashes {
-      blocked.add(at)
-      reasons[at] = crash_reason
+      blocked[at] = crash_reason
     }
   }
 
@@ -127,8 +123,8 @@ pub fn Rebuild.prepare(entries: [Entry], retries_crashes: Bool = false) -> Rebui
   for index, at in candidates {
     invariant survey.is_fresh()
 
-    // Each step that's held back has a reason, and each that has been passed has no objection.
-    invariant every step in blocked {
+    // Each step that's blocked has cause to be, and each other that has been passed is in order.
+    invariant every step, _ in blocked {
       marked.has(step)
         or (0 <= step < entries.size
           and (lacked_folder(entries[step].step)
@@ -140,17 +136,15 @@ pub fn Rebuild.prepare(entries: [Entry], retries_crashes: Bool = false) -> Rebui
         or (had_folder(entries[step].step) and survey.confirms(entries[step].sources))
     }
 
-    objection = folder_objection(steps[at].folder) else survey.objection(entries[at].sources)
-    if objection is some(why) {
-      blocked.add(at)
-      reasons[at] = why
-    }
+    reason =
+      reason_from_folder(steps[at].folder) else survey.reason_from_sources(entries[at].sources)
+    if reason is some(why) { blocked[at] = why }
   }
 
   check_not_stopped()
   proof blocking_needs_no_more(steps, marked, blocked, 0)
   numbers = entries.map(entry => entry.number)
-  Rebuild { steps, numbers, sources: entries.map(entry => entry.sources), blocked, reasons }
+  Rebuild { steps, numbers, sources: entries.map(entry => entry.sources), blocked }
 }
 
 // The tables that are known so far to be beyond rebuilding.
@@ -160,7 +154,7 @@ pub fn Rebuild.losses(self) -> List<Loss> {
   }
 
   @plan().lost
-    .map((table, at) => Loss { table, reason: "step {@numbers[at]} {@reasons[at]}" })
+    .map((table, at) => Loss { table, reason: "step {@numbers[at]} {@blocked[at]}" })
     .sorted_by(loss => loss.table[..])
 }
 
@@ -175,7 +169,7 @@ pub fn Rebuild.run(
   proved require @has_steps_of(history.entries())
   claim never uses Helper.run except [Rebuild.replay_step]
 
-  // However many helpers it takes, none gets an export, a step that's stranded or was held back, or
+  // However many helpers it takes, none gets an export, a step that's stranded or was blocked, or
   // one that has gone wrong in this rebuild. Nor does it get one that has crashed before, short of
   // a retry.
   claim before Rebuild.replay_step(rebuild, _, at) {
@@ -329,15 +323,15 @@ fn Rebuild.replay(edit self, edit helper: Helper, kept: Set<Text>) -> List<Int> 
       maker(@steps, at, table) < 0 or @needs(maker(@steps, at, table))
     }
 
-    obstacle = @replay_step(edit helper, at) catch Crash(crash) {
-      @hold_back(at, crash_reason)
+    reason = @replay_step(edit helper, at) catch Crash(crash) {
+      @block(at, crash_reason)
       @crashed.add(at)
       fail crash
     }
 
-    if obstacle is some(why) {
+    if reason is some(why) {
       // This helper can go on, since the new plan reads nothing that the step may have spoiled.
-      @hold_back(at, why)
+      @block(at, why)
       if @loses_any(kept) {
         helper.kill()
         fail GivenUp {}
@@ -354,7 +348,7 @@ fn Rebuild.replay(edit self, edit helper: Helper, kept: Set<Text>) -> List<Int> 
 }
 
 // Replays the step at `at`, and says why its tables can't be trusted, or returns none if they can.
-fn Rebuild.replay_step(self, edit helper: Helper, at: Int) -> Text? {
+fn Rebuild.replay_step(self, edit helper: Helper, at: Int) -> Reason? {
   proved require @needs(at)
   claim before Helper.run(_, step) { step == @steps[at] }
   claim Helper.run.calls.size <= 1
@@ -370,32 +364,33 @@ fn Rebuild.replay_step(self, edit helper: Helper, at: Int) -> Text? {
       or any wanted in @sources[at] { was_missed(wanted) }
   }
 
-  claim before Survey.late_objection(survey, _) { survey.is_fresh() }
+  claim before Survey.late_reason_from_sources(survey, _) { survey.is_fresh() }
 
   claim if succeeds {
     not Helper.run returned :crashed(_)
       and (result is none)
-        == (Helper.run returned :done(_) and Survey.late_objection(_, @sources[at]) returned none)
+        == (Helper.run returned :done(_)
+          and Survey.late_reason_from_sources(_, @sources[at]) returned none)
   }
 
   claim if fails Crash(crash) { crash.at == at and Helper.run returned :crashed(_) }
 
   // The earlier steps may have taken minutes since the plan was made.
   var survey = Survey.new()
-  objection = folder_objection(@steps[at].folder) else survey.objection(@sources[at])
+  early_reason = reason_from_folder(@steps[at].folder) else survey.reason_from_sources(@sources[at])
   check_not_stopped()
-  if objection is not none { return objection }
+  if early_reason is not none { return early_reason }
 
   outcome = await_helper(:replaying(@numbers[at]), () => helper.run(@steps[at]))
   check_not_stopped()
-  obstacle: Text? = match outcome {
-    :done(_) => survey.late_objection(@sources[at])
+  reason: Reason? = match outcome {
+    :done(_) => survey.late_reason_from_sources(@sources[at])
     :failed(_, error, _) => "failed when it was replayed: {error}"
     :crashed(_) => fail Crash { at }
   }
 
   check_not_stopped()
-  obstacle
+  reason
 }
 
 // The steps after position `done` that are needed, with the last one first.
@@ -418,7 +413,7 @@ fn Rebuild.loses_any(self, tables: Set<Text>) -> Bool {
 
 fn Rebuild.plan(self) -> Plan { plan(@steps, @blocked) }
 
-fn Rebuild.hold_back(edit self, at: Int, take why: Text) {
+fn Rebuild.block(edit self, at: Int, take reason: Reason) {
   claim @continues(old self) and identical(@crashed, old @crashed)
   claim every step: Int {
     @blocked.has(step) == (step == at or (old @blocked).has(step))
@@ -427,8 +422,7 @@ fn Rebuild.hold_back(edit self, at: Int, take why: Text) {
   claim every step: Int { not @needs(step) or (step != at and (old self).needs(step)) }
 
   spec before = @blocked
-  @blocked.add(at)
-  @reasons[at] = why
+  @blocked[at] = reason
   proof blocking_needs_no_more(@steps, before, @blocked, 0)
 }
 

@@ -5,7 +5,7 @@ import io
 import sha256 { Sha256 }
 import system { FileTime }
 import tasks
-import ./steps { Step }
+import ./steps { Reason, Step }
 
 // What a source held when a step loaded it. Only the contents count, since a tool may put a file's
 // time back, or replace the file with an equal one.
@@ -90,7 +90,7 @@ pub fn first_disturbed(snapshots: [Snapshot]) -> Text? {
 }
 
 // Says why a step that ran in `folder` can't be replayed there, or returns none if it can.
-pub fn folder_objection(folder: Str) -> Text? {
+pub fn reason_from_folder(folder: Str) -> Reason? {
   claim io.stat called
   claim (result is none) == any io.stat(_) returned some(found) { found.kind is :folder }
 
@@ -106,10 +106,10 @@ pub fn folder_objection(folder: Str) -> Text? {
 }
 
 // Whether the step's folder has been looked for, and was there.
-pub spec fn had_folder(step: Step) -> Bool { folder_objection(step.folder) returned none }
+pub spec fn had_folder(step: Step) -> Bool { reason_from_folder(step.folder) returned none }
 
 // Whether it has been looked for, and wasn't.
-pub spec fn lacked_folder(step: Step) -> Bool { folder_objection(step.folder) returned some(_) }
+pub spec fn lacked_folder(step: Step) -> Bool { reason_from_folder(step.folder) returned some(_) }
 
 // The snapshots for one plan or one replayed step. A file that's named many times is read once.
 pub type Survey { pub readonly snapshots: Map<Text, Snapshot> = Map() }
@@ -126,7 +126,7 @@ pub spec fn Survey.is_fresh(self) -> Bool {
 pub fn Survey.new() -> Survey { Survey {} }
 
 // Says why a step that loaded `fingerprints` can't be replayed, or returns none if it can.
-pub fn Survey.objection(edit self, fingerprints: [Fingerprint]) -> Text? {
+pub fn Survey.reason_from_sources(edit self, fingerprints: [Fingerprint]) -> Reason? {
   claim (result is none) == @confirms(fingerprints)
   claim if result is not none {
     any wanted in fingerprints {
@@ -155,8 +155,8 @@ pub fn Survey.objection(edit self, fingerprints: [Fingerprint]) -> Text? {
   none
 }
 
-// Call this after replaying a step that had no objection, since a load can take minutes.
-pub fn Survey.late_objection(self, fingerprints: [Fingerprint]) -> Text? {
+// Call this after replaying a step whose sources were right, since a load can take minutes.
+pub fn Survey.late_reason_from_sources(self, fingerprints: [Fingerprint]) -> Reason? {
   proved require @confirms(fingerprints)
   claim (result is none) == first_disturbed returned none
   claim if result is none {

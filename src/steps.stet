@@ -7,6 +7,9 @@ pub type FullPath = Text where it.starts_with("/"), "must be an absolute path"
 
 pub type StepNumber = Int where it >= 1, "must be a whole number from 1 up"
 
+// Why a step can't be replayed. It's worded to follow "step 2" in a report.
+pub type Reason = Text
+
 // A change to how helpers run steps takes a new edition, so that recorded steps replay as they ran.
 // `EditionRules` in helpers/python_helper.py says what each one means for a Python step.
 pub const current_edition = 3
