@@ -4,18 +4,10 @@ import error
 import file_details
 import unix
 import server/wal
+import ./entry { Entry, steps_of }
 import ./plan { maker, removal_keeps_makers }
 import ./sources { Fingerprint }
 import ./steps { Step }
-
-pub data Entry {
-  number: Int,  // Users name a step by this. It counts from 1, and is never reused.
-  step: Step,
-  sources: List<Fingerprint>,
-  has_crashed: Bool = false,  // It crashed the helper when it was replayed.
-  // The number of an undone step that made one of its inputs. A replay would give it another one.
-  stranded_by: Int? = none,
-}
 
 // Whether `later` has the same steps as `earlier`, and still marks each one that had crashed.
 pub spec fn keeps_steps(earlier: [Entry], later: [Entry]) -> Bool {
@@ -61,7 +53,7 @@ spec fn reads_from(steps: [Step], reader: Int, writer: Int) -> Bool {
 // What `entries` are once the step at `at` is undone.
 pub spec fn after_undo(entries: [Entry], at: Int) -> [Entry] {
   if not (0 <= at < entries.size) { return entries }
-  steps = entries.map(entry => entry.step)
+  steps = steps_of(entries)
   range_list(0, entries.size)
     .map(reader => Entry {
       ..entries[reader],
@@ -73,7 +65,7 @@ pub spec fn after_undo(entries: [Entry], at: Int) -> [Entry] {
 
 // The number of the step whose version of `table` is there just before position `before`.
 spec fn version(entries: [Entry], before: Int, table: Text) -> Int? {
-  at = maker(entries.map(entry => entry.step), before, table)
+  at = maker(steps_of(entries), before, table)
   if at < 0 { none } else { entries[at].number }
 }
 
@@ -82,7 +74,7 @@ pub proof fn undo_changes_nothing_else(entries: [Entry], at: Int, table: Text) {
   require 0 <= at < entries.size
 
   spec after = after_undo(entries, at)
-  spec was_last = maker(entries.map(entry => entry.step), entries.size, table) == at
+  spec was_last = maker(steps_of(entries), entries.size, table) == at
 
   // A table goes back to what it was before the step if that wrote it last, and otherwise stays.
   claim version(after, after.size, table)
@@ -95,8 +87,8 @@ pub proof fn undo_changes_nothing_else(entries: [Entry], at: Int, table: Text) {
     }
   }
 
-  spec steps = entries.map(entry => entry.step)
-  spec fewer = after.map(entry => entry.step)
+  spec steps = steps_of(entries)
+  spec fewer = steps_of(after)
   prove after.size == entries.size - 1 and every now, entry in after {
     was = if now < at { now } else { now + 1 }
     entry.number == entries[was].number
@@ -120,7 +112,7 @@ pub fn take_back(edit entries: List<Entry>, at: Size) {
 
   var standing = Set.of(entries[at].step.writes)  // those that haven't been overwritten yet
   number = entries[at].number
-  spec steps = entries.map(entry => entry.step)
+  spec steps = steps_of(entries)
   for later in at + 1..entries.size {
     invariant every table: Text { standing.has(table) == (maker(steps, later, table) == at) }
     invariant entries.size == steps.size and every reader, was in old entries {

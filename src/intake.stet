@@ -1,5 +1,5 @@
 // Works out what a refresh takes in. It only reads files.
-import ./history { Entry }
+import ./entry { Entry, steps_of }
 import ./plan { Blocked, is_needed, plan }
 import ./protocol { Refreshed }
 import ./sources { FileId, Fingerprint, Snapshot, snapshot, was_found }
@@ -41,14 +41,14 @@ pub fn Intake.find(entries: [Entry], named: [Text]) -> Intake {
   // Only a step that some table rests on takes anything in, and only what was asked for.
   claim if succeeds {
     every at, fingerprints in result.sources {
-      is_needed(entries.map(entry => entry.step), Map(), at)
+      is_needed(steps_of(entries), Map(), at)
         and 0 <= at < entries.size
         and takes_only(named, entries[at].sources, fingerprints)
     }
   }
 
   // With nothing blocked, a plan has each step that some table, ready or lost, rests on.
-  in_use = plan(entries.map(entry => entry.step), Map()).replay
+  in_use = plan(entries, Map()).replay
   today = read_sources(in_use.flat_map(at => entries[at].sources))
   chosen = if named.is_empty() { today.snapshots } else { today.of_files(named) }
 
@@ -144,7 +144,7 @@ fn full_paths(taken: Map<Text, FileId>) -> List<Text> {
 pub fn Intake.summary(self, entries: [Entry]) -> Refreshed {
   // The tables that rest on some steps are those that would be lost without them.
   blocked: Blocked = Map.of(@sources.keys(), at => (at, "loaded other contents"))
-  tables = plan(entries.map(entry => entry.step), blocked).lost
+  tables = plan(entries, blocked).lost
   stale =
     entries.filter(entry => entry.step.is_export and entry.step.reads.any(name => tables.has(name)))
   Refreshed {

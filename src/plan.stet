@@ -1,4 +1,5 @@
 // Decides which steps a fresh helper has to be given. Steps are named by their positions.
+import ./entry { Entry, steps_of }
 import ./steps { Reason, Step }
 
 // The steps that can't be replayed, and why.
@@ -104,7 +105,9 @@ pub proof fn blocking_spoils_no_less(steps: [Step], few: Blocked, more: Blocked,
 }
 
 // Plans to rebuild every table that doesn't depend on a step in `blocked`.
-pub fn plan(steps: [Step], blocked: Blocked) -> Plan {
+pub fn plan(entries: [Entry], blocked: Blocked) -> Plan {
+  spec steps = steps_of(entries)
+
   // The order is the original one, and no step runs twice.
   claim every i in 0..result.replay.size, j in 0..i { result.replay[j] < result.replay[i] }
 
@@ -144,9 +147,9 @@ pub fn plan(steps: [Step], blocked: Blocked) -> Plan {
 
   claim every at: Int { result.replay.has(at) == is_needed(steps, blocked, at) }
 
-  lost = lost_tables(steps, blocked)
-  goals = surviving_tables(steps, lost)
-  chosen = needed_steps(steps, goals)
+  lost = lost_tables(entries, blocked)
+  goals = surviving_tables(entries, lost)
+  chosen = needed_steps(entries, goals)
   proof needed_steps_are_sound(steps, blocked, goals, chosen, 0)
   proof needed_steps_are_exact(steps, blocked, goals, chosen, 0)
 
@@ -154,7 +157,9 @@ pub fn plan(steps: [Step], blocked: Blocked) -> Plan {
 }
 
 // Works forward from the blocked steps to the tables whose last versions depend on them.
-fn lost_tables(steps: [Step], blocked: Blocked) -> Map<Text, Int> {
+fn lost_tables(entries: [Entry], blocked: Blocked) -> Map<Text, Int> {
+  spec steps = steps_of(entries)
+
   claim every table: Text {
     result.has(table) == is_spoiled(steps, blocked, maker(steps, steps.size, table))
   }
@@ -162,15 +167,15 @@ fn lost_tables(steps: [Step], blocked: Blocked) -> Map<Text, Int> {
   claim every _, cause in result { 0 <= cause < steps.size and blocked.has(cause) }
 
   var lost = Map<Text, Int>()
-  for at, step in steps {
+  for at, entry in entries {
     invariant every table: Text {
       lost.has(table) == is_spoiled(steps, blocked, maker(steps, at, table))
     }
 
     invariant every _, cause in lost { 0 <= cause < steps.size and blocked.has(cause) }
 
-    cause: Int? = if blocked.has(at) { at } else { first_cause(lost, step.reads) }
-    set_causes(edit lost, step.writes, cause)
+    cause: Int? = if blocked.has(at) { at } else { first_cause(lost, entry.step.reads) }
+    set_causes(edit lost, entry.step.writes, cause)
   }
 
   lost
@@ -191,18 +196,20 @@ fn set_causes(edit lost: Map<Text, Int>, tables: [Text], cause: Int?) {
   }
 }
 
-fn surviving_tables(steps: [Step], lost: Map<Text, Int>) -> Set<Text> {
+fn surviving_tables(entries: [Entry], lost: Map<Text, Int>) -> Set<Text> {
+  spec steps = steps_of(entries)
+
   claim every table: Text {
     result.has(table) == (maker(steps, steps.size, table) >= 0 and not lost.has(table))
   }
 
   var tables = Set<Text>()
-  for at, step in steps {
+  for at, entry in entries {
     invariant every table: Text {
       tables.has(table) == (maker(steps, at, table) >= 0 and not lost.has(table))
     }
 
-    tables.extend(step.writes.filter(table => not lost.has(table)))
+    tables.extend(entry.step.writes.filter(table => not lost.has(table)))
   }
 
   tables
@@ -279,12 +286,14 @@ spec fn is_used(steps: [Step], goals: Set<Text>, chosen: [Bool], at: Int) -> Boo
 }
 
 // Works backward from the tables in `goals`, and says of each step whether they depend on it.
-fn needed_steps(steps: [Step], goals: Set<Text>) -> List<Bool> {
+fn needed_steps(entries: [Entry], goals: Set<Text>) -> List<Bool> {
+  spec steps = steps_of(entries)
+
   claim result.size == steps.size
   claim every at in 0..steps.size { result[at] == is_used(steps, goals, result, at) }
 
-  var chosen = List.filled(steps.size, false), wanted = goals
-  for at, step in reverse steps {
+  var chosen = List.filled(entries.size, false), wanted = goals
+  for at, entry in reverse entries {
     invariant chosen.size == steps.size
     invariant every earlier in 0..at { not chosen[earlier] }
     invariant every done in at..steps.size { chosen[done] == is_used(steps, goals, chosen, done) }
@@ -293,9 +302,9 @@ fn needed_steps(steps: [Step], goals: Set<Text>) -> List<Bool> {
       wanted.has(table) == is_wanted(steps, goals, chosen, at, table)
     }
 
-    if step.writes.any(table => wanted.has(table)) {
+    if entry.step.writes.any(table => wanted.has(table)) {
       chosen[at] = true
-      want_inputs(edit wanted, step)
+      want_inputs(edit wanted, entry.step)
     }
   }
 

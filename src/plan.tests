@@ -1,9 +1,13 @@
 // Reads steps such as "a b > c", which reads a and b and writes c.
-fn parse(lines: [Str]) -> List<Step> {
-  lines.map(line => {
-    (reads, some(writes)) = line.cut('>') else panic("a step has a >")
-    Step { code: line, folder: "/", reads: names(reads), writes: names(writes) }
+fn parse(lines: [Str]) -> List<Entry> {
+  List.filled_by(lines.size, at => {
+    (reads, some(writes)) = lines[at].cut('>') else panic("a step has a >")
+    entry_at(at, names(reads), names(writes))
   })
+}
+
+fn entry_at(at: Int, reads: List<Text>, writes: List<Text>) -> Entry {
+  Entry { number: at + 1, step: Step { code: "", folder: "/", reads, writes }, sources: [] }
 }
 
 fn names(text: Str) -> List<Text> { text.words().map(word => "{word}") }
@@ -54,11 +58,11 @@ type Name = a | b | c  // With only three, steps often share a table.
 data Drawn { reads: List<Name>, writes: List<Name>, is_blocked: Bool }
 
 // Runs steps on tables whose contents say which step made them, and from which contents.
-fn contents_after(steps: [Step], order: [Int], edit numbers: Map<Text, Int>) -> Map<Text, Int> {
+fn contents_after(entries: [Entry], order: [Int], edit numbers: Map<Text, Int>) -> Map<Text, Int> {
   var tables = Map<Text, Int>()
   for at in order {
-    inputs = steps[at].reads.map(table => tables.get(table) else -1)
-    for table in steps[at].writes {
+    inputs = entries[at].step.reads.map(table => tables.get(table) else -1)
+    for table in entries[at].step.writes {
       count = numbers.size
       tables[table] = numbers.get_or_insert("{at} {table} {inputs}", count)
     }
@@ -68,18 +72,18 @@ fn contents_after(steps: [Step], order: [Int], edit numbers: Map<Text, Int>) -> 
 }
 
 test "a replay gives each table that isn't lost the contents that it had" (drawn: List<Drawn>) {
-  var steps = List<Step>(), everything = List<Int>(), blocked: Blocked = Map()
+  var entries = List<Entry>(), everything = List<Int>(), blocked: Blocked = Map()
   for at, each in drawn {
     (reads, writes) = (each.reads.map(n => "{n.name}"), each.writes.map(n => "{n.name}"))
-    steps.push(Step { code: "", folder: "/", reads, writes })
+    entries.push(entry_at(at, reads, writes))
     everything.push(at)
     if each.is_blocked { blocked[at] = "failed" }
   }
 
-  result = plan(steps, blocked)
+  result = plan(entries, blocked)
   var numbers = Map<Text, Int>()
-  original = contents_after(steps, everything, edit numbers)
-  rebuilt = contents_after(steps, result.replay, edit numbers)
+  original = contents_after(entries, everything, edit numbers)
+  rebuilt = contents_after(entries, result.replay, edit numbers)
   for table, contents in original {
     expect result.lost.has(table) or rebuilt.get(table) == contents
   }

@@ -1,14 +1,15 @@
 // Replays the history into a fresh helper.
 import tasks
+import ./entry { Entry, steps_of }
 import ./helper { Helper }
-import ./history { Entry, History, keeps_steps }
+import ./history { History, keeps_steps }
 import ./plan { Blocked, Plan, blocking_needs_no_more, is_needed, is_lost, maker, plan }
 import ./progress { await_helper }
 import ./protocol { Loss, Report }
 import ./sources {
   Fingerprint, Survey, reason_from_folder, had_folder, lacked_folder, was_found, was_missed,
 }
-import ./steps { Reason, Step }
+import ./steps { Reason }
 
 // The daemon is shutting down.
 pub data Stopped {}
@@ -22,24 +23,21 @@ const crash_reason = "crashed the helper when it was replayed"
 
 // A rebuild that's ready to run. Making one only looks at the steps' folders and sources.
 pub type Rebuild {
-  steps: List<Step>,
-  numbers: List<Int>,
-  sources: List<List<Fingerprint>>,
+  entries: List<Entry>,  // as they were when it was prepared
   blocked: Blocked,
   pub readonly crashed: Set<Int> = Set(),  // those of them that crashed in this rebuild
 }
-  claim @numbers.size == @steps.size and @sources.size == @steps.size
 
 // Whether it was prepared from `entries`, and so blocks each of them that's stranded.
 pub spec fn Rebuild.is_for(self, entries: [Entry]) -> Bool {
-  @has_steps_of(entries) and every at, entry in entries { entry.sources == @sources[at] }
+  @has_steps_of(entries) and every at, entry in entries { entry.sources == @entries[at].sources }
 }
 
 // The same, but it may expect other contents of the sources, as a refresh does until it's recorded.
 pub spec fn Rebuild.has_steps_of(self, entries: [Entry]) -> Bool {
-  @steps.size == entries.size and every at, entry in entries {
-    entry.step == @steps[at]
-      and entry.number == @numbers[at]
+  @entries.size == entries.size and every at, entry in entries {
+    entry.step == @entries[at].step
+      and entry.number == @entries[at].number
       and (entry.stranded_by is none or @blocked.has(at))
   }
 }
@@ -48,9 +46,11 @@ pub spec fn Rebuild.avoids_crashes(self, entries: [Entry]) -> Bool {
   every at, entry in entries { not entry.has_crashed or @blocked.has(at) }
 }
 
-pub spec fn Rebuild.loses(self, table: Text) -> Bool { is_lost(@steps, @blocked, table) }
+pub spec fn Rebuild.loses(self, table: Text) -> Bool {
+  is_lost(steps_of(@entries), @blocked, table)
+}
 
-spec fn Rebuild.needs(self, at: Int) -> Bool { is_needed(@steps, @blocked, at) }
+spec fn Rebuild.needs(self, at: Int) -> Bool { is_needed(steps_of(@entries), @blocked, at) }
 
 // Whether it's the same rebuild as `earlier`, apart from steps that have been blocked since.
 spec fn Rebuild.continues(self, earlier: Rebuild) -> Bool {
@@ -105,7 +105,6 @@ pub fn Rebuild.prepare(entries: [Entry], retries_crashes: Bool = false) -> Rebui
     }
   }
 
-  steps = entries.map(entry => entry.step)
   var blocked: Blocked = Map(), survey = Survey.new()
   for at, entry in entries {
     invariant every step in 0..at { entries[step].stranded_by is none or blocked.has(step) }
@@ -119,7 +118,7 @@ pub fn Rebuild.prepare(entries: [Entry], retries_crashes: Bool = false) -> Rebui
 
   // A folder or a source matters only if its step would be replayed.
   spec marked = blocked
-  candidates = plan(steps, blocked).replay
+  candidates = plan(entries, blocked).replay
   for index, at in candidates {
     invariant survey.is_fresh()
 
@@ -136,15 +135,14 @@ pub fn Rebuild.prepare(entries: [Entry], retries_crashes: Bool = false) -> Rebui
         or (had_folder(entries[step].step) and survey.confirms(entries[step].sources))
     }
 
-    reason =
-      reason_from_folder(steps[at].folder) else survey.reason_from_sources(entries[at].sources)
+    reason = reason_from_folder(entries[at].step.folder)
+      else survey.reason_from_sources(entries[at].sources)
     if reason is some(why) { blocked[at] = why }
   }
 
   check_not_stopped()
-  proof blocking_needs_no_more(steps, marked, blocked, 0)
-  numbers = entries.map(entry => entry.number)
-  Rebuild { steps, numbers, sources: entries.map(entry => entry.sources), blocked }
+  proof blocking_needs_no_more(steps_of(entries), marked, blocked, 0)
+  Rebuild { entries, blocked }
 }
 
 // The tables that are known so far to be beyond rebuilding.
@@ -154,7 +152,7 @@ pub fn Rebuild.losses(self) -> List<Loss> {
   }
 
   @plan().lost
-    .map((table, at) => Loss { table, reason: "step {@numbers[at]} {@blocked[at]}" })
+    .map((table, at) => Loss { table, reason: "step {@entries[at].number} {@blocked[at]}" })
     .sorted_by(loss => loss.table[..])
 }
 
@@ -173,9 +171,9 @@ pub fn Rebuild.run(
   // one that has gone wrong in this rebuild. Nor does it get one that has crashed before, short of
   // a retry.
   claim before Rebuild.replay_step(rebuild, _, at) {
-    rebuild.steps == old @steps
-      and 0 <= at < rebuild.steps.size
-      and not rebuild.steps[at].is_export
+    steps_of(rebuild.entries) == steps_of(old @entries)
+      and 0 <= at < rebuild.entries.size
+      and not rebuild.entries[at].step.is_export
       and (old history.entries())[at].stranded_by is none
       and not (old @blocked).has(at)
       and not ((old history.entries())[at].has_crashed
@@ -273,10 +271,11 @@ fn Rebuild.replay(edit self, edit helper: Helper, kept: Set<Text>) -> List<Int> 
   claim before Rebuild.replay_step(rebuild, _, at) {
     rebuild.continues(old self)
       and rebuild.needs(at)
-      and not rebuild.steps[at].is_export
+      and not rebuild.entries[at].step.is_export
       and not rebuild.blocked.has(at)
-      and every table in rebuild.steps[at].reads {
-        maker(rebuild.steps, at, table) < 0 or was_replayed(maker(rebuild.steps, at, table))
+      and every table in rebuild.entries[at].step.reads {
+        maker(steps_of(rebuild.entries), at, table) < 0
+          or was_replayed(maker(steps_of(rebuild.entries), at, table))
       }
   }
 
@@ -306,8 +305,8 @@ fn Rebuild.replay(edit self, edit helper: Helper, kept: Set<Text>) -> List<Int> 
 
     invariant every later in left {
       @needs(later)
-        and 0 <= later < @steps.size
-        and not @steps[later].is_export
+        and 0 <= later < @entries.size
+        and not @entries[later].step.is_export
         and not @blocked.has(later)
     }
 
@@ -319,8 +318,8 @@ fn Rebuild.replay(edit self, edit helper: Helper, kept: Set<Text>) -> List<Int> 
 
     // Its inputs' makers are needed too, and come earlier, so they've been replayed.
     prove every step: Int { not @needs(step) or was_replayed(step) or step >= at }
-    prove every table in @steps[at].reads {
-      maker(@steps, at, table) < 0 or @needs(maker(@steps, at, table))
+    prove every table in @entries[at].step.reads {
+      maker(steps_of(@entries), at, table) < 0 or @needs(maker(steps_of(@entries), at, table))
     }
 
     reason = @replay_step(edit helper, at) catch Crash(crash) {
@@ -340,7 +339,7 @@ fn Rebuild.replay(edit self, edit helper: Helper, kept: Set<Text>) -> List<Int> 
       prove every step: Int { not @needs(step) or was_replayed(step) or step >= at }
       left = @steps_after(at)
     } else {
-      replayed.push(@numbers[at])
+      replayed.push(@entries[at].number)
     }
   }
 
@@ -350,18 +349,18 @@ fn Rebuild.replay(edit self, edit helper: Helper, kept: Set<Text>) -> List<Int> 
 // Replays the step at `at`, and says why its tables can't be trusted, or returns none if they can.
 fn Rebuild.replay_step(self, edit helper: Helper, at: Int) -> Reason? {
   proved require @needs(at)
-  claim before Helper.run(_, step) { step == @steps[at] }
+  claim before Helper.run(_, step) { step == @entries[at].step }
   claim Helper.run.calls.size <= 1
 
   // Its folder and sources are judged at its own turn, whatever happened during earlier steps.
   claim before Helper.run(_, _) {
-    had_folder(@steps[at]) and every wanted in @sources[at] { was_found(wanted) }
+    had_folder(@entries[at].step) and every wanted in @entries[at].sources { was_found(wanted) }
   }
 
   claim if not fails Stopped(_) {
     Helper.run called
-      or lacked_folder(@steps[at])
-      or any wanted in @sources[at] { was_missed(wanted) }
+      or lacked_folder(@entries[at].step)
+      or any wanted in @entries[at].sources { was_missed(wanted) }
   }
 
   claim before Survey.late_reason_from_sources(survey, _) { survey.is_fresh() }
@@ -370,21 +369,24 @@ fn Rebuild.replay_step(self, edit helper: Helper, at: Int) -> Reason? {
     not Helper.run returned :crashed(_)
       and (result is none)
         == (Helper.run returned :done(_)
-          and Survey.late_reason_from_sources(_, @sources[at]) returned none)
+          and Survey.late_reason_from_sources(_, @entries[at].sources) returned none)
   }
 
   claim if fails Crash(crash) { crash.at == at and Helper.run returned :crashed(_) }
 
+  entry = @entries[at]
+
   // The earlier steps may have taken minutes since the plan was made.
   var survey = Survey.new()
-  early_reason = reason_from_folder(@steps[at].folder) else survey.reason_from_sources(@sources[at])
+  early_reason =
+    reason_from_folder(entry.step.folder) else survey.reason_from_sources(entry.sources)
   check_not_stopped()
   if early_reason is not none { return early_reason }
 
-  outcome = await_helper(:replaying(@numbers[at]), () => helper.run(@steps[at]))
+  outcome = await_helper(:replaying(entry.number), () => helper.run(entry.step))
   check_not_stopped()
   reason: Reason? = match outcome {
-    :done(_) => survey.late_reason_from_sources(@sources[at])
+    :done(_) => survey.late_reason_from_sources(entry.sources)
     :failed(_, error, _) => "failed when it was replayed: {error}"
     :crashed(_) => fail Crash { at }
   }
@@ -397,7 +399,7 @@ fn Rebuild.replay_step(self, edit helper: Helper, at: Int) -> Reason? {
 fn Rebuild.steps_after(self, done: Int) -> List<Int> {
   claim every at: Int { result.has(at) == (at > done and @needs(at)) }
   claim every at in result {
-    0 <= at < @steps.size and not @steps[at].is_export and not @blocked.has(at)
+    0 <= at < @entries.size and not @entries[at].step.is_export and not @blocked.has(at)
   }
 
   claim every i in 0..result.size, j in 0..i { result[i] < result[j] }
@@ -411,7 +413,7 @@ fn Rebuild.loses_any(self, tables: Set<Text>) -> Bool {
   not tables.is_empty() and @plan().lost.any((table, _) => tables.has(table))
 }
 
-fn Rebuild.plan(self) -> Plan { plan(@steps, @blocked) }
+fn Rebuild.plan(self) -> Plan { plan(@entries, @blocked) }
 
 fn Rebuild.block(edit self, at: Int, take reason: Reason) {
   claim @continues(old self) and identical(@crashed, old @crashed)
@@ -423,7 +425,7 @@ fn Rebuild.block(edit self, at: Int, take reason: Reason) {
 
   spec before = @blocked
   @blocked[at] = reason
-  proof blocking_needs_no_more(@steps, before, @blocked, 0)
+  proof blocking_needs_no_more(steps_of(@entries), before, @blocked, 0)
 }
 
 // A shutdown kills the helper and cuts reads short, and that's no fault of any step's.

@@ -6,8 +6,9 @@
 import error
 import system
 import tasks
+import ./entry { Entry }
 import ./helper { CannotStart, Helper }
-import ./history { Entry, History, Revision, after_undo, keeps_steps, revised, take_back }
+import ./history { History, Revision, after_undo, keeps_steps, revised, take_back }
 import ./intake { BadFile, Intake }
 import ./progress { await_helper }
 import ./protocol { Loss, Record, Reply, Report, Table, refusal }
