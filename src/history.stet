@@ -7,7 +7,7 @@ import server/wal
 import ./entry { Entry, steps_of }
 import ./plan { maker, removal_keeps_makers }
 import ./sources { Fingerprint }
-import ./steps { Step }
+import ./steps { Position, Step, StepNumber }
 
 // Whether `later` has the same steps as `earlier`, and still marks each one that had crashed.
 pub spec fn keeps_steps(earlier: [Entry], later: [Entry]) -> Bool {
@@ -16,10 +16,10 @@ pub spec fn keeps_steps(earlier: [Entry], later: [Entry]) -> Bool {
   }
 }
 
-// What a refresh changes in the steps, which are named by their positions.
+// What a refresh changes in the steps.
 pub data Revision {
-  sources: Map<Int, List<Fingerprint>>,  // all those of each step that takes in new contents
-  cleared: Set<Int> = Set(),             // the steps that no longer count as having crashed
+  sources: Map<Position, List<Fingerprint>>,  // all those of each step that takes in new contents
+  cleared: Set<Position> = Set(),             // the steps that no longer count as having crashed
 }
 
 // Whether `later` differs from `earlier` by just what the revision says.
@@ -45,13 +45,13 @@ pub fn revised(entries: [Entry], revision: Revision) -> List<Entry> {
 }
 
 // Whether the step at `reader` reads a table as the step at `writer` left it.
-spec fn reads_from(steps: [Step], reader: Int, writer: Int) -> Bool {
+spec fn reads_from(steps: [Step], reader: Position, writer: Position) -> Bool {
   0 <= reader < steps.size
     and any table in steps[reader].reads { maker(steps, reader, table) == writer }
 }
 
 // What `entries` are once the step at `at` is undone.
-pub spec fn after_undo(entries: [Entry], at: Int) -> [Entry] {
+pub spec fn after_undo(entries: [Entry], at: Position) -> [Entry] {
   if not (0 <= at < entries.size) { return entries }
   steps = steps_of(entries)
   range_list(0, entries.size)
@@ -64,13 +64,13 @@ pub spec fn after_undo(entries: [Entry], at: Int) -> [Entry] {
 }
 
 // The number of the step whose version of `table` is there just before position `before`.
-spec fn version(entries: [Entry], before: Int, table: Text) -> Int? {
+spec fn version(entries: [Entry], before: Position, table: Text) -> StepNumber? {
   at = maker(steps_of(entries), before, table)
   if at < 0 { none } else { entries[at].number }
 }
 
 // What an undo must never do is change a table behind the user's back.
-pub proof fn undo_changes_nothing_else(entries: [Entry], at: Int, table: Text) {
+pub proof fn undo_changes_nothing_else(entries: [Entry], at: Position, table: Text) {
   require 0 <= at < entries.size
 
   spec after = after_undo(entries, at)
@@ -195,13 +195,13 @@ spec fn steps_added(changes: [Change]) -> Int { changes.count(change => change i
 
 // Whether `entries` are the steps in a log of `changes`. The marks that it lacks are just those
 // of the steps in `unsaved`, since a crash is remembered even if the disk refuses it.
-spec fn agrees_with(entries: [Entry], changes: [Change], unsaved: Set<Int>) -> Bool {
+spec fn agrees_with(entries: [Entry], changes: [Change], unsaved: Set<StepNumber>) -> Bool {
   read_back(changes) is some(saved) and saved.size == entries.size and every at in 0..entries.size {
-    entries[at].number == saved[at].number
+    Int(entries[at].number) == saved[at].number
       and entries[at].step == saved[at].step
       and entries[at].sources == saved[at].sources
-      and entries[at].has_crashed == (saved[at].has_crashed or unsaved.has(saved[at].number))
-      and entries[at].stranded_by == saved[at].stranded_by
+      and entries[at].has_crashed == (saved[at].has_crashed or unsaved.has(entries[at].number))
+      and entries[at].stranded_by.map(number => Int(number)) == saved[at].stranded_by
   }
 }
 
@@ -216,22 +216,22 @@ spec fn has_every_mark(changes: [Change], entries: [Entry]) -> Bool {
 type Ledger {
   entries: List<Entry> = [],
   last_number: Int = 0,
-  unsaved_crashes: Set<Int> = Set(),  // the numbers of the steps whose marks aren't in the log yet
+  unsaved_crashes: Set<StepNumber> = Set(),           // the steps whose marks aren't in the log yet
   changes: ProofOnly<List<Change>> = proof_only([]),  // those that made it, in order
 }
   claim agrees_with(@entries, @changes, @unsaved_crashes) and @last_number == steps_added(@changes)
 
   // No number is used twice.
   claim every i in 0..@entries.size, j in 0..i { @entries[j].number < @entries[i].number }
-  claim every entry in @entries { entry.number <= @last_number }
-  claim every number in @unsaved_crashes { number <= @last_number }
+  claim every entry in @entries { Int(entry.number) <= @last_number }
+  claim every number in @unsaved_crashes { Int(number) <= @last_number }
 
 // Returns false if the change makes no sense here, as only one from a damaged log could.
 fn Ledger.apply(edit self, change: Change) -> Bool {
   claim result == (read_back(old @changes + [change]) is not none)
   claim identical(@changes, if result { old @changes + [change] } else { old @changes })
   claim if change is :added(step, sources) {
-    identical(@entries, old @entries + [Entry { number: @last_number, step, sources }])
+    identical(@entries, old @entries + [Entry { number: StepNumber(@last_number), step, sources }])
   }
 
   claim if result and change is :undid(at) { identical(@entries, after_undo(old @entries, at)) }
@@ -244,7 +244,7 @@ fn Ledger.apply(edit self, change: Change) -> Bool {
   match change {
     :added(step, sources) => {
       @last_number += 1
-      @entries.push(Entry { number: @last_number, step, sources })
+      @entries.push(Entry { number: StepNumber(@last_number), step, sources })
     }
     :crashed(at) => {
       edit entry = @entries.get(at) else return false
@@ -326,9 +326,8 @@ fn check_only_ours(path: Path) {
 
 pub fn History.entries(self) -> [Entry] { @ledger.entries }
 
-// The positions of the steps that are marked as crashed.
-pub fn History.crashed_steps(self) -> Set<Int> {
-  var found = Set<Int>()
+pub fn History.crashed_steps(self) -> Set<Position> {
+  var found = Set<Position>()
   for at, entry in @ledger.entries {
     if entry.has_crashed { found.add(at) }
   }
@@ -337,7 +336,7 @@ pub fn History.crashed_steps(self) -> Set<Int> {
 }
 
 // Returns the step's number, once it's on the disk.
-pub fn History.add(edit self, step: Step, sources: [Fingerprint]) -> Int {
+pub fn History.add(edit self, step: Step, sources: [Fingerprint]) -> StepNumber {
   claim if succeeds { was_saved(:added(step, sources)) }
   claim if succeeds {
     @entries() == old @entries() + [Entry { number: result, step, sources }]
@@ -347,11 +346,11 @@ pub fn History.add(edit self, step: Step, sources: [Fingerprint]) -> Int {
 
   @save_crashes()
   @commit(:added(step, copy sources))
-  @ledger.last_number
+  StepNumber(@ledger.last_number)
 }
 
 // The position of the step with this number, or with no number, of the latest that wrote a table.
-pub fn History.to_undo(self, number: Int?) -> Size? {
+pub fn History.to_undo(self, number: StepNumber?) -> Size? {
   claim if result is some(at) { at < @entries().size }
   claim if number is some(wanted) {
     every at, entry in @entries() { (entry.number == wanted) == (result == at) }
@@ -429,6 +428,9 @@ pub fn History.save_crashes(edit self) {
 
     if @ledger.unsaved_crashes.has(@ledger.entries[at].number) { @commit(:crashed(at)) }
   }
+
+  // No mark is waiting now, so the log has each one that the entries have.
+  prove agrees_with(@ledger.entries, @ledger.changes, Set())
 }
 
 pub fn History.clear_crashes(edit self) {
@@ -471,7 +473,10 @@ fn History.commit(edit self, change: Change) {
     if succeeds { old @ledger.changes + [change] } else { old @ledger.changes },
   )
   claim if succeeds and change is :added(step, sources) {
-    identical(@entries(), old @entries() + [Entry { number: @ledger.last_number, step, sources }])
+    identical(
+      @entries(),
+      old @entries() + [Entry { number: StepNumber(@ledger.last_number), step, sources }],
+    )
   }
 
   claim if succeeds and change is :undid(at) {

@@ -3,13 +3,14 @@ import ./entry { Entry, steps_of }
 import ./plan { Blocked, is_needed, plan }
 import ./protocol { Refreshed }
 import ./sources { FileId, Fingerprint, Snapshot, snapshot, was_found }
+import ./steps { Position }
 
 // A file that was named can't be taken in.
 pub data BadFile { why: Text }
 
 pub data Intake {
-  // All the sources of each step that takes in new contents, by the step's position.
-  sources: Map<Int, List<Fingerprint>>,
+  // All the sources of each step that takes in new contents.
+  sources: Map<Position, List<Fingerprint>>,
   files: List<Text>,       // the full path of each file that's taken in, sorted
   unreadable: List<Text>,  // a sentence about each source that can't be read
 }
@@ -52,7 +53,7 @@ pub fn Intake.find(entries: [Entry], named: [Text]) -> Intake {
   today = read_sources(in_use.flat_map(at => entries[at].sources))
   chosen = if named.is_empty() { today.snapshots } else { today.of_files(named) }
 
-  var sources = Map<Int, List<Fingerprint>>(), taken = Map<Text, FileId>()
+  var sources = Map<Position, List<Fingerprint>>(), taken = Map<Text, FileId>()
   prove every path, seen in chosen {
     seen.fingerprint.path == path
       and was_found(seen.fingerprint)

@@ -1,7 +1,7 @@
 import file_details
 import io
 import system { FakeDisk }
-import ./steps { Step }
+import ./steps { Step, StepNumber }
 
 with Fs, Disk, FileInfo, FileControl = FakeDisk.new()
 
@@ -16,7 +16,7 @@ fn export(tables: List<Text>) -> Step {
 // The steps, with what their sources hold now.
 fn record(steps: [Step]) -> List<Entry> {
   List.filled_by(steps.size, at => Entry {
-    number: at + 1,
+    number: StepNumber(at + 1),
     step: steps[at],
     sources: sources.paths_of(steps[at]).map(path => snapshot(path).fingerprint),
   })

@@ -7,7 +7,7 @@ import tasks
 import ./client
 import ./daemon
 import ./protocol
-import ./steps { FullPath, Step, StepNumber }
+import ./steps { AskedNumber, FullPath, Step }
 
 // Keeps a data-cleaning helper loaded between commands, and rebuilds its tables after a crash.
 data Options {
@@ -38,8 +38,8 @@ data Declarations {
 } where not export or writes.is_empty(), "an export can't write a table, as it's never replayed"
 
 data UndoOptions {
-  step: StepNumber?,  // the step's number, as `history` shows it
-  force: Bool,        // even if that loses tables which can't be rebuilt
+  step: AskedNumber?,  // the step's number, as `history` shows it
+  force: Bool,         // even if that loses tables which can't be rebuilt
 }
 
 data RebuildOptions {

@@ -1,12 +1,12 @@
-// Decides which steps a fresh helper has to be given. Steps are named by their positions.
+// Decides which steps a fresh helper has to be given.
 import ./entry { Entry, steps_of }
-import ./steps { Reason, Step }
+import ./steps { Position, Reason, Step }
 
 // The steps that can't be replayed, and why.
-pub type Blocked = Map<Int, Reason>
+pub type Blocked = Map<Position, Reason>
 
 // The step whose version of `table` is there just before position `before`, or -1 if there's none.
-pub spec fn maker(steps: [Step], before: Int, table: Text) -> Int {
+pub spec fn maker(steps: [Step], before: Position, table: Text) -> Position {
   claim -1 <= result < steps.size
   claim result == -1 or (result < before and steps[result].writes.has(table))
   claim every at in 0..steps.size {
@@ -21,9 +21,9 @@ pub spec fn maker(steps: [Step], before: Int, table: Text) -> Int {
 // Without the step at `gone`, its versions give way to those before it, and the others stay.
 pub proof fn removal_keeps_makers(
   steps: [Step],
-  gone: Int,
+  gone: Position,
   fewer: [Step],
-  before: Int,
+  before: Position,
   table: Text,
 ) {
   require 0 <= gone < steps.size and fewer.size == steps.size - 1 and 0 <= before <= fewer.size
@@ -42,10 +42,10 @@ pub proof fn removal_keeps_makers(
 
 // `replay` has the steps to run, in order. `lost` has the tables that can't be rebuilt, each with a
 // blocked step that it depends on.
-pub data Plan { replay: List<Int>, lost: Map<Text, Int> }
+pub data Plan { replay: List<Position>, lost: Map<Text, Position> }
 
 // Whether the step at `at` is blocked, or depends on one that is.
-pub spec fn is_spoiled(steps: [Step], blocked: Blocked, at: Int) -> Bool {
+pub spec fn is_spoiled(steps: [Step], blocked: Blocked, at: Position) -> Bool {
   decreases max(at + 1, 0)
 
   if not (0 <= at < steps.size) { return false }
@@ -60,7 +60,7 @@ pub spec fn is_lost(steps: [Step], blocked: Blocked, table: Text) -> Bool {
 
 // Whether the step at `at` made the last version of a table that isn't lost, or an input of a step
 // that's needed.
-pub spec fn is_needed(steps: [Step], blocked: Blocked, at: Int) -> Bool {
+pub spec fn is_needed(steps: [Step], blocked: Blocked, at: Position) -> Bool {
   decreases max(steps.size - at, 0)
 
   if not (0 <= at < steps.size) { return false }
@@ -75,7 +75,7 @@ pub spec fn is_needed(steps: [Step], blocked: Blocked, at: Int) -> Bool {
 
 // Blocking more steps never calls for one that was skipped before. So a replay that has to plan
 // again partway through can go on from where it is.
-pub proof fn blocking_needs_no_more(steps: [Step], few: Blocked, more: Blocked, from: Int) {
+pub proof fn blocking_needs_no_more(steps: [Step], few: Blocked, more: Blocked, from: Position) {
   require 0 <= from <= steps.size
   require every at, _ in few { more.has(at) }
   claim every at in from..steps.size {
@@ -145,7 +145,7 @@ pub fn plan(entries: [Entry], blocked: Blocked) -> Plan {
       }
   }
 
-  claim every at: Int { result.replay.has(at) == is_needed(steps, blocked, at) }
+  claim every at: Position { result.replay.has(at) == is_needed(steps, blocked, at) }
 
   lost = lost_tables(entries, blocked)
   goals = surviving_tables(entries, lost)
@@ -157,7 +157,7 @@ pub fn plan(entries: [Entry], blocked: Blocked) -> Plan {
 }
 
 // Works forward from the blocked steps to the tables whose last versions depend on them.
-fn lost_tables(entries: [Entry], blocked: Blocked) -> Map<Text, Int> {
+fn lost_tables(entries: [Entry], blocked: Blocked) -> Map<Text, Position> {
   spec steps = steps_of(entries)
 
   claim every table: Text {
@@ -166,7 +166,7 @@ fn lost_tables(entries: [Entry], blocked: Blocked) -> Map<Text, Int> {
 
   claim every _, cause in result { 0 <= cause < steps.size and blocked.has(cause) }
 
-  var lost = Map<Text, Int>()
+  var lost = Map<Text, Position>()
   for at, entry in entries {
     invariant every table: Text {
       lost.has(table) == is_spoiled(steps, blocked, maker(steps, at, table))
@@ -174,19 +174,19 @@ fn lost_tables(entries: [Entry], blocked: Blocked) -> Map<Text, Int> {
 
     invariant every _, cause in lost { 0 <= cause < steps.size and blocked.has(cause) }
 
-    cause: Int? = if blocked.has(at) { at } else { first_cause(lost, entry.step.reads) }
+    cause: Position? = if blocked.has(at) { at } else { first_cause(lost, entry.step.reads) }
     set_causes(edit lost, entry.step.writes, cause)
   }
 
   lost
 }
 
-fn first_cause(lost: Map<Text, Int>, tables: [Text]) -> Int? {
+fn first_cause(lost: Map<Text, Position>, tables: [Text]) -> Position? {
   table = try tables.first_where(each => lost.has(each))
   lost.get(table)
 }
 
-fn set_causes(edit lost: Map<Text, Int>, tables: [Text], cause: Int?) {
+fn set_causes(edit lost: Map<Text, Position>, tables: [Text], cause: Position?) {
   claim every table: Text {
     lost.get(table) == if tables.has(table) { cause } else { (old lost).get(table) }
   }
@@ -196,7 +196,7 @@ fn set_causes(edit lost: Map<Text, Int>, tables: [Text], cause: Int?) {
   }
 }
 
-fn surviving_tables(entries: [Entry], lost: Map<Text, Int>) -> Set<Text> {
+fn surviving_tables(entries: [Entry], lost: Map<Text, Position>) -> Set<Text> {
   spec steps = steps_of(entries)
 
   claim every table: Text {
@@ -215,14 +215,14 @@ fn surviving_tables(entries: [Entry], lost: Map<Text, Int>) -> Set<Text> {
   tables
 }
 
-fn positions(flags: [Bool]) -> List<Int> {
+fn positions(flags: [Bool]) -> List<Position> {
   claim every i in 0..result.size, j in 0..i { result[j] < result[i] }
   claim every at in result { 0 <= at < flags.size and flags[at] }
   claim every at in 0..flags.size {
     if flags[at] { result.has(at) }
   }
 
-  var found = List<Int>()
+  var found = List<Position>()
   for at, flag in flags {
     if flag { found.push(at) }
   }
@@ -236,7 +236,7 @@ proof fn needed_steps_are_sound(
   blocked: Blocked,
   goals: Set<Text>,
   chosen: [Bool],
-  from: Int,
+  from: Position,
 ) {
   require 0 <= from <= steps.size and chosen.size == steps.size
   require every table in goals {
@@ -260,7 +260,7 @@ proof fn needed_steps_are_exact(
   blocked: Blocked,
   goals: Set<Text>,
   chosen: [Bool],
-  from: Int,
+  from: Position,
 ) {
   require 0 <= from <= steps.size and chosen.size == steps.size
   require every table: Text {
@@ -278,7 +278,7 @@ proof fn needed_steps_are_exact(
 }
 
 // Whether the step at `at` made the final version of a goal, or a version that a chosen step reads.
-spec fn is_used(steps: [Step], goals: Set<Text>, chosen: [Bool], at: Int) -> Bool {
+spec fn is_used(steps: [Step], goals: Set<Text>, chosen: [Bool], at: Position) -> Bool {
   (any table in goals { maker(steps, steps.size, table) == at })
     or any later in 0..min(steps.size, chosen.size) {
       chosen[later] and any table in steps[later].reads { maker(steps, later, table) == at }
@@ -312,7 +312,13 @@ fn needed_steps(entries: [Entry], goals: Set<Text>) -> List<Bool> {
 }
 
 // Whether the version of `table` from just before `at` is a goal, or is read by a chosen step.
-spec fn is_wanted(steps: [Step], goals: Set<Text>, chosen: [Bool], at: Int, table: Text) -> Bool {
+spec fn is_wanted(
+  steps: [Step],
+  goals: Set<Text>,
+  chosen: [Bool],
+  at: Position,
+  table: Text,
+) -> Bool {
   (goals.has(table) and maker(steps, steps.size, table) < at)
     or any later in 0..min(steps.size, chosen.size) {
       later >= at

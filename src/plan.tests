@@ -1,3 +1,5 @@
+import ./steps { StepNumber }
+
 // Reads steps such as "a b > c", which reads a and b and writes c.
 fn parse(lines: [Str]) -> List<Entry> {
   List.filled_by(lines.size, at => {
@@ -7,7 +9,11 @@ fn parse(lines: [Str]) -> List<Entry> {
 }
 
 fn entry_at(at: Int, reads: List<Text>, writes: List<Text>) -> Entry {
-  Entry { number: at + 1, step: Step { code: "", folder: "/", reads, writes }, sources: [] }
+  Entry {
+    number: StepNumber(at + 1),
+    step: Step { code: "", folder: "/", reads, writes },
+    sources: [],
+  }
 }
 
 fn names(text: Str) -> List<Text> { text.words().map(word => "{word}") }

@@ -3,7 +3,7 @@ import json { Json }
 import net
 import sockets
 import unix
-import ./steps { FullPath, Step, StepNumber }
+import ./steps { AskedNumber, FullPath, Step, StepNumber }
 
 pub type Request =
   | run(Step)
@@ -16,7 +16,7 @@ pub type Request =
 
 // Without `force`, these are refused if they would lose a table that the helper holds.
 pub data UndoRequest {
-  step: StepNumber? = none,  // With none, it takes back the latest step that wrote a table.
+  step: AskedNumber? = none,  // With none, it takes back the latest step that wrote a table.
   force: Bool = false,
 }
 
@@ -40,9 +40,9 @@ pub type Outcome =
 
 pub data Reply {
   outcome: Outcome,
-  message: Text = "",  // what happened, for a person
-  output: Text = "",   // what the step printed
-  step: Int? = none,   // the number that the step was recorded under, or that was undone
+  message: Text = "",        // what happened, for a person
+  output: Text = "",         // what the step printed
+  step: StepNumber? = none,  // the number that the step was recorded under, or that was undone
   rebuilt: Report? = none,
   refreshed: Refreshed? = none,
   status: Status? = none,
@@ -50,7 +50,7 @@ pub data Reply {
 }
 
 // How a rebuild went.
-pub data Report { replayed: List<Int>, lost: List<Loss> }
+pub data Report { replayed: List<StepNumber>, lost: List<Loss> }
 pub data Loss { table: Text, reason: Text }
 
 pub spec fn Report.calls_lost(self, table: Text) -> Bool {
@@ -61,12 +61,12 @@ pub fn Loss.describe(self) -> Text { "{@table} is lost, because {@reason}" }
 
 // What a refresh took in, or would in a dry run.
 pub data Refreshed {
-  sources: List<Text>,       // the files, by their full paths, sorted
-  tables: List<Text>,        // those that rest on a step that took one in, sorted
-  stale_exports: List<Int>,  // the exports that read a table of one of those names, in order
+  sources: List<Text>,              // the files, by their full paths, sorted
+  tables: List<Text>,               // those that rest on a step that took one in, sorted
+  stale_exports: List<StepNumber>,  // the exports that read a table of one of those names, in order
 }
 
-pub data Record { number: Int, step: Step }
+pub data Record { number: StepNumber, step: Step }
 
 // While a request is under way, `tables` are as they were before it.
 pub data Status { activity: Activity, tables: List<Table> }
@@ -76,11 +76,11 @@ pub type Activity =
   | busy  // with the daemon's own work, such as reading the sources
   | starting_helper
   | running
-  | replaying(step: Int)
+  | replaying(step: StepNumber)
 
 pub data Table {
   name: Text,
-  step: Int,  // the last one that wrote it
+  step: StepNumber,  // the last one that wrote it
   lost_because: Text? = none,
 }
 

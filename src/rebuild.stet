@@ -9,7 +9,7 @@ import ./protocol { Loss, Report }
 import ./sources {
   Fingerprint, Survey, reason_from_folder, had_folder, lacked_folder, was_found, was_missed,
 }
-import ./steps { Reason }
+import ./steps { Position, Reason, StepNumber }
 
 // The daemon is shutting down.
 pub data Stopped {}
@@ -25,7 +25,7 @@ const crash_reason = "crashed the helper when it was replayed"
 pub type Rebuild {
   entries: List<Entry>,  // as they were when it was prepared
   blocked: Blocked,
-  pub readonly crashed: Set<Int> = Set(),  // those of them that crashed in this rebuild
+  pub readonly crashed: Set<Position> = Set(),  // those of them that crashed in this rebuild
 }
 
 // Whether it was prepared from `entries`, and so blocks each of them that's stranded.
@@ -50,7 +50,7 @@ pub spec fn Rebuild.loses(self, table: Text) -> Bool {
   is_lost(steps_of(@entries), @blocked, table)
 }
 
-spec fn Rebuild.needs(self, at: Int) -> Bool { is_needed(steps_of(@entries), @blocked, at) }
+spec fn Rebuild.needs(self, at: Position) -> Bool { is_needed(steps_of(@entries), @blocked, at) }
 
 // Whether it's the same rebuild as `earlier`, apart from steps that have been blocked since.
 spec fn Rebuild.continues(self, earlier: Rebuild) -> Bool {
@@ -59,18 +59,18 @@ spec fn Rebuild.continues(self, earlier: Rebuild) -> Bool {
 }
 
 // Whether the helper has run the step at `at`, and what it made can be trusted.
-spec fn was_replayed(at: Int) -> Bool {
+spec fn was_replayed(at: Position) -> Bool {
   any Rebuild.replay_step(_, _, sent) returned none { sent == at }
 }
 
 // Whether the step at `at` had its turn, and failed, crashed, or had its folder go or a source
 // change.
-spec fn went_wrong(at: Int) -> Bool {
+spec fn went_wrong(at: Position) -> Bool {
   (any Rebuild.replay_step(_, _, sent) returned some(_) { sent == at }) or has_crashed(at)
 }
 
 // A shutdown fails that call too, so the claims that use this leave out `Stopped`.
-pub spec fn has_crashed(at: Int) -> Bool {
+pub spec fn has_crashed(at: Position) -> Bool {
   any Rebuild.replay_step(_, _, sent) failed _ { sent == at }
 }
 
@@ -205,7 +205,7 @@ pub fn Rebuild.run(
   // A step is only given up on if it went wrong.
   claim @continues(old self)
   claim if succeeds {
-    every at: Int {
+    every at: Position {
       @blocked.has(at) == ((old @blocked).has(at) or went_wrong(at))
     }
   }
@@ -219,14 +219,14 @@ pub fn Rebuild.run(
   }
 
   claim if succeeds {
-    every at: Int { not has_crashed(at) or @crashed.has(at) }
+    every at: Position { not has_crashed(at) or @crashed.has(at) }
   }
 
   // Each crash blocks one more step, so this ends.
   loop {
-    invariant every at: Int { not has_crashed(at) or @crashed.has(at) }
+    invariant every at: Position { not has_crashed(at) or @crashed.has(at) }
     invariant every table in kept { (old self).loses(table) or not @loses(table) }
-    invariant every at: Int {
+    invariant every at: Position {
       @blocked.has(at) == ((old @blocked).has(at) or went_wrong(at))
     }
 
@@ -241,8 +241,8 @@ pub fn Rebuild.run(
   }
 }
 
-// Gives one helper the steps that are needed. Returns the numbers of those that it replayed.
-fn Rebuild.replay(edit self, edit helper: Helper, kept: Set<Text>) -> List<Int> {
+// Gives one helper the steps that are needed. Returns those that it replayed.
+fn Rebuild.replay(edit self, edit helper: Helper, kept: Set<Text>) -> List<StepNumber> {
   // The order is the original one, even if it has to plan again, and no step runs twice.
   claim before Rebuild.replay_step(_, _, at) {
     every Rebuild.replay_step(_, _, earlier) returned _ { earlier < at }
@@ -252,7 +252,7 @@ fn Rebuild.replay(edit self, edit helper: Helper, kept: Set<Text>) -> List<Int> 
   claim before Rebuild.replay_step(_, _, _) { Rebuild.replay_step never failed }
 
   claim if fails Crash(crash) {
-    every at: Int { has_crashed(at) == (at == crash.at) }
+    every at: Position { has_crashed(at) == (at == crash.at) }
   }
 
   claim if succeeds or fails GivenUp(_) { Rebuild.replay_step never failed }
@@ -281,20 +281,20 @@ fn Rebuild.replay(edit self, edit helper: Helper, kept: Set<Text>) -> List<Int> 
 
   // None is left out.
   claim if succeeds {
-    every at: Int { not @needs(at) or was_replayed(at) }
+    every at: Position { not @needs(at) or was_replayed(at) }
   }
 
   claim @continues(old self)
   claim if not fails Stopped(_) {
-    every at: Int {
+    every at: Position {
       @blocked.has(at) == ((old @blocked).has(at) or went_wrong(at))
     }
   }
 
-  var replayed = List<Int>(), left = @steps_after(-1)
+  var replayed = List<StepNumber>(), left = @steps_after(-1)
   while left.pop() is some(at) {
     invariant @continues(old self)
-    invariant every step: Int {
+    invariant every step: Position {
       @blocked.has(step) == ((old @blocked).has(step) or went_wrong(step))
     }
 
@@ -314,10 +314,10 @@ fn Rebuild.replay(edit self, edit helper: Helper, kept: Set<Text>) -> List<Int> 
       every Rebuild.replay_step(_, _, sent) returned _ { sent < later }
     }
 
-    invariant every step: Int { not @needs(step) or was_replayed(step) or left.has(step) }
+    invariant every step: Position { not @needs(step) or was_replayed(step) or left.has(step) }
 
     // Its inputs' makers are needed too, and come earlier, so they've been replayed.
-    prove every step: Int { not @needs(step) or was_replayed(step) or step >= at }
+    prove every step: Position { not @needs(step) or was_replayed(step) or step >= at }
     prove every table in @entries[at].step.reads {
       maker(steps_of(@entries), at, table) < 0 or @needs(maker(steps_of(@entries), at, table))
     }
@@ -336,7 +336,7 @@ fn Rebuild.replay(edit self, edit helper: Helper, kept: Set<Text>) -> List<Int> 
         fail GivenUp {}
       }
 
-      prove every step: Int { not @needs(step) or was_replayed(step) or step >= at }
+      prove every step: Position { not @needs(step) or was_replayed(step) or step >= at }
       left = @steps_after(at)
     } else {
       replayed.push(@entries[at].number)
@@ -347,7 +347,7 @@ fn Rebuild.replay(edit self, edit helper: Helper, kept: Set<Text>) -> List<Int> 
 }
 
 // Replays the step at `at`, and says why its tables can't be trusted, or returns none if they can.
-fn Rebuild.replay_step(self, edit helper: Helper, at: Int) -> Reason? {
+fn Rebuild.replay_step(self, edit helper: Helper, at: Position) -> Reason? {
   proved require @needs(at)
   claim before Helper.run(_, step) { step == @entries[at].step }
   claim Helper.run.calls.size <= 1
@@ -395,9 +395,9 @@ fn Rebuild.replay_step(self, edit helper: Helper, at: Int) -> Reason? {
   reason
 }
 
-// The steps after position `done` that are needed, with the last one first.
-fn Rebuild.steps_after(self, done: Int) -> List<Int> {
-  claim every at: Int { result.has(at) == (at > done and @needs(at)) }
+// The steps after `done` that are needed, with the last one first.
+fn Rebuild.steps_after(self, done: Position) -> List<Position> {
+  claim every at: Position { result.has(at) == (at > done and @needs(at)) }
   claim every at in result {
     0 <= at < @entries.size and not @entries[at].step.is_export and not @blocked.has(at)
   }
@@ -415,13 +415,13 @@ fn Rebuild.loses_any(self, tables: Set<Text>) -> Bool {
 
 fn Rebuild.plan(self) -> Plan { plan(@entries, @blocked) }
 
-fn Rebuild.block(edit self, at: Int, take reason: Reason) {
+fn Rebuild.block(edit self, at: Position, take reason: Reason) {
   claim @continues(old self) and identical(@crashed, old @crashed)
-  claim every step: Int {
+  claim every step: Position {
     @blocked.has(step) == (step == at or (old @blocked).has(step))
   }
 
-  claim every step: Int { not @needs(step) or (step != at and (old self).needs(step)) }
+  claim every step: Position { not @needs(step) or (step != at and (old self).needs(step)) }
 
   spec before = @blocked
   @blocked[at] = reason

@@ -5,7 +5,15 @@ import json { Json }
 
 pub type FullPath = Text where it.starts_with("/"), "must be an absolute path"
 
-pub type StepNumber = Int where it >= 1, "must be a whole number from 1 up"
+// What users call a recorded step. It counts from 1, never changes, and is never reused. It's
+// distinct so that it can't be mixed up with a Position.
+pub type StepNumber = distinct Int
+
+pub type AskedNumber = StepNumber where it >= 1, "must be a whole number from 1 up"
+
+// Where a step is in the history's list, from 0. An undo moves the later ones down, so users never
+// see it. A variable that holds one is usually called `at`.
+pub type Position = Int
 
 // Why a step can't be replayed. It's worded to follow "step 2" in a report.
 pub type Reason = Text
