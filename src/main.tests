@@ -6,17 +6,41 @@ import server/scenarios {
   CommandResult, HostProcess, run_command, power_loss, remove_file, set_disk_fault, start_command,
   wait, write_file,
 }
-import ./toy { Bench, Toy, Trouble, contents, run_all, session, start_daemon }
+import ./toy {
+  Bench, Toy, Trouble, contents, contents_after_faults, crash_helper, restart_after_power_loss,
+  run_all, session, start_daemon,
+}
 
 with Toy = Bench {}
 
-fn in_scene(story: fn()) {
-  scenarios.run(
-    main,
-    autostart: false,
-    other_programs: name => if name == "in_scratch" { run_in_scratch() } else { toy.helper_main() },
-    story,
-  )
+// Runs a story on a fresh machine, which has no daemon yet.
+pub fn in_scene(story: fn()) {
+  scenarios.run(main, autostart: false, other_programs: name => run_program(name), story)
+}
+
+// The same, with a daemon that's serving an empty session.
+pub fn with_daemon(story: fn()) {
+  in_scene(() => {
+    _ = start_daemon()
+    _ = Toy.take_runs()
+    story()
+  })
+}
+
+// The programs that a scene has besides main.
+fn run_program(name: Str) -> u8 {
+  match name {
+    "guest" => run_as_guest()
+    "in_scratch" => run_in_scratch()
+    else => toy.helper_main()
+  }
+}
+
+// The scene's own user is root, and this is main as another.
+fn run_as_guest() -> u8 {
+  var process = FakeProcess.new()
+  process.own_user = 1000
+  with Process = take process { main() }
 }
 
 const scratch = "/here/scratch"
@@ -28,9 +52,9 @@ fn run_in_scratch() -> u8 {
   client.send(options.folder.path(), :run(Step { code, folder: scratch, reads, writes }))
 }
 
-type Scratch = folder | missing | file
+pub type Scratch = folder | missing | file
 
-fn set_scratch(state: Scratch) {
+pub fn set_scratch(state: Scratch) {
   scenarios.main_host().run_function(() => {
     {
       io.remove(scratch)
@@ -39,14 +63,6 @@ fn set_scratch(state: Scratch) {
     } catch e {
       panic("{e}")
     }
-  })
-}
-
-fn with_daemon(story: fn()) {
-  in_scene(() => {
-    _ = start_daemon()
-    _ = Toy.take_runs()
-    story()
   })
 }
 
@@ -107,11 +123,6 @@ test "the daemon stops if its helper can't start" with scenarios {
   })
 }
 
-fn crash_helper() -> CommandResult {
-  Toy.set("boom", :crash)
-  session("run boom")
-}
-
 test "a crash replays just the steps that are needed, in order" with scenarios {
   with_daemon(() => {
     run_all(["old -w a", "load -w a", "clean -r a -w b", "save -r b --export", "again -w a"])
@@ -169,8 +180,7 @@ test "a step that crashes in a replay isn't run again, even after a restart" wit
     expect crash_helper().stderr.contains("c is lost, because step 2 crashed the helper")
     expect Toy.take_runs() == "boom | one two | one four"
 
-    power_loss()
-    _ = start_daemon()
+    restart_after_power_loss()
     expect Toy.take_runs() == "| one four"
     expect session("run show -r c").stderr.starts_with("c is lost")
   })
@@ -225,23 +235,8 @@ test "a second daemon leaves the first alone" with scenarios {
   })
 }
 
-// The scene's own user is root. The program "guest" is main as another user.
-fn in_scene_with_guest(story: fn()) {
-  scenarios.run(
-    main,
-    autostart: false,
-    other_programs: name => {
-      if name != "guest" { return toy.helper_main() }
-      var process = FakeProcess.new()
-      process.own_user = 1000
-      with Process = take process { main() }
-    },
-    story,
-  )
-}
-
 test "a daemon answers nothing from another user, even root" with scenarios {
-  in_scene_with_guest(() => {
+  in_scene(() => {
     daemon = start_command("s serve --helper toy", program: "guest")
     wait(1s)
     expect session(
@@ -257,7 +252,7 @@ test "a daemon answers nothing from another user, even root" with scenarios {
 }
 
 test "a client sends nothing to another user's daemon" with scenarios {
-  in_scene_with_guest(() => {
+  in_scene(() => {
     _ = start_daemon()
     expect run_command("s run load -w a", program: "guest")
       == CommandResult { exit_code: 2, stderr: "session: that daemon is another user's\n" }
@@ -370,8 +365,7 @@ test "a source that changes during a replay is reported" with scenarios {
     run_all(["slow -w z", "x -s x.csv -w a", "clean -r a -w b"])
     (running, how) = each(("slow", "has changed"), ("x", "changed during the replay"))
     Toy.set(running, :takes(1m))
-    power_loss()
-    _ = start_daemon()
+    restart_after_power_loss()
     write_file("x.csv", "2")
     expect session("run show -r b").stderr.contains("x.csv, which {how}")
     expect contents("z") == "slow()"
@@ -402,7 +396,7 @@ test "a step isn't given a source that changed earlier in the replay" with scena
     expect Toy.take_runs() == "| slow"
 
     write_file("x.csv", "1")
-    Toy.set("x", :takes(0s))
+    Toy.mend("x")
     expect session("rebuild").exit_code == 0 and contents("a") == "x(1)"
   })
 }
@@ -456,8 +450,7 @@ test "an undo brings back what the step overwrote, and passes over exports" with
     expect contents("a") == "old()"
     expect session("run show -r b").stderr == "there's no table named b\n"
 
-    power_loss()
-    _ = start_daemon()
+    restart_after_power_loss()
     expect contents("a") == "old()"
     expect session("undo").exit_code == 0
     expect session("undo") == CommandResult { exit_code: 1, stderr: "there's no step to undo\n" }
@@ -602,12 +595,11 @@ test "a step that crashed in a replay is tried again only on request" with scena
     run_all(["load -w a"])
     Toy.set("load", :crash)
     _ = crash_helper()
-    Toy.set("load", :takes(1s))
+    Toy.mend("load")
     expect session("rebuild").exit_code == 3
     expect session("rebuild --retry").exit_code == 0
 
-    power_loss()
-    _ = start_daemon()
+    restart_after_power_loss()
     expect contents("a") == "load()"
   })
 }
@@ -620,7 +612,7 @@ test "if a fresh helper can't start, the next step tries again" with scenarios {
     expect undone.exit_code == 3 and undone.stderr.contains("the helper can't be started")
     expect session("run show -r a").exit_code == 1
 
-    Toy.set("|", :takes(0s))
+    Toy.mend("|")
     expect contents("a") == "load()"
   })
 }
@@ -659,8 +651,7 @@ test "an interrupted replay goes on without that step" with scenarios {
   with_daemon(() => {
     run_all(["one -w a", "two -w b"])
     Toy.set("one", :takes(24h))
-    power_loss()
-    _ = start_daemon()
+    restart_after_power_loss()
     expect session("status").stdout == "replaying step 1\n"
     expect session("interrupt").exit_code == 0
     expect contents("b") == "two()" and session("run show -r a").exit_code == 1
@@ -685,25 +676,9 @@ test "a helper that keeps dying isn't restarted forever" with scenarios {
     expect Toy.take_runs() == "leak | leak"
     expect session("status").stdout == "idle\na  step 1  lost, because there's no helper\n"
 
-    Toy.set("leak", :takes(0s))
+    Toy.mend("leak")
     expect contents("a") == "leak()"
   })
-}
-
-fn restart_after_power_loss() {
-  power_loss()
-  _ = start_daemon()
-}
-
-// A fault may kill a helper in the middle of a replay. The daemon can't tell that from a crash that
-// the step caused, so it holds the step back until the user asks for a retry.
-fn contents_after_faults(table: Str) -> Text {
-  restart_after_power_loss()
-  if session("status").stdout.contains("crashed the helper when it was replayed") {
-    expect session("rebuild --retry").exit_code == 0
-  }
-
-  contents(table)
 }
 
 test "whatever fails, a step that was done is kept, and no export is repeated" with scenarios {
@@ -877,7 +852,7 @@ test "a crash that the disk refused is saved when the daemon is stopped" with sc
 test "a crash that the disk refused stays cleared after a retry" with scenarios {
   in_scene(() => {
     daemon = daemon_with_unsaved_crash()
-    Toy.set("one", :takes(0s))
+    Toy.mend("one")
     expect session("rebuild --retry").exit_code == 0
     run_all(["three -w c"])
     daemon.signal(each(:term, :kill))
@@ -980,7 +955,7 @@ test "a refresh is given up at the step that loses a ready table" with scenarios
 
     expect Toy.take_runs() == "| x clean" and contents("a") == "clean(x(1))"
     write_file("x.csv", "1")
-    Toy.set("clean", :takes(0s))
+    Toy.mend("clean")
     restart_after_power_loss()
     expect contents("b") == "x(1)" and (contents("a") == "") == (trouble is :crash)
   })
@@ -991,7 +966,7 @@ test "a refresh is given up if the fresh helper can't start" with scenarios {
     Toy.set("|", :crash)
     result = session("refresh")
     expect result.exit_code == 1 and result.stderr.contains("the helper can't be started")
-    Toy.set("|", :takes(0s))
+    Toy.mend("|")
     expect_nothing_taken_in()
   })
 }
@@ -1043,7 +1018,7 @@ test "a refresh takes nothing in if the daemon ends during its replay" with scen
     wait(1s)
     daemon.signal(each(:term, :kill))
     wait(5s)
-    Toy.set("clean", :takes(0s))
+    Toy.mend("clean")
     write_file("x.csv", "1")
     _ = start_daemon()
     expect contents("a") == "clean(x(1))"
@@ -1098,7 +1073,7 @@ test "a forced refresh keeps the new contents, whatever happens in its replay" w
 
     Toy.set(code, trouble)
     expect (start_command("s refresh --force").wait_for_exit(1m) else -1) == exit_code
-    Toy.set(code, :takes(0s))
+    Toy.mend(code)
     restart_after_power_loss()
     expect contents("a") == "clean(x(2))"
   })
@@ -1109,12 +1084,12 @@ test "a step that crashed in a refresh is retried on request, and cleared only i
   with_changed_source(() => {
     Toy.set("x", :crash)
     expect session("refresh").exit_code == 1 and Toy.take_runs() == "| x"
-    Toy.set("x", :takes(0s))
+    Toy.mend("x")
     Toy.set("clean", :clean_failure)
     expect session("refresh --retry --dry-run") == CommandResult { stdout: taken_in }
     expect session("refresh --retry").exit_code == 1 and Toy.take_runs() == "| x clean"
 
-    Toy.set("clean", :takes(0s))
+    Toy.mend("clean")
     refused = session("refresh")
     expect refused.exit_code == 1 and refused.stderr.contains("step 1 crashed")
     expect Toy.take_runs() == "" and contents("a") == "clean(x(1))"
@@ -1131,7 +1106,7 @@ test "a step that crashes again in a refresh that's done keeps its mark" with sc
     write_file("x.csv", "1")
     _ = crash_helper()
     write_file("x.csv", "2")
-    Toy.set("other", :takes(0s))
+    Toy.mend("other")
     _ = Toy.take_runs()
     expect session(each("refresh --retry", "refresh --retry --force")).exit_code == 3
     expect Toy.take_runs() == "| x clean | x other"
@@ -1179,14 +1154,14 @@ test "refreshes and a step that are sent at once take turns" with scenarios {
   })
 }
 
-type Request = step | undo | rebuild | retry
+type DrawnCommand = step | undo | rebuild | retry
 type Ending = term | int | hup | kill | power_loss
 type DiskState = ok | full | error
 
 // Each turn has a disk in some state, and may make one of the three first steps crash.
 data Turn { disk: DiskState, crashing: Name?, event: TurnEvent }
 
-type TurnEvent = ask(Request) | restart(Ending)
+type TurnEvent = ask(DrawnCommand) | restart(Ending)
 type Turns = List<Turn> where it.size <= 8
 
 // The steps that have crashed since the last retry. A daemon that ends abruptly may forget some.
@@ -1245,7 +1220,7 @@ test "whenever the disk refuses writes, a crash is kept from the next step, undo
 
     for turn in opening + turns + ending {
       for name in Name.all {
-        Toy.set(name.name, if name == turn.crashing { :crash } else { :takes(0s) })
+        if name == turn.crashing { Toy.set(name.name, :crash) } else { Toy.mend(name.name) }
       }
 
       daemon = take_turn(turn, daemon, edit crashes)
@@ -1270,7 +1245,7 @@ type Names = List<Name> where it.size <= 3
 type Fault = fail_midway | crash
 type File = x | y
 
-data Refresh { named: File?, is_forced: Bool, retries: Bool, is_dry: Bool = false }
+data DrawnRefresh { named: File?, is_forced: Bool, retries: Bool, is_dry: Bool = false }
 
 type Deed =
   | transform(reads: Names, writes: Names, is_in_scratch: Bool)
@@ -1283,7 +1258,7 @@ type Deed =
   | undo(is_forced: Bool)
   | undo_step(which: u8, is_forced: Bool)
   | rebuild(is_forced: Bool, retries: Bool)
-  | refresh(Refresh)
+  | refresh(DrawnRefresh)
   | restart
   | break_step(which: u8, Fault)  // A recorded step goes wrong if it's replayed.
   | mend_steps
@@ -1415,7 +1390,7 @@ fn Model.ask(edit self, command: Str, is_forced: Bool, take after: Model) -> Tex
 }
 
 // Expects a refresh to do what the model does, and returns what the helpers should have run.
-fn Model.refresh(edit self, asked: Refresh) -> Text {
+fn Model.refresh(edit self, asked: DrawnRefresh) -> Text {
   var command = "refresh"
   if asked.named is some(file) { command.add(" {file.name}.csv") }
   if asked.is_forced { command.add(" --force") }
@@ -1579,7 +1554,7 @@ fn act(deed: Deed, code: Str, edit model: Model) -> Text {
     :mend_steps => {
       for edit step in model.steps {
         step.fault = none
-        Toy.set(step.code, :takes(0s))
+        Toy.mend(step.code)
       }
 
       ""
@@ -1655,7 +1630,7 @@ data Upset { which: u8, fault: Fault?, is_met_early: Bool }
 test "they agree too when changed sources are taken in, and steps go wrong on them" (
   changes_both: Bool,
   upset: Upset,
-  refreshes: [Refresh; 2],
+  refreshes: [DrawnRefresh; 2],
   deeds: Mishaps,
 ) with scenarios {
   set_time_limit(120s)
@@ -1679,7 +1654,7 @@ test "they agree too when changed sources are taken in, and steps go wrong on th
 
 test "they agree too when earlier steps are taken back, whether or not later ones read from them" (
   undos: [(u8, Bool); 2],
-  refresh: Refresh,
+  refresh: DrawnRefresh,
   deeds: Mishaps,
 ) with scenarios {
   set_time_limit(120s)

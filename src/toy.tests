@@ -6,7 +6,7 @@
 import io
 import json { Json }
 import tasks
-import server/scenarios { CommandResult, HostProcess, run_command, start_command, wait }
+import server/scenarios { CommandResult, HostProcess, power_loss, run_command, start_command, wait }
 import ./steps { Step }
 
 pub type Trouble =
@@ -18,7 +18,11 @@ pub type Trouble =
 
 pub data Bench { troubles: Map<Text, Trouble> = Map(), runs: List<Text> = [] }
 
+// From now on, each step with this code has the trouble. The code | stands for a helper's start.
 pub fn Bench.set(edit self, code: Str, trouble: Trouble) { @troubles[code] = trouble }
+
+// Ends that trouble.
+pub fn Bench.mend(edit self, code: Str) { @troubles.swap_remove(code) }
 
 pub fn Bench.note(edit self, code: Str) -> Trouble? {
   @runs.push(code)
@@ -28,7 +32,7 @@ pub fn Bench.note(edit self, code: Str) -> Trouble? {
 // What helpers have run since the last call. A | marks the start of a fresh one.
 pub fn Bench.take_runs(edit self) -> Text { replace(edit @runs, []).join(" ") }
 
-pub shared port Toy = Bench { set, note, take_runs }
+pub shared port Toy = Bench { set, mend, note, take_runs }
 
 data Question is Json { id: Int, step: Step }
 
@@ -88,3 +92,24 @@ pub fn run_all(steps: [Str]) {
 }
 
 pub fn contents(table: Str) -> Text { session("run show -r {table}").stdout }
+
+pub fn crash_helper() -> CommandResult {
+  Toy.set("boom", :crash)
+  session("run boom")
+}
+
+pub fn restart_after_power_loss() {
+  power_loss()
+  _ = start_daemon()
+}
+
+// A fault may kill a helper in the middle of a replay. The daemon can't tell that from a crash that
+// the step caused, so it holds the step back until the user asks for a retry.
+pub fn contents_after_faults(table: Str) -> Text {
+  restart_after_power_loss()
+  if session("status").stdout.contains("crashed the helper when it was replayed") {
+    expect session("rebuild --retry").exit_code == 0
+  }
+
+  contents(table)
+}
