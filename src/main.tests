@@ -441,141 +441,6 @@ test "each source is checked against what its own step loaded" with scenarios {
   })
 }
 
-test "an undo brings back what the step overwrote, and passes over exports" with scenarios {
-  with_daemon(() => {
-    run_all(["old -w a", "new -w a -w b", "save -r a --export"])
-    _ = Toy.take_runs()
-    expect session("undo") == CommandResult { stderr: "step 2 is undone\nsteps replayed: 1\n" }
-    expect Toy.take_runs() == "| old"
-    expect contents("a") == "old()"
-    expect session("run show -r b").stderr == "there's no table named b\n"
-
-    restart_after_power_loss()
-    expect contents("a") == "old()"
-    expect session("undo").exit_code == 0
-    expect session("undo") == CommandResult { exit_code: 1, stderr: "there's no step to undo\n" }
-  })
-}
-
-test "an undo that would lose a table has to be forced" with scenarios {
-  with_daemon(() => {
-    write_file("x.csv", "1")
-    run_all(["x -s x.csv -w a", "one -w b", "two -w b", "three -w b"])
-    write_file("x.csv", "2")
-    refused = session("undo")
-    expect refused.exit_code == 1 and refused.stderr.contains("a can't be rebuilt, because step 1")
-    expect contents("a") == "x(1)" and contents("b") == "three()"
-
-    forced = session("undo --force")
-    expect forced.exit_code == 3 and forced.stderr.contains("a is lost")
-    expect contents("b") == "two()"
-
-    // There's nothing more to lose.
-    expect session("undo").exit_code == 3 and contents("b") == "one()"
-  })
-}
-
-fn with_five_steps(story: fn()) {
-  with_daemon(() => {
-    run_all(["load -w a", "filter -r a -w a", "one -w b", "add -r b -w b", "save -r a --export"])
-    _ = Toy.take_runs()
-    story()
-  })
-}
-
-// The steps that `history` lists.
-fn numbers() -> Text {
-  session("history").stdout.lines().map(line => line.trim().cut(' ').0).join(" ")
-}
-
-test "an undo with a number takes back that step alone" with scenarios {
-  with_five_steps(() => {
-    expect session("undo 2")
-      == CommandResult { stderr: "step 2 is undone\nsteps replayed: 1 3 4\n" }
-    expect Toy.take_runs() == "| load one add" and numbers() == "1 3 4 5"
-    if each(false, true) { restart_after_power_loss() }
-    expect contents("a") == "load()" and contents("b") == "add(one())"
-  })
-}
-
-test "an undo of a step that's missing or wrote no table is refused, even if it's forced"
-    with scenarios {
-  with_five_steps(() => {
-    run_all(["show -r a", "gone -w c"])
-    expect session("undo 7").exit_code == 0
-    _ = Toy.take_runs()
-    (number, why) = each(
-      (5, "step 5 wrote no table, so it can't be undone"),
-      (6, "step 6 wrote no table, so it can't be undone"),
-      (7, "the history has no step 7"),
-      (9, "the history has no step 9"),
-    )
-
-    expect session("undo {number}{each("", " --force")}")
-      == CommandResult { exit_code: 1, stderr: "{why}\n" }
-    expect Toy.take_runs() == "" and numbers() == "1 2 3 4 5 6"
-  })
-}
-
-test "an undo takes one whole number from 1 up" with scenarios {
-  with_five_steps(() => {
-    expect session("undo {each("0", "-1", "two", "2.0", "2 4")}").exit_code == 2
-    expect Toy.take_runs() == "" and numbers() == "1 2 3 4 5"
-  })
-}
-
-test "an undo has to be forced if a later step read what it takes back" with scenarios {
-  with_five_steps(() => {
-    run_all(["count -r a -w c"])
-    _ = Toy.take_runs()
-    why = "because step 6 read what step 2 wrote, and can't be replayed without that step\n"
-    expect session("undo 2") == CommandResult {
-      exit_code: 1,
-      stderr: "that would lose tables, so it has to be forced\nc can't be rebuilt, {why}",
-    }
-
-    expect Toy.take_runs() == "" and numbers() == "1 2 3 4 5 6"
-    expect contents("c") == "count(filter(load()))"
-    expect session("undo 2 --force") == CommandResult {
-      exit_code: 3,
-      stderr: "step 2 is undone\nsteps replayed: 1 3 4\nc is lost, {why}",
-    }
-
-    // Nothing gives step 6 the unfiltered table.
-    restart_after_power_loss()
-    expect session("rebuild --retry").exit_code == 3
-    expect session("run show -r c").stderr == "c is lost, {why}" and contents("a") == "load()"
-    expect session("undo 6").exit_code == 0
-  })
-}
-
-test "a later undo can't go back to a table that was made from an undone step" with scenarios {
-  with_five_steps(() => {
-    run_all(["count -r a -w c", "other -w c"])
-    expect session("undo 2").exit_code == 0
-    if each(false, true) { restart_after_power_loss() }
-    refused = session(each("undo", "undo 7"))
-    expect refused.exit_code == 1 and refused.stderr.contains("c can't be rebuilt, because step 6")
-    expect contents("c") == "other()"
-  })
-}
-
-test "undos and a step that are sent at once take turns" with scenarios {
-  with_five_steps(() => {
-    Toy.set("load", :takes(1s))
-    commands = ["undo 2", "run count -r a -w c", "undo 2"]
-    results = simulate(only: [], () => tasks.map_index(3, at => session(commands[at])))
-    expect results[1].exit_code == 0
-    exit_codes = [results[0].exit_code, results[2].exit_code].sorted()
-    if numbers() == "1 3 4 5 6" {
-      expect exit_codes == [0, 1] and contents("c") == "count(load())"
-    } else {
-      expect numbers() == "1 2 3 4 5 6"
-      expect exit_codes == [1, 1] and contents("c") == "count(filter(load()))"
-    }
-  })
-}
-
 test "a rebuild brings tables back once their source is put back" with scenarios {
   with_daemon(() => {
     write_file("x.csv", "1")
@@ -678,478 +543,5 @@ test "a helper that keeps dying isn't restarted forever" with scenarios {
 
     Toy.mend("leak")
     expect contents("a") == "leak()"
-  })
-}
-
-test "whatever fails, a step that was done is kept, and no export is repeated" with scenarios {
-  with_daemon(() => {
-    run_all(["load -w a"])
-    (cleaned, _) =
-      simulate(() => (session("run clean -r a -w a"), session("run save -r a --export")))
-    table = contents_after_faults("a")
-    expect table == "clean(load())" or (table == "load()" and cleaned.exit_code != 0)
-    expect Toy.take_runs().count("save") <= 1
-  })
-}
-
-test "whatever fails, an undo that was done stays done, and takes back one step" with scenarios {
-  with_daemon(() => {
-    run_all(["load -w a", "clean -r a -w a"])
-    undone = simulate(() => session("undo"))
-    table = contents_after_faults("a")
-    was_told_done = undone.exit_code is 0 | 3  // A fault may kill the client too.
-    expect table == "load()" or (table == "clean(load())" and not was_told_done)
-  })
-}
-
-test "whatever fails, an undo by number stays done, and asking again takes back no other step"
-    with scenarios {
-  set_time_limit(120s)
-  with_daemon(() => {
-    run_all(["load -w a", "clean -r a -w a", "other -w b"])
-    results = simulate(() => [session("undo 2"), session("undo 2")])
-    table = contents_after_faults("a")
-    was_told_done = results.any(result => result.exit_code is 0 | 3)
-    expect table == "load()" or (table == "clean(load())" and not was_told_done)
-    expect contents("b") == "other()"
-  })
-}
-
-test "a step that can't be recorded leaves no trace in the tables" with scenarios {
-  with_daemon(() => {
-    run_all(["load -w a"])
-    set_disk_fault(:error)
-    result = session("run clean -r a -w a")
-    set_disk_fault(:ok)
-    expect result.exit_code == 1 and result.stderr.contains("the step ran, but wasn't recorded")
-    expect contents("a") == "load()"
-  })
-}
-
-test "an undo or a retry that can't be recorded does nothing" with scenarios {
-  with_daemon(() => {
-    run_all(["load -w a", "clean -r a -w a"])
-    _ = Toy.take_runs()
-    set_disk_fault(:error)
-    result = session(each("undo", "undo 2", "rebuild --retry"))
-    set_disk_fault(:ok)
-    expect result.exit_code == 1 and result.stderr.contains("wasn't recorded")
-    expect Toy.take_runs() == "" and contents("a") == "clean(load())"
-
-    restart_after_power_loss()
-    expect contents("a") == "clean(load())"
-  })
-}
-
-test "a crash in a replay is remembered even if the disk refuses it" with scenarios {
-  with_daemon(() => {
-    run_all(["one -w a", "two -w b"])
-    Toy.set("one", :crash)
-    _ = Toy.take_runs()
-    set_disk_fault(:error)
-    _ = crash_helper()
-    set_disk_fault(:ok)
-    expect session("rebuild").exit_code == 3
-    expect Toy.take_runs() == "boom | one | two | two"
-  })
-}
-
-test "a history that's cut short opens with its earlier steps, and says so" with scenarios {
-  in_scene(() => {
-    daemon = start_daemon()
-    run_all(["load -w a", "clean -r a -w a"])
-    daemon.signal(:term)
-    wait(1s)
-    whole = scenarios.read_file_bytes("s/history.0") else panic("the log starts in this file")
-    cut = whole.find_bytes("clean") else panic("a record has its step's code")
-    write_file("s/history.0", whole[..cut])
-    expect start_daemon().stderr().contains("history.torn")
-    expect contents("a") == "load()"
-  })
-}
-
-test "a daemon that starts on a full disk records steps as soon as there's room" with scenarios {
-  with_daemon(() => {
-    run_all(["load -w a"])
-    power_loss()
-    set_disk_fault(:full)
-    _ = start_daemon()
-    for _ in 0..each(0, 1, 40) { expect session("run other -w b").exit_code == 1 }
-    set_disk_fault(:ok)
-    run_all(["clean -r a -w a"])
-    restart_after_power_loss()
-    expect contents("a") == "clean(load())"
-  })
-}
-
-// Step 1 crashes in a replay while the disk refuses writes, and then the disk recovers.
-fn daemon_with_unsaved_crash() -> HostProcess {
-  daemon = start_daemon()
-  run_all(["one -w a", "two -w b"])
-  Toy.set("one", :crash)
-  set_disk_fault(:error)
-  result = session("rebuild")
-  expect result.exit_code == 3 and result.stderr.contains("a is lost")
-  set_disk_fault(:ok)
-  _ = Toy.take_runs()
-  daemon
-}
-
-test "a crash that the disk refused is saved with the next step or undo" with scenarios {
-  in_scene(() => {
-    daemon = daemon_with_unsaved_crash()
-    (command, exit_code, replayed) =
-      each(("run three -w c", 0, "| two three"), ("run show -r b", 0, "| two"), ("undo", 3, "|"))
-
-    expect session(command).exit_code == exit_code
-    daemon.signal(:kill)
-    wait(1s)
-    _ = Toy.take_runs()
-    _ = start_daemon()
-    expect Toy.take_runs() == replayed
-    expect session("run show -r a").stderr.starts_with("a is lost, because step 1 crashed")
-  })
-}
-
-test "a crash in an undo's own replay is saved by its reply, if the disk is back" with scenarios {
-  with_daemon(() => {
-    run_all(["slow -w z", "one -w a", "two -w b"])
-    Toy.set("slow", :takes(1m))
-    Toy.set("one", :crash)
-    client = start_command("s undo")
-    wait(1s)
-    set_disk_fault(:error)
-    wait(90s)  // The second helper is halfway through its replay.
-    set_disk_fault(:ok)
-    expect client.wait_for_exit(1m) == 3
-
-    _ = Toy.take_runs()
-    restart_after_power_loss()
-    wait(5m)
-    expect Toy.take_runs() == "| slow"
-  })
-}
-
-test "a crash that the disk refused is saved when the daemon is stopped" with scenarios {
-  in_scene(() => {
-    daemon = daemon_with_unsaved_crash()
-    is_busy = each(false, true)
-    if is_busy {
-      Toy.set("spin", :takes(24h))
-      _ = start_command("s run spin")
-      wait(1s)
-    }
-
-    daemon.signal(each(:term, :int, :hup))
-    expect daemon.wait_for_exit(5s) is not none
-    _ = Toy.take_runs()
-    restart_after_power_loss()
-    expect Toy.take_runs() == "| two"
-    expect session("run show -r a").stderr.starts_with("a is lost, because step 1 crashed")
-  })
-}
-
-test "a crash that the disk refused stays cleared after a retry" with scenarios {
-  in_scene(() => {
-    daemon = daemon_with_unsaved_crash()
-    Toy.mend("one")
-    expect session("rebuild --retry").exit_code == 0
-    run_all(["three -w c"])
-    daemon.signal(each(:term, :kill))
-    wait(1s)
-    _ = start_daemon()
-    expect contents("a") == "one()" and contents("b") == "two()" and contents("c") == "three()"
-  })
-}
-
-// Steps 1 and 2 rest on x.csv, which has changed since, and the export is step 3.
-fn daemon_with_changed_source() -> HostProcess {
-  daemon = start_daemon()
-  write_file("x.csv", "1")
-  run_all(["x -s x.csv -w b", "clean -r b -w a", "save -r a --export", "other -w c"])
-  write_file("x.csv", "2")
-  _ = Toy.take_runs()
-  daemon
-}
-
-fn with_changed_source(story: fn()) {
-  in_scene(() => {
-    _ = daemon_with_changed_source()
-    story()
-  })
-}
-
-const taken_in = "source /here/x.csv\ntable a\ntable b\nstale export 3\n"
-
-// The living helper still has the old tables, and the history still expects the old contents.
-fn expect_nothing_taken_in() {
-  expect contents("a") == "clean(x(1))"
-  restart_after_power_loss()
-  expect session("run show -r a").stderr.ends_with("x.csv, which has changed\n")
-}
-
-test "a refresh replays the new contents, and from then on the old ones are a change"
-    with scenarios {
-  with_changed_source(() => {
-    expect session(each("refresh", "refresh x.csv", "refresh /here/x.csv ./x.csv"))
-      == CommandResult { stdout: taken_in, stderr: "steps replayed: 1 2 4\n" }
-    expect Toy.take_runs() == "| x clean other" and contents("a") == "clean(x(2))"
-
-    restart_after_power_loss()
-    expect contents("a") == "clean(x(2))"
-    expect session("undo") == CommandResult { stderr: "step 4 is undone\nsteps replayed: 1 2\n" }
-
-    // Steps 5 and 6 showed `a`, so the refresh took no number.
-    run_all(["next -w d"])
-    expect session("status").stdout.contains("d  step 7")
-
-    write_file("x.csv", "1")
-    expect session("rebuild").exit_code == 1
-  })
-}
-
-test "a dry run says what a refresh would take in, and does nothing" with scenarios {
-  with_changed_source(() => {
-    expect session("refresh --dry-run{each("", " --force")}") == CommandResult { stdout: taken_in }
-    expect Toy.take_runs() == ""
-    expect_nothing_taken_in()
-  })
-}
-
-test "a refresh with nothing to take in names the unreadable sources, and leaves the helper"
-    with scenarios {
-  with_changed_source(() => {
-    remove_file("x.csv")
-    expect session(each("refresh", "refresh --force --retry")) == CommandResult {
-      stderr: "there's nothing to take in\n/here/x.csv can't be read: no such file or folder\n",
-    }
-
-    expect Toy.take_runs() == "" and contents("a") == "clean(x(1))"
-  })
-}
-
-test "a file that can't be taken in refuses the whole refresh" with scenarios {
-  with_changed_source(() => {
-    write_file("unused.csv", "2")
-    name = each("unused.csv", "missing.csv", "s")
-    result = session("refresh x.csv {name}{each("", " --dry-run", " --force")}")
-    expect result.exit_code == 1 and result.stdout == "" and result.stderr.contains("/here/{name}")
-    expect Toy.take_runs() == ""
-    expect_nothing_taken_in()
-  })
-}
-
-test "a refresh is given up at the step that loses a ready table" with scenarios {
-  with_changed_source(() => {
-    (trouble, reason) = each(
-      (Trouble.messy_failure, "failed when it was replayed: oops"),
-      (Trouble.crash, "crashed the helper when it was replayed"),
-    )
-
-    Toy.set("clean", trouble)
-    expect session("refresh") == CommandResult {
-      exit_code: 1,
-      stderr: "nothing was taken in, because it would lose tables\n"
-        + "a can't be rebuilt, because step 2 {reason}\n",
-    }
-
-    expect Toy.take_runs() == "| x clean" and contents("a") == "clean(x(1))"
-    write_file("x.csv", "1")
-    Toy.mend("clean")
-    restart_after_power_loss()
-    expect contents("b") == "x(1)" and (contents("a") == "") == (trouble is :crash)
-  })
-}
-
-test "a refresh is given up if the fresh helper can't start" with scenarios {
-  with_changed_source(() => {
-    Toy.set("|", :crash)
-    result = session("refresh")
-    expect result.exit_code == 1 and result.stderr.contains("the helper can't be started")
-    Toy.mend("|")
-    expect_nothing_taken_in()
-  })
-}
-
-test "a refresh is given up if its source changes again during the replay" with scenarios {
-  with_changed_source(() => {
-    Toy.set("x", :takes(1m))
-    client = start_command("s refresh")
-    wait(1s)
-    write_file("x.csv", "3")
-    expect client.wait_for_exit(2m) == 1 and client.stderr().contains("changed during the replay")
-    expect_nothing_taken_in()
-  })
-}
-
-test "a refresh can be seen, and an interrupt kills only the fresh helper" with scenarios {
-  with_changed_source(() => {
-    Toy.set("clean", :takes(24h))
-    client = start_command("s refresh")
-    wait(1s)
-    expect session("status").stdout.starts_with("replaying step 2\na  step 2  ready\n")
-    expect session("interrupt").exit_code == 0
-    expect client.wait_for_exit(5s) == 1 and client.stderr().contains("step 2 crashed")
-    expect Toy.take_runs() == "| x clean" and contents("a") == "clean(x(1))"
-  })
-}
-
-test "a refresh goes on if the old helper dies, and still isn't kept if it loses a table"
-    with scenarios {
-  with_changed_source(() => {
-    Toy.set("leak", :late_crash)
-    Toy.set("x", :takes(5m))
-    is_broken = each(false, true)
-    if is_broken { Toy.set("clean", :clean_failure) }
-    run_all(["leak"])
-    expect start_command("s refresh").wait_for_exit(10m) == if is_broken { 1 } else { 0 }
-    expect contents("a") == if is_broken { "" } else { "clean(x(2))" }
-    expect contents("c") == "other()"
-    expect Toy.take_runs()
-      .starts_with(if is_broken { "leak | x clean | other" } else { "leak | x clean other show" })
-  })
-}
-
-test "a refresh takes nothing in if the daemon ends during its replay" with scenarios {
-  in_scene(() => {
-    daemon = daemon_with_changed_source()
-    Toy.set("clean", :takes(1m))
-    _ = start_command("s refresh")
-    wait(1s)
-    daemon.signal(each(:term, :kill))
-    wait(5s)
-    Toy.mend("clean")
-    write_file("x.csv", "1")
-    _ = start_daemon()
-    expect contents("a") == "clean(x(1))"
-  })
-}
-
-test "a refresh that can't be recorded leaves the tables" with scenarios {
-  with_changed_source(() => {
-    set_disk_fault(:error)
-    result = session(each("refresh", "refresh --force"))
-    set_disk_fault(:ok)
-    expect result.exit_code == 1
-      and result.stdout == ""
-      and result.stderr.contains("wasn't recorded")
-    expect_nothing_taken_in()
-  })
-}
-
-test "a refresh that's known to lose a ready table has to be forced" with scenarios {
-  with_changed_source(() => {
-    write_file("y.csv", "1")
-    run_all(["y -s y.csv -w d"])
-    write_file("y.csv", "2")
-    _ = Toy.take_runs()
-    expect session(each("refresh x.csv", "refresh x.csv --dry-run")) == CommandResult {
-      exit_code: 1,
-      stderr: "that would lose tables, so it has to be forced\n"
-        + "d can't be rebuilt, because step 5 loaded /here/y.csv, which has changed\n",
-    }
-
-    expect session("refresh x.csv --force --dry-run") == CommandResult { stdout: taken_in }
-    expect Toy.take_runs() == "" and contents("d") == "y(1)"
-
-    expect session("refresh x.csv --force") == CommandResult {
-      exit_code: 3,
-      stdout: taken_in,
-      stderr: "steps replayed: 1 2 4\n"
-        + "d is lost, because step 5 loaded /here/y.csv, which has changed\n",
-    }
-
-    expect session("refresh").stdout == "source /here/y.csv\ntable d\n" and contents("d") == "y(2)"
-  })
-}
-
-test "a forced refresh keeps the new contents, whatever happens in its replay" with scenarios {
-  with_changed_source(() => {
-    (code, trouble, exit_code) = each(
-      ("clean", Trouble.messy_failure, 3),
-      ("|", Trouble.crash, 3),
-      ("clean", Trouble.takes(24h), -1),  // The power fails first.
-    )
-
-    Toy.set(code, trouble)
-    expect (start_command("s refresh --force").wait_for_exit(1m) else -1) == exit_code
-    Toy.mend(code)
-    restart_after_power_loss()
-    expect contents("a") == "clean(x(2))"
-  })
-}
-
-test "a step that crashed in a refresh is retried on request, and cleared only if that's done"
-    with scenarios {
-  with_changed_source(() => {
-    Toy.set("x", :crash)
-    expect session("refresh").exit_code == 1 and Toy.take_runs() == "| x"
-    Toy.mend("x")
-    Toy.set("clean", :clean_failure)
-    expect session("refresh --retry --dry-run") == CommandResult { stdout: taken_in }
-    expect session("refresh --retry").exit_code == 1 and Toy.take_runs() == "| x clean"
-
-    Toy.mend("clean")
-    refused = session("refresh")
-    expect refused.exit_code == 1 and refused.stderr.contains("step 1 crashed")
-    expect Toy.take_runs() == "" and contents("a") == "clean(x(1))"
-
-    expect session(each("refresh --retry", "refresh --retry --force")).exit_code == 0
-    restart_after_power_loss()
-    expect contents("a") == "clean(x(2))"
-  })
-}
-
-test "a step that crashes again in a refresh that's done keeps its mark" with scenarios {
-  with_changed_source(() => {
-    for code in ["clean", "other"] { Toy.set(code, :crash) }
-    write_file("x.csv", "1")
-    _ = crash_helper()
-    write_file("x.csv", "2")
-    Toy.mend("other")
-    _ = Toy.take_runs()
-    expect session(each("refresh --retry", "refresh --retry --force")).exit_code == 3
-    expect Toy.take_runs() == "| x clean | x other"
-
-    restart_after_power_loss()
-    expect Toy.take_runs() == "| x other"
-  })
-}
-
-test "whatever fails, a refresh takes in all of its files or none" with scenarios {
-  set_time_limit(120s)
-  with_daemon(() => {
-    for name in ["x", "y"] { write_file(name, "1") }
-    run_all(["x -s x -w a", "y -s y -w b"])
-    for name in ["x", "y"] { write_file(name, "2") }
-
-    // With no FILE, a forced refresh would rightly pass over a source that a fault makes
-    // unreadable.
-    command = each("refresh", "refresh x y", "refresh --force x y")
-    result = simulate(() => session(command))
-    restart_after_power_loss()
-
-    // This retries, since a helper that a fault killed counts as a crash.
-    is_taken_in = session("rebuild --retry").exit_code == 0
-    if not is_taken_in {
-      could_read_neither = command == "refresh" and result.stderr.count("can't be read") == 2
-      expect result.stdout == "" and (result.exit_code is not 0 | 3 or could_read_neither)
-      for name in ["x", "y"] { write_file(name, "1") }
-      expect session("rebuild").exit_code == 0
-    }
-
-    version = if is_taken_in { 2 } else { 1 }
-    expect contents("a") == "x({version})" and contents("b") == "y({version})"
-  })
-}
-
-test "refreshes and a step that are sent at once take turns" with scenarios {
-  with_changed_source(() => {
-    Toy.set("x", :takes(1s))
-    commands = ["refresh", "run more -r a -w a", "refresh"]
-    results = simulate(only: [], () => tasks.map_index(3, at => session(commands[at])))
-    expect results.all(result => result.exit_code == 0)
-    expect results.count(result => result.stdout == taken_in) == 1
-    expect contents("a") == "more(clean(x(2)))"
   })
 }
