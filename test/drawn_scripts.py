@@ -10,7 +10,7 @@ import sys
 from pathlib import Path
 
 import old_session
-from lib import crash, expect_shown, new_folder, restart, session, start_daemon
+from lib import case, crash, expect_shown, session
 
 # What a script may add to its list of rows.
 VALUES = [
@@ -44,9 +44,7 @@ def draw_script(draw):
     return "\n".join([*parts, "print(rows)"])
 
 
-def play(draw):
-    old_session.install()
-    daemon = start_daemon()
+def play(draw, daemon):
     tables = dict(old_session.TABLES)
     for _ in range(4):
         for _ in range(3):
@@ -66,12 +64,11 @@ def play(draw):
             session("run", "-w", "people", "people = []")
             session("undo")
         else:
-            daemon = restart(daemon)
+            daemon.restart()
         for table, shown in tables.items():
             expect_shown(table, shown)
-    daemon.kill()
 
 
 for seed in range(int(sys.argv[1]) if len(sys.argv) > 1 else 5):
-    with new_folder(str(seed)):
-        play(random.Random(seed))
+    with case(str(seed), old_session.install) as daemon:
+        play(random.Random(seed), daemon)

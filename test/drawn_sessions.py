@@ -11,7 +11,7 @@ import sys
 from collections import namedtuple
 from pathlib import Path
 
-from lib import HELPER, connect, start_daemon
+from lib import HELPER, case, connect
 
 PLACES = ["Oslo", "Rome", "Lima", "Bern", "Kyiv", "Riga", "Baku", "Doha", "Suva", "Zürich", "Łódź"]
 NAMES = ["a", "b", "c"]
@@ -64,15 +64,13 @@ class Session:
         self.story = [f"session {seed}"]
         self.versions = []
         self.exports = 0
-        places = self.draw.choices(PLACES, k=self.draw.randint(5, 40))
-        Path("places").write_text("\n".join(places), encoding="utf-8")
-        self.serve()
+        self.places = self.draw.choices(PLACES, k=self.draw.randint(5, 40))
 
-    def serve(self):
-        terminal = self.draw.choice(TERMINALS)
-        self.story.append(f"serve with {terminal}"[:100])
-        self.daemon = start_daemon([sys.executable, HELPER], **terminal)
-        self.ask = connect()
+    def terminal(self):
+        """Draws how to start a daemon."""
+        variables = self.draw.choice(TERMINALS)
+        self.story.append(f"serve with {variables}"[:100])
+        return {"helper": [sys.executable, HELPER], **variables}
 
     def check(self, is_true, complaint):
         assert is_true, "\n".join([complaint, *self.story])
@@ -128,9 +126,8 @@ class Session:
         self.check_replay(self.ask({"command": "rebuild"}))
 
     def restart(self):
-        self.daemon.send_signal(self.draw.choice([signal.SIGTERM, signal.SIGKILL]))
-        self.daemon.wait()
-        self.serve()
+        self.daemon.restart(self.draw.choice([signal.SIGTERM, signal.SIGKILL]), **self.terminal())
+        self.ask = connect()
         self.check_tables()
 
     def check_replay(self, reply):
@@ -144,18 +141,18 @@ class Session:
             self.check(shown == version.shown, f"{table} was {version.shown}and is now {shown}")
         self.check(Path("exported").read_text() == "x" * self.exports, "an export was repeated")
 
-    def play(self):
+    def play(self, daemon):
+        self.daemon, self.ask = daemon, connect()
+        Path("places").write_text("\n".join(self.places), encoding="utf-8")
         self.load()
         self.export()
         for _ in range(8):
             for _ in range(self.draw.randint(1, 6)):
                 self.draw.choices([self.load, self.clean, self.export], weights=[3, 8, 1])[0]()
             self.draw.choice([self.crash, self.undo, self.rebuild, self.restart])()
-        self.daemon.kill()
 
 
 for seed in range(int(sys.argv[1]) if len(sys.argv) > 1 else 15):
-    os.mkdir(str(seed))
-    os.chdir(str(seed))
-    Session(seed).play()
-    os.chdir("..")
+    drawn = Session(seed)
+    with case(str(seed), **drawn.terminal()) as daemon:
+        drawn.play(daemon)

@@ -12,10 +12,9 @@ Their folder is /proc/self/cwd, as in old_session.py.
 """
 import os
 import subprocess
-from pathlib import Path
 
 import old_session
-from lib import LOAD_PY, crash, expect_shown, restart, session, start_daemon, write_files
+from lib import LOAD_PY, case, crash, expect_shown, session, write_files
 
 HISTORY = (
     b'\n2184213496 1 \n'
@@ -43,13 +42,15 @@ HISTORY = (
 )
 CLEAN = 'ids = {c: i for i, c in enumerate({"red", "green", "blue"})}'
 
-old_session.install_history(HISTORY)
-write_files({"jan/load.py": LOAD_PY, "jan/data.txt": "1", "feb/load.py": LOAD_PY})
-write_files({"feb/data.txt": "2", "a.xml": "<r><a/><b/></r>", "clean.py": CLEAN})
-
 # Step 5 compiled its script once, as Python does.
 script = ["python3", "-c", f"{CLEAN}; print(ids, end='')"]
 ids = subprocess.check_output(script, env={**os.environ, "PYTHONHASHSEED": "0"}, text=True)
+
+
+def install():
+    old_session.install_history(HISTORY)
+    write_files({"jan/load.py": LOAD_PY, "jan/data.txt": "1", "feb/load.py": LOAD_PY})
+    write_files({"feb/data.txt": "2", "a.xml": "<r><a/><b/></r>", "clean.py": CLEAN})
 
 
 def expect_old_tables():
@@ -59,10 +60,10 @@ def expect_old_tables():
     session("run", "-r", "rows", "print(rows)")
 
 
-daemon = start_daemon()
-expect_old_tables()
-session("run", "-w", "k", "k = eval('1')")
-crash()
-expect_old_tables()
-restart(daemon)
-expect_old_tables()
+with case("edition 2", install) as daemon:
+    expect_old_tables()
+    session("run", "-w", "k", "k = eval('1')")
+    crash()
+    expect_old_tables()
+    daemon.restart()
+    expect_old_tables()

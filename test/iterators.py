@@ -2,7 +2,7 @@
 """A step that writes an iterator fails, unless every later step can read all of it."""
 from pathlib import Path
 
-from lib import cases, crash, expect_shown, load_people, session
+from lib import case, crash, expect_shown, load_people, session
 
 ANN, BOB = {"name": "ann", "age": "31"}, {"name": "bob", "age": ""}
 
@@ -23,7 +23,7 @@ def expect_whole(table, rows):
         session("run", "-r", table, "-w", "typo", f"typo = [row.tga for row in {table}]", code=1)
 
 
-def those_that_cannot_be_copied():
+with case("those that cannot be copied"):
     load_people()
     for table, flags, code in [
         ("people", "-r people -w people -w n", 'n = 5; people = (p for p in people if p["age"])'),
@@ -34,19 +34,16 @@ def those_that_cannot_be_copied():
         expect_shown("people", str([ANN, BOB]))
         assert session("run", "-r", "n", "", code=1).stderr == "there's no table named n\n"
 
-
-def a_parser():
+with case("a parser"):
     Path("a.xml").write_text("<r><a/><b/></r>")
     code = 'import xml.etree.ElementTree as ET; rows = ET.iterparse("a.xml")'
     expect_refused("rows", "-s a.xml -w rows", code)
 
-
-def lines_of_a_file():
+with case("lines of a file"):
     Path("a.txt").write_text("1\n2\n")
     expect_refused("lines", "-s a.txt -w lines", 'lines = iter(open("a.txt").readline, "")')
 
-
-def plain_filters():
+with case("plain filters"):
     load_people()
     session("run", "-r", "people", "-w", "m", 'm = filter(lambda p: p["age"], people)')
     expect_whole("m", [ANN])
@@ -55,25 +52,13 @@ def plain_filters():
     session("run", "-r", "f", "-w", "f", "next(f)")
     expect_whole("f", [2])
 
-
-def a_filter_that_remembers():
+with case("a filter that remembers"):
     code = "seen = set(); f = filter(lambda x: not (x in seen or seen.add(x)), [1, 2, 1])"
     session("run", "-w", "f", code)
     expect_whole("f", [1, 2])
 
-
-def a_filter_that_fails():
+with case("a filter that fails"):
     session("run", "-w", "f", "f = [7]")
     error = session("run", "-w", "f", "f = filter(lambda x: 1 / x, [1, 0])", code=1).stderr
     assert error == "the step failed: ZeroDivisionError: division by zero\n", error
     expect_shown("f", "[7]")
-
-
-cases(
-    those_that_cannot_be_copied,
-    a_parser,
-    lines_of_a_file,
-    plain_filters,
-    a_filter_that_remembers,
-    a_filter_that_fails,
-)

@@ -1,8 +1,9 @@
-"""What the scripts share. They run the built program, with the Python helper, in an empty folder."""
+"""What the scripts share. They run the built program and the Python helper, in an empty folder."""
 import atexit
 import contextlib
 import json
 import os
+import signal
 import socket
 import subprocess
 import sys
@@ -25,15 +26,70 @@ def wait_until(is_true):
         time.sleep(0.02)
 
 
-def start_daemon(helper=("python3", HELPER), log="daemon.log", **variables):
-    """Its environment is this script's, without any hash seed, and with these variables."""
-    command = [PROGRAM, "s", "serve", "--helper", helper[0], "--", *helper[1:]]
-    inherited = {name: value for name, value in os.environ.items() if name != "PYTHONHASHSEED"}
-    with open(log, "a") as file:
-        daemon = subprocess.Popen(command, stderr=file, env={**inherited, **variables})
-    atexit.register(daemon.kill)
-    wait_until(lambda: subprocess.run([PROGRAM, "s", "status"], capture_output=True).returncode == 0)
-    return daemon
+class Daemon:
+    """Serves the session in the folder s. `process` is the latest one that was started."""
+
+    def __init__(self, log="daemon.log", **options):
+        self.log = log
+        self.start(**options)
+
+    def start(self, helper=(HELPER,), **variables):
+        """Its environment is this script's, without any hash seed, and with these variables."""
+        command = [PROGRAM, "s", "serve", "--helper", helper[0], "--", *helper[1:]]
+        inherited = {name: value for name, value in os.environ.items() if name != "PYTHONHASHSEED"}
+        with open(self.log, "a") as file:
+            self.process = subprocess.Popen(command, stderr=file, env={**inherited, **variables})
+        atexit.register(self.process.kill)
+        status = [PROGRAM, "s", "status"]
+        wait_until(lambda: subprocess.run(status, capture_output=True).returncode == 0)
+
+    def stop(self, ending=signal.SIGTERM):
+        self.process.send_signal(ending)
+        assert self.process.wait(30) == -ending
+
+    def restart(self, ending=signal.SIGTERM, **options):
+        self.stop(ending)
+        self.start(**options)
+
+
+@contextlib.contextmanager
+def new_folder(name):
+    folder = os.getcwd()
+    os.mkdir(name)
+    os.chdir(name)
+    try:
+        yield
+    finally:
+        os.chdir(folder)
+
+
+failed_cases = []
+
+
+@contextlib.contextmanager
+def case(name, install=None, **options):
+    """Gives a Daemon with a session of its own, in a new folder. That's how every case gets one.
+
+    `install` may put an old history there first. A failure doesn't stop the later cases.
+    """
+    with new_folder(name):
+        if install:
+            install()
+        daemon = Daemon(**options)
+        try:
+            yield daemon
+        except AssertionError:
+            traceback.print_exc()
+            failed_cases.append(name)
+        daemon.process.kill()
+
+
+@atexit.register  # It's the first to be registered, so it runs after the daemons are killed.
+def fail_if_a_case_did():
+    if failed_cases:
+        print(f"failed: {', '.join(failed_cases)}", file=sys.stderr)
+        sys.stdout.flush()
+        os._exit(1)  # sys.exit would be ignored by now.
 
 
 def session(*arguments, code=0, cwd="."):
@@ -49,12 +105,6 @@ def show(table):
 
 def crash():
     return session("run", "import os; os.abort()", code=1).stderr
-
-
-def restart(daemon, helper=(HELPER,), **variables):
-    daemon.terminate()
-    daemon.wait()
-    return start_daemon(helper, **variables)
 
 
 def expect_shown(table, expected):
@@ -103,30 +153,6 @@ class Helper:
     def finish(self):
         self.process.stdin.close()
         assert self.process.stdout.read() == "" and self.process.wait() == 0, "it didn't end"
-
-
-@contextlib.contextmanager
-def new_folder(name):
-    """Works in it, so that the session which is started there is a fresh one."""
-    os.mkdir(name)
-    os.chdir(name)
-    yield
-    os.chdir("..")
-
-
-def cases(*functions):
-    """Calls each in a new session of its own. A failure doesn't stop the later ones."""
-    failures = []
-    for function in functions:
-        with new_folder(function.__name__):
-            daemon = start_daemon()
-            try:
-                function()
-            except AssertionError:
-                traceback.print_exc()
-                failures.append(function.__name__)
-            daemon.kill()
-    assert not failures, f"failed: {', '.join(failures)}"
 
 
 def write_files(texts):

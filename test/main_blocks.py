@@ -4,20 +4,19 @@ import json
 from pathlib import Path
 
 import old_session
-from lib import crash, expect_shown, load_people, new_folder, restart, session, start_daemon
+from lib import case, crash, expect_shown, load_people, session
 
 IF_MAIN = 'if __name__ == "__main__": '
 ANN = {"name": "ann", "age": "31"}
 
-with new_folder("a new session"):
-    daemon = start_daemon()
+with case("a new session") as daemon:
     load_people()
     clean = 'people = [p for p in people if p["age"]]'
     session("run", "-r", "people", "-w", "people", IF_MAIN + clean)
     expect_shown("people", str([ANN]))
     crash()
     expect_shown("people", str([ANN]))
-    restart(daemon)
+    daemon.restart()
     expect_shown("people", str([ANN]))
 
     export = 'import json; json.dump(people, open("clean.json", "w"))'
@@ -29,13 +28,11 @@ with new_folder("a new session"):
         assert failed.stderr.startswith("the step failed: SystemExit"), failed
         expect_shown("people", str([ANN]))
 
-with new_folder("an old session"):
-    old_session.install()
-    daemon = start_daemon()
+with case("an old session", old_session.install) as daemon:
     for table, shown in old_session.TABLES.items():
         expect_shown(table, shown)
 
     session("run", "-w", "name", "name = __name__")
-    restart(daemon)
+    daemon.restart()
     for table, shown in {**old_session.TABLES, "name": "__main__"}.items():
         expect_shown(table, shown)

@@ -4,7 +4,7 @@ import os
 import re
 from pathlib import Path
 
-from lib import LOAD_PY, Helper, cases, crash, expect_shown, session, write_files
+from lib import LOAD_PY, Helper, case, crash, expect_shown, session, write_files
 
 HERE = 'import importlib, sys; sys.path.insert(0, "."); '
 LIMIT = HERE + "import rules; x = rules.LIMIT"
@@ -26,7 +26,7 @@ def expect_lasting(table, shown):
     expect_shown(table, shown)
 
 
-def a_copied_project(setup="sys.path.insert(0, os.getcwd())"):
+def copy_a_project(setup):
     def step(name):
         code = f"import os, sys; {setup}; import {name}; x = {name}.rows()"
         return "-s", f"{name}.py", "-s", "data.txt", "-w", "x", code
@@ -42,23 +42,22 @@ def a_copied_project(setup="sys.path.insert(0, os.getcwd())"):
     expect_lasting("x", "['2']")
 
 
-def a_copied_project_on_a_relative_path():
-    a_copied_project('sys.path.insert(0, ".")')
+for name, setup in [
+    ("a copied project", "sys.path.insert(0, os.getcwd())"),
+    ("a copied project on a relative path", 'sys.path.insert(0, ".")'),
+    ("a copied project at the end of the path", "sys.path.append(os.getcwd())"),
+]:
+    with case(name):
+        copy_a_project(setup)
 
-
-def a_copied_project_at_the_end_of_the_path():
-    a_copied_project("sys.path.append(os.getcwd())")
-
-
-def a_copied_project_that_sets_no_path():
+with case("a copied project that sets no path"):
     write_files({"jan/lib/rules.py": "LIMIT = 1", "feb/lib/rules.py": "LIMIT = 1"})
     step = "-s", "lib/rules.py", "-w", "x", "import rules; x = rules.__file__"
     session("run", "import os, sys; sys.path.append(os.path.abspath('jan/lib'))")
     session("run", *step, cwd="jan")
     expect_failure("feb/lib/rules.py", "Rename", *step, cwd="feb")
 
-
-def a_project_that_is_linked_to_the_original():
+with case("a project that is linked to the original"):
     write_files({"jan/load.py": LOAD_PY, "jan/rules.py": "LIMIT = 1", "feb/data.txt": "2"})
     session("run", HERE + "import load, rules", cwd="jan")
     os.link("jan/load.py", "feb/load.py")
@@ -66,8 +65,7 @@ def a_project_that_is_linked_to_the_original():
     session("run", "-s", "rules.py", LIMIT, cwd="feb")
     expect_failure("feb/load.py", "Rename", "-s", "load.py", HERE + "import load", cwd="feb")
 
-
-def a_project_that_is_moved():
+with case("a project that is moved"):
     write_files({"jan/rules.py": "LIMIT = 1"})
     session("run", "-s", "rules.py", LIMIT, cwd="jan")
     os.rename("jan", "feb")
@@ -75,8 +73,7 @@ def a_project_that_is_moved():
     session("rebuild")
     session("run", "-s", "rules.py", LIMIT, cwd="feb")
 
-
-def a_copy_that_is_reloaded_over_the_original():
+with case("a copy that is reloaded over the original"):
     write_files({"jan/rules.py": "LIMIT = 1", "feb/rules.py": ""})
     reload = HERE + "importlib.reload(sys.modules['rules'])"
     session("run", LIMIT, cwd="jan")
@@ -84,8 +81,7 @@ def a_copy_that_is_reloaded_over_the_original():
     for code in [LIMIT, reload]:
         expect_failure("feb/rules.py", "Rename", "-s", "rules.py", code, cwd="feb")
 
-
-def both_copies_declared():
+with case("both copies declared"):
     write_files({"jan/rules.py": "LIMIT = 1", "feb/rules.py": "LIMIT = 2"})
     both = "-s", "../jan/rules.py", "-s", "../feb/rules.py"
     for add in ["insert(0, os.getcwd())", "append(os.getcwd())"]:
@@ -94,8 +90,7 @@ def both_copies_declared():
         expect_failure("feb/../feb/rules.py", "Rename", *both, code, cwd="feb")
         session("rebuild")
 
-
-def the_original_inside_a_shared_module():
+with case("the original inside a shared module"):
     write_files({"jan/rules.py": "LIMIT = 1", "feb/rules.py": "LIMIT = 2"})
     Path("shared.py").write_text("from rules import LIMIT")
     code = HERE + "sys.path.append('..'); import shared"
@@ -104,24 +99,21 @@ def the_original_inside_a_shared_module():
     session("run", *step, cwd="jan")
     expect_failure("feb/rules.py", "Rename", *step, cwd="feb")
 
-
-def a_module_that_puts_an_object_in_its_place():
+with case("a module that puts an object in its place"):
     text = "import sys\nclass Rules:\n  LIMIT = 1\n  def f(): pass\nsys.modules[__name__] = Rules()"
     write_files({"jan/rules.py": text, "feb/rules.py": text})
     for _ in range(2):
         session("run", "-s", "rules.py", LIMIT, cwd="jan")
     expect_failure("feb/rules.py", "Rename", "-s", "rules.py", LIMIT, cwd="feb")
 
-
-def a_name_that_a_library_has():
+with case("a name that a library has"):
     Path("copy.py").write_text("LIMIT = 1")
     session("run", "-s", "copy.py", HERE + "import dataclasses")  # That imports the library's.
     for ending in ["pass", "1 / 0"]:
         code = f"{HERE}\ntry: import copy\nexcept BaseException: {ending}"
         expect_failure("copy.py", "Rename", "-s", "copy.py", code)
 
-
-def names_that_only_seem_to_clash():
+with case("names that only seem to clash"):
     write_files({"rules.py": "LIMIT = 1", "feb/rules.py": "LIMIT = 2", "feb/json.py": ""})
     write_files({"tools/rules.py": "from rules import LIMIT"})
     session("run", "-s", "rules.py", LIMIT + "; rules.seen = True")
@@ -134,8 +126,7 @@ def names_that_only_seem_to_clash():
     ]:
         assert session("run", "-s", source, HERE + code).stdout == f"{printed}\n", code
 
-
-def an_export():
+with case("an export"):
     export = "-s", "report.py", "--export", HERE + "import report; report.write()"
     Path("report.py").write_text('def write(): open("out.txt", "w").write("old")')
     for _ in range(2):
@@ -150,8 +141,7 @@ def an_export():
     session("run", *export)
     assert Path("out.txt").read_text() == "new"
 
-
-def an_export_that_imports_nothing():
+with case("an export that imports nothing"):
     Path("rules.py").write_text("LIMIT = 1")
     session("run", "-s", "rules.py", "-w", "x", LIMIT)
     Path("rules.py").write_text("LIMIT = 2")
@@ -160,8 +150,7 @@ def an_export_that_imports_nothing():
     assert not Path("out.txt").exists()
     expect_shown("x", "1")
 
-
-def a_reload():
+with case("a reload"):
     code = HERE + 'import rules; importlib.reload(rules); x = getattr(rules, "LIMIT", 99)'
     step = "-s", "rules.py", "-w", "x", code
     Path("rules.py").write_text("LIMIT = 1")
@@ -175,8 +164,7 @@ def a_reload():
     session("run", *step)
     expect_lasting("x", "99")
 
-
-def a_reload_that_failed():
+with case("a reload that failed"):
     Path("rules.py").write_text("LIMIT = 1")
     session("run", "-s", "rules.py", "-w", "x", LIMIT)
     Path("rules.py").write_text("LIMIT = (2")
@@ -184,8 +172,7 @@ def a_reload_that_failed():
     expect_failure("rules.py", "rebuild", "-s", "rules.py", "-w", "x", LIMIT)
     assert session("history").stdout.count("\n") == 1
 
-
-def an_old_function_in_a_table():
+with case("an old function in a table"):
     Path("rules.py").write_text("def limit(): return 1")
     session("run", "-s", "rules.py", "-w", "f", HERE + "from rules import limit as f")
     session("run", "import sys; del sys.modules['rules']")
@@ -195,28 +182,24 @@ def an_old_function_in_a_table():
     session("refresh")
     assert session("run", "-s", "rules.py", "-r", "f", "print(f())").stdout == "2\n"
 
-
-def a_module_that_is_removed():
+with case("a module that is removed"):
     Path("rules.py").write_text("LIMIT = 1")
     session("run", "-s", "rules.py", LIMIT)
     os.remove("rules.py")
     expect_failure("rules.py", "rebuild", "-s", "rules.py", LIMIT)
 
-
-def a_module_that_is_mended_after_its_import_failed():
+with case("a module that is mended after its import failed"):
     for text, code in [("LIMIT = (1", 1), ("def f(): pass\n1 / 0", 1), ("LIMIT = 1", 0)]:
         Path("rules.py").write_text(text)
         ended = session("run", "-s", "rules.py", "-w", "x", LIMIT, code=code)
         assert "rebuild" not in ended.stderr
 
-
-def sources_that_an_export_cannot_read():
+with case("sources that an export cannot read"):
     os.mkfifo("pipe.py")
     session("run", "-s", "pipe.py", "-s", "missing.py", "-s", ".", "--export", "import json")
 
-
-def an_old_step_keeps_the_old_check():
-    """That comes after the step has run, and only if it writes a table."""
+with case("an old step keeps the old check"):
+    # That comes after the step has run, and only if it writes a table.
     for first_edition, edition in [(1, 1), (2, 2), (3, 2)]:
         helper = Helper()
         step = dict(code=f"{LIMIT}; print(x)", sources=["rules.py"])
@@ -230,28 +213,3 @@ def an_old_step_keeps_the_old_check():
         problem = f"another version of {os.getcwd()}/rules.py is imported already, so rebuild first"
         assert (answer["error"], answer["output"]) == (f"ImportError: {problem}", "1\n"), answer
         helper.finish()
-
-
-cases(
-    a_copied_project,
-    a_copied_project_on_a_relative_path,
-    a_copied_project_at_the_end_of_the_path,
-    a_copied_project_that_sets_no_path,
-    a_project_that_is_linked_to_the_original,
-    a_project_that_is_moved,
-    a_copy_that_is_reloaded_over_the_original,
-    both_copies_declared,
-    the_original_inside_a_shared_module,
-    a_module_that_puts_an_object_in_its_place,
-    a_name_that_a_library_has,
-    names_that_only_seem_to_clash,
-    an_export,
-    an_export_that_imports_nothing,
-    a_reload,
-    a_reload_that_failed,
-    an_old_function_in_a_table,
-    a_module_that_is_removed,
-    a_module_that_is_mended_after_its_import_failed,
-    sources_that_an_export_cannot_read,
-    an_old_step_keeps_the_old_check,
-)

@@ -2,14 +2,13 @@
 """Changed sources are taken in, with real processes and the Python helper."""
 import os
 import resource
-import signal
 import subprocess
 from pathlib import Path
+from signal import SIGCONT, SIGKILL
 from subprocess import DEVNULL, PIPE
 
 import old_session
-from lib import PROGRAM, connect, crash, expect_shown, load_people, new_folder, restart, session
-from lib import start_daemon, wait_until
+from lib import PROGRAM, case, connect, crash, expect_shown, load_people, session, wait_until
 
 PEOPLE = "name,age\nann,31\nbob,\n"
 WAIT = 'import os, time\nwhile os.path.exists("hold"): time.sleep(0.02)\n'
@@ -25,15 +24,13 @@ if a == "2":
 """
 
 
-def five_steps(before_counting="", **options):
-    daemon = start_daemon(**options)
+def five_steps(before_counting=""):
     load_people()
     clean = 'people = [{**p, "age": int(p["age"])} for p in people if p["age"]]'
     session("run", "-r", "people", "-w", "people", clean)
     session("run", "-r", "people", "-w", "n", before_counting + "n = len(people)")
     session("run", "-r", "people", "--export", 'print(people, file=open("out.txt", "a"))')
     session("run", "-w", "k", "k = 1")
-    return daemon
 
 
 def set_people(extra_line=""):
@@ -67,13 +64,6 @@ def has_ended(pid):
         return True
 
 
-def kill_and_restart(daemon):
-    daemon.kill()
-    daemon.wait()
-    Path("hold").unlink(missing_ok=True)
-    return start_daemon()
-
-
 def start_held_refresh():
     Path("hold").touch()
     client = subprocess.Popen([PROGRAM, "s", "refresh"], stdout=DEVNULL, stderr=DEVNULL)
@@ -83,8 +73,8 @@ def start_held_refresh():
 
 resource.setrlimit(resource.RLIMIT_CORE, (0, 0))
 
-with new_folder("a new line"):
-    daemon = five_steps()
+with case("a new line") as daemon:
+    five_steps()
     set_people("cy,40\n")
     lines = f"source {os.getcwd()}/people.csv\ntable n\ntable people\nstale export 4\n"
     assert session("refresh", "--dry-run").stdout == lines
@@ -96,7 +86,7 @@ with new_folder("a new line"):
     assert (result.stdout, result.stderr) == (lines, "steps replayed: 1 2 3 5\n"), result
     assert has_ended(old_helper)
     expect_shown("n", "2")
-    kill_and_restart(daemon)
+    daemon.restart(SIGKILL)
     expect_shown("n", "2")
     assert Path("out.txt").read_text().count("\n") == 1
 
@@ -105,7 +95,7 @@ with new_folder("a new line"):
     assert (result.stdout, result.stderr) == ("", "there's nothing to take in\n"), result
     assert helper_pid() == helper
 
-with new_folder("lost tables"):
+with case("lost tables"):
     five_steps()
     set_people("cy,40\n")
     crash()
@@ -119,7 +109,7 @@ with new_folder("lost tables"):
     set_people()
     assert "people can't be rebuilt" in session("rebuild", code=1).stderr
 
-with new_folder("data that breaks a step"):
+with case("data that breaks a step"):
     five_steps()
     set_people("cy,forty\n")
     report = session("refresh", code=1).stderr
@@ -138,8 +128,7 @@ with new_folder("data that breaks a step"):
         session("undo", code=code)
     expect_names("ann bob cy")
 
-with new_folder("two files"):
-    start_daemon()
+with case("two files"):
     load_text("a", "1")
     load_text("b", "2")
     session("run", "-r", "a", "-r", "b", "-w", "c", "c = a + b")
@@ -156,8 +145,7 @@ with new_folder("two files"):
     assert session("refresh").stdout == f"source {os.getcwd()}/b.txt\ntable b\ntable c\n"
     expect_shown("c", "34")
 
-with new_folder("data that crashes a step"):
-    daemon = start_daemon()
+with case("data that crashes a step") as daemon:
     note_run = 'print(a, file=open("runs", "a"), flush=True)\n'
     load_text("a", "1", note_run + 'if a == "bomb": import os; os.abort()')
     for text in ["bomb", "2"]:
@@ -168,11 +156,10 @@ with new_folder("data that crashes a step"):
 
     session("refresh", "--retry")
     expect_shown("a", "2")
-    restart(daemon)
+    daemon.restart()
     expect_shown("a", "2")
 
-with new_folder("an overwritten table"):
-    start_daemon()
+with case("an overwritten table"):
     load_text("a", "1")
     session("run", "-w", "a", 'a = "x"')
     Path("a.txt").write_text("2")
@@ -183,8 +170,7 @@ with new_folder("an overwritten table"):
     session("refresh")
     expect_shown("a", "2")
 
-with new_folder("a module"):
-    start_daemon()
+with case("a module"):
     Path("rules.py").write_text("limit = 1")
     code = 'import sys; sys.path.insert(0, "."); import rules; m = rules.limit'
     session("run", "-s", "rules.py", "-w", "m", code)
@@ -192,49 +178,49 @@ with new_folder("a module"):
     session("refresh", "rules.py")
     expect_shown("m", "2")
 
-with new_folder("a full disk"):
-    daemon = five_steps(log=os.devnull)  # A file would be refused too.
+with case("a full disk", log=os.devnull) as daemon:  # A file would be refused too.
+    five_steps()
     set_people("cy,40\n")
     limits = resource.getrlimit(resource.RLIMIT_FSIZE)
-    resource.prlimit(daemon.pid, resource.RLIMIT_FSIZE, (0, limits[1]))
+    resource.prlimit(daemon.process.pid, resource.RLIMIT_FSIZE, (0, limits[1]))
     assert "wasn't recorded" in session("refresh", code=1).stderr
     assert "wasn't recorded" in session("refresh", "--force", code=1).stderr
-    resource.prlimit(daemon.pid, resource.RLIMIT_FSIZE, limits)
+    resource.prlimit(daemon.process.pid, resource.RLIMIT_FSIZE, limits)
     expect_shown("n", "1")
 
-with new_folder("a killed daemon"):
-    daemon = five_steps(WAIT)
+with case("a killed daemon") as daemon:
+    five_steps(WAIT)
     set_people("cy,40\n")
     client = start_held_refresh()
-    kill_and_restart(daemon)
+    daemon.stop(SIGKILL)
+    os.remove("hold")
+    daemon.start()
     assert client.wait(30) == 2 and lost() == ["n", "people"]
     assert session("status").stdout.count("people.csv, which has changed") == 2
     set_people()
     session("rebuild")
     expect_shown("n", "1")
 
-with new_folder("a killed helper"):
+with case("a killed helper"):
     five_steps(WAIT)
     set_people("cy,40\n")
     old_helper = helper_pid()
     client = start_held_refresh()
-    os.kill(old_helper, signal.SIGKILL)
+    os.kill(old_helper, SIGKILL)
     os.remove("hold")
     assert client.wait(30) == 0
     expect_shown("n", "2")
 
-with new_folder("a fresh helper that dies after its last step"):
-    daemon = start_daemon()
-    load_text("a", "1", DIE_AFTER_ANSWERING.format(daemon=daemon.pid))
+with case("a fresh helper that dies after its last step") as daemon:
+    load_text("a", "1", DIE_AFTER_ANSWERING.format(daemon=daemon.process.pid))
     Path("a.txt").write_text("2")
     client = subprocess.Popen([PROGRAM, "s", "refresh"], stderr=PIPE, text=True)
     wait_until(lambda: Path("pid").exists() and has_ended(Path("pid").read_text()))
-    daemon.send_signal(signal.SIGCONT)
+    daemon.process.send_signal(SIGCONT)
     assert "the fresh helper died" in client.communicate(timeout=30)[1] and client.returncode == 1
     expect_shown("a", "1")
 
-with new_folder("a link, by the socket"):
-    start_daemon()
+with case("a link, by the socket"):
     Path("january").write_text("1")
     Path("february").write_text("2")
     os.symlink("january", "a.txt")
@@ -252,11 +238,9 @@ with new_folder("a link, by the socket"):
     assert ask({"command": "refresh"})["refreshed"] == summary
     expect_shown("a", "2")
 
-with new_folder("an old history"):
-    old_session.install()
-    daemon = start_daemon()
+with case("an old history", old_session.install) as daemon:
     expect_names("ann bob")
     set_people("cy,40\n")
     session("refresh")
-    restart(daemon)
+    daemon.restart()
     expect_names("ann bob cy")  # Step 2 still skips its main block.

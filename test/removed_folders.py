@@ -3,7 +3,7 @@
 import os
 from pathlib import Path
 
-from lib import crash, expect_shown, load_people, new_folder, restart, session, start_daemon
+from lib import case, crash, expect_shown, load_people, session
 
 
 def expect_refusal(command, table, step):
@@ -20,8 +20,7 @@ REPLACEMENTS = {
 }
 
 for name, replace in REPLACEMENTS.items():
-    with new_folder(name):
-        daemon = start_daemon()
+    with case(name) as daemon:
         scratch = Path("scratch")
         scratch.mkdir()
         load_people()
@@ -36,7 +35,7 @@ for name, replace in REPLACEMENTS.items():
 
         assert "steps replayed: 1\nn is lost" in session("undo", "--force", code=3).stderr
         assert "steps replayed: 1\nn is lost" in crash()
-        restart(daemon)
+        daemon.restart()
         expect_shown("people", "[{'name': 'ann', 'age': '31'}, {'name': 'bob', 'age': ''}]")
         assert session("run", "-r", "n", "", code=1).stderr.startswith("n is lost")
 
@@ -50,8 +49,7 @@ for name, replace in REPLACEMENTS.items():
         scratch.symlink_to("moved")
         session("rebuild")
 
-with new_folder("a step that isn't needed"):
-    start_daemon()
+with case("a step that isn't needed"):
     os.mkdir("scratch")
     session("run", "-w", "n", "n = 1", cwd="scratch")
     session("run", "-w", "n", "n = 2")
@@ -60,8 +58,7 @@ with new_folder("a step that isn't needed"):
     expect_refusal("undo", "n", step=1)
     expect_shown("n", "2")
 
-with new_folder("a source that went with its folder"):
-    start_daemon()
+with case("a source that went with its folder"):
     os.mkdir("scratch")
     Path("scratch/in").touch()
     session("run", "-s", "in", "-w", "n", "n = 1", cwd="scratch")

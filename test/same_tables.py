@@ -1,35 +1,19 @@
 #!/usr/bin/env python3
 """Examples of tables that have to come back from a replay just as they were."""
-import contextlib
 import multiprocessing
 import os
-import sys
-import traceback
 from pathlib import Path
+from signal import SIGKILL
 
-from lib import HELPER, LOAD, crash, expect_shown, restart, session, show, start_daemon
+from lib import HELPER, LOAD, case, crash, expect_shown, session, show
 
 PEOPLE = "name,city\nann,Oslo\nbob,Rome\ncy,Lima\ndi,Oslo\ned,Bern\nfay,Kyiv\n"
 CODES = 'codes = {city: i for i, city in enumerate({p["city"] for p in people})}'
 
-failures = []
 
-
-@contextlib.contextmanager
-def case(name):
-    """Gives a new session, whose step 1 has loaded people. A failure doesn't stop later cases."""
-    os.mkdir(name)
-    os.chdir(name)
-    daemon = start_daemon([HELPER])
-    try:
-        Path("people.csv").write_text(PEOPLE)
-        session("run", "-s", "people.csv", "-w", "people", LOAD)
-        yield daemon
-    except AssertionError:
-        traceback.print_exc()
-        failures.append(name)
-    daemon.kill()
-    os.chdir("..")
+def load_six_people():
+    Path("people.csv").write_text(PEOPLE)
+    session("run", "-s", "people.csv", "-w", "people", LOAD)
 
 
 def write(table, code, reads="people"):
@@ -39,18 +23,21 @@ def write(table, code, reads="people"):
 
 
 with case("crashes"):
+    load_six_people()
     codes = write("codes", CODES)
     for _ in range(5):
         assert "steps replayed: 1 2\n" in crash()
         expect_shown("codes", codes)
 
 with case("an undo"):
+    load_six_people()
     first = write("first", 'first = list({p["name"] for p in people})[:3]')
     session("run", "-w", "k", "k = 1")
     session("undo")
     expect_shown("first", first)
 
 with case("a set as a table"):
+    load_six_people()
     cities = write("cities", 'cities = {p["city"] for p in people}')
     order = write("order", "order = list(cities)", reads="cities")
     session("rebuild")
@@ -58,24 +45,26 @@ with case("a set as a table"):
     expect_shown("order", order)
 
 with case("a killed daemon") as daemon:
+    load_six_people()
     masked = write("masked", 'masked = [hash(p["name"]) % 1000 for p in people]')
-    daemon.kill()
-    daemon.wait()
-    start_daemon([HELPER])
+    daemon.restart(SIGKILL)
     expect_shown("masked", masked)
 
 with case("a hash seed in the environment") as daemon:
+    load_six_people()
     codes = write("codes", CODES)
-    restart(daemon, PYTHONHASHSEED="7")
+    daemon.restart(PYTHONHASHSEED="7")
     expect_shown("codes", codes)
 
 with case("a seeded sample"):
+    load_six_people()
     code = 'import random; random.seed(1); sample = random.sample([p["name"] for p in people], 3)'
     assert write("sample", code) == "['bob', 'ed', 'ann']"
     session("rebuild")
     expect_shown("sample", "['bob', 'ed', 'ann']")
 
 with case("a generator that's kept in a table"):
+    load_six_people()
     session("run", "-w", "rng", "import random; rng = random.Random(1)")
     for _ in range(2):
         session("run", "-r", "rng", "-w", "rng", "-w", "sample", "sample = rng.sample(range(9), 3)")
@@ -84,42 +73,48 @@ with case("a generator that's kept in a table"):
     expect_shown("sample", sample)
 
 with case("flags for Python") as daemon:
+    load_six_people()
     codes = write("codes", CODES)
     probe = "import os, sys; print(os.environ['MINE'], '/mine' in sys.path, sys.flags.no_user_site)"
     for flag, seen in [("-R", "True 0"), ("-s", "True 1"), ("-E", "False 0"), ("-I", "False 1")]:
-        daemon = restart(daemon, ["python3", flag, HELPER], MINE="kept", PYTHONPATH="/mine")
+        daemon.restart(helper=["python3", flag, HELPER], MINE="kept", PYTHONPATH="/mine")
         expect_shown("codes", codes)
         assert session("run", probe).stdout == f"kept {seen}\n", flag
 
 with case("rows with missing values"):
+    load_six_people()
     rows = write("rows", 'rows = list({(p["name"], p["city"], p.get("age")) for p in people})')
     for _ in range(3):
         crash()
         expect_shown("rows", rows)
 
 with case("addresses of other programs"):
+    load_six_people()
     probe = "import subprocess; print(subprocess.getoutput('cat /proc/self/personality'))"
     assert session("run", probe).stdout == Path("/proc/self/personality").read_text()
 
 with case("addresses that can't be fixed") as daemon:
+    load_six_people()
     codes = write("codes", CODES)
     is_affected = session("run", "import sys; print(sys.version_info < (3, 12))").stdout == "True\n"
     refusing = "c_ulong = None\ndef CDLL(_): return CDLL\nCDLL.personality = lambda _: -1"
     for fake_ctypes in ["raise ImportError", refusing]:
         Path("ctypes.py").write_text(fake_ctypes)
         Path("daemon.log").write_text("")
-        daemon = restart(daemon, PYTHONPATH=os.getcwd())
+        daemon.restart(PYTHONPATH=os.getcwd())
         expect_shown("codes", codes)
         assert ("may reorder sets that hold None" in Path("daemon.log").read_text()) == is_affected
 
 with case("another locale") as daemon:
+    load_six_people()
     Path("city").write_bytes("Zürich".encode())
     session("run", "-s", "city", "-w", "size", 'size = len(open("city", errors="replace").read())')
     expect_shown("size", "6")
-    restart(daemon, LC_ALL="C", PYTHONUTF8="0")
+    daemon.restart(LC_ALL="C", PYTHONUTF8="0")
     expect_shown("size", "6")
 
 with case("a set that's written out in the step"):
+    load_six_people()
     write("order", 'order = ["Baku"]')  # A replay skips this, as it's overwritten.
     code = 'order = list({"Suva", "Łódź", "Baku", "Zürich", "Oslo", "Doha", "Bern"})'
     order = write("order", code)
@@ -131,6 +126,7 @@ for name, code in [
     ("runpy", 'import runpy; ids = runpy.run_path("clean.py")["ids"]'),
 ]:
     with case(f"a script that's run by {name}"):
+        load_six_people()
         Path("clean.py").write_text('ids = {c: i for i, c in enumerate({"red", "green", "blue"})}')
         for _ in range(2):
             session("run", "-s", "clean.py", "-w", "ids", code)
@@ -142,6 +138,7 @@ for name, code in [
         expect_shown("ids", ids)
 
 with case("a worker that's forked"):
+    load_six_people()
     write("n", "n = 1")
     for ending, status in [("sys.exit(3)", 3), ("1 / 0", 1), ("None", 0)]:
         code = f"import os, sys; n += 1; print(os.wait()[1] >> 8) if os.fork() else {ending}"
@@ -151,6 +148,7 @@ with case("a worker that's forked"):
     expect_shown("n", "4")
 
 with case("workers that are started in any way"):
+    load_six_people()
     for method in multiprocessing.get_all_start_methods():
         start = f"import multiprocessing, shutil; workers = multiprocessing.get_context('{method}')"
         job = f"job = workers.Process(target=shutil.copy, args=['people.csv', '{method}'])"
@@ -163,6 +161,7 @@ with case("workers that are started in any way"):
         expect_shown("sizes", "[2, 2]")
 
 with case("a failure that has changed a class or a function"):
+    load_six_people()
     for code, change, read in [
         ("class kept: n = 0", "kept.n += 1", "kept.n"),
         ("def kept(seen=[]): return len(seen)", "kept.__defaults__[0].append(1)", "kept()"),
@@ -181,6 +180,7 @@ with case("a failure that has changed a class or a function"):
 IMPORT = "import os, sys; sys.path.insert(0, os.getcwd()); import rules; limit = rules.limit"
 
 with case("a module that's edited between steps"):
+    load_six_people()
     Path("rules.py").write_text("limit = 1")
     session("run", "-s", "rules.py", "-w", "limit", IMPORT)
     Path("rules.py").write_text("limit = 200")
@@ -195,6 +195,7 @@ with case("a module that's edited between steps"):
     expect_shown("limit", "200")
 
 with case("a module that's reloaded"):
+    load_six_people()
     reload = f"{IMPORT}; import importlib; limit = importlib.reload(rules).limit"
     Path("rules.py").write_text("limit = 1")
     for _ in range(2):
@@ -210,12 +211,10 @@ with case("a module that's reloaded"):
     expect_shown("limit", "2")
 
 with case("a module that Python would cache") as daemon:
-    restart(daemon, PYTHONDONTWRITEBYTECODE="")
+    load_six_people()
+    daemon.restart(PYTHONDONTWRITEBYTECODE="")
     Path("rules.py").write_text('limit = list({"Zürich", "Rome", "Kyiv", "Łódź"})')
     session("run", "-s", "rules.py", "-w", "limit", IMPORT)
     limit = show("limit")
     crash()
     expect_shown("limit", limit)
-
-if failures:
-    sys.exit(f"failed: {', '.join(failures)}")

@@ -3,19 +3,18 @@
 import os
 import resource
 from pathlib import Path
+from signal import SIGKILL
 
 import old_session
-from lib import connect, expect_shown, new_folder, session, start_daemon
+from lib import case, connect, expect_shown, session
 
 
-def five_steps(**options):
-    daemon = start_daemon(**options)
+def five_steps():
     session("run", "-w", "a", "a = [1, 2, 3]")
     session("run", "-r", "a", "-w", "a", "a = a[:1]")
     session("run", "-w", "b", "b = 10")
     session("run", "-r", "b", "-w", "b", "b += 1")
     session("run", "-r", "a", "--export", 'print(a, file=open("out.txt", "a"))')
-    return daemon
 
 
 def load_a():
@@ -40,28 +39,22 @@ def states():
 
 def helper_pid(daemon):
     """Finds it without running a step, which the history would list."""
-    lists = Path(f"/proc/{daemon.pid}/task").glob("*/children")
+    lists = Path(f"/proc/{daemon.process.pid}/task").glob("*/children")
     [pid] = [pid for path in lists for pid in path.read_text().split()]
     return pid
 
 
-def kill_and_restart(daemon):
-    daemon.kill()
-    daemon.wait()
-    return start_daemon()
-
-
-with new_folder("a bad filter"):
-    daemon = five_steps()
+with case("a bad filter") as daemon:
+    five_steps()
     expect_undone("2", step=2, replayed="1 3 4")
     assert numbers() == [1, 3, 4, 5]
     for _ in range(2):
         expect_shown("a", "[1, 2, 3]")
         expect_shown("b", "11")
-        daemon = kill_and_restart(daemon)
+        daemon.restart(SIGKILL)
     assert states() == {"a": "ready", "b": "ready"} and Path("out.txt").read_text() == "[1]\n"
 
-with new_folder("one after another"):
+with case("one after another"):
     five_steps()
     expect_undone("4", step=4, replayed="1 2 3")
     expect_undone("3", step=3, replayed="1 2")
@@ -70,8 +63,8 @@ with new_folder("one after another"):
     session("run", "-w", "c", "c = 1")
     assert numbers() == [1, 5, 6]
 
-with new_folder("refusals"):
-    daemon = five_steps()
+with case("refusals") as daemon:
+    five_steps()
     helper = helper_pid(daemon)
     for arguments in ["5", "5 --force"]:
         assert "wrote no table" in session("undo", *arguments.split(), code=1).stderr
@@ -85,8 +78,7 @@ with new_folder("refusals"):
     session("undo", "2")
     session("undo", "2", code=1)
 
-with new_folder("an overwritten step"):
-    start_daemon()
+with case("an overwritten step"):
     for value in [1, 2, 3]:
         session("run", "-w", "x", f"x = {value}")
     session("undo", "2")
@@ -94,8 +86,7 @@ with new_folder("an overwritten step"):
     expect_undone(step=3, replayed="1")
     expect_shown("x", "1")
 
-with new_folder("a changed source"):
-    start_daemon()
+with case("a changed source"):
     load_a()
     session("run", "-w", "a", 'a = "x"')
     session("run", "-w", "k", "k = 1")
@@ -107,16 +98,14 @@ with new_folder("a changed source"):
     session("refresh")
     expect_shown("a", "2")
 
-with new_folder("a missing source"):
-    start_daemon()
+with case("a missing source"):
     load_a()
     session("run", "-w", "k", "k = 1")
     os.remove("a.txt")
     session("undo", "1")
     assert states() == {"k": "ready"}
 
-with new_folder("a refresh between undos"):
-    daemon = start_daemon()
+with case("a refresh between undos") as daemon:
     session("run", "-w", "k", "k = 1")
     session("run", "-w", "m", "m = 1")
     load_a()
@@ -124,38 +113,36 @@ with new_folder("a refresh between undos"):
     Path("a.txt").write_text("2")
     session("refresh")
     session("undo", "2")
-    kill_and_restart(daemon)
+    daemon.restart(SIGKILL)
     assert states() == {"a": "ready"}
     expect_shown("a", "2")
 
-with new_folder("a full disk"):
-    daemon = five_steps(log=os.devnull)  # A file would be refused too.
+with case("a full disk", log=os.devnull) as daemon:  # A file would be refused too.
+    five_steps()
     limits = resource.getrlimit(resource.RLIMIT_FSIZE)
-    resource.prlimit(daemon.pid, resource.RLIMIT_FSIZE, (0, limits[1]))
+    resource.prlimit(daemon.process.pid, resource.RLIMIT_FSIZE, (0, limits[1]))
     assert "wasn't recorded" in session("undo", "2", code=1).stderr
     assert numbers() == [1, 2, 3, 4, 5]
-    resource.prlimit(daemon.pid, resource.RLIMIT_FSIZE, limits)
+    resource.prlimit(daemon.process.pid, resource.RLIMIT_FSIZE, limits)
     reply = connect()({"command": "undo", "step": 2})
     assert (reply["outcome"], reply["step"]) == ("done", 2), reply
     expect_shown("a", "[1, 2, 3]")
 
-with new_folder("a later step that read it"):
-    daemon = five_steps()
+with case("a later step that read it") as daemon:
+    five_steps()
     session("run", "-r", "a", "-w", "n", "n = len(a)")
     assert "\nn can't be rebuilt, because step 6" in session("undo", "2", code=1).stderr
     expect_shown("n", "1")
     session("undo", "2", "--force", code=3)
-    kill_and_restart(daemon)
+    daemon.restart(SIGKILL)
     assert states() == {"a": "ready", "b": "ready", "n": "lost"}
     session("run", "-r", "a", "-w", "n", "n = len(a)")
     session("rebuild")
     expect_shown("n", "3")
 
-with new_folder("an old history"):
-    old_session.install()
-    daemon = start_daemon()
+with case("an old history", old_session.install) as daemon:
     assert "\npeople can't be rebuilt, because step 2" in session("undo", "1", code=1).stderr
     expect_undone("2", step=2, replayed="1 3 4")
-    kill_and_restart(daemon)
+    daemon.restart(SIGKILL)
     for table, contents in old_session.TABLES.items():
         expect_shown(table, contents)
