@@ -21,10 +21,6 @@ file.writelines(map(line, tidy))
 """
 
 
-def helper_pid():
-    return int(session("run", "import os; print(os.getpid())").stdout)
-
-
 def is_gone(pid):
     return not os.path.exists(f"/proc/{pid}")
 
@@ -48,7 +44,9 @@ with case("one mishap after another") as daemon:
     assert show("tidy") == "[1, 2, 3]"
 
     # The kernel kills an idle helper, as it does when memory runs out.
-    os.kill(helper_pid(), signal.SIGKILL)
+    pid = daemon.helper_pid()
+    assert session("run", "import os; print(os.getpid())").stdout == f"{pid}\n"
+    os.kill(pid, signal.SIGKILL)
     wait_until(lambda: "the idle helper was killed by signal 9" in Path("daemon.log").read_text())
     assert show("tidy") == "[1, 2, 3]"
 
@@ -59,7 +57,7 @@ with case("one mishap after another") as daemon:
     assert stuck.wait(30) == 1
 
     # The helper doesn't outlive a killed daemon, and the next daemon rebuilds.
-    pid = helper_pid()
+    pid = daemon.helper_pid()
     daemon.stop(signal.SIGKILL)
     wait_until(lambda: is_gone(pid))
     daemon.start()
@@ -115,6 +113,6 @@ with case("one mishap after another") as daemon:
     assert ask({**step, "writes": ["t"]})["outcome"] == "done"
 
     assert Path("out").read_text() == "[1, 2, 3]\n"  # The export ran once.
-    pid = helper_pid()
+    pid = daemon.helper_pid()
     daemon.stop()
     wait_until(lambda: is_gone(pid))

@@ -3,6 +3,7 @@ import atexit
 import contextlib
 import json
 import os
+import resource
 import signal
 import socket
 import subprocess
@@ -24,6 +25,11 @@ def wait_until(is_true):
     while not is_true():
         assert time.monotonic() < deadline, "gave up waiting"
         time.sleep(0.02)
+
+
+def children_of(pid):
+    lists = Path(f"/proc/{pid}/task").glob("*/children")
+    return [int(child) for path in lists for child in path.read_text().split()]
 
 
 class Daemon:
@@ -50,6 +56,22 @@ class Daemon:
     def restart(self, ending=signal.SIGTERM, **options):
         self.stop(ending)
         self.start(**options)
+
+    def helper_pid(self):
+        """Finds it without running a step, which the history would list."""
+        wait_for_replay()
+        [keeper] = children_of(self.process.pid)  # Stet starts it to end the helper's whole tree.
+        [helper] = children_of(keeper)
+        return helper
+
+    @contextlib.contextmanager
+    def refusing_writes(self):
+        """Meanwhile, the system fails its writes to any file, as a full disk would."""
+        assert self.log == os.devnull, "its log would be refused too"
+        limits = resource.getrlimit(resource.RLIMIT_FSIZE)
+        resource.prlimit(self.process.pid, resource.RLIMIT_FSIZE, (0, limits[1]))
+        yield
+        resource.prlimit(self.process.pid, resource.RLIMIT_FSIZE, limits)
 
 
 @contextlib.contextmanager
@@ -110,6 +132,21 @@ def crash():
 def expect_shown(table, expected):
     shown = show(table)
     assert shown == expected, f"{table} was {expected}, and is now {shown}"
+
+
+def wait_for_replay():
+    session("history")  # Unlike `status`, it waits its turn.
+
+
+def states():
+    """What `status` says of each table, which is "ready" or why it's lost."""
+    wait_for_replay()
+    rows = [line.split(maxsplit=3) for line in session("status").stdout.splitlines()[1:]]
+    return {table: state for table, _, _, state in rows}
+
+
+def lost_tables():
+    return [table for table, state in states().items() if state.startswith("lost,")]
 
 
 def connect():

@@ -8,7 +8,8 @@ from signal import SIGCONT, SIGKILL
 from subprocess import DEVNULL, PIPE
 
 import old_session
-from lib import PROGRAM, case, connect, crash, expect_shown, load_people, session, wait_until
+from lib import PROGRAM, case, connect, crash, expect_shown, load_people, lost_tables, session
+from lib import wait_until
 
 PEOPLE = "name,age\nann,31\nbob,\n"
 WAIT = 'import os, time\nwhile os.path.exists("hold"): time.sleep(0.02)\n'
@@ -48,15 +49,6 @@ def load_text(table, text, then=""):
     session("run", "-s", f"{table}.txt", "-w", table, code)
 
 
-def lost():
-    session("history")  # This waits for any replay.
-    return [line.split()[0] for line in session("status").stdout.splitlines() if "lost," in line]
-
-
-def helper_pid():
-    return int(session("run", "import os; print(os.getpid())").stdout)
-
-
 def has_ended(pid):
     try:
         return "State:\tZ" in Path(f"/proc/{pid}/status").read_text()
@@ -81,7 +73,7 @@ with case("a new line") as daemon:
     expect_shown("n", "1")
     session("rebuild", code=1)
 
-    old_helper = helper_pid()
+    old_helper = daemon.helper_pid()
     result = session("refresh")
     assert (result.stdout, result.stderr) == (lines, "steps replayed: 1 2 3 5\n"), result
     assert has_ended(old_helper)
@@ -90,16 +82,16 @@ with case("a new line") as daemon:
     expect_shown("n", "2")
     assert Path("out.txt").read_text().count("\n") == 1
 
-    helper = helper_pid()
+    helper = daemon.helper_pid()
     result = session("refresh")
     assert (result.stdout, result.stderr) == ("", "there's nothing to take in\n"), result
-    assert helper_pid() == helper
+    assert daemon.helper_pid() == helper
 
 with case("lost tables"):
     five_steps()
     set_people("cy,40\n")
     crash()
-    assert lost() == ["n", "people"]
+    assert lost_tables() == ["n", "people"]
     os.mkdir("sub")
     session("refresh", "../people.csv", cwd="sub")
     expect_shown("n", "2")
@@ -122,7 +114,7 @@ with case("data that breaks a step"):
 
     set_people("cy,forty\n")
     session("refresh", "--force", code=3)
-    assert lost() == ["n", "people"]
+    assert lost_tables() == ["n", "people"]
     expect_shown("k", "1")
     for code in [3, 3, 0]:
         session("undo", code=code)
@@ -141,7 +133,7 @@ with case("two files"):
 
     session("refresh", "--force", "a.txt", code=3)
     expect_shown("a", "3")
-    assert lost() == ["b", "c"]
+    assert lost_tables() == ["b", "c"]
     assert session("refresh").stdout == f"source {os.getcwd()}/b.txt\ntable b\ntable c\n"
     expect_shown("c", "34")
 
@@ -178,14 +170,12 @@ with case("a module"):
     session("refresh", "rules.py")
     expect_shown("m", "2")
 
-with case("a full disk", log=os.devnull) as daemon:  # A file would be refused too.
+with case("a full disk", log=os.devnull) as daemon:
     five_steps()
     set_people("cy,40\n")
-    limits = resource.getrlimit(resource.RLIMIT_FSIZE)
-    resource.prlimit(daemon.process.pid, resource.RLIMIT_FSIZE, (0, limits[1]))
-    assert "wasn't recorded" in session("refresh", code=1).stderr
-    assert "wasn't recorded" in session("refresh", "--force", code=1).stderr
-    resource.prlimit(daemon.process.pid, resource.RLIMIT_FSIZE, limits)
+    with daemon.refusing_writes():
+        assert "wasn't recorded" in session("refresh", code=1).stderr
+        assert "wasn't recorded" in session("refresh", "--force", code=1).stderr
     expect_shown("n", "1")
 
 with case("a killed daemon") as daemon:
@@ -195,16 +185,16 @@ with case("a killed daemon") as daemon:
     daemon.stop(SIGKILL)
     os.remove("hold")
     daemon.start()
-    assert client.wait(30) == 2 and lost() == ["n", "people"]
+    assert client.wait(30) == 2 and lost_tables() == ["n", "people"]
     assert session("status").stdout.count("people.csv, which has changed") == 2
     set_people()
     session("rebuild")
     expect_shown("n", "1")
 
-with case("a killed helper"):
+with case("a killed helper") as daemon:
     five_steps(WAIT)
     set_people("cy,40\n")
-    old_helper = helper_pid()
+    old_helper = daemon.helper_pid()
     client = start_held_refresh()
     os.kill(old_helper, SIGKILL)
     os.remove("hold")

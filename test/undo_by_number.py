@@ -1,12 +1,11 @@
 #!/usr/bin/env python3
 """One earlier step is taken back, with real processes and the Python helper."""
 import os
-import resource
 from pathlib import Path
 from signal import SIGKILL
 
 import old_session
-from lib import case, connect, expect_shown, session
+from lib import case, connect, expect_shown, session, states
 
 
 def five_steps():
@@ -31,19 +30,6 @@ def numbers():
     return [int(line.split()[0]) for line in session("history").stdout.splitlines()]
 
 
-def states():
-    session("history")  # This waits for any replay.
-    rows = [line.split() for line in session("status").stdout.splitlines()[1:]]
-    return {row[0]: row[3].rstrip(",") for row in rows}
-
-
-def helper_pid(daemon):
-    """Finds it without running a step, which the history would list."""
-    lists = Path(f"/proc/{daemon.process.pid}/task").glob("*/children")
-    [pid] = [pid for path in lists for pid in path.read_text().split()]
-    return pid
-
-
 with case("a bad filter") as daemon:
     five_steps()
     expect_undone("2", step=2, replayed="1 3 4")
@@ -65,7 +51,7 @@ with case("one after another"):
 
 with case("refusals") as daemon:
     five_steps()
-    helper = helper_pid(daemon)
+    helper = daemon.helper_pid()
     for arguments in ["5", "5 --force"]:
         assert "wrote no table" in session("undo", *arguments.split(), code=1).stderr
     assert "no step 9" in session("undo", "9", code=1).stderr
@@ -74,7 +60,7 @@ with case("refusals") as daemon:
     ask = connect()
     for step in [0, -1, 2.5, "2", [2]]:
         assert ask({"command": "undo", "step": step})["outcome"] == "refused", step
-    assert helper_pid(daemon) == helper and numbers() == [1, 2, 3, 4, 5]
+    assert daemon.helper_pid() == helper and numbers() == [1, 2, 3, 4, 5]
     session("undo", "2")
     session("undo", "2", code=1)
 
@@ -94,7 +80,8 @@ with case("a changed source"):
     assert "\na can't be rebuilt" in session("undo", "2", code=1).stderr
     expect_shown("a", "x")
     session("undo", "2", "--force", code=3)
-    assert states() == {"a": "lost", "k": "ready"}
+    changed = f"lost, because step 1 loaded {os.getcwd()}/a.txt, which has changed"
+    assert states() == {"a": changed, "k": "ready"}
     session("refresh")
     expect_shown("a", "2")
 
@@ -117,13 +104,11 @@ with case("a refresh between undos") as daemon:
     assert states() == {"a": "ready"}
     expect_shown("a", "2")
 
-with case("a full disk", log=os.devnull) as daemon:  # A file would be refused too.
+with case("a full disk", log=os.devnull) as daemon:
     five_steps()
-    limits = resource.getrlimit(resource.RLIMIT_FSIZE)
-    resource.prlimit(daemon.process.pid, resource.RLIMIT_FSIZE, (0, limits[1]))
-    assert "wasn't recorded" in session("undo", "2", code=1).stderr
-    assert numbers() == [1, 2, 3, 4, 5]
-    resource.prlimit(daemon.process.pid, resource.RLIMIT_FSIZE, limits)
+    with daemon.refusing_writes():
+        assert "wasn't recorded" in session("undo", "2", code=1).stderr
+        assert numbers() == [1, 2, 3, 4, 5]
     reply = connect()({"command": "undo", "step": 2})
     assert (reply["outcome"], reply["step"]) == ("done", 2), reply
     expect_shown("a", "[1, 2, 3]")
@@ -135,7 +120,8 @@ with case("a later step that read it") as daemon:
     expect_shown("n", "1")
     session("undo", "2", "--force", code=3)
     daemon.restart(SIGKILL)
-    assert states() == {"a": "ready", "b": "ready", "n": "lost"}
+    why = "step 6 read what step 2 wrote, and can't be replayed without that step"
+    assert states() == {"a": "ready", "b": "ready", "n": f"lost, because {why}"}
     session("run", "-r", "a", "-w", "n", "n = len(a)")
     session("rebuild")
     expect_shown("n", "3")
