@@ -4,10 +4,7 @@
 A step may only change the tables that it declares with -w. One that fails may change none, since
 the daemon takes the helper's word for that and skips a rebuild. The argument is how many to draw.
 """
-import random
-import sys
-
-from lib import Helper
+from lib import Helper, Story, seeds
 
 NAMES = ["a", "b", "c", "d"]
 
@@ -67,15 +64,11 @@ FAILURES = [
 ]
 
 
-class Session:
+class Session(Story):
     def __init__(self, seed):
-        self.draw = random.Random(seed)
-        self.story = [f"session {seed}"]
+        super().__init__(seed)
         self.shown = {}
         self.helper = Helper()
-
-    def check(self, is_true, complaint):
-        assert is_true, "\n".join([complaint, *self.story])
 
     def value(self, inputs, depth):
         if depth == 0:
@@ -103,7 +96,7 @@ class Session:
             .replace("WRITTEN", writes[-1] if writes else "missing")
         )
 
-        self.story.append(f"reads {reads}, writes {writes}: {'; '.join(lines)}")
+        self.note(f"reads {reads}, writes {writes}: {'; '.join(lines)}")
         answer = self.helper.ask(PRELUDE + "\n".join(lines), reads, writes)
         self.check(answer["ok"] == (ending in SUCCESSES), f"it got {answer}")
         if answer["ok"]:
@@ -124,5 +117,5 @@ class Session:
         self.helper.finish()
 
 
-for seed in range(int(sys.argv[1]) if len(sys.argv) > 1 else 10):
+for seed in seeds(10):
     Session(seed).play()

@@ -5,11 +5,9 @@ If a step is done, every later step has to read all the rows that the step itsel
 however others have read the table or failed. It has to fail just if README.md's rule refuses the
 table. Steps of editions 1 and 2 keep the rules that they had. The argument is how many to draw.
 """
-import random
-import sys
 from pathlib import Path
 
-from lib import Helper
+from lib import Helper, Story, seeds
 
 PRELUDE = """
 import collections, csv, gzip, io, itertools, os, sqlite3
@@ -93,7 +91,8 @@ def read(helper, table):
 
 
 def try_step(helper, seed):
-    draw = random.Random(seed)
+    story = Story(seed)
+    draw, check = story.draw, story.check
     value = start = draw.choice(draw.choice([LISTS, STARTS]))
     choices = draw.choice([PLAIN_WRAPPERS, PLAIN_WRAPPERS + WRAPPERS, WRAPPERS])
     wrappers = draw.choices(choices, k=draw.randint(0, 2))
@@ -102,9 +101,7 @@ def try_step(helper, seed):
     container = draw.choice(CONTAINERS) if draw.random() < 0.2 else None
     if container:
         value = container.replace("X", value)
-
-    def check(is_true, complaint):
-        assert is_true, f"{complaint}, in step {seed}: {value}"
+    story.note(value)
 
     answer = helper.ask(f"{PRELUDE}unchecked = {value}", writes=["unchecked"], edition=1)
     check(answer["ok"], f"a step of edition 1 got {answer}")
@@ -137,7 +134,7 @@ Path("lines").write_text("a\nb\n")
 Path("empty").mkdir()
 helper = Helper(PYTHONWARNINGS="ignore")
 helper.ask("import gzip; gzip.open('lines.gz', 'wt').write('a')")
-for seed in range(int(sys.argv[1]) if len(sys.argv) > 1 else 1000):
+for seed in seeds(1000):
     try_step(helper, seed)
 
 # Writing a table that's no iterator mustn't cost a copy of it, or a look inside.

@@ -6,12 +6,10 @@ Its copies of the tables have to be gone too, unless something that it left behi
 them. The argument is how many to draw.
 """
 import gzip
-import random
-import sys
 import zipfile
 from pathlib import Path
 
-from lib import Helper
+from lib import Helper, Story, seeds
 
 PRELUDE = """
 import csv, dataclasses, functools, gzip, io, sys, weakref, zipfile
@@ -62,7 +60,8 @@ KEEPERS = {
 
 
 def try_step(helper, seed):
-    draw = random.Random(seed)
+    story = Story(seed)
+    draw, check = story.draw, story.check
     keeper = draw.choice([None, None, None, *KEEPERS])
     writer = draw.choice(PLAIN_WRITERS + ([] if keeper else list(PACKED_WRITERS)))
     lines = [writer, *draw.sample(HABITS, draw.randint(0, 3)), *([keeper] if keeper else [])]
@@ -73,9 +72,7 @@ def try_step(helper, seed):
 
     path, size = Path(f"file{seed}"), draw.choice([1, 5000, 20_000])
     code = "\n".join([f"PATH, TEXT = '{path}', 'x' * {size}", *lines])
-
-    def check(is_true, complaint):
-        assert is_true, f"{complaint}, after step {seed}:\n{code}"
+    story.note(code)
 
     answer = helper.ask(PRELUDE + code, reads=["table"], writes=["kept"] if keeper else [])
     check(answer["ok"] != fails, f"it got {answer}")
@@ -91,6 +88,6 @@ def try_step(helper, seed):
 
 helper = Helper()
 helper.ask("table = {1, 2}", writes=["table"])
-for seed in range(int(sys.argv[1]) if len(sys.argv) > 1 else 400):
+for seed in seeds(400):
     try_step(helper, seed)
 helper.finish()

@@ -6,11 +6,10 @@ give the same order. The argument is how many to draw.
 """
 import random
 import string
-import sys
 import zipfile
 from pathlib import Path
 
-from lib import Helper
+from lib import Helper, seeds
 
 PRELUDE = "import ast, builtins, code, runpy, sys, timeit\n"
 
@@ -71,7 +70,7 @@ def try_step(seed):
 
 
 first, replay = Helper(), Helper()
-for seed in range(int(sys.argv[1]) if len(sys.argv) > 1 else 600):
+for seed in seeds(600):
     try_step(seed)
 
 # Otherwise exec, eval and compile have to be just as they are in edition 2, which uses Python's.

@@ -7,14 +7,12 @@ copy of one, and then it has to name a declared file, and mustn't have written a
 argument is how many to draw.
 """
 import os
-import random
 import shutil
-import sys
 import zipfile
 from collections import defaultdict
 from pathlib import Path
 
-from lib import Helper, new_folder
+from lib import Helper, Story, new_folder, seeds
 
 PLACES = ["Oslo", "Rome", "Lima", "Bern", "Kyiv", "Riga", "Baku", "Doha", "Suva", "Zürich", "Łódź"]
 FOLDERS = ["first", "second"]
@@ -66,10 +64,9 @@ def version_of(path):
     return path.stat().st_ctime_ns if path.suffix == ".zip" else path.read_bytes()
 
 
-class Session:
+class Session(Story):
     def __init__(self, seed):
-        self.draw = random.Random(seed)
-        self.story = [f"session {seed}"]
+        super().__init__(seed)
         self.edits = 0
         self.uses = self.draw.sample(list(USES), 4)  # Few enough that they meet each other.
         self.folder = FOLDERS[0]
@@ -86,9 +83,6 @@ class Session:
         self.helper = Helper(PYTHONDONTWRITEBYTECODE="")
         self.visited = set()
         self.met = defaultdict(set)  # each file's folders and contents that it may have loaded
-
-    def check(self, is_true, complaint):
-        assert is_true, "\n".join([complaint, *self.story])
 
     def write(self, path):
         """Every version has the same size and time, which is all that Python's cache compares."""
@@ -111,28 +105,28 @@ class Session:
     def edit(self):
         """It may leave a copy of the old version, and may replace the file, as editors do."""
         path = self.pick_file()
-        self.story.append(f"edit {path}")
+        self.note(f"edit {path}")
         self.draw.choice([shutil.copy, os.replace])(path, Path(self.folder, "backup.py"))
         self.write(path)
 
     def touch(self):
         path = self.pick_file()
-        self.story.append(f"touch {path}")
+        self.note(f"touch {path}")
         path.touch()
 
     def move(self):
         self.folder = self.draw.choice(FOLDERS)
-        self.story.append(f"cd {self.folder}")
+        self.note(f"cd {self.folder}")
 
     def restart(self):
-        self.story.append("restart")
+        self.note("restart")
         self.helper.finish()
         self.start()
 
     def pick_use(self):
         """Returns code, its files, and whether the helper has met no other version or copy."""
         use, setup = self.draw.choice(self.uses), self.draw.choice(SETUPS)
-        self.story.append(f"{setup}; {use}")
+        self.note(f"{setup}; {use}")
         self.visited.add(self.folder)
         files = [real_file(self.folder, name) for name in USES[use]]
         for folder in self.visited if setup == SETUPS[-1] else [self.folder]:
@@ -150,7 +144,7 @@ class Session:
 
     def break_reload(self):
         path = Path(self.folder, "rules.py")
-        self.story.append(f"reload {path} while it's broken")
+        self.note(f"reload {path} while it's broken")
         good = path.read_bytes()
         path.write_text(self.draw.choice(["values = (", "values = optional = [0]; 1 / 0"]))
         code = STEP.format(SETUPS[0], "import rules; importlib.reload(rules)")
@@ -165,7 +159,7 @@ class Session:
         backups = ["backup.py"] if Path(self.folder, "backup.py").exists() else []
         sources = self.draw.choice([files, backups + files])
         writes = self.draw.choice([["t"], []])
-        self.story.append(f"  declaring {sources}, and writing {writes}")
+        self.note(f"  declaring {sources}, and writing {writes}")
         step = dict(code=code, writes=writes, sources=sources, folder=self.folder)
         Path("out").write_text("")
         answer = self.helper.ask(**step)
@@ -193,6 +187,6 @@ class Session:
         self.helper.finish()
 
 
-for seed in range(int(sys.argv[1]) if len(sys.argv) > 1 else 25):
+for seed in seeds(25):
     with new_folder(str(seed)):
         Session(seed).play()

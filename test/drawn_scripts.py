@@ -10,7 +10,7 @@ import sys
 from pathlib import Path
 
 import old_session
-from lib import case, crash, expect_shown, session
+from lib import case, crash, expect_shown, seeds, session
 
 # What a script may add to its list of rows.
 VALUES = [
@@ -69,6 +69,6 @@ def play(draw, daemon):
             expect_shown(table, shown)
 
 
-for seed in range(int(sys.argv[1]) if len(sys.argv) > 1 else 5):
+for seed in seeds(5):
     with case(str(seed), old_session.install) as daemon:
         play(random.Random(seed), daemon)

@@ -5,13 +5,12 @@ Whatever happens, each table has to show just as it did when it was written, eac
 only the steps that are needed, and no export may run twice. The argument is how many to draw.
 """
 import os
-import random
 import signal
 import sys
 from collections import namedtuple
 from pathlib import Path
 
-from lib import HELPER, case, connect
+from lib import HELPER, Story, case, connect, seeds
 
 PLACES = ["Oslo", "Rome", "Lima", "Bern", "Kyiv", "Riga", "Baku", "Doha", "Suva", "Zürich", "Łódź"]
 NAMES = ["a", "b", "c"]
@@ -58,10 +57,9 @@ TERMINALS = [
 Version = namedtuple("Version", "table shown needs")
 
 
-class Session:
+class Session(Story):
     def __init__(self, seed):
-        self.draw = random.Random(seed)
-        self.story = [f"session {seed}"]
+        super().__init__(seed)
         self.versions = []
         self.exports = 0
         self.places = self.draw.choices(PLACES, k=self.draw.randint(5, 40))
@@ -69,11 +67,8 @@ class Session:
     def terminal(self):
         """Draws how to start a daemon."""
         variables = self.draw.choice(TERMINALS)
-        self.story.append(f"serve with {variables}"[:100])
+        self.note(f"serve with {variables}"[:100])
         return {"helper": [sys.executable, HELPER], **variables}
-
-    def check(self, is_true, complaint):
-        assert is_true, "\n".join([complaint, *self.story])
 
     def tables(self):
         return {version.table: version for version in self.versions}
@@ -89,7 +84,7 @@ class Session:
 
     def write(self, value, reads=(), sources=()):
         table = self.draw.choice(NAMES)
-        self.story.append(f"{table} = {value}")
+        self.note(f"{table} = {value}")
         step = self.run(f"{table} = {value}", reads=reads, writes=[table], sources=sources)["step"]
         needs = {step}.union(*(self.tables()[name].needs for name in reads))
         self.versions.append(Version(table, self.show(table), needs))
@@ -112,17 +107,17 @@ class Session:
         self.exports += 1
 
     def crash(self):
-        self.story.append("crash")
+        self.note("crash")
         self.check_replay(self.run("import os; os._exit(1)", outcome="crashed"))
 
     def undo(self):
         if len(self.versions) > 1:
-            self.story.append("undo")
+            self.note("undo")
             self.versions.pop()
             self.check_replay(self.ask({"command": "undo"}))
 
     def rebuild(self):
-        self.story.append("rebuild")
+        self.note("rebuild")
         self.check_replay(self.ask({"command": "rebuild"}))
 
     def restart(self):
@@ -152,7 +147,7 @@ class Session:
             self.draw.choice([self.crash, self.undo, self.rebuild, self.restart])()
 
 
-for seed in range(int(sys.argv[1]) if len(sys.argv) > 1 else 15):
+for seed in seeds(15):
     drawn = Session(seed)
     with case(str(seed), **drawn.terminal()) as daemon:
         drawn.play(daemon)

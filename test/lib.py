@@ -3,6 +3,7 @@ import atexit
 import contextlib
 import json
 import os
+import random
 import resource
 import signal
 import socket
@@ -190,6 +191,25 @@ class Helper:
     def finish(self):
         self.process.stdin.close()
         assert self.process.stdout.read() == "" and self.process.wait() == 0, "it didn't end"
+
+
+def seeds(count):
+    """Those that a drawn script tries. Its argument, if it has one, says how many."""
+    return range(int(sys.argv[1]) if len(sys.argv) > 1 else count)
+
+
+class Story:
+    """The draws of one seed, and notes on what they led to, which a failed check shows."""
+
+    def __init__(self, seed):
+        self.draw = random.Random(seed)
+        self.notes = [f"seed {seed}"]
+
+    def note(self, line):
+        self.notes.append(line)
+
+    def check(self, is_true, complaint):
+        assert is_true, "\n".join([complaint, *self.notes])
 
 
 def write_files(texts):
