@@ -9,8 +9,8 @@ import subprocess
 import sys
 from pathlib import Path
 
-import old_session
 from lib import case, crash, expect_shown, seeds, session
+from old_histories import EDITION_1
 
 # What a script may add to its list of rows.
 VALUES = [
@@ -45,7 +45,7 @@ def draw_script(draw):
 
 
 def play(draw, daemon):
-    tables = dict(old_session.TABLES)
+    tables = dict(EDITION_1.tables)
     for _ in range(4):
         for _ in range(3):
             script, table = draw_script(draw), draw.choice(["a", "b", "c", None])
@@ -70,5 +70,5 @@ def play(draw, daemon):
 
 
 for seed in seeds(5):
-    with case(str(seed), old_session.install) as daemon:
+    with case(str(seed), EDITION_1) as daemon:
         play(random.Random(seed), daemon)

@@ -90,14 +90,14 @@ failed_cases = []
 
 
 @contextlib.contextmanager
-def case(name, install=None, **options):
+def case(name, history=None, **options):
     """Gives a Daemon with a session of its own, in a new folder. That's how every case gets one.
 
-    `install` may put an old history there first. A failure doesn't stop the later cases.
+    It starts empty, or with one of old_histories.py. A failure doesn't stop the later cases.
     """
     with new_folder(name):
-        if install:
-            install()
+        if history:
+            history.install()
         daemon = Daemon(**options)
         try:
             yield daemon

@@ -1,9 +1,8 @@
 #!/usr/bin/env python3
-"""A step runs as __main__, unless it was recorded before steps did."""
+"""A step runs as __main__. editions.py has the steps from before they did."""
 import json
 from pathlib import Path
 
-import old_session
 from lib import case, crash, expect_shown, load_people, session
 
 IF_MAIN = 'if __name__ == "__main__": '
@@ -27,12 +26,3 @@ with case("a new session") as daemon:
         failed = session("run", "-w", "people", f"people = []\n{IF_MAIN}{call}", code=1)
         assert failed.stderr.startswith("the step failed: SystemExit"), failed
         expect_shown("people", str([ANN]))
-
-with case("an old session", old_session.install) as daemon:
-    for table, shown in old_session.TABLES.items():
-        expect_shown(table, shown)
-
-    session("run", "-w", "name", "name = __name__")
-    daemon.restart()
-    for table, shown in {**old_session.TABLES, "name": "__main__"}.items():
-        expect_shown(table, shown)

@@ -7,9 +7,9 @@ from pathlib import Path
 from signal import SIGCONT, SIGKILL
 from subprocess import DEVNULL, PIPE
 
-import old_session
 from lib import PROGRAM, case, connect, crash, expect_shown, load_people, lost_tables, session
 from lib import wait_until
+from old_histories import EDITION_1
 
 PEOPLE = "name,age\nann,31\nbob,\n"
 WAIT = 'import os, time\nwhile os.path.exists("hold"): time.sleep(0.02)\n'
@@ -228,7 +228,7 @@ with case("a link, by the socket"):
     assert ask({"command": "refresh"})["refreshed"] == summary
     expect_shown("a", "2")
 
-with case("an old history", old_session.install) as daemon:
+with case("an old history", EDITION_1) as daemon:
     expect_names("ann bob")
     set_people("cy,40\n")
     session("refresh")

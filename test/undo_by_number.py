@@ -4,8 +4,8 @@ import os
 from pathlib import Path
 from signal import SIGKILL
 
-import old_session
 from lib import case, connect, expect_shown, session, states
+from old_histories import EDITION_1
 
 
 def five_steps():
@@ -126,9 +126,9 @@ with case("a later step that read it") as daemon:
     session("rebuild")
     expect_shown("n", "3")
 
-with case("an old history", old_session.install) as daemon:
+with case("an old history", EDITION_1) as daemon:
     assert "\npeople can't be rebuilt, because step 2" in session("undo", "1", code=1).stderr
     expect_undone("2", step=2, replayed="1 3 4")
     daemon.restart(SIGKILL)
-    for table, contents in old_session.TABLES.items():
+    for table, contents in EDITION_1.tables.items():
         expect_shown(table, contents)
