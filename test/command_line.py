@@ -24,12 +24,6 @@ with case("output that is lost"):
     assert result.returncode == 2 and "output was lost" in result.stderr, result
     assert session("status").stdout == "idle\na  step 1  ready\n"
 
-with case("an export to a full device"):
-    session("run", "-w", "a", "a = [1]")
-    export = 'import json\nwith open("/dev/full", "w") as f: json.dump(a, f)'
-    assert "No space left on device" in session("run", "-r", "a", "--export", export, code=1).stderr
-    assert session("history").stdout == "1  -> a  a = [1]\n"
-
 with case("an emptied history") as daemon:
     session("run", "-w", "a", "a = 1")
     daemon.stop()

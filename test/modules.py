@@ -7,6 +7,7 @@ from pathlib import Path
 from lib import LOAD_PY, Helper, case, crash, expect_shown, session, write_files
 
 HERE = 'import importlib, sys; sys.path.insert(0, "."); '
+FULL_PATH = "import importlib, os, sys; sys.path.insert(0, os.getcwd()); "
 LIMIT = HERE + "import rules; x = rules.LIMIT"
 
 
@@ -150,19 +151,38 @@ with case("an export that imports nothing"):
     assert not Path("out.txt").exists()
     expect_shown("x", "1")
 
-with case("a reload"):
-    code = HERE + 'import rules; importlib.reload(rules); x = getattr(rules, "LIMIT", 99)'
-    step = "-s", "rules.py", "-w", "x", code
+with case("an edited module"):
+    step = "-s", "rules.py", "-w", "x", FULL_PATH + "import rules; x = rules.LIMIT"
     Path("rules.py").write_text("LIMIT = 1")
     session("run", *step)
-    Path("rules.py").write_text("")
+    Path("rules.py").write_text("LIMIT = 200")
     expect_failure("rules.py", "rebuild", *step)
     expect_shown("x", "1")
 
-    session("rebuild", code=1)
-    session("refresh")
+    session("rebuild", "--force", code=3)
     session("run", *step)
-    expect_lasting("x", "99")
+    expect_lasting("x", "200")
+
+for name, setup, edited, shown in [
+    ("a reload after a name is deleted", HERE, "", "99"),
+    ("a reload after a value is changed", FULL_PATH, "LIMIT = 2", "2"),
+]:
+    with case(name):
+        code = setup + 'import rules; importlib.reload(rules); x = getattr(rules, "LIMIT", 99)'
+        step = "-s", "rules.py", "-w", "x", code
+        Path("rules.py").write_text("LIMIT = 1")
+        for _ in range(2):
+            session("run", *step)
+            expect_shown("x", "1")
+
+        Path("rules.py").write_text(edited)
+        expect_failure("rules.py", "rebuild", *step)
+        expect_shown("x", "1")
+
+        session("rebuild", code=1)
+        session("refresh")
+        session("run", *step)
+        expect_lasting("x", shown)
 
 with case("a reload that failed"):
     Path("rules.py").write_text("LIMIT = 1")

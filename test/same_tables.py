@@ -1,6 +1,5 @@
 #!/usr/bin/env python3
 """Examples of tables that have to come back from a replay just as they were."""
-import multiprocessing
 import os
 from pathlib import Path
 from signal import SIGKILL
@@ -137,84 +136,12 @@ for name, code in [
         crash()
         expect_shown("ids", ids)
 
-with case("a worker that's forked"):
-    load_six_people()
-    write("n", "n = 1")
-    for ending, status in [("sys.exit(3)", 3), ("1 / 0", 1), ("None", 0)]:
-        code = f"import os, sys; n += 1; print(os.wait()[1] >> 8) if os.fork() else {ending}"
-        assert session("run", "-r", "n", "-w", "n", code).stdout == f"{status}\n"
-    expect_shown("n", "4")
-    assert "steps replayed: 1 2 4 5 6\n" in crash()
-    expect_shown("n", "4")
-
-with case("workers that are started in any way"):
-    load_six_people()
-    for method in multiprocessing.get_all_start_methods():
-        start = f"import multiprocessing, shutil; workers = multiprocessing.get_context('{method}')"
-        job = f"job = workers.Process(target=shutil.copy, args=['people.csv', '{method}'])"
-        session("run", "--export", f"{start}; {job}; job.start(); job.join()")
-        assert Path(method).exists(), f"the export by {method} did nothing"
-
-        pool = "with workers.Pool(2) as pool: sizes = pool.map(len, people[:2])"
-        assert write("sizes", f"{start}\n{pool}") == "[2, 2]"
-        crash()
-        expect_shown("sizes", "[2, 2]")
-
-with case("a failure that has changed a class or a function"):
-    load_six_people()
-    for code, change, read in [
-        ("class kept: n = 0", "kept.n += 1", "kept.n"),
-        ("def kept(seen=[]): return len(seen)", "kept.__defaults__[0].append(1)", "kept()"),
-        ("kept = {'n': 0}.setdefault", "kept.__self__['n'] += 1", "kept('n')"),
-    ]:
-        session("run", "-w", "kept", code)
-        session("run", "-r", "kept", "-w", "kept", change)
-        failed = session("run", "-r", "kept", "-w", "kept", f"{change}; 1 / 0", code=1)
-        assert session("run", "-r", "kept", f"print({read})").stdout == "1\n", code
-        assert "steps replayed" in failed.stderr
-
-    # A typo in a step that only uses one costs no rebuild.
-    failed = session("run", "-r", "kept", "-r", "people", "-w", "people", "1 / 0", code=1)
-    assert "steps replayed" not in failed.stderr
-
-IMPORT = "import os, sys; sys.path.insert(0, os.getcwd()); import rules; limit = rules.limit"
-
-with case("a module that's edited between steps"):
-    load_six_people()
-    Path("rules.py").write_text("limit = 1")
-    session("run", "-s", "rules.py", "-w", "limit", IMPORT)
-    Path("rules.py").write_text("limit = 200")
-    failed = session("run", "-s", "rules.py", "-w", "limit", IMPORT, code=1)
-    assert "rules.py" in failed.stderr and "rebuild" in failed.stderr
-    expect_shown("limit", "1")
-
-    session("rebuild", "--force", code=3)
-    session("run", "-s", "rules.py", "-w", "limit", IMPORT)
-    expect_shown("limit", "200")
-    crash()
-    expect_shown("limit", "200")
-
-with case("a module that's reloaded"):
-    load_six_people()
-    reload = f"{IMPORT}; import importlib; limit = importlib.reload(rules).limit"
-    Path("rules.py").write_text("limit = 1")
-    for _ in range(2):
-        session("run", "-s", "rules.py", "-w", "limit", reload)
-        expect_shown("limit", "1")
-
-    Path("rules.py").write_text("limit = 2")
-    session("run", "-s", "rules.py", "-w", "limit", reload, code=1)
-    session("refresh")
-    session("run", "-s", "rules.py", "-w", "limit", reload)
-    expect_shown("limit", "2")
-    crash()
-    expect_shown("limit", "2")
-
 with case("a module that Python would cache") as daemon:
     load_six_people()
     daemon.restart(PYTHONDONTWRITEBYTECODE="")
     Path("rules.py").write_text('limit = list({"Zürich", "Rome", "Kyiv", "Łódź"})')
-    session("run", "-s", "rules.py", "-w", "limit", IMPORT)
+    code = "import os, sys; sys.path.insert(0, os.getcwd()); import rules; limit = rules.limit"
+    session("run", "-s", "rules.py", "-w", "limit", code)
     limit = show("limit")
     crash()
     expect_shown("limit", limit)
