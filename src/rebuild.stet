@@ -6,9 +6,7 @@ import ./history { History, keeps_steps }
 import ./plan { Blocked, Plan, blocking_needs_no_more, is_needed, is_lost, maker, plan }
 import ./progress { await_helper }
 import ./protocol { Loss, Report }
-import ./sources {
-  Fingerprint, Survey, reason_from_folder, had_folder, lacked_folder, was_found, was_missed,
-}
+import ./sources { Survey, had_folder, lacked_folder, reason_from_folder, was_found, was_missed }
 import ./steps { Position, Reason, StepNumber }
 
 // The daemon is shutting down.
@@ -122,7 +120,7 @@ pub fn Rebuild.prepare(entries: [Entry], retries_crashes: Bool = false) -> Rebui
   for index, at in candidates {
     invariant survey.is_fresh()
 
-    // Each step that's blocked has cause to be, and each other that has been passed is in order.
+    // Each step that's blocked has a reason, and none has been found for the others so far.
     invariant every step, _ in blocked {
       marked.has(step)
         or (0 <= step < entries.size

@@ -9,6 +9,7 @@ pub type FullPath = Text where it.starts_with("/"), "must be an absolute path"
 // distinct so that it can't be mixed up with a Position.
 pub type StepNumber = distinct Int
 
+// One that a request may name, whether or not the history has it.
 pub type AskedNumber = StepNumber where it >= 1, "must be a whole number from 1 up"
 
 // Where a step is in the history's list, from 0. An undo moves the later ones down, so users never
