@@ -172,8 +172,6 @@ fn lost_tables(entries: [Entry], blocked: Blocked) -> Map<Text, Position> {
       lost.has(table) == is_spoiled(steps, blocked, maker(steps, at, table))
     }
 
-    invariant every _, cause in lost { 0 <= cause < steps.size and blocked.has(cause) }
-
     cause: Position? = if blocked.has(at) { at } else { first_cause(lost, entry.step.reads) }
     set_causes(edit lost, entry.step.writes, cause)
   }

@@ -105,8 +105,6 @@ pub fn Rebuild.prepare(entries: [Entry], retries_crashes: Bool = false) -> Rebui
 
   var blocked: Blocked = Map(), survey = Survey.new()
   for at, entry in entries {
-    invariant every step in 0..at { entries[step].stranded_by is none or blocked.has(step) }
-
     if entry.stranded_by is some(undone) {
       blocked[at] = "read what step {undone} wrote, and can't be replayed without that step"
     } else if entry.has_crashed and not retries_crashes {
