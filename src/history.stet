@@ -16,6 +16,12 @@ pub spec fn keeps_steps(earlier: [Entry], later: [Entry]) -> Bool {
   }
 }
 
+// What `entries` are once the step at `at` is marked as crashed.
+pub spec fn with_mark(entries: [Entry], at: Position) -> [Entry] {
+  if not (0 <= at < entries.size) { return entries }
+  entries.with_item_at(at, Entry { ..entries[at], has_crashed: true })
+}
+
 // What a refresh changes in the steps.
 pub data Revision {
   sources: Map<Position, List<Fingerprint>>,  // all those of each step that takes in new contents
@@ -213,6 +219,12 @@ spec fn has_every_mark(changes: [Change], entries: [Entry]) -> Bool {
     and every at in 0..entries.size { saved[at].has_crashed or not entries[at].has_crashed }
 }
 
+proof fn no_mark_is_waiting(entries: [Entry], changes: [Change], unsaved: Set<StepNumber>) {
+  require agrees_with(entries, changes, unsaved)
+  require every entry in entries { not unsaved.has(entry.number) }
+  claim has_every_mark(changes, entries)
+}
+
 type Ledger {
   entries: List<Entry> = [],
   last_number: Int = 0,
@@ -235,6 +247,7 @@ fn Ledger.apply(edit self, change: Change) -> Bool {
   }
 
   claim if result and change is :undid(at) { identical(@entries, after_undo(old @entries, at)) }
+  claim if result and change is :crashed(at) { identical(@entries, with_mark(old @entries, at)) }
   claim if change is :crashes_cleared {
     identical(@entries, (old @entries).map(entry => Entry { ..entry, has_crashed: false }))
   }
@@ -388,8 +401,7 @@ pub fn History.undo(edit self, at: Size) {
 // If the mark can't be saved this fails, but the mark holds, and waits for `save_crashes`.
 pub fn History.mark_crashed(edit self, at: Size) {
   claim if succeeds { was_saved(:crashed(at)) and @has_saved_crashes() }
-  claim @entries()
-    == (old @entries()).with_item_at(at, Entry { ..(old @entries())[at], has_crashed: true })
+  claim @entries() == with_mark(old @entries(), at)
 
   @ledger.entries[at].has_crashed = true
   @ledger.unsaved_crashes.add(@ledger.entries[at].number)
@@ -414,7 +426,11 @@ pub fn History.save_crashes(edit self) {
   claim identical(@entries(), old @entries())
 
   // Otherwise each step would visit all the others.
-  if @ledger.unsaved_crashes.is_empty() { return }
+  if @ledger.unsaved_crashes.is_empty() {
+    proof no_mark_is_waiting(@ledger.entries, @ledger.changes, @ledger.unsaved_crashes)
+    return
+  }
+
   for at in 0..@ledger.entries.size {
     invariant identical(@entries(), old @entries())
     invariant every step, entry in @entries() {
@@ -429,8 +445,7 @@ pub fn History.save_crashes(edit self) {
     if @ledger.unsaved_crashes.has(@ledger.entries[at].number) { @commit(:crashed(at)) }
   }
 
-  // No mark is waiting now, so the log has each one that the entries have.
-  prove agrees_with(@ledger.entries, @ledger.changes, Set())
+  proof no_mark_is_waiting(@ledger.entries, @ledger.changes, @ledger.unsaved_crashes)
 }
 
 pub fn History.clear_crashes(edit self) {
@@ -481,6 +496,10 @@ fn History.commit(edit self, change: Change) {
 
   claim if succeeds and change is :undid(at) {
     identical(@entries(), after_undo(old @entries(), at))
+  }
+
+  claim if succeeds and change is :crashed(at) {
+    identical(@entries(), with_mark(old @entries(), at))
   }
 
   claim if succeeds and change is :refreshed(revision) {
